@@ -1,0 +1,50 @@
+fn respelled(text: Str) -> Text? { Stroke.parse(text).map(stroke => stroke.notation()) }
+
+test "a stroke in its usual spelling reads back the same" {
+  text = each("KAT", "-G", "TP-PL", "*", "KPA*", "S", "-S", "1-9", "50", "#", "#K", "12K")
+  expect respelled(text) == text
+}
+
+test "other spellings of a stroke mean the same keys" {
+  expect respelled("KA-T") == "KAT" and respelled("S-") == "S" and respelled("-E") == "E"
+  expect respelled("#S-T") == "1-9" and respelled("#1") == "1" and respelled("TPPL") == "TP-PL"
+}
+
+expect Stroke.parse("*") == correction
+expect Stroke.parse("T") != Stroke.parse("-T")
+
+test "text that isn't in steno order isn't a stroke" {
+  expect Stroke.parse(each("", "-", "TAK", "kat", "K--T", "AT-S", "ZZ", "K T", "21", "É")) is none
+}
+
+test "any keys can be written and read back" (bits: u32) {
+  stroke = Stroke(bits % ((1 << key_count) - 1) + 1)
+  expect Stroke.parse(stroke.notation()) == stroke
+}
+
+test "the tape gives each key its own column" {
+  expect Stroke.parse("KAT")?.tape_row() == "   K    A          T   "
+  expect Stroke.parse("1-9")?.tape_row() == "#S                 T   "
+}
+
+test "an outline has a stroke on both sides of each slash" {
+  expect parse_outline("KAT/A/HROG")?.size == 3
+  expect parse_outline(each("", "KAT/", "/KAT", "KAT//A")) is none
+}
+
+test "strokes are separated by spaces, slashes or lines" {
+  expect outline_notation(parse_strokes("\u{feff}KAT/A  HROG\r\n\n\t* -T\n")) == "KAT/A/HROG/*/-T"
+  expect parse_strokes("").is_empty()
+}
+
+test "Plover's log is read without its translations" {
+  log = """
+    2027-01-07 09:30:00,123 Stroke(KAT : ['K-', 'A-', '-T'])
+    2027-01-07 09:30:00,124 Translation(('KAT',) : "Stroke(A : ")
+    2027-01-07 09:30:01,000 *Stroke(* : ['*'])
+    2027-01-07 09:30:01,001 *Translation(('KAT',) : "cat")
+    """
+  expect outline_notation(parse_strokes(log)) == "KAT/*"
+}
+
+expect parse_strokes("KAT\nA dog") fails NotAStroke { line_number: 2, text: "dog" }
