@@ -1,0 +1,72 @@
+// Dictionaries in Plover's JSON format, and the order of priority among them.
+import json
+import ./stroke { Outline, Stroke, parse_outline }
+
+pub type Dictionary {
+  pub readonly name: Text,
+  pub readonly entries: Map<Outline, Text> = Map(),
+  // No entry has more strokes than this, so a search can stop there.
+  pub readonly max_strokes: Size = 0,
+  // Keys that aren't steno. No stroke can match one, and a large dictionary often has a few.
+  pub readonly unreadable_keys: List<Text> = [],
+}
+
+// Reads a JSON object of outlines and translations. If it has an outline twice, in any spelling,
+// the later entry counts, as it does in Plover.
+pub fn Dictionary.parse(name: Str, source: [u8]) -> Dictionary {
+  var dictionary = Dictionary { name }
+  for (key, translation) in read_members(source) {
+    if parse_outline(key) is some(outline) {
+      dictionary.define(outline, translation)
+    } else {
+      dictionary.unreadable_keys.push(key)
+    }
+  }
+
+  dictionary
+}
+
+fn read_members(source: [u8]) -> List<(Text, Text)> {
+  document = json.parse_with(source, json.Options { allow_duplicates: true })
+  document.root().entries().map(member => (Text(member.name), member.value.text()))
+}
+
+fn Dictionary.define(edit self, take outline: Outline, take translation: Text) {
+  @max_strokes = max(@max_strokes, outline.size)
+  @entries[outline] = translation
+}
+
+// What one dictionary says about a run of strokes. `dictionary` is its position in the Library.
+pub data Entry { dictionary: Size, translation: Text }
+
+// The stenographer's dictionaries, with the highest priority first.
+pub data Library { dictionaries: List<Frozen<Dictionary>> }
+
+pub fn Library.max_strokes(self) -> Size {
+  var most: Size = 0
+  for dictionary in @dictionaries { most = max(most, dictionary.max_strokes) }
+  most
+}
+
+// Returns the entry for exactly these strokes from the first dictionary that has one.
+pub fn Library.look_up(self, outline: [Stroke]) -> Entry? {
+  for rank, dictionary in @dictionaries {
+    if dictionary.entries.get(outline) is some(translation) {
+      return Entry { dictionary: rank, translation }
+    }
+  }
+
+  none
+}
+
+// Returns every dictionary's entry for exactly these strokes, in order of priority.
+pub fn Library.entries_for(self, outline: [Stroke]) -> List<Entry> {
+  var entries = List<Entry>()
+  for rank, dictionary in @dictionaries {
+    if dictionary.entries.get(outline) is some(translation) {
+      entries.push(Entry { dictionary: rank, translation })
+    }
+  }
+
+  entries
+}
