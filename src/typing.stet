@@ -1,0 +1,117 @@
+// Turns one translation into text: its spaces, its capitals and the spelling of its suffixes.
+import unicode
+import ./markup { Affix, Case, Part }
+import ./spelling { Rule }
+
+// The spelling rules only look at how a word ends. Keeping just this much of it means that a long
+// run of fingerspelling doesn't hold a longer copy of itself at each stroke.
+const word_ending_bytes = 48
+
+// All that the text so far passes on to the next translation.
+pub data Pending {
+  case: Case? = none,
+  attaches: Bool = false,
+  is_glue: Bool = false,
+  // The letters at the end of the text that a suffix may respell.
+  word: Text = "",
+}
+
+// A transcript begins with a capital, and with no space.
+pub const at_start = Pending { case: :capital, attaches: true }
+
+// A suffix that was attached, such as carry, ed and carried.
+pub data Attachment { word: Text, suffix: Text, result: Text, rule: Rule }
+
+// What a translation does: it takes `erased` bytes off the end of the text, and then adds `text`.
+pub data Output { erased: Size, text: Text, attachments: List<Attachment>, pending: Pending }
+
+// A stroke with no translation is written as it is. It leaves no word for a suffix to respell.
+pub fn type_raw(before: Pending, notation: Str) -> Output {
+  text = if before.attaches { Text(notation) } else { " " + notation }
+  Output { erased: 0, text, attachments: [], pending: Pending {} }
+}
+
+pub fn type_translation(before: Pending, translation: Str) -> Output {
+  var output = Output { erased: 0, text: "", attachments: [], pending: before }
+  for part in markup.parse(translation) { output.add(part) }
+  output
+}
+
+fn Output.add(edit self, part: Part) {
+  match part {
+    :words(text) => @write(text, attaches: false)
+    :affix(affix) => @add_affix(affix)
+    :glue(text) => {
+      word = if @pending.is_glue { copy @pending.word } else { "" }
+      @write(text, attaches: @pending.is_glue, word_so_far: word)
+      @pending.is_glue = true
+    }
+    :full_stop(mark) => {
+      @write(mark, attaches: true)
+      @pending.case = :capital
+    }
+    :pause(mark) => @write(mark, attaches: true)
+    :case(case) => @pending.case = case
+    :reset => @pending = Pending { word: @pending.word }
+  }
+}
+
+fn Output.add_affix(edit self, affix: Affix) {
+  if affix.text.is_empty() {
+    @pending.attaches = @pending.attaches or affix.attaches_before or affix.attaches_after
+    return
+  }
+
+  carried = if affix.carries_case { @pending.case.take() } else { none }
+  if affix.attaches_before and is_suffix(affix.text) {
+    @add_suffix(affix.text)
+  } else {
+    @write(affix.text, attaches: affix.attaches_before)
+  }
+
+  @pending.case = carried
+  @pending.attaches = affix.attaches_after
+}
+
+// Tells {^ing} and {^'s} from attached punctuation, such as {^-^} or {^"}.
+fn is_suffix(text: Str) -> Bool {
+  text.trim_prefix("'").chars.first() is some(first) and unicode.is_letter(first)
+}
+
+fn Output.add_suffix(edit self, written: Str) {
+  word = copy @pending.word
+  suffix = in_case(written, @pending.case.take())
+  join = spelling.join(word, suffix)
+  stem = word[..word.size - join.dropped]
+  @erase(join.dropped)
+  @write(join.ending, attaches: true, word_so_far: stem)
+  @attachments.push(Attachment { word, suffix, result: stem + join.ending, rule: join.rule })
+}
+
+// Erases from this translation's own text first, and then from the text before it.
+fn Output.erase(edit self, count: Size) {
+  own = min(count, @text.size)
+  @text.truncate(@text.size - own)
+  @erased += count - own
+}
+
+// Writes text in the pending case, which uses up all that was pending.
+fn Output.write(edit self, text: Str, attaches: Bool, word_so_far: Str = "") {
+  if not (attaches or @pending.attaches) { @text.add(" ") }
+  cased = in_case(text, @pending.case)
+  @text.add(cased)
+  joined = word_so_far + cased
+  (_, word) = unicode.split_suffix_where(joined, char => unicode.is_letter(char))
+  @pending = Pending { word: word.last_bytes(word_ending_bytes) }
+}
+
+fn in_case(text: Str, case: Case?) -> Text {
+  first = text.chars.first() else return ""
+  rest = text[first.utf8_size()..]
+  match case {
+    none => text
+    some(:capital) => "{unicode.title_char(first)}{rest}"
+    some(:lower) => "{unicode.lower_char(first)}{rest}"
+    some(:upper) => unicode.upper(text)
+  }
+}

@@ -1,0 +1,82 @@
+// Types translations that are separated by semicolons.
+fn typed(translations: Str) -> Text {
+  var page = "", pending = at_start
+  for translation in translations.split(';') {
+    output = type_translation(pending, translation)
+    expect output.erased <= pending.word.size
+    page.truncate(page.size - output.erased)
+    page.add(output.text)
+    pending = output.pending
+    expect page.ends_with(pending.word)
+  }
+
+  page
+}
+
+test "words are spaced, and sentences begin with capitals" {
+  expect typed(`yes;{,};it is;{.};élan;{?}`) == "Yes, it is. Élan?"
+  expect typed(`ask;Mr.{-|};smith;{>};The;{<};fbi`) == "Ask Mr. Smith the FBI"
+}
+
+test "a pending capital waits through commands that write nothing" {
+  expect typed(`a;{-|};{^};;b`) == "AB"
+  expect typed(`no;{.};{~|"^};why;{?};{^~|"};so`) == `No. "Why?" So`
+  expect typed(`no;{.};{};more`) == "No. more"
+}
+
+test "prefixes, infixes and suffixes attach" {
+  expect typed(`{un^};zip;{^ed};well;{^-^};made`) == "Unzipped well-made"
+  expect typed(`we;hope;{^ful};{^ly};carry{^ed}`) == "We hopefully carried"
+  expect typed(`a;duty;{^ful};{^ness};{^s}`) == "A dutifulnesses"
+  expect typed(`one;{^\n^}{-|};two`.replace(`\n`, "\n")) == "One\nTwo"
+}
+
+expect typed(`make;{^}ing`) == "Makeing"
+
+test "glue attaches only to glue" {
+  expect typed(`room;{&b};12;3;now;{&o};{-|}{&k}`) == "Room b123 now oK"
+}
+
+test "an attachment says what was respelled, and why" {
+  output = type_translation(Pending { word: "carry" }, `{^ed}`)
+  expect output.erased == 1 and output.text == "ied"
+  expect output.attachments
+    == [Attachment { word: "carry", suffix: "ed", result: "carried", rule: :y_to_i }]
+}
+
+test "a raw stroke takes no case, and leaves nothing to respell" {
+  output = type_raw(Pending { case: :lower, word: "the" }, "TPHRE")
+  expect output == Output { erased: 0, text: " TPHRE", attachments: [], pending: Pending {} }
+}
+
+const fragments: List<Text> = [
+  ";",
+  ";",
+  "make",
+  "tie",
+  "é",
+  " ",
+  "7",
+  `{^ing}`,
+  `{^e}`,
+  `{^s}`,
+  `{^y^}`,
+  `{^}`,
+  `{&e}`,
+  `{&}`,
+  `{-|}`,
+  `{<}`,
+  `{.}`,
+  `{}`,
+  `{~|}`,
+  `{^~|ed}`,
+  `{`,
+  `}`,
+  `\`,
+]
+
+test "whatever is typed, a suffix erases only letters of the last word" (picks: List<u8>) {
+  _ = typed(picks.map(pick => fragments[pick % fragments.size]).join(""))
+}
+
+test "any text can be typed" (text: Text) { _ = typed(text) }
