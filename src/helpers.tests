@@ -1,6 +1,6 @@
 // Short ways for tests to write their inputs.
 import ./dictionary { Dictionary, Library }
-import ./stroke { Outline, parse_outline }
+import ./stroke { Outline, Stroke, parse_outline, parse_strokes }
 
 pub fn outline(text: Str) -> Outline { parse_outline(text) else panic("{text} isn't steno") }
 
@@ -13,3 +13,13 @@ pub fn library_of(sources: [Str]) -> Library {
 
   Library { dictionaries }
 }
+
+pub fn strokes(text: Str) -> List<Stroke> {
+  parse_strokes(text) catch e { panic("{e.text} isn't steno") }
+}
+
+// A dictionary with something of everything.
+pub const basic = `
+  "KAT": "cat", "A": "a", "HROG": "log", "KAT/A/HROG": "catalog", "-T": "the", "KAER": "carry",
+  "-D": "{^ed}", "-S": "{^s}", "TP-PL": "{.}", "KPA": "{-|}", "RE": "{re^}", "*": "star"
+  `
