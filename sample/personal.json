@@ -1,0 +1,4 @@
+{
+"PHARBG": "Mark",
+"WEB/PW*": "Webb"
+}

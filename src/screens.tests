@@ -1,0 +1,63 @@
+// Drives the view on the sample files, with no terminal.
+import extra/term_ui as ui
+import extra/tui { Frame }
+import ./app { App }
+import ./dictionary { Dictionary, Library }
+import ./helpers { strokes }
+import ./view
+
+pub const sample_strokes: [u8] = embed "../sample/practice.strokes"
+pub const sample_personal: [u8] = embed "../sample/personal.json"
+pub const sample_main: [u8] = embed "../sample/main.json"
+
+pub const right = "\x1b[C"
+pub const left = "\x1b[D"
+pub const down = "\x1b[B"
+pub const end = "\x1b[F"
+pub const escape = "\x1b"
+
+pub fn sample_app() -> App {
+  personal = Frozen.of(Dictionary.parse("personal.json", sample_personal))
+  main = Frozen.of(Dictionary.parse("main.json", sample_main))
+  library = Library { dictionaries: [personal, main] }
+  App.new("practice.strokes", library, strokes(sample_strokes.utf8_lossy()))
+}
+
+pub data Screen { state: App, session: ui.Session }
+
+pub fn Screen.new(take state: App, columns: Int = 80, rows: Int = 24) -> Screen {
+  var screen = Screen { state, session: ui.Session.new((columns, rows)) }
+  _ = screen.render()
+  screen
+}
+
+pub fn Screen.render(edit self) -> Frame {
+  edit state = @state
+  @session.render((edit provider) => with ui.View = edit provider { view.show(edit state) })
+}
+
+// Returns the text on the screen afterward.
+pub fn Screen.press(edit self, keys: Str) -> Text {
+  @session.send_keys(keys)
+  @render().text()
+}
+
+// Returns the text on the screen at this stroke, counted from 1.
+pub fn Screen.at_stroke(edit self, number: Int) -> Text {
+  @state.go_to(number - 1)
+  @render().text()
+}
+
+// Returns what's highlighted in the transcript, which is to the right of the strokes.
+pub fn Screen.marked_text(edit self) -> Text {
+  var marked = ""
+  for row in @render().runs() {
+    var borders = 0
+    for part in row {
+      borders += part.text.count("│")
+      if borders > 1 and part.style.reverse { marked.add(part.text) }
+    }
+  }
+
+  marked
+}

@@ -1,0 +1,39 @@
+// The list of strokes, each with what it did.
+import unicode
+import extra/term_ui as ui
+import extra/tui { Run }
+import ./app { App }
+import ./replay { Replay }
+import ./styles { one_line, run }
+
+// A pane this wide has room to give each key its own column, as a machine's paper tape does.
+const paper_tape_columns = 44
+const notation_columns = 10
+
+pub fn show(edit state: App) {
+  ui.panel("Strokes", width: :percent(40), () => ui.with_size((columns, _) => {
+    selected = ui.list("strokes", state.stroke_count(), state.at, at => {
+      ui.styled_text(row(state.replay.value, at, columns >= paper_tape_columns), wraps: false)
+    })
+
+    state.go_to(selected)
+  }))
+}
+
+fn row(replay: Replay, at: Size, is_paper_tape: Bool) -> List<Run> {
+  step = replay.steps[at]
+  number = "{at + 1}".pad_start("{replay.steps.size}".size)
+  keys = if is_paper_tape { step.stroke.tape_row() } else { step.stroke.notation() }
+  effect = match step.effect {
+    :wrote(id) => if replay.phrases[id].entry is some(entry) {
+      mark = if replay.phrases[id].outline.size > 1 { "« " } else { "" }
+      run(mark + one_line(entry.translation))
+    } else {
+      run("no entry", styles.untranslated)
+    }
+    :canceled(id) => run("cancels {replay.phrases[id].at + 1}", styles.warning)
+    :nothing_to_cancel => run("cancels nothing", styles.warning)
+  }
+
+  [run("{number} ", styles.muted), run("{unicode.pad_end(keys, notation_columns)} "), effect]
+}
