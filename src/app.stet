@@ -12,6 +12,7 @@ pub type App {
   pub readonly finished: Frozen<List<Span>>,
   // The stroke that was pressed last, counted from 0. The screen counts from 1.
   pub readonly at: Size = 0,
+  pub selected_rival: Size = 0,
   pub shows_finished: Bool = false,
   // A message that stays until the next key.
   pub notice: Text = "",
@@ -38,4 +39,8 @@ fn unreadable_keys_notice(library: Library) -> Text {
 pub fn App.stroke_count(self) -> Size { @replay.steps.size }
 
 // Stops at the first or the last stroke.
-pub fn App.go_to(edit self, at: Int) { @at = at.clamp(0, @stroke_count() - 1) }
+pub fn App.go_to(edit self, at: Int) {
+  target = at.clamp(0, @stroke_count() - 1)
+  if target != @at { @selected_rival = 0 }
+  @at = target
+}

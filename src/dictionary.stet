@@ -42,6 +42,9 @@ pub data Entry { dictionary: Size, translation: Text }
 // The stenographer's dictionaries, with the highest priority first.
 pub data Library { dictionaries: List<Frozen<Dictionary>> }
 
+// Has the rank in it, since files in different folders can have the same name.
+pub fn Library.title(self, rank: Size) -> Text { "{rank + 1} {@dictionaries[rank].name}" }
+
 pub fn Library.max_strokes(self) -> Size {
   var most: Size = 0
   for dictionary in @dictionaries { most = max(most, dictionary.max_strokes) }

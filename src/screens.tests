@@ -61,3 +61,6 @@ pub fn Screen.marked_text(edit self) -> Text {
 
   marked
 }
+
+// Whether the screen has these words in a row, with any spaces between them.
+pub fn shows(screen: Str, words: Str) -> Bool { screen.words().list().join(" ").contains(words) }

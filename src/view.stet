@@ -1,6 +1,7 @@
 // How the panes are laid out, and what each key does.
 import extra/term_ui as ui
 import ./app { App }
+import ./entries_pane
 import ./page_pane
 import ./styles { one_line, run }
 import ./tape_pane
@@ -18,6 +19,7 @@ pub fn show(edit state: App) {
     page_pane.show(state)
   })
 
+  entries_pane.show(edit state)
   shortcuts(edit state)
   if state.notice.is_empty() {
     ui.key_help()

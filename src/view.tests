@@ -1,5 +1,5 @@
 import ./helpers { basic, library_of, strokes }
-import ./screens { Screen, down, end, left, right, sample_app }
+import ./screens { Screen, down, end, left, right, sample_app, shows }
 import ./worlds { World }
 
 test "the arrows step through the strokes, and stop at each end" {
@@ -19,6 +19,21 @@ test "t shows the finished transcript, and marks the word that the stroke ended 
 test "a stroke with no translation is in the transcript" {
   var screen = Screen.new(sample_app())
   expect screen.at_stroke(19).contains("I carried the KRAEUTs")
+}
+
+test "the entries pane names the entry and the dictionary behind a wrong word" {
+  var screen = Screen.new(sample_app())
+  text = screen.at_stroke(52)
+  expect shows(text, "PHARBG Mark 1 personal.json wins")
+  expect shows(text, "PHARBG mark 2 main.json lower priority")
+  expect shows(screen.at_stroke(31), "A/HROG analog 2 main.json shorter")
+  expect shows(screen.at_stroke(18), "No dictionary has this stroke")
+}
+
+test "Tab reaches the entries that don't fit" {
+  library = library_of(List.filled(8, `"KAT": "cat"`))
+  var screen = Screen.new(App.new("a", library, strokes("KAT")))
+  expect not screen.press("").contains("8.json") and screen.press("\t" + end).contains("8.json")
 }
 
 test "a wide screen shows the paper tape" {
