@@ -38,6 +38,12 @@ fn unreadable_keys_notice(library: Library) -> Text {
 
 pub fn App.stroke_count(self) -> Size { @replay.steps.size }
 
+// The position in `finished` of the phrase that the current stroke ended up in. For a correction or
+// a canceled stroke, it's the next phrase, or the size of `finished` if there's none.
+pub fn App.finished_index(self) -> Size {
+  @finished.value.partition_point(span => @replay.phrases[span.phrase].at < @at)
+}
+
 // Stops at the first or the last stroke.
 pub fn App.go_to(edit self, at: Int) {
   target = at.clamp(0, @stroke_count() - 1)

@@ -41,8 +41,7 @@ fn draw_so_far(edit frame: Frame, state: App) {
 fn draw_finished(edit frame: Frame, state: App) {
   page = state.finished.value
   if page.is_empty() { return }
-  reached = page.partition_point(span => state.replay.phrases[span.phrase].at < state.at)
-  focus = min(reached, page.size - 1)
+  focus = min(state.finished_index(), page.size - 1)
   start = anchor(frame, focus)
   end = min(focus + frame.columns * frame.rows + 1, page.size)
   draw(edit frame, state, page[start..end], focus - start)

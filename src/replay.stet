@@ -28,7 +28,12 @@ pub data Step { stroke: Stroke, effect: Effect, last: Size? }
 // The text that a phrase has on the page, with its space, and after any respelling by a suffix.
 pub data Span { phrase: Size, text: Text }
 
-pub type Replay { pub readonly steps: List<Step> = [], pub readonly phrases: List<Phrase> = [] }
+pub type Replay {
+  pub readonly steps: List<Step> = [],
+  pub readonly phrases: List<Phrase> = [],
+  // For each stroke that was canceled, the correction that did it.
+  pub readonly canceled_by: Map<Size, Size> = Map(),
+}
 
 pub fn Replay.new(library: Library, strokes: [Stroke]) -> Replay {
   var replay = Replay {}
@@ -42,6 +47,7 @@ fn Replay.press(edit self, library: Library, stroke: Stroke) {
 
 fn Replay.correct(edit self) {
   step = if @last_before(@steps.size) is some(id) {
+    @canceled_by[@phrases[id].at] = @steps.size
     Step { stroke: correction, effect: :canceled(id), last: @last_before(@phrases[id].at) }
   } else {
     Step { stroke: correction, effect: :nothing_to_cancel, last: none }
@@ -109,6 +115,12 @@ pub fn Replay.spans(self, last: Size?, count: Size) -> List<Span> {
 
   spans.reverse()
   spans
+}
+
+// The text that was taken off the page to make way for a phrase, as it stood then.
+pub fn Replay.withdrawn_by(self, id: Size) -> List<Span> {
+  last = @last_before(@phrases[id].at)
+  @spans(last, @phrase_count(last) - @phrases[id].depth)
 }
 
 // The whole page as it stood before stroke `at`.

@@ -1,6 +1,7 @@
 // How the panes are laid out, and what each key does.
 import extra/term_ui as ui
 import ./app { App }
+import ./detail_panes
 import ./entries_pane
 import ./page_pane
 import ./styles { one_line, run }
@@ -20,6 +21,7 @@ pub fn show(edit state: App) {
   })
 
   entries_pane.show(edit state)
+  detail_panes.show(state)
   shortcuts(edit state)
   if state.notice.is_empty() {
     ui.key_help()

@@ -36,6 +36,36 @@ test "Tab reaches the entries that don't fit" {
   expect not screen.press("").contains("8.json") and screen.press("\t" + end).contains("8.json")
 }
 
+test "a longer match shows the words that it withdrew, and they say where they went" {
+  var screen = Screen.new(sample_app())
+  text = screen.at_stroke(31)
+  expect shows(text, "out cat · a") and shows(text, "in catalog") and not shows(text, "rewritten")
+  expect shows(screen.at_stroke(29), "rewritten at stroke 31")
+  expect shows(screen.at_stroke(45), "canceled at stroke 46")
+}
+
+test "a correction shows what it took away and what came back" {
+  var screen = Screen.new(sample_app())
+  text = screen.at_stroke(89)
+  expect shows(text, "out catalog") and shows(text, "back cat · a")
+  expect shows(text, "as before stroke 88")
+
+  screen = Screen.new(App.new("a", library_of([basic]), strokes("KAER -D *")))
+  expect shows(screen.at_stroke(3), "ed is taken off")
+}
+
+test "a suffix shows its word and its spelling rule" {
+  var screen = Screen.new(sample_app())
+  text = screen.at_stroke(16)
+  expect shows(text, "carry + ed") and shows(text, "y becomes i")
+}
+
+test "a capital is shown until a word uses it" {
+  var screen = Screen.new(sample_app())
+  expect shows(screen.at_stroke(5), "a capital") and not shows(screen.at_stroke(6), "a capital")
+  expect shows(screen.at_stroke(58), "no space")
+}
+
 test "a wide screen shows the paper tape" {
   var screen = Screen.new(sample_app(), columns: 120)
   expect screen.press("").contains("    P  RA       B G S   practice")
