@@ -1,8 +1,11 @@
 // Where the stenographer is in her strokes, and what she can do there. It knows nothing about the
 // screen or the files.
 import ./dictionary { Library }
+import ./landmarks { Direction }
 import ./replay { Replay, Span }
 import ./stroke { Stroke }
+
+pub type Dialog = help | find | go_to
 
 // The state is copied for each key, so whatever is large is Frozen.
 pub type App {
@@ -14,6 +17,10 @@ pub type App {
   pub readonly at: Size = 0,
   pub selected_rival: Size = 0,
   pub shows_finished: Bool = false,
+  pub dialog: Dialog? = none,
+  // What's been typed in the dialog, and the text that was last searched for.
+  pub typed: Text = "",
+  query: Text = "",
   // A message that stays until the next key.
   pub notice: Text = "",
 }
@@ -49,4 +56,49 @@ pub fn App.go_to(edit self, at: Int) {
   target = at.clamp(0, @stroke_count() - 1)
   if target != @at { @selected_rival = 0 }
   @at = target
+}
+
+pub fn App.open(edit self, dialog: Dialog) {
+  @dialog = dialog
+  @typed.clear()
+}
+
+pub fn App.go_to_typed(edit self) {
+  if @typed.trim().replace(",", "").to_int() is some(number) and 1 <= number <= @stroke_count() {
+    @go_to(number - 1)
+  } else {
+    @notice = "The strokes are numbered from 1 to {@stroke_count().with_commas()}."
+  }
+}
+
+pub fn App.find_typed(edit self) {
+  @query = @typed.trim()
+  @go_to_occurrence(:forward)
+}
+
+pub fn App.go_to_occurrence(edit self, direction: Direction) {
+  if @query.is_empty() {
+    @notice = "Press / and type the text to find."
+    return
+  }
+
+  found = landmarks.occurrences(@replay.value, @finished.value, @query)
+  @jump(found, direction, "\"{@query}\"")
+}
+
+pub fn App.go_to_untranslated(edit self, direction: Direction) {
+  @jump(landmarks.untranslated(@replay.value, @finished.value), direction, "Untranslated")
+}
+
+pub fn App.go_to_rewrite(edit self, direction: Direction) {
+  @jump(landmarks.rewrites(@replay.value), direction, "Rewrites")
+}
+
+fn App.jump(edit self, strokes: [Size], direction: Direction, what: Str) {
+  if landmarks.next(strokes, @at, direction) is some(index) {
+    @go_to(strokes[index])
+    @notice = "{what}: {(index + 1).with_commas()} of {strokes.size.with_commas()}"
+  } else {
+    @notice = "{what}: none found"
+  }
 }

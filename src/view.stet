@@ -2,6 +2,7 @@
 import extra/term_ui as ui
 import ./app { App }
 import ./detail_panes
+import ./dialogs
 import ./entries_pane
 import ./page_pane
 import ./styles { one_line, run }
@@ -23,6 +24,7 @@ pub fn show(edit state: App) {
   entries_pane.show(edit state)
   detail_panes.show(state)
   shortcuts(edit state)
+  dialogs.show(edit state)
   if state.notice.is_empty() {
     ui.key_help()
   } else {
@@ -42,5 +44,14 @@ fn shortcuts(edit state: App) {
     state.shows_finished = not state.shows_finished
   }
 
+  if ui.is_pressed(:char('/'), help: "find") { state.open(:find) }
+  if ui.is_pressed(:char('n')) { state.go_to_occurrence(:forward) }
+  if ui.is_pressed(:char('N')) { state.go_to_occurrence(:backward) }
+  if ui.is_pressed(:char('u')) { state.go_to_untranslated(:forward) }
+  if ui.is_pressed(:char('U')) { state.go_to_untranslated(:backward) }
+  if ui.is_pressed(:char('r')) { state.go_to_rewrite(:forward) }
+  if ui.is_pressed(:char('R')) { state.go_to_rewrite(:backward) }
+  if ui.is_pressed(:char('g')) { state.open(:go_to) }
+  if ui.is_pressed(:char('?'), help: "keys") { state.open(:help) }
   if ui.is_pressed(:char('q'), help: "quit") { ui.quit() }
 }

@@ -1,5 +1,5 @@
 import ./helpers { basic, library_of, strokes }
-import ./screens { Screen, down, end, left, right, sample_app, shows }
+import ./screens { Screen, down, end, escape, left, right, sample_app, shows }
 import ./worlds { World }
 
 test "the arrows step through the strokes, and stop at each end" {
@@ -64,6 +64,34 @@ test "a capital is shown until a word uses it" {
   var screen = Screen.new(sample_app())
   expect shows(screen.at_stroke(5), "a capital") and not shows(screen.at_stroke(6), "a capital")
   expect shows(screen.at_stroke(58), "no space")
+}
+
+test "a search goes to the stroke that wrote the text" {
+  var screen = Screen.new(sample_app())
+  expect screen.press("n").contains("Press / and type")
+  text = screen.press("/mark\r")
+  expect text.contains("stroke 52 of") and text.contains(`"mark": 1 of 2`)
+  expect screen.press("n").contains("stroke 78 of") and screen.press("N").contains("stroke 52 of")
+  expect screen.press("/quail\r").contains("none found") and screen.state.at == 51
+}
+
+test "u and r go to untranslated strokes and to rewrites" {
+  var screen = Screen.new(sample_app())
+  expect screen.press("u").contains("stroke 18 of") and screen.press("r").contains("stroke 31 of")
+  expect screen.press("RR").contains("stroke 3 of") and screen.press("U").contains("stroke 67 of")
+}
+
+test "g goes to a stroke that exists" {
+  var screen = Screen.new(sample_app())
+  expect screen.press("g93\r").contains("stroke 93 of")
+  expect screen.press("g{each("0", "94", "x", "")}\r").contains("numbered from 1 to 93")
+  expect screen.press("g5" + escape).contains("stroke 93 of")
+}
+
+test "? lists the keys" {
+  var screen = Screen.new(sample_app())
+  expect screen.press("?").contains("untranslated stroke")
+  expect not screen.press(escape).contains("untranslated stroke")
 }
 
 test "a wide screen shows the paper tape" {
