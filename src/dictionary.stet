@@ -31,7 +31,7 @@ fn read_members(source: [u8]) -> List<(Text, Text)> {
   document.root().entries().map(member => (Text(member.name), member.value.text()))
 }
 
-fn Dictionary.define(edit self, take outline: Outline, take translation: Text) {
+pub fn Dictionary.define(edit self, take outline: Outline, take translation: Text) {
   @max_strokes = max(@max_strokes, outline.size)
   @entries[outline] = translation
 }

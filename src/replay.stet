@@ -88,6 +88,8 @@ fn Replay.longest_match(self, library: Library, stroke: Stroke) -> Match {
   best
 }
 
+pub fn Replay.strokes(self) -> List<Stroke> { @steps.map(step => step.stroke) }
+
 // The phrase that ended the page before stroke `at`. Pass the number of strokes for the final one.
 pub fn Replay.last_before(self, at: Size) -> Size? {
   if at == 0 { none } else { @steps[at - 1].last }

@@ -1,0 +1,78 @@
+import ./helpers { basic, library_of, outline, strokes }
+import ./replay { text_of }
+import ./worlds { Definition, World }
+
+// Each passage that an entry for the last dictionary would change, as it is and as it would be.
+fn changes(sources: [Str], pressed: Str, notation: Str, translation: Str) -> List<(Text, Text)> {
+  library = library_of(sources)
+  current = Replay.new(library, strokes(pressed))
+  trial = Trial.run(Proposal.parse(sources.size - 1, notation, translation), library, current)
+  before = current.finished_page()
+  trial.passages.map(
+    passage => (
+      text_of(before[passage.start.before..passage.end.before]),
+      text_of(trial.finished.value[passage.start.after..passage.end.after]),
+    )
+  )
+}
+
+test "every use of the outline is listed" {
+  expect changes([basic], "KAT A HROG -T KAT A HROG", "KAT/A/HROG", "cat a log")
+    == [("Catalog", "Cat a log"), (" catalog", " cat a log")]
+}
+
+test "a passage takes in the capitals and the suffixes that the entry affects" {
+  expect changes([basic], "A TP-PL KAT -T", "TP-PL", `{,}`) == [(". Cat", ", cat")]
+  expect changes([basic], "A TPHRE -D -T", "TPHRE", "flurry") == [(" TPHREed", " flurried")]
+}
+
+test "a match that the entry would break up is listed" {
+  expect changes([basic], "A -T KAT A HROG", "-T/KAT", "thicket")
+    == [(" the catalog", " thicket a log")]
+}
+
+test "an entry that changes no finished text lists nothing" {
+  expect changes([`"KAT": "Kat"`, basic], "A KAT", "KAT", "kitten").is_empty()
+  expect changes([basic], "A KAT * -T", "KAT", "kitten").is_empty()
+  expect changes([basic], "A KAT", "A/KAT", "a cat").is_empty()
+  expect changes([basic], "A KAER -D", "KAER", "carri").is_empty()
+}
+
+test "a long run of changes is listed in readable pieces" {
+  expect changes([basic], "KAT ".repeat(30), "KAT", "dog").size == 3
+}
+
+test "what's typed is tidied or refused" {
+  expect Proposal.parse(0, " kat a/hrog ", ` one\ntwo `)
+    == Proposal { dictionary: 0, outline: outline("KAT/A/HROG"), translation: "one\ntwo" }
+  expect Proposal.parse(0, each("", "cat", "KAT//A"), "x") fails :not_steno
+  expect Proposal.parse(0, "KAT/*", "x") fails :has_correction
+  expect Proposal.parse(0, "KAT", " ") fails :no_translation
+}
+
+test "making just the listed changes gives the text that the new entry gives" (
+  world: World,
+  added: Definition,
+) {
+  current = Replay.new(world.library(), world.strokes())
+  proposal = Proposal {
+    dictionary: if added.is_personal { 0 } else { 1 },
+    outline: outline(added.notation()),
+    translation: added.meaning.translation,
+  }
+
+  trial = Trial.run(proposal, world.library(), current)
+
+  before = current.finished_page()
+  var patched = "", done = 0
+  for passage in trial.passages {
+    new_text = text_of(trial.finished.value[passage.start.after..passage.end.after])
+    expect new_text != text_of(before[passage.start.before..passage.end.before])
+    patched.add(text_of(before[done..passage.start.before]) + new_text)
+    done = passage.end.before
+  }
+
+  later = World { ..world, definitions: world.definitions + [added] }
+  expect patched + text_of(before[done..])
+    == text_of(Replay.new(later.library(), later.strokes()).finished_page())
+}
