@@ -3,9 +3,13 @@
 import ./dictionary { Library }
 import ./landmarks { Direction }
 import ./replay { Replay, Span }
-import ./stroke { Stroke }
+import ./stroke { Stroke, outline_notation }
+import ./trial { Proposal, Trial }
 
-pub type Dialog = help | find | go_to
+pub type Dialog = help | find | go_to | entry
+
+// A new entry, as it's being typed.
+pub data Form { outline: Text = "", translation: Text = "", dictionary: Size = 0 }
 
 // The state is copied for each key, so whatever is large is Frozen.
 pub type App {
@@ -21,6 +25,9 @@ pub type App {
   // What's been typed in the dialog, and the text that was last searched for.
   pub typed: Text = "",
   query: Text = "",
+  pub form: Form = Form {},
+  // The entry that's being previewed.
+  pub readonly trial: Frozen<Trial>? = none,
   // A message that stays until the next key.
   pub notice: Text = "",
 }
@@ -102,3 +109,25 @@ fn App.jump(edit self, strokes: [Size], direction: Direction, what: Str) {
     @notice = "{what}: none found"
   }
 }
+
+// Starts with the strokes that wrote the current phrase.
+pub fn App.open_form(edit self) {
+  outline = match @replay.steps[@at].effect {
+    :wrote(id) => outline_notation(@replay.phrases[id].outline)
+    :canceled(_) | :nothing_to_cancel => ""
+  }
+
+  @form = Form { outline, dictionary: @form.dictionary }
+  @dialog = :entry
+}
+
+pub fn App.try_entry(edit self) {
+  proposal = Proposal.parse(@form.dictionary, @form.outline, @form.translation) catch refusal {
+    @notice = refusal.message
+    return
+  }
+
+  @trial = Frozen.of(Trial.run(proposal, @library, @replay.value))
+}
+
+pub fn App.close_trial(edit self) { @trial = none }

@@ -13,6 +13,7 @@ const keys: List<(Text, Text)> = [
   ("n N", "the next or the previous place that has that text"),
   ("u U", "the next or the previous untranslated stroke"),
   ("r R", "the next or the previous rewrite or correction"),
+  ("a", "try a new entry, and see what it would change"),
   ("Tab", "scroll the competing entries, or the strokes again"),
   ("q", "quit"),
 ]
@@ -22,6 +23,7 @@ pub fn show(edit state: App) {
   match dialog {
     :help => help(edit state)
     :find => if ask(edit state, "Find in the finished transcript") { state.find_typed() }
+    :entry => entry_form(edit state)
     :go_to => if ask(edit state, "Go to stroke number") { state.go_to_typed() }
   }
 }
@@ -49,4 +51,47 @@ fn ask(edit state: App, title: Str) -> Bool {
   })
 
   is_answered
+}
+
+fn entry_form(edit state: App) {
+  ui.dialog("entry", "Try an entry", width: :fixed(68), () => {
+    var is_submitted = false
+    field("Outline", () => if ui.text_input("outline", edit state.form.outline) {
+      is_submitted = true
+    })
+
+    field("Translation", () => {
+      if ui.text_input("translation", edit state.form.translation) { is_submitted = true }
+    })
+
+    field("Dictionary", () => dictionary_choice(edit state))
+    ui.autofocus("translation")
+
+    if state.notice.is_empty() {
+      ui.label("Tab next field   Enter preview   Esc cancel", style: styles.muted)
+    } else {
+      ui.text(state.notice, style: styles.warning)
+    }
+
+    if is_submitted or ui.is_pressed(:enter) { state.try_entry() }
+    if ui.is_pressed(:escape) { state.dialog = none }
+  })
+}
+
+fn field(label: Str, control: fn()) {
+  ui.row(height: :fit, () => {
+    ui.label(label, style: styles.strong, width: :fixed(13))
+    control()
+  })
+}
+
+fn dictionary_choice(edit state: App) {
+  count = state.library.dictionaries.size
+  state.form.dictionary = ui.list(
+    "dictionary",
+    count,
+    state.form.dictionary,
+    height: :fixed(min(count, 5)),
+    rank => { ui.label(state.library.title(rank)) },
+  )
 }

@@ -13,7 +13,7 @@ const columns = [
 ]
 
 pub fn show(edit state: App) {
-  ui.panel("Competing entries", height: :percent(28), padding: (1, 0), () => {
+  ui.panel("Competing entries", height: :percent(25), padding: (1, 0), () => {
     :wrote(id) = state.replay.steps[state.at].effect
       else return ui.label("A correction isn't looked up.", style: styles.muted)
 

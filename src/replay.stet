@@ -119,6 +119,13 @@ pub fn Replay.spans(self, last: Size?, count: Size) -> List<Span> {
   spans
 }
 
+// The position of a phrase's first stroke. Corrections may lie between that and its last.
+pub fn Replay.first_stroke_of(self, id: Size) -> Size {
+  var first = id
+  while @withdrawn_by(first).first() is some(span) { first = span.phrase }
+  @phrases[first].at
+}
+
 // The text that was taken off the page to make way for a phrase, as it stood then.
 pub fn Replay.withdrawn_by(self, id: Size) -> List<Span> {
   last = @last_before(@phrases[id].at)

@@ -7,6 +7,7 @@ import ./entries_pane
 import ./page_pane
 import ./styles { one_line, run }
 import ./tape_pane
+import ./trial_screen
 
 // This runs several times for each key, so the state changes only inside a handler.
 pub fn show(edit state: App) {
@@ -15,6 +16,15 @@ pub fn show(edit state: App) {
     false
   })
 
+  if copy state.trial is some(trial) {
+    trial_screen.show(edit state, trial.value)
+    status_line(state)
+  } else {
+    replay_screen(edit state)
+  }
+}
+
+fn replay_screen(edit state: App) {
   heading(state)
   ui.row(height: :fill, () => {
     tape_pane.show(edit state)
@@ -24,12 +34,15 @@ pub fn show(edit state: App) {
   entries_pane.show(edit state)
   detail_panes.show(state)
   shortcuts(edit state)
+
+  // A dialog shows the notice itself.
+  if state.dialog is none { status_line(state) } else { ui.key_help() }
   dialogs.show(edit state)
-  if state.notice.is_empty() {
-    ui.key_help()
-  } else {
-    ui.label(one_line(state.notice), style: styles.warning)
-  }
+}
+
+fn status_line(state: App) {
+  if state.notice.is_empty() { return ui.key_help() }
+  ui.text(one_line(state.notice), style: styles.warning)
 }
 
 fn heading(state: App) {
@@ -52,6 +65,7 @@ fn shortcuts(edit state: App) {
   if ui.is_pressed(:char('r')) { state.go_to_rewrite(:forward) }
   if ui.is_pressed(:char('R')) { state.go_to_rewrite(:backward) }
   if ui.is_pressed(:char('g')) { state.open(:go_to) }
+  if ui.is_pressed(:char('a'), help: "try an entry") { state.open_form() }
   if ui.is_pressed(:char('?'), help: "keys") { state.open(:help) }
   if ui.is_pressed(:char('q'), help: "quit") { ui.quit() }
 }

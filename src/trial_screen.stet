@@ -1,0 +1,98 @@
+// The passages that a new entry would change, each as it is and as it would be.
+import extra/term_ui as ui
+import extra/tui { Style }
+import ./app { App }
+import ./passages { Passage }
+import ./replay { Span, text_of }
+import ./stroke { outline_notation }
+import ./styles { one_line, run }
+import ./trial { Trial }
+
+// How many phrases are shown on each side of a change.
+const context_phrases = 6
+
+pub fn show(edit state: App, trial: Trial) {
+  summary(state, trial)
+  ui.panel(count_title(state, trial), height: :fill, padding: (1, 0), () => {
+    ui.scroll_list("passages", trial.passages.size, index => {
+      passage(state, trial, trial.passages[index])
+    })
+  })
+
+  if ui.is_pressed(:escape, help: "edit the entry") { state.close_trial() }
+}
+
+fn summary(state: App, trial: Trial) {
+  proposal = trial.proposal
+  ui.styled_text([
+    run("Trying {outline_notation(proposal.outline)} → ", styles.strong),
+    run(one_line(proposal.translation), styles.added),
+    run(" in {state.library.title(proposal.dictionary)}. It isn't saved yet."),
+  ])
+
+  for entry in state.library.entries_for(proposal.outline) {
+    other = "\"{one_line(entry.translation)}\" in {state.library.title(entry.dictionary)}"
+    if entry.dictionary < proposal.dictionary {
+      ui.text("It would never be used, since {other} comes first.", style: styles.warning)
+    } else if entry.dictionary == proposal.dictionary {
+      ui.text("It would replace {other}.", style: styles.warning)
+    } else {
+      ui.text("It would outrank {other}.", style: styles.muted)
+    }
+  }
+}
+
+fn count_title(state: App, trial: Trial) -> Text {
+  has_this = trial.passages.any(changed => holds_current_stroke(state, changed))
+  others = trial.passages.size - if has_this { 1 } else { 0 }
+  match (has_this, others) {
+    (false, 0) => "No passage would change"
+    (true, 0) => "Only this passage would change"
+    (true, _) => "This passage and {others.with_noun("other", "others")} would change"
+    (false, _) => "{others.with_noun("passage", "passages")} would change, but not this one"
+  }
+}
+
+fn holds_current_stroke(state: App, changed: Passage) -> Bool {
+  changed.start.before <= state.finished_index() < changed.end.before
+}
+
+fn passage(state: App, trial: Trial, changed: Passage) {
+  page = state.finished.value
+  first = state.replay.first_stroke_of(page[changed.start.before].phrase) + 1
+  last = state.replay.phrases[page[changed.end.before - 1].phrase].at + 1
+  place = if first == last { "Stroke {first}" } else { "Strokes {first} to {last}" }
+  ui.label(
+    place + if holds_current_stroke(state, changed) { " (this passage)" } else { "" },
+    style: styles.strong,
+  )
+  excerpt("now", page, changed.start.before, changed.end.before, styles.warning)
+  excerpt("new", trial.finished.value, changed.start.after, changed.end.after, styles.added)
+  ui.label("")
+}
+
+fn excerpt(label: Str, page: [Span], start: Size, end: Size, style: Style) {
+  ui.row(gap: 1, () => {
+    ui.label("  {label}", style: styles.muted)
+    ui.styled_text(
+      [
+        run(one_line(words_before(page, start)).trim_start()),
+        run(one_line(text_of(page[start..end])), style),
+        run(one_line(words_after(page, end))),
+      ],
+      width: :fill,
+    )
+  })
+}
+
+// A phrase may be only part of a word, so these leave out a word that they'd otherwise cut.
+fn words_before(page: [Span], start: Size) -> Text {
+  text = text_of(page[..start].last_items(context_phrases))
+  if start > context_phrases and text.find(' ') is some(space) { text[space..] } else { text }
+}
+
+fn words_after(page: [Span], end: Size) -> Text {
+  text = text_of(page[end..].first_items(context_phrases))
+  is_cut = page.size - end > context_phrases
+  if is_cut and text.find_last(' ') is some(space) { text[..space] } else { text }
+}

@@ -1,0 +1,43 @@
+import ./helpers { basic, library_of, strokes }
+import ./screens { Screen, down, end, escape, sample_app, shows }
+
+const clear_field = "\x15"
+const back_tab = "\x1b[Z"
+
+test "the preview shows this passage and the other one that would change" {
+  var screen = Screen.new(sample_app())
+  text = screen.press("g31\racat a log\r")
+  expect shows(text, "Trying KAT/A/HROG → cat a log in 1 personal.json")
+  expect shows(text, `It would outrank "catalog" in 2 main.json`)
+  expect shows(text, "This passage and 1 other would change")
+  expect shows(text, "Strokes 29 to 31 (this passage)") and shows(text, "Strokes 70 to 72 │")
+  expect shows(text, "now Was the KRAEUT in the catalog?")
+    and shows(text, "new Was the KRAEUT in the cat a log?")
+}
+
+test "the outline can be changed, and a mistake in it is explained" {
+  var screen = Screen.new(sample_app())
+  expect screen.press("g31\ramy cat a log{back_tab}{clear_field}my\r").contains("in steno order")
+  expect shows(screen.press("{clear_field}pheu/kat/a/hrog\r"), "Only this passage would change")
+}
+
+test "the preview warns of an entry that would be replaced or never used" {
+  var screen = Screen.new(sample_app())
+  text = screen.press("g52\ramarque\t{down}\r")
+  expect shows(text, `never be used, since "Mark" in 1 personal.json comes first`)
+  expect shows(text, `replace "mark" in 2 main.json`) and shows(text, "No passage would change")
+}
+
+test "leaving a trial keeps what was typed, and changes nothing" {
+  var screen = Screen.new(sample_app())
+  before = screen.at_stroke(18)
+  _ = screen.press("acrate\r")
+  expect screen.press(escape).contains("crate")
+  expect screen.press(escape) == before
+}
+
+test "the last of many passages can be scrolled to" {
+  var screen = Screen.new(App.new("a", library_of([basic]), strokes("KAT -T ".repeat(200))))
+  expect screen.press("adog\r").contains("and 199 others")
+  expect screen.press(end).contains("Stroke 399")
+}
