@@ -4,7 +4,7 @@ import ./dictionary { Library }
 import ./landmarks { Direction }
 import ./replay { Replay, Span }
 import ./stroke { Stroke, outline_notation }
-import ./trial { Proposal, Trial }
+import ./trial { Proposal, SaveResult, Trial }
 
 pub type Dialog = help | find | go_to | entry
 
@@ -131,3 +131,23 @@ pub fn App.try_entry(edit self) {
 }
 
 pub fn App.close_trial(edit self) { @trial = none }
+
+// `save` is given the dictionaries that the trial started from.
+pub fn App.save_trial(edit self, save: fn(Library, Trial) -> SaveResult) {
+  trial = copy @trial else return
+  match save(@library, trial.value) {
+    :saved => {
+      (@library, @replay, @finished) = (trial.library, trial.replay, trial.finished)
+      (@trial, @dialog) = (none, none)
+      place = @library.title(trial.proposal.dictionary)
+      @notice = "Saved {outline_notation(trial.proposal.outline)} in {place}."
+    }
+    :out_of_date(library) => {
+      @replay = Frozen.of(Replay.new(library, @replay.strokes()))
+      @finished = Frozen.of(@replay.finished_page())
+      (@library, @trial) = (library, none)
+      @notice = "Not saved: a dictionary has changed on disk. It's been read again, so press Enter for a new preview."
+    }
+    :failed(reason) => @notice = "Couldn't save: {reason}"
+  }
+}

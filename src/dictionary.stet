@@ -45,6 +45,12 @@ pub data Library { dictionaries: List<Frozen<Dictionary>> }
 // Has the rank in it, since files in different folders can have the same name.
 pub fn Library.title(self, rank: Size) -> Text { "{rank + 1} {@dictionaries[rank].name}" }
 
+pub fn Library.has_same_entries(self, other: Library) -> Bool {
+  @dictionaries.size == other.dictionaries.size and every rank in 0..@dictionaries.size {
+    @dictionaries[rank].entries == other.dictionaries[rank].entries
+  }
+}
+
 pub fn Library.max_strokes(self) -> Size {
   var most: Size = 0
   for dictionary in @dictionaries { most = max(most, dictionary.max_strokes) }

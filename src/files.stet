@@ -1,7 +1,12 @@
-// Reads the stenographer's files.
+// Reads the stenographer's files, and saves her new entries.
 import io
 import ./dictionary { Dictionary, Library }
+import ./entry_edit
 import ./stroke { NotAStroke, Stroke, parse_strokes }
+import ./trial { SaveResult, Trial }
+
+// How long a save waits for another copy of the program to finish its own.
+const save_wait = 5s
 
 // Says which file was at fault and why, in words for the user.
 pub data FileProblem { message: Text }
@@ -31,16 +36,64 @@ pub fn read_strokes(path: Path) -> List<Stroke> {
 
 pub fn read_library(paths: [Path]) -> Library {
   var dictionaries = List<Frozen<Dictionary>>()
-  for path in paths {
-    source = io.read(path) catch e { fail FileProblem { message: e.unquoted() } }
+  for rank, path in paths {
+    source = read_once(path, paths[..rank]) catch io.Error(e) {
+      fail FileProblem { message: e.unquoted() }
+    }
+
     dictionaries.push(Frozen.of(parse_dictionary(path, source)))
   }
 
   Library { dictionaries }
 }
 
+// With one file at two priorities, a preview would put the entry at only one of them.
+fn read_once(path: Path, earlier: [Path]) -> List<u8> {
+  for other in earlier {
+    if io.is_same_file(path, other) {
+      fail FileProblem { message: "{path.display()}: it's named twice" }
+    }
+  }
+
+  io.read(path)
+}
+
 fn parse_dictionary(path: Path, source: [u8]) -> Dictionary {
   Dictionary.parse(file_name(path), source) catch e {
     fail FileProblem { message: "{path.display()}: it isn't a JSON dictionary: {e}" }
   }
+}
+
+// Saves the trial's entry, unless the files no longer hold the entries that it was previewed with,
+// which are those of `known`. Her steno software may well be adding to them meanwhile.
+pub fn save(paths: [Path], known: Library, trial: Trial) -> SaveResult {
+  on_disk = read_library(paths) catch problem { return :failed(problem.message) }
+  if not on_disk.has_same_entries(known) { return :out_of_date(on_disk) }
+
+  path = paths[trial.proposal.dictionary]
+  io.update(path, wait: save_wait, f: source => edited(path, source, known, trial)) catch e {
+    return :failed(match e {
+      io.Error(problem) => problem.unquoted()
+      FileProblem(problem) => problem.message
+    })
+  }
+
+  :saved
+}
+
+fn edited(path: Path, contents: [u8]?, known: Library, trial: Trial) -> List<u8> {
+  proposal = trial.proposal
+  source = contents else fail FileProblem { message: "{path.display()}: it was just removed" }
+  if parse_dictionary(path, source).entries != known.dictionaries[proposal.dictionary].entries {
+    fail FileProblem { message: "{path.display()}: it was just changed" }
+  }
+
+  // A dictionary is years of work, so it's read back before it replaces the old one.
+  new_source = entry_edit.with_entry(source, proposal.outline, proposal.translation)
+  if parse_dictionary(path, new_source).entries
+      != trial.library.dictionaries[proposal.dictionary].entries {
+    panic("the edited dictionary isn't the one that was previewed")
+  }
+
+  new_source
 }

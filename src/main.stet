@@ -23,10 +23,10 @@ Options is cli.Cli { strokes as "STROKES", dictionaries as "-d --dictionary" }
 const time_to_stop = 5s
 
 // Takes over the terminal, runs the view until it ends, and then puts the terminal back.
-fn run_on_screen(edit state: App) -> ui.Ending {
+fn run_on_screen(edit state: App, dictionary_paths: [Path]) -> ui.Ending {
   (ending, received) = terminal.full_screen(time_to_stop, screen => with ScreenIo = screen.io() {
     ui.run(edit state, (edit draft, edit provider) => with ui.View = edit provider {
-      view.show(edit draft)
+      view.show(edit draft, (known, trial) => files.save(dictionary_paths, known, trial))
     })
   })
 
@@ -47,7 +47,7 @@ fn main() -> u8 {
     return io.report(1, "steno: {system.unquoted_line(problem.message)}")
   }
 
-  ending = run_on_screen(edit state) catch e {
+  ending = run_on_screen(edit state, dictionary_paths) catch e {
     return io.report(1, "steno: can't use the terminal: {e}")
   }
 

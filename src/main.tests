@@ -14,7 +14,7 @@ fn disk() -> FakeDisk {
 const arguments: List<Text> = ["day.strokes", "-d", "user.json", "-d", "main.json"]
 
 with Env = FakeEnv { vars: Map(), arguments },
-  Fs, Disk = disk(),
+  Fs, Disk, FileInfo, FileControl = disk(),
   Log = FakeLog.new(),
   Signals = FakeSignals.new(),
   Stdin = FakeStdin { input: [], stays_open: true },
@@ -75,4 +75,9 @@ test "a missing dictionary is refused by name" {
 test "a dictionary has to be named" {
   Env.arguments = ["day.strokes"]
   expect main() == 2
+}
+
+test "a dictionary can't be named twice" {
+  Env.arguments = ["day.strokes", "-d", "user.json", "-d", "./user.json"]
+  expect is_refused("it's named twice")
 }

@@ -1,4 +1,4 @@
-// Drives the view on the sample files, with no terminal.
+// Drives the view on the sample files, with no terminal. Every save succeeds, and writes nothing.
 import extra/term_ui as ui
 import extra/tui { Frame }
 import ./app { App }
@@ -33,7 +33,9 @@ pub fn Screen.new(take state: App, columns: Int = 80, rows: Int = 24) -> Screen 
 
 pub fn Screen.render(edit self) -> Frame {
   edit state = @state
-  @session.render((edit provider) => with ui.View = edit provider { view.show(edit state) })
+  @session.render((edit provider) => with ui.View = edit provider {
+    view.show(edit state, (_, _) => :saved)
+  })
 }
 
 // Returns the text on the screen afterward.

@@ -41,3 +41,6 @@ pub fn Trial.run(take proposal: Proposal, take library: Library, current: Replay
   changed = passages.changed(current.finished_page(), finished.value)
   Trial { proposal, library, replay, finished, passages: changed }
 }
+
+// `out_of_date` has the dictionaries as they are now, if they changed since the trial was run.
+pub type SaveResult = saved | out_of_date(Library) | failed(Text)

@@ -11,15 +11,13 @@ import ./trial { Trial }
 // How many phrases are shown on each side of a change.
 const context_phrases = 6
 
-pub fn show(edit state: App, trial: Trial) {
+pub fn show(state: App, trial: Trial) {
   summary(state, trial)
   ui.panel(count_title(state, trial), height: :fill, padding: (1, 0), () => {
     ui.scroll_list("passages", trial.passages.size, index => {
       passage(state, trial, trial.passages[index])
     })
   })
-
-  if ui.is_pressed(:escape, help: "edit the entry") { state.close_trial() }
 }
 
 fn summary(state: App, trial: Trial) {

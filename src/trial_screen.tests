@@ -41,3 +41,10 @@ test "the last of many passages can be scrolled to" {
   expect screen.press("adog\r").contains("and 199 others")
   expect screen.press(end).contains("Stroke 399")
 }
+
+test "a saved entry is used at once, and the replay stays at its stroke" {
+  var screen = Screen.new(sample_app())
+  text = screen.press("uacrate\rs")
+  expect text.contains("Saved KRAEUT in 1 personal.json.") and text.contains("stroke 18 of")
+  expect text.contains("I carried the crate") and screen.press("u").contains("none found")
+}

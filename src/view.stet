@@ -3,21 +3,25 @@ import extra/term_ui as ui
 import ./app { App }
 import ./detail_panes
 import ./dialogs
+import ./dictionary { Library }
 import ./entries_pane
 import ./page_pane
 import ./styles { one_line, run }
 import ./tape_pane
+import ./trial { SaveResult, Trial }
 import ./trial_screen
 
 // This runs several times for each key, so the state changes only inside a handler.
-pub fn show(edit state: App) {
+pub fn show(edit state: App, save: fn(Library, Trial) -> SaveResult) {
   ui.intercept_keys(_ => {
     state.notice.clear()
     false
   })
 
   if copy state.trial is some(trial) {
-    trial_screen.show(edit state, trial.value)
+    trial_screen.show(state, trial.value)
+    if ui.is_pressed(:char('s'), help: "save the entry") { state.save_trial(save) }
+    if ui.is_pressed(:escape, help: "edit it") { state.close_trial() }
     status_line(state)
   } else {
     replay_screen(edit state)

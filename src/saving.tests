@@ -1,0 +1,112 @@
+// Saves entries through the real main, on a simulated machine.
+import extra/tui
+import server/scenarios {
+  HostProcess, becomes_true, power_loss, read_file, remove_file, set_disk_fault, start_command,
+  wait, write_file,
+}
+import ./main
+
+const original = `{"KAT": "cat"}`
+const with_log = `{"KAT": "cat","HROG": "log"}`
+
+fn with_files(scene: fn()) {
+  files = [("day.strokes", "KAT HROG A"), ("user.json", original), ("main.json", `{}`)]
+  scenarios.run(main.main, autostart: false, files: files.map(x => (x.0, x.1.bytes)), scene)
+}
+
+fn screen(program: HostProcess) -> Text {
+  var pane = tui.Pane.new(80, 24, 0)
+  _ = pane.push(program.terminal_output().bytes)
+  pane.frame(0).text()
+}
+
+// Types the keys, and waits for the screen to show the text.
+fn press(program: HostProcess, keys: Str, expected: Str) {
+  program.type_text(keys)
+  expect becomes_true(10s, () => screen(program).contains(expected))
+}
+
+// Starts the program, and previews an entry for the stroke with this number.
+fn previewing(number: Int, translation: Str) -> HostProcess {
+  program = start_command("day.strokes -d user.json -d main.json", has_terminal: true)
+  press(program, "", "stroke 1 of 3")
+  press(program, "g{number}\ra{translation}\r", "Only this passage")
+  program
+}
+
+test "nothing is written until s, and then only the entry" with scenarios {
+  with_files(() => {
+    program = previewing(2, "log")
+    expect read_file("user.json") == original
+    press(program, "s", "Saved HROG")
+    press(program, " aa\rs", "Saved A")
+    power_loss()
+    expect read_file("user.json") == `{"KAT": "cat","HROG": "log","A": "a"}`
+    expect read_file("main.json") == `{}`
+  })
+}
+
+test "a change to any dictionary since the preview needs a new preview" with scenarios {
+  with_files(() => {
+    program = previewing(2, "log")
+    write_file("main.json", `{"HROG/A": "loggia"}`)
+    press(program, "s", "has changed on disk")
+    expect read_file("user.json") == original
+    press(program, "\r", "No passage would change")
+    press(program, "st", "Cat loggia")
+    expect read_file("user.json") == with_log
+  })
+}
+
+test "a dictionary that was damaged or removed meanwhile is left that way" with scenarios {
+  damaged = each(`{"KAT": `, none)
+  with_files(() => {
+    program = previewing(2, "log")
+    if damaged is some(text) { write_file("user.json", text) } else { remove_file("user.json") }
+    press(program, "s", "Couldn't save: user.json")
+    expect read_file("user.json") == damaged
+  })
+}
+
+test "a save that meets a full disk can be tried again" with scenarios {
+  with_files(() => {
+    program = previewing(2, "log")
+    set_disk_fault(:full)
+    press(program, "s", "Couldn't save")
+    expect read_file("user.json") == original
+    set_disk_fault(:ok)
+    press(program, "s", "Saved HROG")
+    expect read_file("user.json") == with_log
+  })
+}
+
+test "a power cut during a save leaves the old dictionary or the new one" with scenarios {
+  delay = each(0..20)
+  with_files(() => {
+    program = previewing(2, "log")
+    set_disk_fault(:slow(10ms), optional: delay == 0)
+    program.type_text("s")
+    wait(10ms * delay)
+    was_confirmed = screen(program).contains("Saved")
+    power_loss()
+    expect read_file("user.json") == with_log
+      or (read_file("user.json") == original and not was_confirmed)
+  })
+}
+
+test "of two copies that save at once, one is refused and neither loses an entry" with scenarios {
+  delay = each(0..10)
+  with_files(() => {
+    first = previewing(2, "log")
+    second = previewing(3, "a")
+    set_disk_fault(:slow(10ms))
+    first.type_text("s")
+    wait(10ms * delay)
+    second.type_text("s")
+    wait(10s)
+    is_first_saved = screen(first).contains("Saved")
+    expect screen(second).contains("Saved") != is_first_saved
+    expect read_file("user.json")
+      == if is_first_saved { with_log } else { `{"KAT": "cat","A": "a"}` }
+  })
+}
