@@ -10,6 +10,7 @@ pub type Dictionary {
   // Keys that aren't steno. No stroke can match one, and a large dictionary often has a few.
   pub readonly unreadable_keys: List<Text> = [],
 }
+  claim every outline, _ in @entries { outline.size <= @max_strokes }
 
 // Reads a JSON object of outlines and translations. If it has an outline twice, in any spelling,
 // the later entry counts, as it does in Plover.
@@ -52,13 +53,26 @@ pub fn Library.has_same_entries(self, other: Library) -> Bool {
 }
 
 pub fn Library.max_strokes(self) -> Size {
+  claim every dictionary in @dictionaries { dictionary.max_strokes <= result }
+
   var most: Size = 0
   for dictionary in @dictionaries { most = max(most, dictionary.max_strokes) }
   most
 }
 
+pub spec fn Library.has(self, outline: [Stroke]) -> Bool {
+  any dictionary in @dictionaries { dictionary.entries.has(outline) }
+}
+
 // Returns the entry for exactly these strokes from the first dictionary that has one.
 pub fn Library.look_up(self, outline: [Stroke]) -> Entry? {
+  claim (result is not none) == @has(outline)
+  claim if result is some(entry) {
+    entry.dictionary < @dictionaries.size
+      and @dictionaries[entry.dictionary].entries.get(outline) == entry.translation
+      and every rank in 0..entry.dictionary { not @dictionaries[rank].entries.has(outline) }
+  }
+
   for rank, dictionary in @dictionaries {
     if dictionary.entries.get(outline) is some(translation) {
       return Entry { dictionary: rank, translation }

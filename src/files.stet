@@ -67,6 +67,9 @@ fn parse_dictionary(path: Path, source: [u8]) -> Dictionary {
 // Saves the trial's entry, unless the files no longer hold the entries that it was previewed with,
 // which are those of `known`. Her steno software may well be adding to them meanwhile.
 pub fn save(paths: [Path], known: Library, trial: Trial) -> SaveResult {
+  claim before io.update(_, _, _, _) { Library.has_same_entries returned true }
+  claim if result is :saved { io.update returned _ }
+
   on_disk = read_library(paths) catch problem { return :failed(problem.message) }
   if not on_disk.has_same_entries(known) { return :out_of_date(on_disk) }
 

@@ -12,7 +12,30 @@ pub data Mark { before: Size, after: Size }
 
 pub data Passage { start: Mark, end: Mark }
 
+spec fn wording(spans: [Span]) -> [u8] { spans.flat_map(span => span.text.bytes) }
+
+spec fn reads_same(before: [Span], after: [Span], start: Mark, end: Mark) -> Bool {
+  start.before <= end.before <= before.size
+    and start.after <= end.after <= after.size
+    and wording(before[start.before..end.before]) == wording(after[start.after..end.after])
+}
+
+// Where the first `count` passages end.
+spec fn end_of(passages: [Passage], count: Int) -> Mark {
+  if 0 < count <= passages.size { passages[count - 1].end } else { Mark { before: 0, after: 0 } }
+}
+
 pub fn changed(before: [Span], after: [Span]) -> List<Passage> {
+  // The pages read the same before the first passage, between any two, and after the last.
+  claim every index, passage in result {
+    reads_same(before, after, end_of(result, index), passage.start)
+  }
+
+  claim reads_same(before, after, end_of(result, result.size), Mark {
+    before: before.size,
+    after: after.size,
+  })
+
   var passages = List<Passage>(), start = Mark { before: 0, after: 0 }
   while start.before < before.size or start.after < after.size {
     end = stretch_end(before, after, start)

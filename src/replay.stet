@@ -34,8 +34,59 @@ pub type Replay {
   // For each stroke that was canceled, the correction that did it.
   pub readonly canceled_by: Map<Size, Size> = Map(),
 }
+  claim every id, phrase in @phrases {
+    phrase.at < @steps.size and if phrase.follows is some(earlier) { earlier < id }
+  }
+  claim every phrase in @phrases { is_sound_text(@phrases, phrase) }
+  claim every at in 0..@steps.size { is_sound_step(@steps, @phrases, at) }
+
+// How much of the end of a page a suffix may respell.
+spec fn word_size(phrases: [Phrase], last: Size?) -> Int {
+  if last is some(id) and id < phrases.size { phrases[id].output.pending.word.size } else { 0 }
+}
+
+spec fn is_sound_text(phrases: [Phrase], phrase: Phrase) -> Bool {
+  phrase.output.stays_within(word_size(phrases, phrase.follows))
+    and if phrase.entry is none { phrase.output.pending.word.is_empty() }
+}
+
+spec fn page_end(steps: [Step], count: Int) -> Size? {
+  if 0 < count <= steps.size { steps[count - 1].last } else { none }
+}
+
+// A correction cancels the stroke that wrote the end of the page, and the page then ends as it did
+// before that stroke. Any other stroke writes the new end of the page.
+spec fn is_sound_step(steps: [Step], phrases: [Phrase], at: Int) -> Bool {
+  step = steps.get(at) else return false
+  (step.stroke == correction) == (step.effect is not :wrote(_))
+    and (if step.last is some(id) { id < phrases.size and phrases[id].at <= at })
+    and match step.effect {
+      :wrote(id) => step.last == id and phrases[id].at == at
+      :canceled(id) => id < phrases.size
+        and page_end(steps, at) == id
+        and phrases[id].at < at
+        and step.last == page_end(steps, phrases[id].at)
+      :nothing_to_cancel => page_end(steps, at) is none and step.last is none
+    }
+}
+
+// The page after a correction, and all that's pending there, are as they were before the stroke
+// that wrote its last phrase.
+pub proof fn correction_restores_the_page(replay: Replay, at: Size, id: Size) {
+  require at < replay.steps.size, replay.steps[at].stroke == correction
+  require replay.last_before(at) == id
+
+  spec canceled = replay.phrases[id].at
+  claim replay.page_before(at + 1) == replay.page_before(canceled)
+  claim replay.pending_after(replay.last_before(at + 1))
+    == replay.pending_after(replay.last_before(canceled))
+}
 
 pub fn Replay.new(library: Library, strokes: [Stroke]) -> Replay {
+  claim result.steps.size == strokes.size
+  claim every at, step in result.steps { step.stroke == strokes[at] }
+  claim every phrase in result.phrases { phrase.entry == library.look_up(phrase.outline) }
+
   var replay = Replay {}
   for stroke in strokes { replay.press(library, stroke) }
   replay
@@ -57,6 +108,20 @@ fn Replay.correct(edit self) {
 }
 
 fn Replay.translate(edit self, library: Library, stroke: Stroke) {
+  require stroke != correction
+
+  // The page now ends with the longest match, in the words of its entry or else as raw steno.
+  spec best = old @longest_match(library, stroke)
+  claim @phrases.size == old @phrases.size + 1
+    and page_end(@steps, @steps.size) == old @phrases.size
+  claim @phrases.last() is some(new)
+    and (new.outline, new.entry, new.follows) == (best.outline, best.entry, best.follows)
+    and match new.entry {
+      some(used) =>
+        new.output == typing.type_translation(@pending_after(new.follows), used.translation)
+      none => new.output.text.ends_with(stroke.notation())
+    }
+
   Match { outline, entry, follows } = @longest_match(library, stroke)
   before = @pending_after(follows)
   output = if entry is some(found) {
@@ -71,18 +136,85 @@ fn Replay.translate(edit self, library: Library, stroke: Stroke) {
   @steps.push(Step { stroke, effect: :wrote(id), last: id })
 }
 
+// How the page that ends with `last` would end without its final `count` phrases.
+spec fn end_without(phrases: [Phrase], last: Size?, count: Int) -> Size? {
+  if count <= 0 { return last }
+  id = end_without(phrases, last, count - 1) else return none
+  if id < phrases.size { phrases[id].follows } else { none }
+}
+
+// The strokes of those final `count` phrases, and then `stroke`.
+spec fn run_of(phrases: [Phrase], last: Size?, count: Int, stroke: Stroke) -> [Stroke] {
+  if count <= 0 { return [stroke] }
+  shorter = run_of(phrases, last, count - 1, stroke)
+  id = end_without(phrases, last, count - 1) else return shorter
+  if id < phrases.size { phrases[id].outline + shorter } else { shorter }
+}
+
+proof fn runs_grow(phrases: [Phrase], last: Size?, few: Int, many: Int, stroke: Stroke) {
+  require 0 <= few <= many
+
+  spec short = run_of(phrases, last, few, stroke)
+  spec long = run_of(phrases, last, many, stroke)
+  claim long == short or long.size > short.size
+  claim if end_without(phrases, last, few) is none {
+    long == short and end_without(phrases, last, many) is none
+  }
+
+  if few < many { runs_grow(phrases, last, few, many - 1, stroke) }
+}
+
 data Match { outline: Outline, entry: Entry?, follows: Size? }
 
 // Tries the stroke alone, then with the last phrase's strokes before it, then with the last two
 // phrases' and so on.
 fn Replay.longest_match(self, library: Library, stroke: Stroke) -> Match {
+  spec top = page_end(@steps, @steps.size)
+  claim result.entry == library.look_up(result.outline)
+  claim if result.entry is none { result.outline == [stroke] and result.follows == top }
+  claim every count: Size {
+    run = run_of(@phrases, top, count, stroke)
+    if library.has(run) { result.entry is not none and run.size <= result.outline.size }
+  }
+
+  claim any count in 0..=@phrases.size {
+    result.outline == run_of(@phrases, top, count, stroke)
+      and result.follows == end_without(@phrases, top, count)
+  }
+
   max_strokes = library.max_strokes()
   var run: Outline = [stroke], follows = @last_before(@steps.size)
   var best = Match { outline: run, entry: library.look_up(run), follows }
+  spec var tried = 0
+  spec var matched = 0
   while follows is some(id) and run.size < max_strokes {
+    invariant 0 <= matched <= tried <= @phrases.size
+    invariant if follows is some(next) { next + tried < @phrases.size }
+    invariant run == run_of(@phrases, top, tried, stroke)
+    invariant follows == end_without(@phrases, top, tried)
+    invariant best.outline == run_of(@phrases, top, matched, stroke)
+    invariant best.follows == end_without(@phrases, top, matched)
+    invariant best.outline.size <= run.size
+    invariant every count in 0..=tried {
+      shorter = run_of(@phrases, top, count, stroke)
+      if library.has(shorter) { best.entry is not none and shorter.size <= best.outline.size }
+    }
+
+    spec tried += 1
     run = @phrases[id].outline + run
     follows = @phrases[id].follows
-    if library.look_up(run) is some(entry) { best = Match { outline: run, entry, follows } }
+    if library.look_up(run) is some(entry) {
+      best = Match { outline: run, entry, follows }
+      spec matched = tried
+    }
+  }
+
+  // No run that's left untried can be in a dictionary, unless it's the last one over again.
+  prove every count: Size {
+    longer = run_of(@phrases, top, count, stroke)
+    if count > tried { longer == run or longer.size > max_strokes }
+  } by {
+    if count > tried { runs_grow(@phrases, top, tried, count, stroke) }
   }
 
   best
@@ -106,8 +238,16 @@ pub fn Replay.phrase_count(self, last: Size?) -> Size {
 
 // Returns the final `count` phrases of the page that ends with `last`, in reading order.
 pub fn Replay.spans(self, last: Size?, count: Size) -> List<Span> {
+  // Nothing that comes later takes a letter from a stroke that has no translation.
+  claim every span in result {
+    span.phrase < @phrases.size
+      and if @phrases[span.phrase].entry is none { span.text == @phrases[span.phrase].output.text }
+  }
+
   var spans = List<Span>(), next = last, to_erase = 0
   while next is some(id) and spans.size < count {
+    invariant 0 <= to_erase <= word_size(@phrases, next)
+
     output = @phrases[id].output
     cut = min(to_erase, output.text.size)
     spans.push(Span { phrase: id, text: output.text[..output.text.size - cut] })
@@ -141,6 +281,8 @@ pub fn Replay.page_before(self, at: Size) -> List<Span> {
 pub fn Replay.finished_page(self) -> List<Span> { @page_before(@steps.size) }
 
 pub fn text_of(spans: [Span]) -> Text {
+  claim result.bytes == spans.flat_map(span => span.text.bytes)
+
   var text = ""
   for span in spans { text.add(span.text) }
   text

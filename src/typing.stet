@@ -25,13 +25,23 @@ pub data Attachment { word: Text, suffix: Text, result: Text, rule: Rule }
 // What a translation does: it takes `erased` bytes off the end of the text, and then adds `text`.
 pub data Output { erased: Size, text: Text, attachments: List<Attachment>, pending: Pending }
 
+// It erases only letters of the word before it, which has `word_size` bytes, and the word that it
+// leaves to be respelled doesn't begin any earlier than that one.
+pub spec fn Output.stays_within(self, word_size: Int) -> Bool {
+  @erased <= word_size and @pending.word.size <= word_size - @erased + @text.size
+}
+
 // A stroke with no translation is written as it is. It leaves no word for a suffix to respell.
 pub fn type_raw(before: Pending, notation: Str) -> Output {
+  claim result.text.ends_with(notation)
+
   text = if before.attaches { Text(notation) } else { " " + notation }
   Output { erased: 0, text, attachments: [], pending: Pending {} }
 }
 
 pub fn type_translation(before: Pending, translation: Str) -> Output {
+  claim result.stays_within(before.word.size)
+
   var output = Output { erased: 0, text: "", attachments: [], pending: before }
   for part in markup.parse(translation) { output.add(part) }
   output
