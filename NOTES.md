@@ -19,3 +19,27 @@ engine, since a replay is only useful if it makes the mistakes that her own soft
 4. The entry that's blamed for a word is the one that wrote it.
 5. Before I save an entry, I'm shown every passage that it would change.
 6. Saving writes the entry that I previewed, and never loses or alters another.
+
+## Other rules
+- Corrections in a row go further back, to the first stroke. One with nothing to cancel does
+  nothing. A dictionary's entry for a lone `*` is never used, and no other stroke is a correction.
+- A transcript begins with a capital.
+- An untranslated stroke uses up a pending capital, and prefixes and suffixes attach to it. A longer
+  match may take it in.
+- A command that README.md doesn't list, such as `{#Return}`, `{*-|}` or `=undo`, is written into
+  the transcript as it stands. `\{` and `\}` are plain braces.
+- Suffixes follow English spelling rules, with no word list. A word of several syllables doubles its
+  last consonant only if it has one of some common endings, such as "begin" or "refer". Where that's
+  wrong, an entry for the whole word mends it. A word that ends in a capital is never respelled.
+- If a dictionary has an outline twice, in any spelling, the later entry counts.
+- A dictionary's keys that aren't steno are pointed out at the start, never matched, and kept in the
+  file.
+- The program doesn't start, and exits with 1, if a file can't be read, a word in the strokes isn't
+  a stroke, there are no strokes, or a dictionary is damaged or named twice.
+- A preview and a search cover the finished transcript, and not text that was withdrawn or canceled
+  on the way. A search ignores case, and jumps go round at the ends.
+- A new entry needs some text, and `\n` in it is a line break. It goes into the first dictionary,
+  or the one that was last chosen.
+- Saving changes or adds that one entry, and keeps the rest of the file byte for byte.
+- If any dictionary's entries have changed on disk, nothing is saved. They're all read again, and
+  the entry has to be previewed again.
