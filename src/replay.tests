@@ -1,5 +1,6 @@
 import ./helpers { basic, library_of, strokes }
 import ./stroke { outline_notation }
+import ./typist { Meaning, Piece }
 import ./worlds { Key, World }
 
 // The text after each stroke.
@@ -88,21 +89,12 @@ fn model_phrases(world: World, presses: [Key?]) -> List<ModelPhrase> {
   phrases
 }
 
-// Typing a single translation isn't modeled. It has its own tests.
 fn model_page(phrases: [ModelPhrase]) -> (Text, Pending) {
-  var page = "", pending = typing.at_start
-  for phrase in phrases {
-    output = match phrase.entry {
-      some(entry) => typing.type_translation(pending, entry.translation)
-      none => typing.type_raw(pending, phrase.notation)
-    }
-
-    page.truncate(page.size - output.erased)
-    page.add(output.text)
-    pending = output.pending
-  }
-
-  (page, pending)
+  typist.type_pieces(phrases.map(phrase => {
+    entry = phrase.entry else return Piece { text: phrase.notation, role: :raw }
+    meaning = Meaning.all.first_where(known => known.translation == entry.translation)
+    (meaning else panic("no world has {entry.translation}")).piece()
+  }))
 }
 
 test "after every stroke, the page and its entries are a plain model's" (world: World) {

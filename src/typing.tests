@@ -1,3 +1,5 @@
+import ./typist { Meaning, Piece }
+
 // Types translations that are separated by semicolons.
 fn typed(translations: Str) -> Text {
   var page = "", pending = at_start
@@ -80,3 +82,52 @@ test "whatever is typed, a suffix erases only letters of the last word" (picks: 
 }
 
 test "any text can be typed" (text: Text) { _ = typed(text) }
+
+// A meaning of none stands for an untranslated stroke. With `is_packed`, the others go into as few
+// translations as will keep their words apart.
+fn check_against_model(meanings: [Meaning?], is_packed: Bool) {
+  var translations = List<Text?>()
+  for meaning in meanings {
+    next = meaning.map(known => Text(known.translation))
+    if is_packed
+        and next is some(more)
+        and translations.last() is some(some(last))
+        and (last.ends_with("}") or more.starts_with("\{")) {
+      translations[translations.size - 1] = last + more
+    } else {
+      translations.push(next)
+    }
+  }
+
+  var page = "", pending = at_start
+  for translation in translations {
+    output = match translation {
+      some(text) => type_translation(pending, text)
+      none => type_raw(pending, "TPHRE")
+    }
+
+    page.truncate(page.size - output.erased)
+    page.add(output.text)
+    pending = output.pending
+  }
+
+  pieces = meanings.map(meaning => meaning?.piece() else Piece { text: "TPHRE", role: :raw })
+  expect (page, pending) == typist.type_pieces(pieces)
+}
+
+test "any three commands after a word are typed as a plain model types them" {
+  choices: List<Meaning?> = Meaning.all.map(meaning => some(meaning)) + [none]
+  is_packed = each(false, true)
+  for first in choices {
+    for second in choices {
+      for third in choices { check_against_model([:tie, first, second, third], is_packed) }
+    }
+  }
+}
+
+test "any run of commands is typed as a plain model types it" (
+  meanings: List<Meaning?>,
+  is_packed: Bool,
+) {
+  check_against_model(meanings, is_packed)
+}

@@ -3,25 +3,12 @@ import json
 import ./dictionary { Library }
 import ./helpers { library_of, strokes }
 import ./stroke { Stroke }
+import ./typist { Meaning }
 
 pub table Key | notation: Str {
   s           | "S"
   t           | "T"
   k           | "K"
-}
-
-pub table Meaning | translation: Str {
-  tie             | "tie"
-  carry           | "carry"
-  two_words       | "café stop"
-  ing             | `{^ing}`
-  ed              | `{^ed}`
-  prefix          | `{re^}`
-  letter          | `{&e}`
-  full_stop       | `{.}`
-  small           | `{>}`
-  no_space        | `{^}`
-  nothing         | ""
 }
 
 pub data Definition { is_personal: Bool, first: Key, more: (Key?, Key?), meaning: Meaning }

@@ -1,0 +1,146 @@
+// A plain model of spacing, capitals and suffixes, written from README.md and NOTES.md.
+//
+// It calls none of the program's code. It's told what each command means and doesn't parse it, and
+// where the program carries what's pending forward, it looks back over all that was typed.
+import unicode
+import ./markup { Case }
+import ./typing { Pending }
+
+pub table Role | joins_left: Bool | joins_right: Bool | asks_for: Case? {
+  word         | false            | false             | none
+  raw          | false            | false             | none
+  glue         | false            | false             | none
+  suffix       | true             | false             | none
+  prefix       | false            | true              | none
+  infix        | true             | true              | none
+  full_stop    | true             | false             | :capital
+  pause        | true             | false             | none
+  opening      | false            | true              | none
+  closing      | true             | false             | none
+  capital      | false            | false             | :capital
+  lower        | false            | false             | :lower
+  upper        | false            | false             | :upper
+  no_space     | false            | true              | none
+  forget       | false            | false             | none
+}
+
+// Each is a translation, with the text that it writes.
+pub table Meaning | translation: Str | text: Str   | role: Role {
+  tie             | "tie"            | "tie"       | :word
+  carry           | "carry"          | "carry"     | :word
+  two_words       | "café stop"      | "café stop" | :word
+  name            | "Éva"            | "Éva"       | :word
+  unknown         | `{#Tab}`         | `{#Tab}`    | :word
+  nothing         | ""               | ""          | :word
+  ing             | `{^ing}`         | "ing"       | :suffix
+  ed              | `{^ed}`          | "ed"        | :suffix
+  plural          | `{^s}`           | "s"         | :suffix
+  prefix          | `{re^}`          | "re"        | :prefix
+  hyphen          | `{^-^}`          | "-"         | :infix
+  letter          | `{&e}`           | "e"         | :glue
+  consonant       | `{&t}`           | "t"         | :glue
+  digits          | "12"             | "12"        | :glue
+  full_stop       | `{.}`            | "."         | :full_stop
+  question        | `{?}`            | "?"         | :full_stop
+  exclamation     | `{!}`            | "!"         | :full_stop
+  comma           | `{,}`            | ","         | :pause
+  colon           | `{:}`            | ":"         | :pause
+  semicolon       | `{;}`            | ";"         | :pause
+  open_quote      | `{~|"^}`         | `"`         | :opening
+  close_quote     | `{^~|"}`         | `"`         | :closing
+  capital         | `{-|}`           | ""          | :capital
+  small           | `{>}`            | ""          | :lower
+  all_capitals    | `{<}`            | ""          | :upper
+  no_space        | `{^}`            | ""          | :no_space
+  forget          | `{}`             | ""          | :forget
+}
+
+pub data Piece { text: Text, role: Role }
+
+pub fn Meaning.piece(self) -> Piece { Piece { text: @text, role: @role } }
+
+// Whether what was pending before this piece is gone after it.
+fn Piece.settles(self) -> Bool { not @text.is_empty() or @role is :forget }
+
+fn is_joined_after(earlier: [Piece]) -> Bool {
+  last = earlier.last_where(piece => piece.settles() or piece.role.joins_right) else return true
+  last.role.joins_right
+}
+
+fn is_glued_after(earlier: [Piece]) -> Bool {
+  earlier.last_where(piece => piece.settles()) is some(last) and last.role is :glue
+}
+
+fn case_after(earlier: [Piece]) -> Case? {
+  for _, piece in reverse earlier {
+    if piece.role.asks_for is some(case) { return case }
+    if piece.settles() and piece.role is not (:opening | :closing) { return none }
+  }
+
+  :capital
+}
+
+fn cased(text: Str, case: Case?) -> Text {
+  var written = ""
+  for char in text.chars {
+    is_first = written.is_empty()
+    written.add(match case {
+      some(:upper) => unicode.upper("{char}")
+      some(:capital) if is_first => unicode.upper("{char}")
+      some(:lower) if is_first => unicode.lower("{char}")
+      else => "{char}"
+    })
+  }
+
+  written
+}
+
+fn is_vowel(char: Char) -> Bool { char is 'a' | 'e' | 'é' | 'i' | 'o' }
+
+// Knows just enough English for the words that the meanings can make.
+fn with_suffix(word: Str, suffix: Str) -> Text {
+  if word.bytes.last() is not some('a'..='z') { return word + suffix }
+  small = unicode.lower(word)
+  shape = small.chars.map(char => Text(if is_vowel(char) { "v" } else { "c" })).join("")
+  stem = word[..word.size - 1]
+  match suffix {
+    "s" if small.ends_with("ry") => stem + "ies"
+    "s" if small.ends_with("s") => word + "es"
+    "ed" if small.ends_with("ry") => stem + "ied"
+    "ed" if small.ends_with("e") and word.size > 2 => stem + "ed"
+    "ing" if small.ends_with("ie") => word[..word.size - 2] + "ying"
+    "ing" if shape.ends_with("cv") and word.size > 2 and small.ends_with("e") => stem + "ing"
+    "ed" | "ing" if shape.ends_with("cvc") and shape.count("v") == 1 =>
+      word + word.last_bytes(1) + suffix
+    else => word + suffix
+  }
+}
+
+// Returns the page, and what's pending at its end.
+pub fn type_pieces(pieces: [Piece]) -> (Text, Pending) {
+  var page = "", word = ""
+  for at, piece in pieces {
+    if piece.text.is_empty() { continue }
+    earlier = pieces[..at]
+    is_glued = piece.role is :glue and is_glued_after(earlier)
+    if not (is_glued or piece.role.joins_left or is_joined_after(earlier)) { page.add(" ") }
+
+    // Only a suffix or more fingerspelling goes on with the last word.
+    if not (is_glued or piece.role is :suffix) { word = "" }
+    page.truncate(page.size - word.size)
+    text = if piece.role is :raw { copy piece.text } else { cased(piece.text, case_after(earlier)) }
+    written = if piece.role is :suffix { with_suffix(word, text) } else { word + text }
+    page.add(written)
+    (_, letters) = unicode.split_suffix_where(written, char => unicode.is_letter(char))
+    word = if piece.role is :raw { "" } else { letters }
+  }
+
+  pending = Pending {
+    case: case_after(pieces),
+    attaches: is_joined_after(pieces),
+    is_glue: is_glued_after(pieces),
+    word: word.last_bytes(48),  // The program keeps no more of a word than this.
+  }
+
+  (page, pending)
+}
