@@ -1,7 +1,7 @@
 import ./helpers { basic, library_of, strokes }
+import ./model
 import ./stroke { outline_notation }
-import ./typist { Meaning, Piece }
-import ./worlds { Key, World }
+import ./worlds { World }
 
 // The text after each stroke.
 fn history(sources: [Str], pressed: Str) -> List<Text> {
@@ -52,62 +52,48 @@ test "a suffix can respell letters that several strokes wrote" {
   expect history([spelled], "T* *EU *E KPA -G *") == ["T", "Ti", "Tie", "Tie", "Tying", "Tie"]
 }
 
-// The model knows nothing of undoing. It drops the canceled strokes, and starts again from the top.
-data ModelPhrase { notation: Text, entry: Entry? }
-
-fn model_entry(world: World, notation: Str) -> Entry? {
-  for rank, is_personal in [true, false] {
-    found = world.definitions.last_where(definition => {
-      definition.is_personal == is_personal and definition.notation() == notation
-    })
-
-    if found is some(definition) {
-      return Entry { dictionary: rank, translation: definition.meaning.translation }
+fn Replay.modeled(self, spans: [Span]) -> List<model.Phrase> {
+  spans.map(span => {
+    phrase = @phrases[span.phrase]
+    model.Phrase {
+      notation: outline_notation(phrase.outline),
+      entry: phrase.entry,
+      first: @first_stroke_of(span.phrase),
+      last: phrase.at,
     }
-  }
-
-  none
-}
-
-fn model_phrases(world: World, presses: [Key?]) -> List<ModelPhrase> {
-  var kept = List<Key>(), phrases = List<ModelPhrase>()
-  for press in presses {
-    if press is some(key) { kept.push(key) } else { _ = kept.pop() }
-  }
-
-  for key in kept {
-    phrases.push(ModelPhrase { notation: key.notation, entry: none })
-    for start in 0..phrases.size {
-      notation = phrases[start..].map(phrase => phrase.notation).join("/")
-      entry = model_entry(world, notation) else continue
-      phrases.truncate(start)
-      phrases.push(ModelPhrase { notation, entry })
-      break
-    }
-  }
-
-  phrases
-}
-
-fn model_page(phrases: [ModelPhrase]) -> (Text, Pending) {
-  typist.type_pieces(phrases.map(phrase => {
-    entry = phrase.entry else return Piece { text: phrase.notation, role: :raw }
-    meaning = Meaning.all.first_where(known => known.translation == entry.translation)
-    (meaning else panic("no world has {entry.translation}")).piece()
-  }))
+  })
 }
 
 test "after every stroke, the page and its entries are a plain model's" (world: World) {
   replay = Replay.new(world.library(), world.strokes())
   for count in 0..=min(world.presses.size, 40) {
-    expected = model_phrases(world, world.presses[..count])
+    expected = model.page(world, count)
     page = replay.page_before(count)
-    expect (text_of(page), replay.pending_after(replay.last_before(count))) == model_page(expected)
-    expect expected == page.map(span => {
-      phrase = replay.phrases[span.phrase]
-      ModelPhrase { notation: outline_notation(phrase.outline), entry: phrase.entry }
-    })
+    expect (text_of(page), replay.pending_after(replay.last_before(count))) == model.typed(expected)
+    expect replay.modeled(page) == expected
   }
+}
+
+test "what a stroke withdraws is what the model's page loses" (world: World) {
+  replay = Replay.new(world.library(), world.strokes())
+  for at, step in replay.steps.first_items(40) {
+    :wrote(id) = step.effect else continue
+    after = model.page(world, at + 1)
+    expect replay.modeled(replay.withdrawn_by(id))
+      == model.page(world, at).filter(phrase => not after.has(phrase))
+  }
+}
+
+test "a stroke is canceled by the correction at which it stops standing" (world: World) {
+  var expected = Map<Size, Size>()
+  for at in 0..world.presses.size {
+    after = model.standing(world, at + 1)
+    for press in model.standing(world, at) {
+      if not after.has(press) { expected[press.at] = at }
+    }
+  }
+
+  expect Replay.new(world.library(), world.strokes()).canceled_by == expected
 }
 
 test "no later stroke alters a stroke that has no translation" (world: World) {

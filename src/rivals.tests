@@ -1,4 +1,5 @@
-import ./helpers { basic, library_of, strokes }
+import ./helpers { basic, library_of, outline, strokes }
+import ./model
 import ./worlds { World }
 
 // The rivals for the last stroke.
@@ -40,4 +41,46 @@ test "the one winner is the entry that wrote the text, and no loser should have 
       }
     }
   }
+}
+
+// Tries every dictionary on every run of standing strokes that ends with stroke `at`.
+fn model_rivals(world: World, replay: Replay, at: Size) -> List<Rival> {
+  presses = model.standing(world, at + 1)
+  earlier = model.page(world, at)
+  winner = model.page(world, at + 1).last() else panic("the stroke wrote nothing")
+  var rivals = List<Rival>()
+  for start, first in presses {
+    notation = presses[start..].map(press => press.key.notation).join("/")
+    for entry in model.entries(world, notation) {
+      verdict: Verdict = if first.at > winner.first {
+        :shorter
+      } else if first.at == winner.first {
+        if winner.entry == entry { :wins } else { :outranked }
+      } else {
+        split = earlier.find_where(phrase => phrase.first < first.at <= phrase.last)
+        :splits(replay.page_before(at)[split else panic("{notation} should have won")].phrase)
+      }
+
+      rivals.insert(if verdict is :wins { 0 } else { rivals.size }, Rival {
+        outline: outline(notation),
+        entry,
+        verdict,
+      })
+    }
+  }
+
+  rivals
+}
+
+test "every entry that matches is listed once, in order, with the model's verdict" (world: World) {
+  library = world.library()
+  replay = Replay.new(library, world.strokes())
+  for phrase in replay.phrases.first_items(40) {
+    expect rivals_of(phrase, replay, library) == model_rivals(world, replay, phrase.at)
+  }
+}
+
+test "a longer entry is listed however far back it starts" {
+  expect verdicts([`"A/HROG/-T/KAT/-S": "far"`, basic], "KAT A HROG -T A * KAT -S")
+    == [(`{^s}`, :wins), ("far", :splits(2))]
 }
