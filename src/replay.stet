@@ -87,6 +87,26 @@ pub fn Replay.new(library: Library, strokes: [Stroke]) -> Replay {
   claim every at, step in result.steps { step.stroke == strokes[at] }
   claim every phrase in result.phrases { phrase.entry == library.look_up(phrase.outline) }
 
+  // Each stroke takes the longest run that has an entry, on the page as it stood.
+  claim every id, phrase in result.phrases {
+    is_longest_match(
+      library,
+      result.phrases[..id],
+      page_end(result.steps, phrase.at),
+      strokes[phrase.at],
+      phrase,
+    )
+  }
+
+  // Each phrase is its entry's words or else raw steno, typed with what was pending before it.
+  claim every phrase in result.phrases {
+    before = pending_at(result.phrases, phrase.follows)
+    phrase.output == match phrase.entry {
+      some(used) => typing.type_translation(before, used.translation)
+      none => typing.type_raw(before, strokes[phrase.at].notation())
+    }
+  }
+
   var replay = Replay {}
   for stroke in strokes { replay.press(library, stroke) }
   replay
@@ -149,6 +169,30 @@ spec fn run_of(phrases: [Phrase], last: Size?, count: Int, stroke: Stroke) -> [S
   shorter = run_of(phrases, last, count - 1, stroke)
   id = end_without(phrases, last, count - 1) else return shorter
   if id < phrases.size { phrases[id].outline + shorter } else { shorter }
+}
+
+// `phrase` is `stroke` and some whole phrases from the end of the page, and no longer run of that
+// kind has an entry. If it has no entry, then no such run has one, and it's just the stroke.
+spec fn is_longest_match(
+  library: Library,
+  phrases: [Phrase],
+  last: Size?,
+  stroke: Stroke,
+  phrase: Phrase,
+) -> Bool {
+  (any count in 0..=phrases.size {
+    phrase.outline == run_of(phrases, last, count, stroke)
+      and phrase.follows == end_without(phrases, last, count)
+  })
+    and (every count: Size {
+      run = run_of(phrases, last, count, stroke)
+      if library.has(run) { phrase.entry is not none and run.size <= phrase.outline.size }
+    })
+    and if phrase.entry is none { phrase.outline == [stroke] and phrase.follows == last }
+}
+
+spec fn pending_at(phrases: [Phrase], last: Size?) -> Pending {
+  if last is some(id) and id < phrases.size { phrases[id].output.pending } else { typing.at_start }
 }
 
 proof fn runs_grow(phrases: [Phrase], last: Size?, few: Int, many: Int, stroke: Stroke) {

@@ -34,6 +34,8 @@ pub spec fn Output.stays_within(self, word_size: Int) -> Bool {
 // A stroke with no translation is written as it is. It leaves no word for a suffix to respell.
 pub fn type_raw(before: Pending, notation: Str) -> Output {
   claim result.text.ends_with(notation)
+  claim result.erased == 0
+    and result.text.size == notation.size + if before.attaches { 0 } else { 1 }
 
   text = if before.attaches { Text(notation) } else { " " + notation }
   Output { erased: 0, text, attachments: [], pending: Pending {} }
