@@ -3,6 +3,8 @@
 // A phrase never changes once it's written. It names the phrase that it follows, so the whole page
 // at any stroke is known from its last phrase. A longer match follows an earlier phrase, which
 // withdraws the ones between, and a correction just goes back to an earlier last phrase.
+part proofs/replay
+
 import ./dictionary { Entry, Library }
 import ./stroke { Outline, Stroke, correction }
 import ./typing { Output, Pending }
@@ -35,10 +37,46 @@ pub type Replay {
   pub readonly canceled_by: Map<Size, Size> = Map(),
 }
   claim every id, phrase in @phrases {
-    phrase.at < @steps.size and if phrase.follows is some(earlier) { earlier < id }
+    phrase.at < @steps.size
+      and @steps[phrase.at].effect == :wrote(id)
+      and if phrase.follows is some(earlier) { earlier < id }
   }
   claim every phrase in @phrases { is_sound_text(@phrases, phrase) }
   claim every at in 0..@steps.size { is_sound_step(@steps, @phrases, at) }
+  claim every phrase in @phrases { phrase.depth == page_size(@phrases, phrase.follows) }
+  claim every at in 0..=@steps.size {
+    strokes_on(@phrases, page_end(@steps, at)) == standing(@steps[..at])
+  }
+
+// The strokes that no correction has canceled. A correction cancels the last one that stands.
+spec fn standing(steps: [Step]) -> [Stroke] {
+  step = steps.last() else return []
+  before = standing(steps[..steps.size - 1])
+  if step.stroke != correction { before + [step.stroke] } else { before[..max(before.size - 1, 0)] }
+}
+
+// The strokes of all the phrases on the page that ends with `last`.
+spec fn strokes_on(phrases: [Phrase], last: Size?) -> [Stroke] {
+  decreases phrases.size
+
+  id = last else return []
+  if id >= phrases.size { return [] }
+  strokes_on(phrases[..id], phrases[id].follows) + phrases[id].outline
+}
+
+// The text of that page, if each phrase in turn erases what it says, and then adds its own.
+spec fn text_on(phrases: [Phrase], last: Size?) -> [u8] {
+  decreases phrases.size
+
+  id = last else return []
+  if id >= phrases.size { return [] }
+  before = text_on(phrases[..id], phrases[id].follows)
+  before[..max(before.size - phrases[id].output.erased, 0)] + phrases[id].output.text.bytes
+}
+
+spec fn page_size(phrases: [Phrase], last: Size?) -> Int {
+  if last is some(id) and id < phrases.size { phrases[id].depth + 1 } else { 0 }
+}
 
 // How much of the end of a page a suffix may respell.
 spec fn word_size(phrases: [Phrase], last: Size?) -> Int {
@@ -124,7 +162,19 @@ fn Replay.correct(edit self) {
     Step { stroke: correction, effect: :nothing_to_cancel, last: none }
   }
 
+  spec earlier = @steps
+  if @last_before(@steps.size) is some(id) {
+    spec at = @phrases[id].at
+    prove standing(@steps[..at + 1]) == standing(@steps[..at]) + [@steps[at].stroke]
+    prove strokes_on(@phrases, id) == standing(@steps[..at + 1])
+  }
+
+  prove standing(@steps) == strokes_on(@phrases, page_end(@steps, @steps.size))
   @steps.push(step)
+  prove standing(@steps) == strokes_on(@phrases, step.last)
+  prove every at in 0..=earlier.size {
+    @steps[..at] == earlier[..at] and page_end(@steps, at) == page_end(earlier, at)
+  }
 }
 
 fn Replay.translate(edit self, library: Library, stroke: Stroke) {
@@ -152,8 +202,21 @@ fn Replay.translate(edit self, library: Library, stroke: Stroke) {
 
   id = @phrases.size
   depth = @phrase_count(follows)
+  spec earlier = @steps
+  spec written = @phrases
+  prove standing(@steps) == strokes_on(@phrases, page_end(@steps, @steps.size))
   @phrases.push(Phrase { outline, entry, output, at: @steps.size, follows, depth })
   @steps.push(Step { stroke, effect: :wrote(id), last: id })
+  prove @phrases[..id] == written
+  prove standing(@steps) == standing(earlier) + [stroke]
+  prove standing(@steps) == strokes_on(@phrases, id)
+  prove every at in 0..=earlier.size {
+    @steps[..at] == earlier[..at]
+      and page_end(@steps, at) == page_end(earlier, at)
+      and strokes_on(@phrases, page_end(earlier, at)) == strokes_on(written, page_end(earlier, at))
+  } by {
+    later_phrases_are_ignored(@phrases, id, page_end(earlier, at))
+  }
 }
 
 // How the page that ends with `last` would end without its final `count` phrases.
@@ -195,19 +258,6 @@ spec fn pending_at(phrases: [Phrase], last: Size?) -> Pending {
   if last is some(id) and id < phrases.size { phrases[id].output.pending } else { typing.at_start }
 }
 
-proof fn runs_grow(phrases: [Phrase], last: Size?, few: Int, many: Int, stroke: Stroke) {
-  require 0 <= few <= many
-
-  spec short = run_of(phrases, last, few, stroke)
-  spec long = run_of(phrases, last, many, stroke)
-  claim long == short or long.size > short.size
-  claim if end_without(phrases, last, few) is none {
-    long == short and end_without(phrases, last, many) is none
-  }
-
-  if few < many { runs_grow(phrases, last, few, many - 1, stroke) }
-}
-
 data Match { outline: Outline, entry: Entry?, follows: Size? }
 
 // Tries the stroke alone, then with the last phrase's strokes before it, then with the last two
@@ -216,6 +266,8 @@ fn Replay.longest_match(self, library: Library, stroke: Stroke) -> Match {
   spec top = page_end(@steps, @steps.size)
   claim result.entry == library.look_up(result.outline)
   claim if result.entry is none { result.outline == [stroke] and result.follows == top }
+  claim strokes_on(@phrases, result.follows) + result.outline
+    == strokes_on(@phrases, top) + [stroke]
   claim every count: Size {
     run = run_of(@phrases, top, count, stroke)
     if library.has(run) { result.entry is not none and run.size <= result.outline.size }
@@ -239,6 +291,9 @@ fn Replay.longest_match(self, library: Library, stroke: Stroke) -> Match {
     invariant best.outline == run_of(@phrases, top, matched, stroke)
     invariant best.follows == end_without(@phrases, top, matched)
     invariant best.outline.size <= run.size
+    invariant strokes_on(@phrases, follows) + run == strokes_on(@phrases, top) + [stroke]
+    invariant strokes_on(@phrases, best.follows) + best.outline
+      == strokes_on(@phrases, top) + [stroke]
     invariant every count in 0..=tried {
       shorter = run_of(@phrases, top, count, stroke)
       if library.has(shorter) { best.entry is not none and shorter.size <= best.outline.size }
@@ -288,11 +343,52 @@ pub fn Replay.spans(self, last: Size?, count: Size) -> List<Span> {
       and if @phrases[span.phrase].entry is none { span.text == @phrases[span.phrase].output.text }
   }
 
+  // None is left out: the last is `last`, and each follows the one before it.
+  claim result.size == min(count, page_size(@phrases, last))
+  claim if result.last() is some(span) { last == span.phrase }
+  claim every at in 1..result.size { @phrases[result[at].phrase].follows == result[at - 1].phrase }
+  claim every later, span in result {
+    every earlier in 0..later { result[earlier].phrase < span.phrase }
+  }
+
+  claim if count >= page_size(@phrases, last) {
+    result.flat_map(span => @phrases[span.phrase].outline) == strokes_on(@phrases, last)
+  }
+
+  claim if count >= page_size(@phrases, last) {
+    result.flat_map(span => span.text.bytes) == text_on(@phrases, last)
+  }
+
   var spans = List<Span>(), next = last, to_erase = 0
   while next is some(id) and spans.size < count {
     invariant 0 <= to_erase <= word_size(@phrases, next)
+    invariant spans.size <= count
+      and spans.size + page_size(@phrases, next) == page_size(@phrases, last)
+    invariant every span in spans {
+      span.phrase < @phrases.size and if next is some(earlier) { earlier < span.phrase }
+    }
+
+    invariant every earlier, span in spans {
+      every later in 0..earlier { span.phrase < spans[later].phrase }
+    }
+
+    invariant strokes_on(@phrases, next)
+        + spans.reversed().flat_map(span => @phrases[span.phrase].outline)
+      == strokes_on(@phrases, last)
+    invariant next == if spans.last() is some(span) { @phrases[span.phrase].follows } else { last }
+    invariant if spans.first() is some(span) { last == span.phrase }
+    invariant every at in 1..spans.size {
+      @phrases[spans[at - 1].phrase].follows == spans[at].phrase
+    }
+
+    invariant to_erase <= text_on(@phrases, next).size
+    invariant text_on(@phrases, next)[..text_on(@phrases, next).size - to_erase]
+        + spans.reversed().flat_map(span => span.text.bytes)
+      == text_on(@phrases, last)
 
     output = @phrases[id].output
+    proof word_is_on_the_page(self, @phrases[id].follows)
+    proof later_phrases_are_ignored(@phrases, id, @phrases[id].follows)
     cut = min(to_erase, output.text.size)
     spans.push(Span { phrase: id, text: output.text[..output.text.size - cut] })
     to_erase += output.erased - cut
@@ -318,6 +414,10 @@ pub fn Replay.withdrawn_by(self, id: Size) -> List<Span> {
 
 // The whole page as it stood before stroke `at`.
 pub fn Replay.page_before(self, at: Size) -> List<Span> {
+  // Every stroke that hasn't been canceled is on the page, once and in order.
+  claim result.flat_map(span => @phrases[span.phrase].outline) == standing(@steps[..at])
+  claim result.flat_map(span => span.text.bytes) == text_on(@phrases, page_end(@steps, at))
+
   last = @last_before(at)
   @spans(last, @phrase_count(last))
 }

@@ -1,0 +1,35 @@
+// The lemmas that replay's proofs use.
+part of replay
+
+proof fn later_phrases_are_ignored(phrases: [Phrase], count: Int, last: Size?) {
+  require 0 <= count <= phrases.size, if last is some(id) { id < count }
+
+  claim strokes_on(phrases[..count], last) == strokes_on(phrases, last)
+  claim text_on(phrases[..count], last) == text_on(phrases, last)
+}
+
+// The word that a suffix may respell is all on the page.
+proof fn word_is_on_the_page(replay: Replay, last: Size?) {
+  require if last is some(id) { id < replay.phrases.size }
+  decreases if last is some(id) { id + 1 } else { 0 }
+
+  claim word_size(replay.phrases, last) <= text_on(replay.phrases, last).size
+
+  if last is some(id) {
+    word_is_on_the_page(replay, replay.phrases[id].follows)
+    later_phrases_are_ignored(replay.phrases, id, replay.phrases[id].follows)
+  }
+}
+
+proof fn runs_grow(phrases: [Phrase], last: Size?, few: Int, many: Int, stroke: Stroke) {
+  require 0 <= few <= many
+
+  spec short = run_of(phrases, last, few, stroke)
+  spec long = run_of(phrases, last, many, stroke)
+  claim long == short or long.size > short.size
+  claim if end_without(phrases, last, few) is none {
+    long == short and end_without(phrases, last, many) is none
+  }
+
+  if few < many { runs_grow(phrases, last, few, many - 1, stroke) }
+}
