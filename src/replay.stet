@@ -30,6 +30,12 @@ pub data Step { stroke: Stroke, effect: Effect, last: Size? }
 // The text that a phrase has on the page, with its space, and after any respelling by a suffix.
 pub data Span { phrase: Size, text: Text }
 
+pub spec fn is_in_order(spans: [Span]) -> Bool {
+  every later in 0..spans.size {
+    every earlier in 0..later { spans[earlier].phrase < spans[later].phrase }
+  }
+}
+
 pub type Replay {
   pub readonly steps: List<Step> = [],
   pub readonly phrases: List<Phrase> = [],
@@ -347,9 +353,7 @@ pub fn Replay.spans(self, last: Size?, count: Size) -> List<Span> {
   claim result.size == min(count, page_size(@phrases, last))
   claim if result.last() is some(span) { last == span.phrase }
   claim every at in 1..result.size { @phrases[result[at].phrase].follows == result[at - 1].phrase }
-  claim every later, span in result {
-    every earlier in 0..later { result[earlier].phrase < span.phrase }
-  }
+  claim is_in_order(result)
 
   claim if count >= page_size(@phrases, last) {
     result.flat_map(span => @phrases[span.phrase].outline) == strokes_on(@phrases, last)
