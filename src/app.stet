@@ -2,6 +2,7 @@
 // screen or the files.
 import ./dictionary { Library }
 import ./landmarks { Direction }
+import ./passages
 import ./replay { Replay, Span }
 import ./stroke { Stroke, outline_notation }
 import ./trial { Proposal, SaveResult, Trial }
@@ -31,9 +32,19 @@ pub type App {
   // A message that stays until the next key.
   pub notice: Text = "",
 }
+  // The replay and the transcript are never out of date with the dictionaries.
+  claim @replay.value == Replay.new(@library, @replay.strokes())
+  claim @finished.value == @replay.finished_page()
+  // Nor is a preview.
+  claim if @trial is some(trial) {
+    trial.starts_from(@library)
+      and trial.replay.strokes() == @replay.strokes()
+      and trial.passages == passages.changed(@finished.value, trial.finished.value)
+  }
 
 pub fn App.new(name: Str, take library: Library, strokes: [Stroke]) -> App {
   require not strokes.is_empty()
+  claim result.replay.strokes() == strokes and identical(result.library, library)
 
   replay = Frozen.of(Replay.new(library, strokes))
   finished = Frozen.of(replay.finished_page())
@@ -134,6 +145,8 @@ pub fn App.close_trial(edit self) { @trial = none }
 
 // `save` is given the dictionaries that the trial started from.
 pub fn App.save_trial(edit self, save: fn(Library, Trial) -> SaveResult) {
+  claim @replay.strokes() == old @replay.strokes()
+
   trial = copy @trial else return
   match save(@library, trial.value) {
     :saved => {

@@ -30,9 +30,33 @@ pub type Trial {
   pub readonly finished: Frozen<List<Span>>,
   pub readonly passages: List<Passage>,
 }
+  claim @replay.value == Replay.new(@library, @replay.strokes())
+  claim @finished.value == @replay.finished_page()
 
-// `current` is the strokes' replay through `library`.
+// The trial's dictionaries are `known` with the proposed entry, and differ in no other entry.
+pub spec fn Trial.starts_from(self, known: Library) -> Bool {
+  @proposal.dictionary < known.dictionaries.size
+    and @library.dictionaries.size == known.dictionaries.size
+    and every rank, dictionary in @library.dictionaries {
+      every outline: Outline {
+        dictionary.entries.get(outline)
+          == if rank == @proposal.dictionary and outline == @proposal.outline {
+            @proposal.translation
+          } else {
+            known.dictionaries[rank].entries.get(outline)
+          }
+      }
+    }
+}
+
 pub fn Trial.run(take proposal: Proposal, take library: Library, current: Replay) -> Trial {
+  proved require current == Replay.new(library, current.strokes())
+
+  // It compares today's transcript with the one that the same strokes give with the entry.
+  claim result.proposal == proposal and result.starts_from(old library)
+  claim result.replay.strokes() == current.strokes()
+  claim result.passages == passages.changed(current.finished_page(), result.finished.value)
+
   library.dictionaries[proposal.dictionary].edit_value(
     dictionary => dictionary.define(proposal.outline, proposal.translation)
   )
