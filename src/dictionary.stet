@@ -47,6 +47,11 @@ pub data Library { dictionaries: List<Frozen<Dictionary>> }
 pub fn Library.title(self, rank: Size) -> Text { "{rank + 1} {@dictionaries[rank].name}" }
 
 pub fn Library.has_same_entries(self, other: Library) -> Bool {
+  claim if result {
+    @dictionaries.size == other.dictionaries.size
+      and every outline: Outline { @look_up(outline) == other.look_up(outline) }
+  }
+
   @dictionaries.size == other.dictionaries.size and every rank in 0..@dictionaries.size {
     @dictionaries[rank].entries == other.dictionaries[rank].entries
   }

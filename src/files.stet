@@ -67,8 +67,19 @@ fn parse_dictionary(path: Path, source: [u8]) -> Dictionary {
 // Saves the trial's entry, unless the files no longer hold the entries that it was previewed with,
 // which are those of `known`. Her steno software may well be adding to them meanwhile.
 pub fn save(paths: [Path], known: Library, trial: Trial) -> SaveResult {
-  claim before io.update(_, _, _, _) { Library.has_same_entries returned true }
+  claim before io.update(_, _, _, _) {
+    any Library.has_same_entries(read, compared) returned true {
+      identical(compared, known)
+        and any read_library(from) returned found { from == paths and identical(found, read) }
+    }
+  }
+
   claim if result is :saved { io.update returned _ }
+
+  // It writes nothing but the dictionary that was chosen, and that only once.
+  claim before io.update(written, _, _, _) { written == paths[trial.proposal.dictionary] }
+  claim io.update.calls.size <= 1
+  claim never uses files except [files.read, io.update]
 
   on_disk = read_library(paths) catch problem { return :failed(problem.message) }
   if not on_disk.has_same_entries(known) { return :out_of_date(on_disk) }
@@ -85,6 +96,15 @@ pub fn save(paths: [Path], known: Library, trial: Trial) -> SaveResult {
 }
 
 fn edited(path: Path, contents: [u8]?, known: Library, trial: Trial) -> List<u8> {
+  // These hold because they're checked below, on every save.
+  spec rank = trial.proposal.dictionary
+  claim if succeeds {
+    contents is some(source)
+      and Dictionary.parse(file_name(path), source).entries == known.dictionaries[rank].entries
+      and Dictionary.parse(file_name(path), result).entries
+        == trial.library.dictionaries[rank].entries
+  }
+
   proposal = trial.proposal
   source = contents else fail FileProblem { message: "{path.display()}: it was just removed" }
   if parse_dictionary(path, source).entries != known.dictionaries[proposal.dictionary].entries {

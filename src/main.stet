@@ -19,6 +19,9 @@ data Options {
 
 Options is cli.Cli { strokes as "STROKES", dictionaries as "-d --dictionary" }
 
+// Only a save writes a file.
+claim never uses files except [files.read, files.save]
+
 // How long the program has to finish after a signal such as SIGTERM.
 const time_to_stop = 5s
 

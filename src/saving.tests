@@ -46,6 +46,38 @@ test "nothing is written until s, and then only the entry" with scenarios {
   })
 }
 
+test "an entry goes into the dictionary that was chosen, and so does the next" with scenarios {
+  with_files(() => {
+    program = previewing(2, "log")
+    press(program, "\x1b", "Try an entry")
+    press(program, "\t\x1b[B\r", "in 2 main.json")
+    press(program, "s", "Saved HROG in 2 main.json")
+    press(program, " aa\rs", "Saved A in 2 main.json")
+    expect read_file("main.json") == "\{\n\"HROG\": \"log\",\n\"A\": \"a\"\n}"
+    expect read_file("user.json") == original
+  })
+}
+
+test "after a save, a fresh start gives the transcript that was previewed" with scenarios {
+  with_files(() => {
+    program = previewing(1, `say "é\"{^\n^}`)
+    expect screen(program).contains(`new Say "é\"↵HROG A`)
+    press(program, "s", "Saved KAT")
+    again = start_command("day.strokes -d user.json -d main.json", has_terminal: true)
+    press(again, "", "stroke 1 of 3")
+    press(again, "adog\r", `now Say "é\"↵HROG A`)
+  })
+}
+
+test "an edit to the file that changes no entry is kept by a save" with scenarios {
+  with_files(() => {
+    program = previewing(2, "log")
+    write_file("user.json", `{"my note": "keep", "KA-T" : "cat"}`)
+    press(program, "s", "Saved HROG")
+    expect read_file("user.json") == `{"my note": "keep", "KA-T" : "cat", "HROG": "log"}`
+  })
+}
+
 test "a change to any dictionary since the preview needs a new preview" with scenarios {
   with_files(() => {
     program = previewing(2, "log")
