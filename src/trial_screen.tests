@@ -1,5 +1,8 @@
+import ./app { Form }
 import ./helpers { basic, library_of, strokes }
+import ./replay { text_of }
 import ./screens { Screen, down, end, escape, sample_app, shows }
+import ./worlds { Definition, Key, World }
 
 const clear_field = "\x15"
 const back_tab = "\x1b[Z"
@@ -40,6 +43,63 @@ test "the last of many passages can be scrolled to" {
   var screen = Screen.new(App.new("a", library_of([basic]), strokes("KAT -T ".repeat(200))))
   expect screen.press("adog\r").contains("and 199 others")
   expect screen.press(end).contains("Stroke 399")
+}
+
+test "a passage that's taller than the screen can be read to its end" {
+  library = library_of([`"S/T": "alphabet soup", "K": "last"`])
+  var screen = Screen.new(App.new("a", library, strokes("T " + "S T ".repeat(200) + "S K")))
+  expect screen.press("abravo{back_tab}{clear_field}T/S\r").contains("Strokes 1 to 402")
+  expect screen.press(end).contains("bravo last")
+}
+
+test "the preview says so if only other passages would change" {
+  var screen = Screen.new(sample_app())
+  text = screen.press("acrate{back_tab}{clear_field}KRAEUT\r")
+  expect shows(text, "2 passages would change, but not this one")
+}
+
+// What's drawn in this style on each row that has the label.
+fn Screen.highlights(edit self, label: Str, style: Style) -> List<Text> {
+  @render()
+    .runs()
+    .filter(row => row.map(part => part.text).join("").starts_with("│   {label} "))
+    .map(row => row.filter(part => part.style == style).map(part => part.text).join(""))
+}
+
+test "every changed passage is drawn, as it is and as it would be" (
+  world: World,
+  added: Definition,
+) {
+  short = World { ..world, presses: [some(Key.s)] + world.presses.first_items(15) }
+  var state = App.new("a", short.library(), short.strokes())
+  state.form = Form {
+    outline: added.notation(),
+    translation: added.meaning.translation,
+    dictionary: if added.is_personal { 0 } else { 1 },
+  }
+
+  state.try_entry()
+  trial = copy state.trial else {
+    expect added.meaning is :nothing
+    return
+  }
+
+  before = copy state.finished.value
+  var screen = Screen.new(state, columns: 200, rows: 80)
+  expect screen.highlights("now", styles.warning)
+    == trial.passages.map(shown => text_of(before[shown.start.before..shown.end.before]))
+  expect screen.highlights("new", styles.added) == trial.passages.map(
+    shown => text_of(trial.finished.value[shown.start.after..shown.end.after])
+  )
+}
+
+test "s saves nothing unless a preview is on the screen" {
+  var screen = Screen.new(sample_app())
+  _ = screen.press("uacrate\r")
+  _ = screen.press(escape)
+  _ = screen.press(each("", escape))
+  expect not screen.press("s").contains("Saved")
+  expect screen.state.library.has_same_entries(sample_app().library)
 }
 
 test "a saved entry is used at once, and the replay stays at its stroke" {

@@ -1,6 +1,7 @@
 import ./helpers { basic, library_of, strokes }
+import ./model
 import ./screens { Screen, down, end, escape, left, right, sample_app, shows }
-import ./worlds { World }
+import ./worlds { Key, World }
 
 test "the arrows step through the strokes, and stop at each end" {
   var screen = Screen.new(sample_app())
@@ -21,6 +22,24 @@ test "a stroke with no translation is in the transcript" {
   expect screen.at_stroke(19).contains("I carried the KRAEUTs")
 }
 
+// The first row of the transcript's pane, without its padding.
+fn transcript_row(screen: Str) -> Text {
+  [_, _, _, pane, ..] = screen.lines()[2].split_text("│").list() else panic("there's no pane")
+  pane[1..].trim_end()
+}
+
+test "the transcript that's drawn is the model's, so far and finished" (world: World) {
+  short = World { ..world, presses: [some(Key.s)] + world.presses.first_items(15) }
+  var screen = Screen.new(App.new("a", short.library(), short.strokes()), columns: 300)
+  for count in 1..=short.presses.size {
+    expect transcript_row(screen.at_stroke(count)) == model.typed(model.page(short, count)).0
+  }
+
+  finished = model.typed(model.page(short, short.presses.size)).0
+  _ = screen.at_stroke(1)
+  expect transcript_row(screen.press("t")) == finished
+}
+
 test "the entries pane names the entry and the dictionary behind a wrong word" {
   var screen = Screen.new(sample_app())
   text = screen.at_stroke(52)
@@ -28,6 +47,13 @@ test "the entries pane names the entry and the dictionary behind a wrong word" {
   expect shows(text, "PHARBG mark 2 main.json lower priority")
   expect shows(screen.at_stroke(31), "A/HROG analog 2 main.json shorter")
   expect shows(screen.at_stroke(18), "No dictionary has this stroke")
+  expect shows(screen.at_stroke(46), "A correction isn't looked up")
+}
+
+test "the entries pane names the match that a longer entry would split" {
+  library = library_of([`"HROG/-S": "logs"`, basic])
+  var screen = Screen.new(App.new("a", library, strokes("KAT A HROG -S")))
+  expect shows(screen.at_stroke(4), "HROG/-S logs 1 1.json would split KAT/A/HROG")
 }
 
 test "Tab reaches the entries that don't fit" {
@@ -64,6 +90,9 @@ test "a capital is shown until a word uses it" {
   var screen = Screen.new(sample_app())
   expect shows(screen.at_stroke(5), "a capital") and not shows(screen.at_stroke(6), "a capital")
   expect shows(screen.at_stroke(58), "no space")
+
+  screen = Screen.new(App.new("a", library_of([`"A*": "{&a}"`]), strokes("A*")))
+  expect shows(screen.press(""), "glued if spelled")
 }
 
 test "a search goes to the stroke that wrote the text" {
@@ -101,7 +130,8 @@ test "a wide screen shows the paper tape" {
 
 test "the current word is in view anywhere in a long transcript" {
   pressed = strokes("KAT -T ".repeat(1500) + "KAER " + "KAT -T ".repeat(1500))
-  var screen = Screen.new(App.new("long", library_of([basic]), pressed))
+  between = each(`"the"`, `"{^\n\n^}"`, `"日本\t語"`, `""`)
+  var screen = Screen.new(App.new("long", library_of([`"-T": ` + between, basic]), pressed))
   expect screen.at_stroke(3001).contains("carry")
   _ = screen.press(each("", "t"))
   expect screen.marked_text() == "carry"
