@@ -55,6 +55,7 @@ fn main() {
     ("U", "Untranslated: 25,000 of 25,000"),
     ("/catalog\r", `"catalog": 1 of 25,000`),
     ("acat a log\r", "This passage and 24,999 others would change"),
+    ("\x1b[F", "Strokes 199994 to 199998"),
     ("s", "My cat a log"),
   ] {
     terminal.add(keys.bytes)
