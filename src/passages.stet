@@ -68,8 +68,6 @@ pub fn changed(before: [Span], after: [Span]) -> List<Passage> {
 
   var passages = List<Passage>(), start = Mark { before: 0, after: 0 }
   while start.before < before.size or start.after < after.size {
-    invariant is_boundary(before, after, start)
-
     end = stretch_end(before, after, start)
     if differs(before, after, start, end) { passages.push(Passage { start, end }) }
     start = end
@@ -78,6 +76,7 @@ pub fn changed(before: [Span], after: [Span]) -> List<Passage> {
   passages
 }
 
+// A stretch can end where the pages are in line, or where they both end.
 spec fn is_boundary(before: [Span], after: [Span], mark: Mark) -> Bool {
   is_in_line(before, after, mark.before, mark.after)
     or (mark.before == before.size and mark.after == after.size)
@@ -100,8 +99,6 @@ fn stretch_end(before: [Span], after: [Span], start: Mark) -> Mark {
   var end = next_in_line(before, after, start)
   if not differs(before, after, start, end) { return end }
   while end.before - start.before < max_merged_phrases {
-    invariant is_boundary(before, after, end)
-    invariant start.before <= end.before and start.after <= end.after
     invariant is_all_changed(before, after, start, end)
 
     further = next_in_line(before, after, end)
@@ -118,6 +115,8 @@ fn next_in_line(before: [Span], after: [Span], start: Mark) -> Mark {
   proved require is_boundary(before, after, start)
   claim is_boundary(before, after, result)
   claim start.before <= result.before and start.after <= result.after
+
+  // It passes no stroke at which both finish a phrase.
   claim every i in start.before..before.size {
     every j in start.after..after.size {
       if before[i].phrase == after[j].phrase { result.before <= i + 1 and result.after <= j + 1 }
@@ -126,12 +125,6 @@ fn next_in_line(before: [Span], after: [Span], start: Mark) -> Mark {
 
   var left = start.before, right = start.after
   while left < before.size and right < after.size {
-    invariant every i in start.before..before.size {
-      every j in start.after..after.size {
-        if before[i].phrase == after[j].phrase { left <= i and right <= j }
-      }
-    }
-
     if before[left].phrase == after[right].phrase {
       return Mark { before: left + 1, after: right + 1 }
     }

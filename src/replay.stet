@@ -168,6 +168,7 @@ fn Replay.correct(edit self) {
     Step { stroke: correction, effect: :nothing_to_cancel, last: none }
   }
 
+  // The canceled stroke added just itself to those that stood, and the earlier pages don't change.
   spec earlier = @steps
   if @last_before(@steps.size) is some(id) {
     spec at = @phrases[id].at
@@ -208,20 +209,17 @@ fn Replay.translate(edit self, library: Library, stroke: Stroke) {
 
   id = @phrases.size
   depth = @phrase_count(follows)
+
+  // The new page has one more stroke than the last, and the earlier pages don't change.
   spec earlier = @steps
   spec written = @phrases
-  prove standing(@steps) == strokes_on(@phrases, page_end(@steps, @steps.size))
   @phrases.push(Phrase { outline, entry, output, at: @steps.size, follows, depth })
   @steps.push(Step { stroke, effect: :wrote(id), last: id })
-  prove @phrases[..id] == written
-  prove standing(@steps) == standing(earlier) + [stroke]
   prove standing(@steps) == strokes_on(@phrases, id)
   prove every at in 0..=earlier.size {
     @steps[..at] == earlier[..at]
       and page_end(@steps, at) == page_end(earlier, at)
       and strokes_on(@phrases, page_end(earlier, at)) == strokes_on(written, page_end(earlier, at))
-  } by {
-    later_phrases_are_ignored(@phrases, id, page_end(earlier, at))
   }
 }
 
@@ -355,6 +353,7 @@ pub fn Replay.spans(self, last: Size?, count: Size) -> List<Span> {
   claim every at in 1..result.size { @phrases[result[at].phrase].follows == result[at - 1].phrase }
   claim is_in_order(result)
 
+  // A whole page has all of its phrases' strokes, and all of their text.
   claim if count >= page_size(@phrases, last) {
     result.flat_map(span => @phrases[span.phrase].outline) == strokes_on(@phrases, last)
   }

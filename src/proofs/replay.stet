@@ -1,6 +1,7 @@
 // The lemmas that replay's proofs use.
 part of replay
 
+// A page doesn't depend on the phrases that were written after it.
 proof fn later_phrases_are_ignored(phrases: [Phrase], count: Int, last: Size?) {
   require 0 <= count <= phrases.size, if last is some(id) { id < count }
 
@@ -15,10 +16,7 @@ proof fn word_is_on_the_page(replay: Replay, last: Size?) {
 
   claim word_size(replay.phrases, last) <= text_on(replay.phrases, last).size
 
-  if last is some(id) {
-    word_is_on_the_page(replay, replay.phrases[id].follows)
-    later_phrases_are_ignored(replay.phrases, id, replay.phrases[id].follows)
-  }
+  if last is some(id) { word_is_on_the_page(replay, replay.phrases[id].follows) }
 }
 
 proof fn runs_grow(phrases: [Phrase], last: Size?, few: Int, many: Int, stroke: Stroke) {
