@@ -131,6 +131,10 @@ pub fn Replay.new(library: Library, strokes: [Stroke]) -> Replay {
   claim every at, step in result.steps { step.stroke == strokes[at] }
   claim every phrase in result.phrases { phrase.entry == library.look_up(phrase.outline) }
 
+  // Whatever the dictionaries say, each stroke but a correction writes one phrase.
+  claim result.phrases.map(phrase => Int(phrase.at))
+    == range_list(0, strokes.size).filter(at => strokes[at] != correction)
+
   // Each stroke takes the longest run that has an entry, on the page as it stood.
   claim every id, phrase in result.phrases {
     is_longest_match(
@@ -323,7 +327,11 @@ fn Replay.longest_match(self, library: Library, stroke: Stroke) -> Match {
   best
 }
 
-pub fn Replay.strokes(self) -> List<Stroke> { @steps.map(step => step.stroke) }
+pub fn Replay.strokes(self) -> List<Stroke> {
+  claim result.size == @steps.size and every at, step in @steps { result[at] == step.stroke }
+
+  @steps.map(step => step.stroke)
+}
 
 // The phrase that ended the page before stroke `at`. Pass the number of strokes for the final one.
 pub fn Replay.last_before(self, at: Size) -> Size? {
@@ -345,6 +353,11 @@ pub fn Replay.spans(self, last: Size?, count: Size) -> List<Span> {
   claim every span in result {
     span.phrase < @phrases.size
       and if @phrases[span.phrase].entry is none { span.text == @phrases[span.phrase].output.text }
+  }
+
+  // A span has no text but what its own phrase typed.
+  claim every span in result {
+    span.text.bytes.is_prefix_of(@phrases[span.phrase].output.text.bytes)
   }
 
   // None is left out: the last is `last`, and each follows the one before it.
@@ -425,7 +438,12 @@ pub fn Replay.page_before(self, at: Size) -> List<Span> {
   @spans(last, @phrase_count(last))
 }
 
-pub fn Replay.finished_page(self) -> List<Span> { @page_before(@steps.size) }
+pub fn Replay.finished_page(self) -> List<Span> {
+  claim result.flat_map(span => @phrases[span.phrase].outline) == standing(@steps)
+  claim result.flat_map(span => span.text.bytes) == text_on(@phrases, page_end(@steps, @steps.size))
+
+  @page_before(@steps.size)
+}
 
 pub fn text_of(spans: [Span]) -> Text {
   claim result.bytes == spans.flat_map(span => span.text.bytes)
