@@ -46,19 +46,49 @@ breaks between them. Plover's strokes.log works too. A lone `*` is the correctio
 | `{}` | forget what's pending |
 
 ## What's proved
-- A stroke takes the longest run that has an entry, among the runs that begin where an earlier
-  translation began. The first dictionary that has that run supplies the entry.
+These hold for any strokes and dictionaries, once they've been read, and for calls that return.
+
+**The replay**
+- After each stroke, every stroke that hasn't been canceled is in the transcript, once and in order.
+- A stroke takes the longest run that has an entry, among the runs that begin where a translation
+  on the page begins. The first dictionary that has that run supplies the entry.
 - After a correction, the text, its spacing and what's pending are exactly as they were before the
   stroke that it cancels.
 - A stroke that matches no entry is written as steno, and no later suffix takes a letter from it.
-- The entry that's recorded for some text is the one that was typed there.
-- Before and after a trial entry, the finished transcript reads the same outside the passages that
-  the comparison lists.
+  That the steno spells its keys is only tested.
+- The entry that's recorded for some text is the one that was typed there, and the transcript is
+  what those entries typed, one after another. What a translation types is only tested.
 
-On every save, the program checks that the file still has the entries that you previewed with, and
-that the new file reads back as just those and your entry.
+**A preview**
+- It compares today's finished transcript with the one that the same strokes give when the chosen
+  dictionary has the new entry, and no other entry differs.
+- The two read the same outside the listed passages. Each passage reads differently, and takes in
+  no translation that keeps both its strokes and its text.
+- Whatever keys are pressed, the replay and any preview are those of the dictionaries that the
+  program holds at the time.
 
-The rest is only tested: reading the files, spacing, capitals and spelling, why each competing entry
-lost, searching, running a trial, and everything that's drawn. The replay is compared with a plain
-model on generated strokes. Saving is tried with a full disk, power cuts and two copies at once, and
-the built program is run on 200,000 strokes with 200,000 entries.
+**A save**
+- Nothing else writes a file, and it writes only the chosen dictionary.
+- It writes only after it has read all the dictionaries again, and found the entries that it was
+  told the preview used. It reports success only if the write succeeded.
+
+The proofs stop short of the screen. That the panes draw these things, and that `s` saves the
+preview that's shown, is only tested.
+
+## What's checked on every save
+When its turn comes to write, the program checks that the file still has the entries that you
+previewed with, and that the new file reads back as just those and your entry.
+
+Copies of this program take turns to save. Other steno software doesn't, so a change that it makes
+in the instant before the file is replaced can be lost.
+
+## What's only tested
+- On generated strokes and dictionaries, a plain model that shares no code with the program gives
+  the same spacing, capitals, suffixes, withdrawn words and competing entries, with the reason that
+  each lost. The transcript on the screen is compared with it too, and a preview has to draw every
+  listed passage.
+- A save keeps every other byte of generated dictionaries. It's tried with a full disk, power cuts
+  and two copies at once.
+- Reading the files, most of the spelling rules, searching and the other panes rest mainly on
+  examples.
+- The built program is run on 200,000 strokes with 200,000 entries.
