@@ -52,6 +52,13 @@ test "a passage that's taller than the screen can be read to its end" {
   expect screen.press(end).contains("bravo last")
 }
 
+test "a long entry that would be replaced doesn't crowd out the passages" {
+  caution = "Members of the jury, you are reminded not to discuss this case. ".repeat(30)
+  library = library_of([`"KAT": "` + caution + `"`])
+  var screen = Screen.new(App.new("a", library, strokes("KAT")))
+  expect shows(screen.press("acat\r"), "now Members of the jury")
+}
+
 test "the preview says so if only other passages would change" {
   var screen = Screen.new(sample_app())
   text = screen.press("acrate{back_tab}{clear_field}KRAEUT\r")
