@@ -18,6 +18,11 @@ pub fn strokes(text: Str) -> List<Stroke> {
   parse_strokes(text) catch e { panic("{e.text} isn't steno") }
 }
 
+// Words that are each easy to find on a screen, as in "Old0x Old1x Old2x".
+pub fn numbered_words(stem: Str, last: u8) -> Text {
+  List.filled_by(Int(last) + 1, number => "{stem}{number}x").join(" ")
+}
+
 // A dictionary with something of everything.
 pub const basic = `
   "KAT": "cat", "A": "a", "HROG": "log", "KAT/A/HROG": "catalog", "-T": "the", "KAER": "carry",

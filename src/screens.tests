@@ -13,6 +13,7 @@ pub const sample_main: [u8] = embed "../sample/main.json"
 pub const right = "\x1b[C"
 pub const left = "\x1b[D"
 pub const down = "\x1b[B"
+pub const page_down = "\x1b[6~"
 pub const end = "\x1b[F"
 pub const escape = "\x1b"
 
@@ -42,6 +43,16 @@ pub fn Screen.render(edit self) -> Frame {
 pub fn Screen.press(edit self, keys: Str) -> Text {
   @session.send_keys(keys)
   @render().text()
+}
+
+// Presses the key until the screen stops changing, and returns each screen on the way.
+pub fn Screen.scrolled(edit self, key: Str) -> List<Text> {
+  var screens: List<Text> = [@render().text()]
+  loop {
+    next = @press(key)
+    if screens.last() == next { return screens }
+    screens.push(next)
+  }
 }
 
 // Returns the text on the screen at this stroke, counted from 1.

@@ -1,7 +1,7 @@
 import ./app { Form }
-import ./helpers { basic, library_of, strokes }
+import ./helpers { basic, library_of, numbered_words, strokes }
 import ./replay { text_of }
-import ./screens { Screen, down, end, escape, sample_app, shows }
+import ./screens { Screen, down, end, escape, page_down, sample_app, shows }
 import ./worlds { Definition, Key, World }
 
 const clear_field = "\x15"
@@ -57,6 +57,33 @@ test "a long entry that would be replaced doesn't crowd out the passages" {
   library = library_of([`"KAT": "` + caution + `"`])
   var screen = Screen.new(App.new("a", library, strokes("KAT")))
   expect shows(screen.press("acat\r"), "now Members of the jury")
+}
+
+// How many words the entry has in each dictionary.
+type Lengths = List<u8> where 1 <= it.size <= 25
+
+fn passage_rows(screen: Str) -> List<Str> { screen.lines().filter(row => row.starts_with("│")) }
+
+test "whatever the entries, the passages have half of the screen, and all can be read" (
+  lengths: Lengths,
+  new_length: u8,
+) {
+  sources = lengths.map(length => `"KAT": "` + numbered_words("Old", length) + `"`)
+  var screen = Screen.new(App.new("a", library_of(sources.map(text => text[..])), strokes("KAT")))
+  proposed = numbered_words("New", new_length)
+  screen.state.form = Form { outline: "KAT", translation: proposed }
+  screen.state.try_entry()
+  expect passage_rows(screen.press("")).size >= 12
+
+  passages = screen.scrolled(page_down).flat_map(text => passage_rows(text)).join(" ")
+  for word in "{numbered_words("Old", lengths[0])} {proposed}".words() {
+    expect passages.contains(word)
+  }
+
+  // What the entry would replace or outrank isn't given up to make the room.
+  _ = screen.press("\t")
+  summary = screen.scrolled(page_down).join(" ")
+  for rank in 1..=lengths.size { expect shows(summary, " {rank}.json.") }
 }
 
 test "the preview says so if only other passages would change" {
