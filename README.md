@@ -27,7 +27,7 @@ The sample has three kinds of mistake to find. Press `t` to read the finished tr
 | `/`, `n` `N` | find text in the finished transcript, and its next or previous place |
 | `u` `U`, `r` `R` | the next or previous untranslated stroke, or rewrite |
 | `a` | try an entry. Enter previews it, and then `s` saves it |
-| Tab | scroll the competing entries |
+| Tab | scroll the competing entries, or a long summary above a preview |
 | `?`, `q` | list the keys, quit |
 
 ## Files

@@ -11,13 +11,18 @@ import ./trial { Trial }
 // How many phrases are shown on each side of a change.
 const context_phrases = 6
 
+// A longer summary scrolls, so that the passages keep most of the screen.
+const max_summary_rows = 6
+
 pub fn show(state: App, trial: Trial) {
-  summary(state, trial)
+  ui.scroll("summary", height: :at_most(max_summary_rows), () => summary(state, trial))
   ui.panel(count_title(state, trial), height: :fill, padding: (1, 0), () => {
     ui.scroll_list("passages", trial.passages.size, index => {
       passage(state, trial, trial.passages[index])
     })
   })
+
+  ui.autofocus("passages")
 }
 
 fn summary(state: App, trial: Trial) {
