@@ -92,6 +92,12 @@ test "the preview says so if only other passages would change" {
   expect shows(text, "2 passages would change, but not this one")
 }
 
+test "the passage after a canceled stroke isn't called this one" {
+  var screen = Screen.new(App.new("a", library_of([basic]), strokes("KAT * HROG")))
+  text = screen.press("alodge{back_tab}{clear_field}HROG\r")
+  expect shows(text, "1 passage would change, but not this one")
+}
+
 // What's drawn in this style on each row that has the label.
 fn Screen.highlights(edit self, label: Str, style: Style) -> List<Text> {
   @render()
