@@ -98,6 +98,25 @@ test "the passage after a canceled stroke isn't called this one" {
   expect shows(text, "1 passage would change, but not this one")
 }
 
+fn any_stroke() -> Str { each("KAT", "A", "*") }
+
+test "a passage is called this one just when the current stroke is among its strokes" {
+  pressed = strokes(List.filled_by(4, _ => any_stroke()).join(" "))
+  var screen = Screen.new(App.new("a", library_of([basic]), pressed))
+  screen.state.form = Form { outline: each("KAT", "KAT/A"), translation: "kitten" }
+  screen.state.try_entry()
+  for number in 1..=pressed.size {
+    text = screen.at_stroke(number)
+    for row in passage_rows(text).filter(row => row.starts_with("│ Stroke")) {
+      ends = row.words().filter_map(word => word.to_int())
+      expect row.contains("(this passage)") == (ends[0] <= number <= ends[ends.size - 1])
+    }
+
+    is_in_title = text.contains("This passage and") or text.contains("Only this passage")
+    expect is_in_title == text.contains("(this passage)")
+  }
+}
+
 // What's drawn in this style on each row that has the label.
 fn Screen.highlights(edit self, label: Str, style: Style) -> List<Text> {
   @render()
