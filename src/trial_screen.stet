@@ -56,13 +56,19 @@ fn count_title(state: App, trial: Trial) -> Text {
   }
 }
 
+// A correction or a canceled stroke is in a passage only if the passage began before it.
 fn holds_current_stroke(state: App, changed: Passage) -> Bool {
   changed.start.before <= state.finished_index() < changed.end.before
+    and first_stroke(state, changed) <= state.at
+}
+
+fn first_stroke(state: App, changed: Passage) -> Size {
+  state.replay.first_stroke_of(state.finished.value[changed.start.before].phrase)
 }
 
 fn passage(state: App, trial: Trial, changed: Passage) {
   page = state.finished.value
-  first = state.replay.first_stroke_of(page[changed.start.before].phrase) + 1
+  first = first_stroke(state, changed) + 1
   last = state.replay.phrases[page[changed.end.before - 1].phrase].at + 1
   place = if first == last { "Stroke {first}" } else { "Strokes {first} to {last}" }
   ui.label(
