@@ -86,6 +86,12 @@ test "a suffix shows its word and its spelling rule" {
   expect shows(text, "carry + ed") and shows(text, "y becomes i")
 }
 
+test "a suffix is shown with the whole word that it attached to" {
+  var screen = Screen.new(sample_app())
+  expect shows(screen.at_stroke(19), "KRAEUT + s")
+  expect shows(screen.at_stroke(60), "unzip + ed")
+}
+
 test "a capital is shown until a word uses it" {
   var screen = Screen.new(sample_app())
   expect shows(screen.at_stroke(5), "a capital") and not shows(screen.at_stroke(6), "a capital")
