@@ -99,7 +99,7 @@ fn check_against_model(meanings: [Meaning?], is_packed: Bool) {
     }
   }
 
-  var page = "", pending = at_start
+  var page = "", pending = at_start, attachments = List<Attachment>()
   for translation in translations {
     output = match translation {
       some(text) => type_translation(pending, text)
@@ -109,10 +109,25 @@ fn check_against_model(meanings: [Meaning?], is_packed: Bool) {
     page.truncate(page.size - output.erased)
     page.add(output.text)
     pending = output.pending
+    attachments.extend(output.attachments)
   }
 
   pieces = meanings.map(meaning => meaning?.piece() else Piece { text: "TPHRE", role: :raw })
   expect (page, pending) == typist.type_pieces(pieces)
+
+  // Each suffix is shown with the page's last word, as it was before and after.
+  suffixes = List.filled_by(pieces.size, at => at).filter(at => pieces[at].role is :suffix)
+  expect attachments.size == suffixes.size
+  for index, at in suffixes {
+    expect is_last_word(attachments[index].word, pieces[..at])
+    expect is_last_word(attachments[index].result, pieces[..=at])
+  }
+}
+
+// Of a very long word, just the end will do.
+fn is_last_word(shown: Str, pieces: [Piece]) -> Bool {
+  word = typist.last_word(typist.type_pieces(pieces).0)
+  word.ends_with(shown) and shown.ends_with(word.last_bytes(48))
 }
 
 test "any three commands after a word are typed as a plain model types them" {

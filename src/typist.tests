@@ -116,6 +116,9 @@ fn with_suffix(word: Str, suffix: Str) -> Text {
   }
 }
 
+// What follows the page's last space.
+pub fn last_word(page: Str) -> Text { page.split(' ').list().last() else "" }
+
 // Returns the page, and what's pending at its end.
 pub fn type_pieces(pieces: [Piece]) -> (Text, Pending) {
   var page = "", word = ""
