@@ -14,6 +14,16 @@ pub data Pending {
   is_glue: Bool = false,
   // The letters at the end of the text that a suffix may respell.
   word: Text = "",
+  // What's joined on before those letters, back to the last space. It's only for showing.
+  lead: Text = "",
+}
+
+// The text since the last space.
+fn Pending.whole_word(self) -> Text { @lead + @word }
+
+fn lead_in(text: Str) -> Text {
+  (_, lead) = unicode.split_suffix_where(text, char => not char.is_space())
+  lead.last_bytes(word_ending_bytes)
 }
 
 // A transcript begins with a capital, and with no space.
@@ -38,7 +48,8 @@ pub fn type_raw(before: Pending, notation: Str) -> Output {
     and result.text.size == notation.size + if before.attaches { 0 } else { 1 }
 
   text = if before.attaches { Text(notation) } else { " " + notation }
-  Output { erased: 0, text, attachments: [], pending: Pending {} }
+  pending = Pending { lead: lead_in(before.whole_word() + text) }
+  Output { erased: 0, text, attachments: [], pending }
 }
 
 pub fn type_translation(before: Pending, translation: Str) -> Output {
@@ -64,7 +75,7 @@ fn Output.add(edit self, part: Part) {
     }
     :pause(mark) => @write(mark, attaches: true)
     :case(case) => @pending.case = case
-    :reset => @pending = Pending { word: @pending.word }
+    :reset => @pending = Pending { word: @pending.word, lead: @pending.lead }
   }
 }
 
@@ -91,13 +102,13 @@ fn is_suffix(text: Str) -> Bool {
 }
 
 fn Output.add_suffix(edit self, written: Str) {
-  word = copy @pending.word
+  word = @pending.whole_word()
   suffix = in_case(written, @pending.case.take())
-  join = spelling.join(word, suffix)
-  stem = word[..word.size - join.dropped]
+  join = spelling.join(@pending.word, suffix)
   @erase(join.dropped)
-  @write(join.ending, attaches: true, word_so_far: stem)
-  @attachments.push(Attachment { word, suffix, result: stem + join.ending, rule: join.rule })
+  result = @pending.whole_word() + join.ending
+  @write(join.ending, attaches: true, word_so_far: copy @pending.word)
+  @attachments.push(Attachment { word, suffix, result, rule: join.rule })
 }
 
 // Erases from this translation's own text first, and then from the text before it.
@@ -105,16 +116,19 @@ fn Output.erase(edit self, count: Size) {
   own = min(count, @text.size)
   @text.truncate(@text.size - own)
   @erased += count - own
+  @pending.word.truncate(@pending.word.size - count)
 }
 
 // Writes text in the pending case, which uses up all that was pending.
 fn Output.write(edit self, text: Str, attaches: Bool, word_so_far: Str = "") {
-  if not (attaches or @pending.attaches) { @text.add(" ") }
   cased = in_case(text, @pending.case)
-  @text.add(cased)
+  spaced = if attaches or @pending.attaches { copy cased } else { " " + cased }
+  @text.add(spaced)
   joined = word_so_far + cased
-  (_, word) = unicode.split_suffix_where(joined, char => unicode.is_letter(char))
-  @pending = Pending { word: word.last_bytes(word_ending_bytes) }
+  (_, letters) = unicode.split_suffix_where(joined, char => unicode.is_letter(char))
+  word = letters.last_bytes(word_ending_bytes)
+  ending = @pending.whole_word() + spaced
+  @pending = Pending { word, lead: lead_in(ending[..ending.size - word.size]) }
 }
 
 fn in_case(text: Str, case: Case?) -> Text {

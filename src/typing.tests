@@ -9,7 +9,7 @@ fn typed(translations: Str) -> Text {
     page.truncate(page.size - output.erased)
     page.add(output.text)
     pending = output.pending
-    expect page.ends_with(pending.word)
+    expect page.ends_with(pending.lead + pending.word)
   }
 
   page
@@ -48,7 +48,8 @@ test "an attachment says what was respelled, and why" {
 
 test "a raw stroke takes no case, and leaves nothing to respell" {
   output = type_raw(Pending { case: :lower, word: "the" }, "TPHRE")
-  expect output == Output { erased: 0, text: " TPHRE", attachments: [], pending: Pending {} }
+  pending = Pending { lead: "TPHRE" }
+  expect output == Output { erased: 0, text: " TPHRE", attachments: [], pending }
 }
 
 const fragments: List<Text> = [

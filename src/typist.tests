@@ -138,11 +138,14 @@ pub fn type_pieces(pieces: [Piece]) -> (Text, Pending) {
     word = if piece.role is :raw { "" } else { letters }
   }
 
+  // The program keeps no more of a word, or of what leads up to it, than this.
+  word = Text(word.last_bytes(48))
   pending = Pending {
     case: case_after(pieces),
     attaches: is_joined_after(pieces),
     is_glue: is_glued_after(pieces),
-    word: word.last_bytes(48),  // The program keeps no more of a word than this.
+    lead: last_word(page).trim_suffix(word).last_bytes(48),
+    word,
   }
 
   (page, pending)
