@@ -92,6 +92,22 @@ test "a suffix is shown with the whole word that it attached to" {
   expect shows(screen.at_stroke(60), "unzip + ed")
 }
 
+test "what the panes have no room for can still be read" {
+  outline = `"HRAEUDZ/SKP/SKWRE/-F/-T/SKWRUR": `
+  library = library_of([
+    outline + `"ladies and gentlemen of the jury", "-RS": "{^er}{^s}"`,
+    outline + `"ladies and gentlemen of the journey"`,
+    `"HRAEUDZ": "ladies", "SKP": "and", "SKWRE": "gentlemen", "-F": "of"`,
+    basic,
+  ])
+  pressed = strokes("HRAEUDZ SKP SKWRE -F -T SKWRUR KAER -RS")
+  var screen = Screen.new(App.new("a", library, pressed))
+  text = screen.press("g6\rd")
+  expect shows(text, "Ladies · and · gentlemen · of · the") and shows(text, "of the journey")
+  _ = screen.press(escape)
+  expect shows(screen.press("g8\rd"), "carrier + s")
+}
+
 test "a capital is shown until a word uses it" {
   var screen = Screen.new(sample_app())
   expect shows(screen.at_stroke(5), "a capital") and not shows(screen.at_stroke(6), "a capital")
