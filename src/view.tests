@@ -1,6 +1,6 @@
-import ./helpers { basic, library_of, strokes }
+import ./helpers { basic, library_of, numbered_words, strokes }
 import ./model
-import ./screens { Screen, down, end, escape, left, right, sample_app, shows }
+import ./screens { Screen, down, end, escape, left, page_down, right, sample_app, shows }
 import ./worlds { Key, World }
 
 test "the arrows step through the strokes, and stop at each end" {
@@ -106,6 +106,42 @@ test "what the panes have no room for can still be read" {
   expect shows(text, "Ladies · and · gentlemen · of · the") and shows(text, "of the journey")
   _ = screen.press(escape)
   expect shows(screen.press("g8\rd"), "carrier + s")
+}
+
+// Every screen of the details of the stroke with this number.
+fn Screen.details_at(edit self, number: Int) -> Text {
+  _ = @press("g{number}\rd")
+  text = @scrolled(page_down).join(" ")
+  _ = @press(escape)
+  text
+}
+
+test "all of a stroke's entries, withdrawn words and suffixes can be read, however long" (
+  lengths: [u8; 4],
+  suffix_count: u8,
+) {
+  first = numbered_words("First", lengths[0])
+  second = numbered_words("Second", lengths[1])
+  winner = numbered_words("Winner", lengths[2])
+  loser = numbered_words("Loser", lengths[3])
+  suffixes = numbered_words("s", suffix_count % 16)
+  attached = suffixes.words().map(suffix => "\{^{suffix}}").join("")
+  library = library_of([
+    `"S": "` + first + `", "T": "` + second + `", "S/T/K": "` + winner + `"`,
+    `"S/T/K": "` + loser + `", "P": "` + attached + `"`,
+  ])
+
+  var screen = Screen.new(App.new("a", library, strokes("S T K * P")))
+  for (number, expected) in [
+    (3, "{first} {second} {winner} {loser}"),
+    (4, "{first} {second} {winner}"),
+  ] {
+    text = screen.details_at(number)
+    for word in expected.words() { expect text.contains(word) }
+  }
+
+  text = screen.details_at(5)
+  for suffix in suffixes.words() { expect text.words().has(suffix) }
 }
 
 test "a capital is shown until a word uses it" {
