@@ -24,6 +24,7 @@ The sample has three kinds of mistake to find. Press `t` to read the finished tr
 | → ↓ Space, ← ↑ | the next stroke, or the one before |
 | PgDn PgUp, End Home, `g` | a page of strokes, an end, or a stroke by its number |
 | `t` | the transcript so far, or the finished one |
+| `d` | the stroke's entries, withdrawn words and suffixes in full, where a pane cuts them off |
 | `/`, `n` `N` | find text in the finished transcript, and its next or previous place |
 | `u` `U`, `r` `R` | the next or previous untranslated stroke, or rewrite |
 | `a` | try an entry. Enter previews it, and then `s` saves it |

@@ -7,7 +7,7 @@ import ./replay { Replay, Span }
 import ./stroke { Stroke, outline_notation }
 import ./trial { Proposal, SaveResult, Trial }
 
-pub type Dialog = help | find | go_to | entry
+pub type Dialog = help | details | find | go_to | entry
 
 // A new entry, as it's being typed.
 pub data Form { outline: Text = "", translation: Text = "", dictionary: Size = 0 }

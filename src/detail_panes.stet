@@ -1,23 +1,35 @@
 // Three small panes: the words that a stroke withdrew, the suffix that it attached, and what it
 // left pending.
 import extra/term_ui as ui
-import extra/tui
+import extra/tui { Run, Style }
 import ./app { App }
 import ./replay { Phrase, Replay, Span }
 import ./styles { one_line, run }
 
+// A pane cuts each of these off at its edge, and the stroke's details wrap them.
+pub type Line = List<Run>
+
 pub fn show(state: App) {
   ui.row(height: :fixed(5), () => {
-    ui.panel("Withdrawn", width: :weighted(4), padding: (1, 0), () => withdrawals(state))
-    ui.panel("Suffix", width: :weighted(3), padding: (1, 0), () => suffixes(state))
-    ui.panel("Pending", width: :weighted(3), padding: (1, 0), () => pending(state))
+    pane("Withdrawn", 4, withdrawals(state))
+    pane("Suffix", 3, suffixes(state))
+    pane("Pending", 3, pending(state))
   })
 }
 
-fn nothing() { ui.label("nothing", style: styles.muted) }
+fn pane(title: Str, weight: u16, lines: [Line]) {
+  ui.panel(title, width: :weighted(weight), padding: (1, 0), () => draw(lines, wraps: false))
+}
 
-fn line(label: Str, text: Str, style: tui.Style) {
-  ui.styled_text([run(label.pad_end(5), styles.muted), run(one_line(text), style)], wraps: false)
+pub fn draw(lines: [Line], wraps: Bool) {
+  if lines.is_empty() { ui.label("nothing", style: styles.muted) }
+  for runs in lines { ui.styled_text(runs, wraps: wraps) }
+}
+
+fn line(text: Str, style: Style = styles.plain) -> Line { [run(one_line(text), style)] }
+
+fn labeled(label: Str, text: Str, style: Style) -> Line {
+  line(label.pad_end(5), styles.muted) + line(text, style)
 }
 
 // What a phrase wrote, or its translation if that's only a command.
@@ -29,30 +41,36 @@ fn listed(replay: Replay, spans: [Span]) -> Text {
   spans.map(span => wording(replay.phrases[span.phrase], span.text)).join(" · ")
 }
 
-fn withdrawals(state: App) {
+pub fn withdrawals(state: App) -> List<Line> {
   replay = state.replay.value
+  var lines = List<Line>()
   match replay.steps[state.at].effect {
     :wrote(id) => {
       phrase = replay.phrases[id]
       withdrawn = replay.withdrawn_by(id)
       if withdrawn.is_empty() {
-        nothing()
+        lines.push(line("nothing", styles.muted))
       } else {
-        line("out", listed(replay, withdrawn), styles.removed)
-        line("in", wording(phrase, phrase.output.text), styles.added)
+        lines.push(labeled("out", listed(replay, withdrawn), styles.removed))
+        lines.push(labeled("in", wording(phrase, phrase.output.text), styles.added))
       }
 
-      if fate(state) is some(later) { ui.label(later, style: styles.warning) }
+      if fate(state) is some(later) { lines.push(line(later, styles.warning)) }
     }
     :canceled(id) => {
       phrase = replay.phrases[id]
-      line("out", wording(phrase, phrase.output.text), styles.removed)
+      lines.push(labeled("out", wording(phrase, phrase.output.text), styles.removed))
       restored = replay.withdrawn_by(id)
-      if not restored.is_empty() { line("back", listed(replay, restored), styles.added) }
-      ui.label("as before stroke {phrase.at + 1}", style: styles.muted)
+      if not restored.is_empty() {
+        lines.push(labeled("back", listed(replay, restored), styles.added))
+      }
+
+      lines.push(line("as before stroke {phrase.at + 1}", styles.muted))
     }
-    :nothing_to_cancel => nothing()
+    :nothing_to_cancel => {}
   }
+
+  lines
 }
 
 // Says so if the finished transcript doesn't have what the current stroke wrote.
@@ -62,28 +80,29 @@ fn fate(state: App) -> Text? {
   if phrase.at == state.at { none } else { "rewritten at stroke {phrase.at + 1}" }
 }
 
-fn suffixes(state: App) {
+pub fn suffixes(state: App) -> List<Line> {
   effect = state.replay.steps[state.at].effect
-  (:wrote(id) | :canceled(id)) = effect else return nothing()
-  attachments = state.replay.phrases[id].output.attachments
-  if attachments.is_empty() { return nothing() }
-
-  for attachment in attachments {
+  (:wrote(id) | :canceled(id)) = effect else return []
+  var lines = List<Line>()
+  for attachment in state.replay.phrases[id].output.attachments {
     if effect is :canceled(_) {
-      ui.label("{one_line(attachment.suffix)} is taken off")
-      ui.label(attachment.word, style: styles.added)
+      lines.push(line("{attachment.suffix} is taken off"))
+      lines.push(line(attachment.word, styles.added))
     } else {
-      ui.label(one_line("{attachment.word} + {attachment.suffix}").trim())
-      ui.label(one_line(attachment.result), style: styles.added)
-      ui.label(attachment.rule.reason, style: styles.muted)
+      lines.push(line("{attachment.word} + {attachment.suffix}".trim_prefix(" ")))
+      lines.push(line(attachment.result, styles.added))
+      lines.push(line(attachment.rule.reason, styles.muted))
     }
   }
+
+  lines
 }
 
-fn pending(state: App) {
+fn pending(state: App) -> List<Line> {
   next = state.replay.pending_after(state.replay.last_before(state.at + 1))
-  if next.case is some(case) { ui.label(case.description, style: styles.added) }
-  if next.attaches { ui.label("no space", style: styles.added) }
-  if next.is_glue and not next.attaches { ui.label("glued if spelled", style: styles.added) }
-  if next.case is none and not next.attaches and not next.is_glue { nothing() }
+  var lines = List<Line>()
+  if next.case is some(case) { lines.push(line(case.description, styles.added)) }
+  if next.attaches { lines.push(line("no space", styles.added)) }
+  if next.is_glue and not next.attaches { lines.push(line("glued if spelled", styles.added)) }
+  lines
 }

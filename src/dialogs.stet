@@ -1,6 +1,8 @@
 // The small boxes that open over the replay.
 import extra/term_ui as ui
 import ./app { App }
+import ./detail_panes { Line }
+import ./entries_pane
 import ./styles { run }
 
 const keys: List<(Text, Text)> = [
@@ -9,6 +11,7 @@ const keys: List<(Text, Text)> = [
   ("PgDn PgUp", "go a page of strokes, or to an end by End or Home"),
   ("g", "go to a stroke by its number"),
   ("t", "show the transcript so far, or the finished one"),
+  ("d", "show the stroke's details, with nothing cut off"),
   ("/", "find text in the finished transcript"),
   ("n N", "the next or the previous place that has that text"),
   ("u U", "the next or the previous untranslated stroke"),
@@ -22,6 +25,7 @@ pub fn show(edit state: App) {
   dialog = state.dialog else return
   match dialog {
     :help => help(edit state)
+    :details => details(edit state)
     :find => if ask(edit state, "Find in the finished transcript") { state.find_typed() }
     :entry => entry_form(edit state)
     :go_to => if ask(edit state, "Go to stroke number") { state.go_to_typed() }
@@ -39,6 +43,29 @@ fn help(edit state: App) {
         or ui.is_pressed(:char('q')) {
       state.dialog = none
     }
+  })
+}
+
+fn details(edit state: App) {
+  ui.dialog("details", "Stroke {state.at + 1}", width: :percent(90), height: :percent(80), () => {
+    ui.scroll("sections", () => ui.column(gap: 1, () => {
+      section("Competing entries", entries_pane.in_full(state))
+      section("Withdrawn", detail_panes.withdrawals(state))
+      section("Suffix", detail_panes.suffixes(state))
+    }))
+
+    if ui.is_pressed(:escape, help: "close")
+        or ui.is_pressed(:char('d'))
+        or ui.is_pressed(:char('q')) {
+      state.dialog = none
+    }
+  })
+}
+
+fn section(title: Str, lines: [Line]) {
+  ui.column(() => {
+    ui.label(title, style: styles.strong)
+    detail_panes.draw(lines, wraps: true)
   })
 }
 

@@ -1,9 +1,11 @@
 // The entries that competed for the current stroke.
 import extra/term_ui as ui
+import extra/tui { Style }
 import ./app { App }
+import ./detail_panes { Line }
 import ./rivals { Rival, rivals_of }
 import ./stroke { outline_notation }
-import ./styles { one_line }
+import ./styles { one_line, run }
 
 const columns = [
   ui.TableColumn { title: "Outline", width: :at_most(26) },
@@ -30,12 +32,28 @@ pub fn show(edit state: App) {
       columns,
       rivals.size,
       state.selected_rival,
-      (row, column) => {
-        style = if rivals[row].verdict is :wins { styles.added } else { styles.plain }
-        ui.label(cell(state, rivals[row], column), style: style)
-      },
+      (row, column) => ui.label(cell(state, rivals[row], column), style: style_of(rivals[row])),
     )
   })
+}
+
+// The same entries, with all of their text.
+pub fn in_full(state: App) -> List<Line> {
+  :wrote(id) = state.replay.steps[state.at].effect else return []
+  var lines = List<Line>()
+  for rival in rivals_of(state.replay.phrases[id], state.replay.value, state.library) {
+    source = state.library.title(rival.entry.dictionary)
+    lines.push([
+      run("{outline_notation(rival.outline)} in {source}: {outcome(state, rival)}", styles.muted),
+    ])
+    lines.push([run(one_line(rival.entry.translation), style_of(rival))])
+  }
+
+  lines
+}
+
+fn style_of(rival: Rival) -> Style {
+  if rival.verdict is :wins { styles.added } else { styles.plain }
 }
 
 fn cell(state: App, rival: Rival, column: Size) -> Text {
@@ -43,11 +61,15 @@ fn cell(state: App, rival: Rival, column: Size) -> Text {
     0 => outline_notation(rival.outline)
     1 => one_line(rival.entry.translation)
     2 => state.library.title(rival.entry.dictionary)
-    else => match rival.verdict {
-      :wins => "wins"
-      :outranked => "lower priority"
-      :splits(id) => "would split {outline_notation(state.replay.phrases[id].outline)}"
-      :shorter => "shorter"
-    }
+    else => outcome(state, rival)
+  }
+}
+
+fn outcome(state: App, rival: Rival) -> Text {
+  match rival.verdict {
+    :wins => "wins"
+    :outranked => "lower priority"
+    :splits(id) => "would split {outline_notation(state.replay.phrases[id].outline)}"
+    :shorter => "shorter"
   }
 }

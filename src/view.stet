@@ -61,6 +61,7 @@ fn shortcuts(edit state: App) {
     state.shows_finished = not state.shows_finished
   }
 
+  if ui.is_pressed(:char('d')) { state.open(:details) }
   if ui.is_pressed(:char('/'), help: "find") { state.open(:find) }
   if ui.is_pressed(:char('n')) { state.go_to_occurrence(:forward) }
   if ui.is_pressed(:char('N')) { state.go_to_occurrence(:backward) }
