@@ -12,6 +12,8 @@ const examples = """
   biology ist biologist, baby hood babyhood, city 's city's, die ing dying
   witness s witnesses, watch s watches, cat s cats, humble ly humbly, sole ly solely
   basic ly basically, public ly publicly, FBI s FBIs, SPY ed SPYed, café s cafés
+  occur ence occurrence, forbid en forbidden, rebut al rebuttal, refer al referral
+  vomit ed vomited, omit ed omitted, yap ing yapping, full ly fully, witness s' witnesses'
   """
 
 test "English words take their suffixes" {
