@@ -16,10 +16,42 @@ const examples = """
   vomit ed vomited, omit ed omitted, yap ing yapping, full ly fully, witness s' witnesses'
   """
 
-test "English words take their suffixes" {
+test "English words take their suffixes, whatever punctuation comes with them" {
+  mark = each("", "'", ",", " of")
   for example in examples.replace("\n", ",").split(',') {
     [word, suffix, expected] = example.words().list() else panic("{example} isn't three words")
-    expect joined(word, suffix) == expected
+    expect joined(word, suffix + mark) == expected + mark
+  }
+}
+
+const vowel_suffixes: List<Text> = ["able", "al", "ance", "ed", "ee", "en", "er", "ing", "ish", "y"]
+
+test "a word of one short syllable doubles its consonant before any vowel" {
+  for start in "b ch d fl g h j k m n p qu r st thr v w y z".words() {
+    for end in "ab ed ig om un ap ar et".words() {
+      for suffix in vowel_suffixes {
+        expect joined(start + end, suffix) == start + end + end.last_bytes(1) + suffix
+      }
+    }
+  }
+}
+
+test "a word that keeps its stress on its last syllable doubles before any vowel too" {
+  for word in "admit begin commit control forget omit recur regret resubmit".words() {
+    for suffix in vowel_suffixes {
+      expect joined(word, suffix) == word + word.last_bytes(1) + suffix
+    }
+  }
+}
+
+test "no common suffix leaves a letter three times in a row" {
+  for word in "agree add buzz dull free full kiss odd shrill stuff witness".words() {
+    for suffix in vowel_suffixes + ["est", "ly", "s", "s'"] {
+      letters = joined(word, suffix).char_list()
+      for at in 2..letters.size {
+        expect not (letters[at - 2] == letters[at - 1] == letters[at])
+      }
+    }
   }
 }
 
