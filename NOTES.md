@@ -31,6 +31,7 @@ engine, since a replay is only useful if it makes the mistakes that her own soft
 - Suffixes follow English spelling rules, with no word list. A word of several syllables doubles its
   last consonant only if it has one of some common endings, such as "begin" or "refer". Where that's
   wrong, an entry for the whole word mends it. A word that ends in a capital is never respelled.
+  Punctuation after a suffix's letters, as in `{^s'}`, doesn't change how it's spelled.
 - A suffix respells a word as if any prefix, or anything else joined on by `{^}`, weren't there.
   Fingerspelled letters count as one word.
 - Any text uses up a pending capital, even a comma, unless it's written with `~|`.

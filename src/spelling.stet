@@ -1,4 +1,5 @@
 // How English spelling changes where a suffix meets a word.
+import unicode
 
 pub table Rule | reason: Str {
   unchanged    | "attached as it is"
@@ -8,6 +9,7 @@ pub table Rule | reason: Str {
   ie_to_y      | "ie becomes y"
   add_es       | "s becomes es"
   le_to_ly     | "le becomes ly"
+  ll_takes_y   | "ll takes just y"
   ic_to_ically | "ic takes ally"
 }
 
@@ -28,7 +30,12 @@ const stressed_endings: List<Text> = [
   "rebut", "recur", "refer", "regret", "remit", "submit", "transfer", "transmit",
 ]
 
-pub fn join(word: Str, suffix: Str) -> Join {
+// Other suffixes take the stress off a word's final "fer", as in "reference".
+const suffixes_that_double_fer: List<Text> = ["al", "ed", "er", "ing"]
+
+// Only the suffix's own letters count, and not what follows them, such as the apostrophe in s'.
+pub fn join(word: Str, written: Str) -> Join {
+  (suffix, rest) = unicode.split_prefix_where(written, char => unicode.is_letter(char))
   rule = choose_rule(word, suffix)
   (dropped, ending): (Size, Text) = match rule {
     :unchanged => (0, suffix)
@@ -38,10 +45,11 @@ pub fn join(word: Str, suffix: Str) -> Join {
     :ie_to_y => (2, "y{suffix}")
     :add_es => (0, "es")
     :le_to_ly => (1, "y")
+    :ll_takes_y => (0, "y")
     :ic_to_ically => (0, "ally")
   }
 
-  Join { rule, dropped, ending }
+  Join { rule, dropped, ending: ending + rest }
 }
 
 fn choose_rule(written: Str, suffix: Str) -> Rule {
@@ -52,6 +60,7 @@ fn choose_rule(written: Str, suffix: Str) -> Rule {
   if word.ends_with("y") and has_consonant_before(word, 1) and changes_y(suffix) { return :y_to_i }
   if suffix == "s" and hissing_endings.any(ending => word.ends_with(ending)) { return :add_es }
   if suffix == "ly" and word.ends_with("le") and has_consonant_before(word, 2) { return :le_to_ly }
+  if suffix == "ly" and word.ends_with("ll") { return :ll_takes_y }
   if suffix == "ly" and word.ends_with("ic") and word != "public" { return :ic_to_ically }
   if suffix == "ing" and word.ends_with("ie") { return :ie_to_y }
 
@@ -84,13 +93,15 @@ fn drops_e(word: Str, vowel: u8) -> Bool {
 }
 
 fn doubles(word: Str, suffix: Str) -> Bool {
-  if stressed_endings.any(ending => word.ends_with(ending)) {
-    return suffix.starts_with("ed") or suffix.starts_with("er") or suffix.starts_with("ing")
+  if stressed_endings.any(ending => word.ends_with(ending)) and word != "vomit" {
+    return not word.ends_with("fer")
+      or suffixes_that_double_fer.any(known => suffix.starts_with(known))
   }
 
-  // One syllable, with one vowel and then one consonant. The u in qu isn't a vowel.
+  // One syllable, with one vowel and then one consonant. The u in qu isn't a vowel, nor is a y that
+  // begins the word.
   letters = word.replace("qu", "q")
-  start = letters.skip(0, consonants)
+  start = if letters.starts_with("y") { 1 } else { letters.skip(0, consonants) }
   start > 0
     and letters.bytes[start..] is [vowel, last]
     and vowels.has(vowel)
