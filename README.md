@@ -70,11 +70,12 @@ These hold for any strokes and dictionaries, once they've been read, and for cal
 
 **A save**
 - Nothing else writes a file, and it writes only the chosen dictionary.
-- It writes only after it has read all the dictionaries again, and found the entries that it was
-  told the preview used. It reports success only if the write succeeded.
+- It writes only after it has read all the dictionaries again, in the order that you gave, and found
+  in each the entries that it was told the preview used, outranked ones too.
+- What it writes has passed the checks below. It reports success only if the write succeeded.
 
-The proofs stop short of the screen. That the panes draw these things, and that `s` saves the
-preview that's shown, is only tested.
+The proofs stop short of the screen. That the panes draw these things, that `s` saves the preview
+that's shown, and that the screen then says truly how the save went, is only tested.
 
 ## What's checked on every save
 When its turn comes to write, the program checks that the file still has the entries that you

@@ -52,6 +52,14 @@ pub fn Library.has_same_entries(self, other: Library) -> Bool {
       and every outline: Outline { @look_up(outline) == other.look_up(outline) }
   }
 
+  // An entry that's outranked counts too, and nothing but entries does.
+  claim result
+    == (@dictionaries.size == other.dictionaries.size and every rank, dictionary in @dictionaries {
+      every outline: Outline {
+        dictionary.entries.get(outline) == other.dictionaries[rank].entries.get(outline)
+      }
+    })
+
   @dictionaries.size == other.dictionaries.size and every rank in 0..@dictionaries.size {
     @dictionaries[rank].entries == other.dictionaries[rank].entries
   }

@@ -34,9 +34,27 @@ pub fn read_strokes(path: Path) -> List<Stroke> {
   strokes
 }
 
+spec fn was_read_from(path: Path, dictionary: Dictionary) -> Bool {
+  any parse_dictionary(_, source) returned parsed {
+    identical(parsed, dictionary)
+      and any io.read(from) returned bytes { from == path and bytes == source }
+  }
+}
+
 pub fn read_library(paths: [Path]) -> Library {
+  // Every file is read, and has the priority that it was listed with.
+  claim if succeeds {
+    result.dictionaries.size == paths.size
+      and every rank, path in paths { was_read_from(path, result.dictionaries[rank].value) }
+  }
+
   var dictionaries = List<Frozen<Dictionary>>()
   for rank, path in paths {
+    invariant dictionaries.size == rank
+    invariant every earlier in 0..rank {
+      was_read_from(paths[earlier], dictionaries[earlier].value)
+    }
+
     source = read_once(path, paths[..rank]) catch io.Error(e) {
       fail FileProblem { message: e.unquoted() }
     }
@@ -85,7 +103,16 @@ pub fn save(paths: [Path], known: Library, trial: Trial) -> SaveResult {
   if not on_disk.has_same_entries(known) { return :out_of_date(on_disk) }
 
   path = paths[trial.proposal.dictionary]
-  io.update(path, wait: save_wait, f: source => edited(path, source, known, trial)) catch e {
+  io.update(path, wait: save_wait, f: source => {
+    // What's written is what `edited` checked.
+    claim if succeeds {
+      any edited(_, given, base, tried) returned checked {
+        checked == result and given == source and identical(base, known) and identical(tried, trial)
+      }
+    }
+
+    edited(path, source, known, trial)
+  }) catch e {
     return :failed(match e {
       io.Error(problem) => problem.unquoted()
       FileProblem(problem) => problem.message
