@@ -8,6 +8,8 @@ data Quoted { start: Size, end: Size }
 // `source` has to be a valid dictionary. If it has the outline, in any spelling, the entry that
 // counts gets the new translation. Otherwise the entry is added at the end.
 pub fn with_entry(source: [u8], outline: [Stroke], translation: Str) -> List<u8> {
+  require source.has('{')
+
   // A dictionary has no strings but its keys and their translations, which take turns.
   strings = quoted_strings(source)
   value = json.quote(translation)
