@@ -74,6 +74,26 @@ test "after every stroke, the page and its entries are a plain model's" (world: 
   }
 }
 
+// The model follows the program's way of matching, from each stroke backward. This goes the other
+// way, as a reader would.
+test "read from the left, each phrase is the longest run that has an entry" (world: World) {
+  short = World { ..world, presses: world.presses.first_items(40) }
+  keys = model.standing(short, short.presses.size).map(press => Text(press.key.notation))
+  var expected = List<Text>(), start = 0
+  while start < keys.size {
+    var end = keys.size
+    while end > start + 1 and model.entries(short, keys[start..end].join("/")).is_empty() {
+      end -= 1
+    }
+
+    expected.push(keys[start..end].join("/"))
+    start = end
+  }
+
+  replay = Replay.new(short.library(), short.strokes())
+  expect replay.modeled(replay.finished_page()).map(phrase => phrase.notation) == expected
+}
+
 test "what a stroke withdraws is what the model's page loses" (world: World) {
   replay = Replay.new(world.library(), world.strokes())
   for at, step in replay.steps.first_items(40) {
