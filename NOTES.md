@@ -6,13 +6,21 @@ engine, since a replay is only useful if it makes the mistakes that her own soft
 
 - **May a longer run start in the middle of an earlier match?** Here it may not, as in Plover. With
   entries for `A/B` and `B/C/D`, the strokes `A B C D` keep `A/B`. The entry for `B/C/D` is shown
-  among the competing entries, with the reason that it lost.
+  among the competing entries, with the reason that it lost. SPEC.md's "the longest matching run
+  wins" could also mean that `B/C/D` wins, and that `A` is translated again by itself.
 - **Should a suffix key be folded into a stroke?** Plover reads `WAUBGD` as `WAUBG` and `-D` when it
   has no entry. SPEC.md says that a stroke with no translation stays visible, so here it does.
+- **Should a number with no entry be written as digits?** Here `1-9` is an untranslated stroke, and
+  stays as it is. The other way is to write `19`, joined to the digits beside it.
+- **Should suffixes be spelled from a word list?** Rules alone write "lobbist", "paniced", "truely"
+  and "emited", so the replay can show a mistake that her own software didn't make. A list would
+  have to ship with the program, or be named like a dictionary.
+- **Should `{^}` between a word and a suffix stop the respelling?** Here it doesn't, so `make`, `{^}`
+  and `{^ing}` give "making". The other way gives "makeing", and lets her turn a rule off.
 
 ## Rules that must always hold
 1. The longest run of my strokes that has an entry wins. If several of my dictionaries have that
-   run, the one that I listed first wins.
+   run, the one that I listed first wins. Of two runs that overlap, the one that starts first wins.
 2. A correction gives me back exactly the text, the spacing and the pending capital that I had
    before the stroke it cancels.
 3. A stroke with no translation stays in my transcript, as I wrote it.
@@ -42,6 +50,7 @@ engine, since a replay is only useful if it makes the mistakes that her own soft
   a stroke, there are no strokes, or a dictionary is damaged or named twice.
 - A preview and a search cover the finished transcript, and not text that was withdrawn or canceled
   on the way. A search ignores case, and jumps go round at the ends.
+- A preview calls a passage "this passage" if the current stroke lies between its first and last.
 - A new entry needs some text, and `\n` in it is a line break. It goes into the first dictionary,
   or the one that was last chosen.
 - Saving changes or adds that one entry, and keeps the rest of the file byte for byte.

@@ -82,13 +82,16 @@ When its turn comes to write, the program checks that the file still has the ent
 previewed with, and that the new file reads back as just those and your entry.
 
 Copies of this program take turns to save. Other steno software doesn't, so a change that it makes
-in the instant before the file is replaced can be lost.
+in the instant before the file is replaced can be lost. If it keeps the dictionary in memory, have it
+read the file again after you save here, or its own next save may drop your entry.
 
 ## What's only tested
 - On generated strokes and dictionaries, a plain model that shares no code with the program gives
   the same spacing, capitals, suffixes, withdrawn words and competing entries, with the reason that
   each lost. The transcript on the screen is compared with it too, and a preview has to draw every
   listed passage.
+- At 80 by 24, a preview's passages and a stroke's details can be read in full, however long the
+  entries are.
 - A save keeps every other byte of generated dictionaries. It's tried with a full disk, power cuts
   and two copies at once.
 - Reading the files, most of the spelling rules, searching and the other panes rest mainly on
