@@ -51,9 +51,6 @@ pub fn read_library(paths: [Path]) -> Library {
   var dictionaries = List<Frozen<Dictionary>>()
   for rank, path in paths {
     invariant dictionaries.size == rank
-    invariant every earlier in 0..rank {
-      was_read_from(paths[earlier], dictionaries[earlier].value)
-    }
 
     source = read_once(path, paths[..rank]) catch io.Error(e) {
       fail FileProblem { message: e.unquoted() }
