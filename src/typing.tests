@@ -35,6 +35,11 @@ test "prefixes, infixes and suffixes attach" {
 
 expect typed(`make;{^}ing`) == "Makeing"
 
+test "Plover's attach command is written as it stands, and a colon is still a prefix" {
+  expect typed(`cat;{:attach:re^};do`) == `Cat {:attach:re^} do`
+  expect typed(`cat;{:^};do`) == "Cat :do" and typed(`cat;{:};do`) == "Cat: do"
+}
+
 test "glue attaches only to glue" {
   expect typed(`room;{&b};12;3;now;{&o};{-|}{&k}`) == "Room b123 now oK"
 }
