@@ -84,3 +84,19 @@ test "what isn't a known command is read as words" {
   expect parse(text) == [:words(text)]
   expect parse(`\{^a\}`) == [:words(`{^a}`)]
 }
+
+const command_fragments: List<Text> = [":", "^", "~|", "-|", "&", ".", " ", "re", "7"]
+
+test "a command that begins with a colon and a letter is read as words, however it goes on" (
+  picks: List<u8>,
+) {
+  rest = picks.map(pick => command_fragments[pick % command_fragments.size]).join("")
+  text = "\{:{each("a", "z", "A", "Z", "é", "Ж")}{rest}}"
+  expect parse(text) == [:words(text)]
+}
+
+test "a colon that no letter follows can begin a prefix" {
+  text = ":" + each("", ":", "0", " a", "-a", "_a", "—")
+  expect parse("\{{text}^}")
+    == [:affix(Affix { text, attaches_before: false, attaches_after: true, carries_case: false })]
+}
