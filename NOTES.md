@@ -28,7 +28,8 @@
   steno order and with no hyphen. A longer match may take it in. It counts as translated, and the
   panes say that it was written as a number, and blame no dictionary.
 - A command that README.md doesn't list, such as `{#Return}`, `{*-|}` or `=undo`, is written into
-  the transcript as it stands. `\{` and `\}` are plain braces.
+  the transcript as it stands, like a word. So is any that begins with a colon and then a letter,
+  even if it ends in `^`, as `{:attach:re^}` does. `\{` and `\}` are plain braces.
 - Suffixes follow English spelling rules, with no word list. A word of several syllables doubles its
   last consonant only if it has one of some common endings, such as "begin" or "refer". A word that
   ends in a capital is never respelled. Punctuation after a suffix's letters, as in `{^s'}`, doesn't

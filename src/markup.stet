@@ -1,4 +1,5 @@
 // The commands that a translation can hold in braces, as in "{^ing}" or "Mr.{-|}".
+import unicode
 
 pub table Case | description: Str {
   capital      | "a capital"
@@ -63,7 +64,13 @@ fn parse_command(command: Str) -> Part {
   }
 }
 
+// Tells Plover's named commands, such as {:attach:re^}, from a colon that's text, as in {:^}.
+fn is_named(command: Str) -> Bool {
+  command.strip_prefix(":")?.chars.first() is some(first) and unicode.is_letter(first)
+}
+
 fn parse_affix(command: Str) -> Affix? {
+  if is_named(command) { return none }
   attaches_before = command.starts_with("^")
   attaches_after = command.ends_with("^")
   inside = command.trim_prefix("^").trim_suffix("^")
