@@ -79,6 +79,14 @@ fn parse_dictionary(path: Path, source: [u8]) -> Dictionary {
   }
 }
 
+// Reading a pipe or a device again may give other bytes, or wait for ever. Reading a folder, or
+// what's missing, just fails.
+spec fn was_safe_to_read(path: Path) -> Bool {
+  any io.stat(seen) returned found {
+    seen == path and if found is some(stat) { stat.kind is :file | :folder }
+  }
+}
+
 // Saves the trial's entry, unless the files no longer hold the entries that it was previewed with,
 // which are those of `known`. Her steno software may well be adding to them meanwhile.
 pub fn save(paths: [Path], known: Library, trial: Trial) -> SaveResult {
@@ -90,6 +98,7 @@ pub fn save(paths: [Path], known: Library, trial: Trial) -> SaveResult {
   }
 
   claim if result is :saved { io.update returned _ }
+  claim before io.read(path, _) { was_safe_to_read(path) }
 
   // It writes nothing but the dictionary that was chosen, and that only once.
   claim before io.update(written, _, _, _) { written == paths[trial.proposal.dictionary] }

@@ -1,4 +1,6 @@
-// What a save does if the file changes in the moment between its first read and its turn to write.
+// What a save does with files that it can't read again, or that change just before it writes.
+import file_details
+import system { FakeDisk }
 import ./helpers { library_of, strokes }
 import ./replay { Replay }
 import ./trial { Proposal }
@@ -18,4 +20,58 @@ test "a dictionary that was just changed or removed isn't written over" {
   }
 
   expect edit_with_log(none) fails FileProblem { message: "user.json: it was just removed" }
+}
+
+const original = `{"KAT": "cat"}`
+
+// Saves an entry in one of these dictionaries, which all held `original` when they were first read.
+fn save_log(paths: [Path], chosen: Size) -> SaveResult {
+  known = library_of(List.filled(paths.size, `"KAT": "cat"`))
+  trial = Trial.run(Proposal.parse(chosen, "HROG", "log"), known, Replay.new(known, strokes("KAT")))
+  save(paths, known, trial)
+}
+
+table Kind       | is_ordinary: Bool {
+  file           | true
+  link_to_file   | true
+  pipe           | false
+  link_to_pipe   | false
+  link_to_device | false
+}
+
+fn make(path: Path, kind: Kind) {
+  match kind {
+    :file => io.save(path, original)
+    :link_to_file => {
+      io.save("{path}.real", original)
+      file_details.make_symlink("{path}.real", path)
+    }
+    :pipe => file_details.make_pipe(path, 0o600)
+    :link_to_pipe => {
+      file_details.make_pipe("{path}.real", 0o600)
+      file_details.make_symlink("{path}.real", path)
+    }
+    :link_to_device => file_details.make_symlink("/dev/null", path)
+  }
+}
+
+test "a save goes ahead just when every dictionary is an ordinary file, and else names one"
+    with Fs, Disk, FileInfo, FileControl = FakeDisk.new() {
+  paths: List<Path> = ["first", "second", "third"]
+  odd = each(0..3)
+  kind = each(Kind.all)
+  chosen = each(0..3)
+  for rank, path in paths {
+    make(path, if rank == odd { kind } else { :file })
+  }
+
+  before = copy Fs.files
+  result = save_log(paths, chosen)
+  if kind.is_ordinary {
+    expect result is :saved and io.read_text(paths[chosen]).contains("HROG")
+  } else {
+    expect result is :failed(reason)
+      and reason.starts_with("{paths[odd].display()}: it isn't an ordinary file")
+    expect Fs.files == before
+  }
 }
