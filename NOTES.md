@@ -51,5 +51,8 @@
 - A new entry needs some text, and `\n` in it is a line break. It goes into the first dictionary,
   or the one that was last chosen.
 - Saving changes or adds that one entry, and keeps the rest of the file byte for byte.
+- A dictionary that's a pipe or a device can be replayed and previewed, but then nothing is saved, in
+  any dictionary. `s` says so at once, names it, and leaves the preview open. A link counts as what it
+  leads to.
 - If any dictionary's entries have changed on disk, nothing is saved. They're all read again, and
   the entry has to be previewed again.

@@ -87,6 +87,20 @@ spec fn was_safe_to_read(path: Path) -> Bool {
   }
 }
 
+fn check_can_read_again(paths: [Path]) {
+  claim if succeeds {
+    every path in paths { was_safe_to_read(path) }
+  }
+
+  for path in paths {
+    found = io.stat(path) catch e { fail FileProblem { message: e.unquoted() } }
+    if found is some(stat) and stat.kind is not (:file | :folder) {
+      reason = "it isn't an ordinary file and can't be read again, so nothing was saved"
+      fail FileProblem { message: "{path.display()}: {reason}" }
+    }
+  }
+}
+
 // Saves the trial's entry, unless the files no longer hold the entries that it was previewed with,
 // which are those of `known`. Her steno software may well be adding to them meanwhile.
 pub fn save(paths: [Path], known: Library, trial: Trial) -> SaveResult {
@@ -105,6 +119,7 @@ pub fn save(paths: [Path], known: Library, trial: Trial) -> SaveResult {
   claim io.update.calls.size <= 1
   claim never uses files except [files.read, io.update]
 
+  check_can_read_again(paths) catch problem { return :failed(problem.message) }
   on_disk = read_library(paths) catch problem { return :failed(problem.message) }
   if not on_disk.has_same_entries(known) { return :out_of_date(on_disk) }
 
