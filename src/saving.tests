@@ -1,8 +1,8 @@
 // Saves entries through the real main, on a simulated machine.
 import extra/tui
 import server/scenarios {
-  HostProcess, becomes_true, power_loss, read_file, remove_file, set_disk_fault, start_command,
-  wait, write_file,
+  HostProcess, becomes_true, main_host, power_loss, read_file, remove_file, set_disk_fault,
+  start_command, wait, write_file,
 }
 import ./main
 
@@ -108,6 +108,15 @@ test "a save that meets a full disk can be tried again" with scenarios {
     expect read_file("user.json") == original
     set_disk_fault(:ok)
     press(program, "s", "Saved HROG")
+    expect read_file("user.json") == with_log
+  })
+}
+
+test "a disk that fails once the file is replaced isn't said to have saved nothing" with scenarios {
+  with_files(() => {
+    program = previewing(2, "log")
+    main_host().edit_disk(disk => { disk.syncs_before_failure = 1 })
+    press(program, "s", "may or may not have been saved")
     expect read_file("user.json") == with_log
   })
 }
