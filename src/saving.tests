@@ -121,6 +121,35 @@ test "a disk that fails once the file is replaced isn't said to have saved nothi
   })
 }
 
+// A save makes fewer calls to the disk than this.
+const max_disk_calls = 50
+
+test "whichever call to the disk fails, the screen tells the truth, and she can still save"
+    with scenarios {
+  passing = each(0..=max_disk_calls)
+  with_files(() => {
+    program = previewing(2, "log")
+    main_host().edit_disk(disk => { disk.failing_calls = [passing] })
+    program.type_text("s")
+    wait(1s)
+    main_host().edit_disk(disk => { disk.failing_calls = [] })
+    said = screen(program)
+    if passing == max_disk_calls or said.contains("Saved HROG") {
+      expect said.contains("Saved HROG")
+    } else if read_file("user.json") == original {
+      expect said.contains("the system reported an error")
+      press(program, "s", "Saved HROG")
+    } else {
+      expect not said.contains("Couldn't save") and said.contains("the system reported an error")
+      press(program, "s", "has changed on disk")
+      press(program, "\rs", "Saved HROG")
+    }
+
+    power_loss()
+    expect read_file("user.json") == with_log and read_file("main.json") == `{}`
+  })
+}
+
 test "a power cut during a save leaves the old dictionary or the new one" with scenarios {
   delay = each(0..20)
   with_files(() => {
