@@ -54,5 +54,7 @@
 - A dictionary that's a pipe or a device can be replayed and previewed, but then nothing is saved, in
   any dictionary. `s` says so at once, names it, and leaves the preview open. A link counts as what it
   leads to.
+- If the disk itself fails during the write, the file may already have been replaced. `s` then says
+  that the entry may or may not have been saved, and can be pressed again.
 - If any dictionary's entries have changed on disk, nothing is saved. They're all read again, and
   the entry has to be previewed again.

@@ -161,6 +161,8 @@ pub fn App.save_trial(edit self, save: fn(Library, Trial) -> SaveResult) {
       (@library, @trial) = (library, none)
       @notice = "Not saved: a dictionary has changed on disk. It's been read again, so press Enter for a new preview."
     }
+    :in_doubt(reason) =>
+      @notice = "The entry may or may not have been saved: {reason}. Press s to try again."
     :failed(reason) => @notice = "Couldn't save: {reason}"
   }
 }

@@ -134,10 +134,12 @@ pub fn save(paths: [Path], known: Library, trial: Trial) -> SaveResult {
 
     edited(path, source, known, trial)
   }) catch e {
-    return :failed(match e {
-      io.Error(problem) => problem.unquoted()
-      FileProblem(problem) => problem.message
-    })
+    return match e {
+      // This is a failing disk's reason, and the only one that can come after the file is replaced.
+      io.Error(problem) if problem.reason is :other => :in_doubt(problem.unquoted())
+      io.Error(problem) => :failed(problem.unquoted())
+      FileProblem(problem) => :failed(problem.message)
+    }
   }
 
   :saved

@@ -5,6 +5,7 @@ import server/scenarios {
   start_command, wait, write_file,
 }
 import ./main
+import ./screens { shows }
 
 const original = `{"KAT": "cat"}`
 const with_log = `{"KAT": "cat","HROG": "log"}`
@@ -137,10 +138,10 @@ test "whichever call to the disk fails, the screen tells the truth, and she can 
     if passing == max_disk_calls or said.contains("Saved HROG") {
       expect said.contains("Saved HROG")
     } else if read_file("user.json") == original {
-      expect said.contains("the system reported an error")
+      expect shows(said, "the system reported an error")
       press(program, "s", "Saved HROG")
     } else {
-      expect not said.contains("Couldn't save") and said.contains("the system reported an error")
+      expect not said.contains("Couldn't save") and shows(said, "the system reported an error")
       press(program, "s", "has changed on disk")
       press(program, "\rs", "Saved HROG")
     }

@@ -67,4 +67,5 @@ pub fn Trial.run(take proposal: Proposal, take library: Library, current: Replay
 }
 
 // `out_of_date` has the dictionaries as they are now, if they changed since the trial was run.
-pub type SaveResult = saved | out_of_date(Library) | failed(Text)
+// After `in_doubt`, the file may have the entry or not. After `failed`, it's as it was.
+pub type SaveResult = saved | out_of_date(Library) | in_doubt(Text) | failed(Text)
