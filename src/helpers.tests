@@ -23,6 +23,12 @@ pub fn numbered_words(stem: Str, last: u8) -> Text {
   List.filled_by(Int(last) + 1, number => "{stem}{number}x").join(" ")
 }
 
+// A dictionary for numbers and spellings.
+pub const lobby = `
+  "KAT": "cat", "TKO": "do", "RAOPL": "room", "PHAEUBG": "make", "HROB": "lobby", "STOP": "stop",
+  "A*": "{&a}", "TK-LS": "{^}", "-G": "{^ing}", "-D": "{^ed}", "-S": "{^s}", "EUFT": "{^ist}"
+  `
+
 // A dictionary with something of everything.
 pub const basic = `
   "KAT": "cat", "A": "a", "HROG": "log", "KAT/A/HROG": "catalog", "-T": "the", "KAER": "carry",

@@ -6,7 +6,7 @@ import ./replay { Replay, Span }
 pub fn untranslated(replay: Replay, finished: [Span]) -> List<Size> {
   finished.filter_map(span => {
     phrase = replay.phrases[span.phrase]
-    if phrase.entry is none { phrase.at } else { none }
+    if phrase.is_untranslated() { phrase.at } else { none }
   })
 }
 

@@ -61,10 +61,18 @@ pub fn page(world: World, count: Size) -> List<Phrase> {
   phrases
 }
 
+// What's typed for a stroke that no entry matches.
+pub fn unmatched(notation: Str) -> Piece {
+  match Key.all.first_where(key => key.notation == notation)?.digits {
+    some(digits) => Piece { text: digits, role: :glue }
+    none => Piece { text: notation, role: :raw }
+  }
+}
+
 // Returns their text, and what's pending after it.
 pub fn typed(phrases: [Phrase]) -> (Text, Pending) {
   typist.type_pieces(phrases.map(phrase => {
-    entry = phrase.entry else return Piece { text: phrase.notation, role: :raw }
+    entry = phrase.entry else return unmatched(phrase.notation)
     meaning = Meaning.all.first_where(known => known.translation == entry.translation)
     (meaning else panic("no world has {entry.translation}")).piece()
   }))

@@ -61,7 +61,8 @@ fn draw(edit frame: Frame, state: App, spans: [Span], focus: Size) {
 }
 
 fn add_runs(edit runs: List<Run>, replay: Replay, span: Span, is_focus: Bool) {
-  style = if replay.phrases[span.phrase].entry is none { styles.untranslated } else { styles.plain }
+  phrase = replay.phrases[span.phrase]
+  style = if phrase.is_untranslated() { styles.untranslated } else { styles.plain }
   words = span.text.trim_start()
   runs.push(run(span.text[..span.text.size - words.size]))
   runs.push(run(words, Style { ..style, reverse: is_focus }))

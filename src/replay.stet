@@ -9,7 +9,7 @@ import ./dictionary { Entry, Library }
 import ./stroke { Outline, Stroke, correction }
 import ./typing { Output, Pending }
 
-// A run of strokes and its text. `entry` is none for a stroke that has no translation.
+// A run of strokes and its text. `entry` is none for a stroke that no entry matches.
 pub data Phrase {
   outline: Outline,
   entry: Entry?,
@@ -20,6 +20,13 @@ pub data Phrase {
   follows: Size?,
   depth: Size,
 }
+
+// Whether it's a number stroke that was written as its digits, since no entry matches it.
+pub fn Phrase.is_number(self) -> Bool {
+  @entry is none and @outline is [stroke] and stroke.digits() is not none
+}
+
+pub fn Phrase.is_untranslated(self) -> Bool { @entry is none and not @is_number() }
 
 // Each case holds a position in `phrases`.
 pub type Effect = wrote(Size) | canceled(Size) | nothing_to_cancel
@@ -146,12 +153,12 @@ pub fn Replay.new(library: Library, strokes: [Stroke]) -> Replay {
     )
   }
 
-  // Each phrase is its entry's words or else raw steno, typed with what was pending before it.
+  // Each phrase is its entry's words, a number or raw steno, typed with what was pending before it.
   claim every phrase in result.phrases {
     before = pending_at(result.phrases, phrase.follows)
     phrase.output == match phrase.entry {
       some(used) => typing.type_translation(before, used.translation)
-      none => typing.type_raw(before, strokes[phrase.at].notation())
+      none => type_unmatched(before, strokes[phrase.at])
     }
   }
 
@@ -191,7 +198,7 @@ fn Replay.correct(edit self) {
 fn Replay.translate(edit self, library: Library, stroke: Stroke) {
   require stroke != correction
 
-  // The page now ends with the longest match, in the words of its entry or else as raw steno.
+  // The page now ends with the longest match, in its entry's words, as digits or as raw steno.
   spec best = old @longest_match(library, stroke)
   claim @phrases.size == old @phrases.size + 1
     and page_end(@steps, @steps.size) == old @phrases.size
@@ -200,7 +207,7 @@ fn Replay.translate(edit self, library: Library, stroke: Stroke) {
     and match new.entry {
       some(used) =>
         new.output == typing.type_translation(@pending_after(new.follows), used.translation)
-      none => new.output.text.ends_with(stroke.notation())
+      none => new.output.text.ends_with(stroke.digits() else stroke.notation())
     }
 
   Match { outline, entry, follows } = @longest_match(library, stroke)
@@ -208,7 +215,7 @@ fn Replay.translate(edit self, library: Library, stroke: Stroke) {
   output = if entry is some(found) {
     typing.type_translation(before, found.translation)
   } else {
-    typing.type_raw(before, stroke.notation())
+    type_unmatched(before, stroke)
   }
 
   id = @phrases.size
@@ -224,6 +231,15 @@ fn Replay.translate(edit self, library: Library, stroke: Stroke) {
     @steps[..at] == earlier[..at]
       and page_end(@steps, at) == page_end(earlier, at)
       and strokes_on(@phrases, page_end(earlier, at)) == strokes_on(written, page_end(earlier, at))
+  }
+}
+
+fn type_unmatched(before: Pending, stroke: Stroke) -> Output {
+  claim result.text.ends_with(stroke.digits() else stroke.notation())
+
+  match stroke.digits() {
+    some(digits) => typing.type_number(before, digits)
+    none => typing.type_raw(before, stroke.notation())
   }
 }
 
@@ -349,7 +365,7 @@ pub fn Replay.phrase_count(self, last: Size?) -> Size {
 
 // Returns the final `count` phrases of the page that ends with `last`, in reading order.
 pub fn Replay.spans(self, last: Size?, count: Size) -> List<Span> {
-  // Nothing that comes later takes a letter from a stroke that has no translation.
+  // Nothing that comes later takes a letter or a digit from a stroke that no entry matches.
   claim every span in result {
     span.phrase < @phrases.size
       and if @phrases[span.phrase].entry is none { span.text == @phrases[span.phrase].output.text }

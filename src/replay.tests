@@ -1,4 +1,4 @@
-import ./helpers { basic, library_of, strokes }
+import ./helpers { basic, library_of, lobby, strokes }
 import ./model
 import ./stroke { outline_notation }
 import ./worlds { World }
@@ -44,7 +44,22 @@ test "a run can match across a correction" {
 test "a stroke with no translation stays, unless a longer match takes it in" {
   expect history([basic], "A TPHRE -D").last() == "A TPHREed"
   expect history([`"TPHRE/KAT": "flea"`], "TPHRE KAT *") == ["TPHRE", "Flea", "TPHRE"]
-  expect history([], "KAT 1-9") == ["KAT", "KAT 1-9"]
+  expect history([], "KAT 1*9") == ["KAT", "KAT 1*9"]
+}
+
+test "a number stroke with no entry is written as its digits" {
+  expect history([], "KAT 1-9") == ["KAT", "KAT 19"]
+  expect history([lobby], "RAOPL 1 2 0 5").last() == "Room 1205"
+  expect history([lobby], "RAOPL A* #S-T -S").last() == "Room a19s"
+  expect history([lobby], "50 -7 KAT").last() == "507 cat"
+  expect history([lobby], "RAOPL 1 12K 1*9 2").last() == "Room 1 12K 1*9 2"
+}
+
+test "an entry wins over a number, and a correction lets the next digit join on again" {
+  expect history([`"1/2": "half"`, lobby], "RAOPL 5 1 2 * 0")
+    == ["Room", "Room 5", "Room 51", "Room 5 half", "Room 51", "Room 510"]
+  expect history([`"#T": "two"`, lobby], "1 2 0").last() == "1 two 0"
+  expect history([lobby], "RAOPL 1 * A*").last() == "Room a"
 }
 
 test "a suffix can respell letters that several strokes wrote" {
@@ -116,11 +131,13 @@ test "a stroke is canceled by the correction at which it stops standing" (world:
   expect Replay.new(world.library(), world.strokes()).canceled_by == expected
 }
 
-test "no later stroke alters a stroke that has no translation" (world: World) {
+test "no later stroke alters a stroke that no entry matches" (world: World) {
   replay = Replay.new(world.library(), world.strokes())
   for span in replay.finished_page() {
     phrase = replay.phrases[span.phrase]
-    if phrase.entry is none { expect span.text.trim() == outline_notation(phrase.outline) }
+    if phrase.entry is none {
+      expect span.text.trim() == model.unmatched(outline_notation(phrase.outline)).text
+    }
   }
 }
 

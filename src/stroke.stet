@@ -67,6 +67,14 @@ pub fn Stroke.notation(self) -> Text {
   "{bar}{left}{middle}{hyphen}{right}"
 }
 
+// Returns a number stroke's digits, in steno order. It has the number bar, at least one key that's
+// a digit, and no other keys.
+pub fn Stroke.digits(self) -> Text? {
+  if not @has_key(number_bar) { return none }
+  keys = @notation().replace("-", "")
+  if keys.bytes.all(byte => byte.is_digit()) { keys } else { none }
+}
+
 // Returns the stroke as a steno machine prints it, with each key in a column of its own.
 pub fn Stroke.tape_row(self) -> Text {
   var row = ""

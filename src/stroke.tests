@@ -22,6 +22,31 @@ test "any keys can be written and read back" (bits: u32) {
   expect Stroke.parse(stroke.notation()) == stroke
 }
 
+fn digits_of(text: Str) -> Text? { Stroke.parse(text)?.digits() }
+
+test "a number stroke has its digits, however it's spelled" {
+  expect digits_of(each("1-9", "19", "#S-T", "#1-T")) == "19"
+  expect digits_of("-7") == "7" and digits_of("#STPHAO-FPLT") == "1234506789"
+  expect digits_of(each("12K", "1*9", "#", "#K", "1E", "-9D", "S-T")) is none
+}
+
+test "any digit keys make a number with the bar, and none without it or with another key" {
+  digit_keys = [1, 2, 4, 6, 8, 9, 13, 15, 17, 19]
+  for chosen in 1..1 << digit_keys.size {
+    var keys: u32 = 0, digits = ""
+    for at, key in digit_keys {
+      if (chosen >> at) & 1 == 0 { continue }
+      keys |= u32(1) << key
+      digits.push_char(Char("1234506789"[at]))
+    }
+
+    expect Stroke(keys | 1).digits() == digits and Stroke(keys).digits() is none
+    for other in 1..key_count {
+      if not digit_keys.has(other) { expect Stroke(keys | 1 | (u32(1) << other)).digits() is none }
+    }
+  }
+}
+
 test "the tape gives each key its own column" {
   expect Stroke.parse("KAT")?.tape_row() == "   K    A          T   "
   expect Stroke.parse("1-9")?.tape_row() == "#S                 T   "

@@ -1,4 +1,4 @@
-import ./helpers { basic, library_of, outline, strokes }
+import ./helpers { basic, library_of, lobby, outline, strokes }
 import ./replay { text_of }
 import ./worlds { Definition, World }
 
@@ -36,6 +36,7 @@ test "an entry that changes no finished text lists nothing" {
   expect changes([basic], "A KAT * -T", "KAT", "kitten").is_empty()
   expect changes([basic], "A KAT", "A/KAT", "a cat").is_empty()
   expect changes([basic], "A KAER -D", "KAER", "carri").is_empty()
+  expect changes([lobby], "RAOPL 1 2 0", "2", "2").is_empty()
 }
 
 test "a long run of changes is listed in readable pieces" {

@@ -1,5 +1,5 @@
 import ./app { Form }
-import ./helpers { basic, library_of, numbered_words, strokes }
+import ./helpers { basic, library_of, lobby, numbered_words, strokes }
 import ./replay { text_of }
 import ./screens { Screen, down, end, escape, page_down, sample_app, shows }
 import ./worlds { Definition, Key, World }
@@ -16,6 +16,12 @@ test "the preview shows this passage and the other one that would change" {
   expect shows(text, "Strokes 29 to 31 (this passage)") and shows(text, "Strokes 70 to 72 │")
   expect shows(text, "now Was the KRAEUT in the catalog?")
     and shows(text, "new Was the KRAEUT in the cat a log?")
+}
+
+test "the preview shows a number being split by an entry for one of its strokes" {
+  var screen = Screen.new(App.new("a", library_of([lobby]), strokes("RAOPL 1 2 0 KAT")))
+  text = screen.press("g3\ratwo\r")
+  expect shows(text, "now Room 120 cat") and shows(text, "new Room 1 two 0 cat")
 }
 
 test "the outline can be changed, and a mistake in it is explained" {

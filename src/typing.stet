@@ -52,6 +52,15 @@ pub fn type_raw(before: Pending, notation: Str) -> Output {
   Output { erased: 0, text, attachments: [], pending }
 }
 
+// A number stroke with no entry is glue, as an entry's digits are. No case or suffix changes them.
+pub fn type_number(before: Pending, digits: Str) -> Output {
+  claim result.text.ends_with(digits) and result.erased == 0
+
+  var output = type_raw(Pending { ..before, attaches: before.attaches or before.is_glue }, digits)
+  output.pending.is_glue = true
+  output
+}
+
 pub fn type_translation(before: Pending, translation: Str) -> Output {
   claim result.stays_within(before.word.size)
 

@@ -57,6 +57,14 @@ test "a raw stroke takes no case, and leaves nothing to respell" {
   expect output == Output { erased: 0, text: " TPHRE", attachments: [], pending }
 }
 
+test "a number is typed exactly as an entry's digits are" (meanings: List<Meaning>, number: u32) {
+  var pending = at_start
+  for meaning in [Meaning.nothing] + meanings {
+    pending = type_translation(pending, meaning.translation).pending
+    expect type_number(pending, "0{number}") == type_translation(pending, "0{number}")
+  }
+}
+
 const fragments: List<Text> = [
   ";",
   ";",

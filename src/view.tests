@@ -1,4 +1,4 @@
-import ./helpers { basic, library_of, numbered_words, strokes }
+import ./helpers { basic, library_of, lobby, numbered_words, strokes }
 import ./model
 import ./screens { Screen, down, end, escape, left, page_down, right, sample_app, shows }
 import ./worlds { Key, World }
@@ -166,6 +166,15 @@ test "u and r go to untranslated strokes and to rewrites" {
   var screen = Screen.new(sample_app())
   expect screen.press("u").contains("stroke 18 of") and screen.press("r").contains("stroke 31 of")
   expect screen.press("RR").contains("stroke 3 of") and screen.press("U").contains("stroke 67 of")
+}
+
+test "u and U pass over numbers" {
+  var screen = Screen.new(App.new("a", library_of([lobby]), strokes("RAOPL 1 2 0 5")))
+  expect screen.press(each("u", "U")).contains("none found")
+
+  screen = Screen.new(App.new("a", library_of([lobby]), strokes("RAOPL 1 12K 1*9 2")))
+  expect screen.press("u").contains("stroke 3 of") and screen.press("u").contains("stroke 4 of")
+  expect screen.press("u").contains("stroke 3 of") and screen.press("U").contains("stroke 4 of")
 }
 
 test "g goes to a stroke that exists" {

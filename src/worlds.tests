@@ -5,10 +5,11 @@ import ./helpers { library_of, strokes }
 import ./stroke { Stroke }
 import ./typist { Meaning }
 
-pub table Key | notation: Str {
-  s           | "S"
-  t           | "T"
-  k           | "K"
+pub table Key | notation: Str | digits: Str? {
+  s           | "S"           | none
+  t           | "T"           | none
+  k           | "K"           | none
+  number      | "1-9"         | "19"
 }
 
 pub data Definition { is_personal: Bool, first: Key, more: (Key?, Key?), meaning: Meaning }
