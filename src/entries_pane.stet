@@ -14,13 +14,19 @@ const columns = [
   ui.TableColumn { title: "Result", width: :fill },
 ]
 
+const number_note = "No entry matches this stroke, so it's written as a number."
+
 pub fn show(edit state: App) {
   ui.panel("Competing entries", height: :percent(25), padding: (1, 0), () => {
     :wrote(id) = state.replay.steps[state.at].effect
       else return ui.label("A correction isn't looked up.", style: styles.muted)
 
     rivals = rivals_of(state.replay.phrases[id], state.replay.value, state.library)
-    if rivals.is_empty() {
+    if state.replay.phrases[id].is_number() {
+      // A longer entry that lost is still listed below.
+      ui.label(number_note)
+      if rivals.is_empty() { return }
+    } else if rivals.is_empty() {
       return ui.label(
         "No dictionary has this stroke, so it's left as it is.",
         style: styles.untranslated,
@@ -41,6 +47,7 @@ pub fn show(edit state: App) {
 pub fn in_full(state: App) -> List<Line> {
   :wrote(id) = state.replay.steps[state.at].effect else return []
   var lines = List<Line>()
+  if state.replay.phrases[id].is_number() { lines.push([run(number_note)]) }
   for rival in rivals_of(state.replay.phrases[id], state.replay.value, state.library) {
     source = state.library.title(rival.entry.dictionary)
     lines.push([

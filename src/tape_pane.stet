@@ -28,6 +28,8 @@ fn row(replay: Replay, at: Size, is_paper_tape: Bool) -> List<Run> {
     :wrote(id) => if replay.phrases[id].entry is some(entry) {
       mark = if replay.phrases[id].outline.size > 1 { "« " } else { "" }
       run(mark + one_line(entry.translation))
+    } else if replay.phrases[id].is_number() {
+      run("as a number", styles.muted)
     } else {
       run("no entry", styles.untranslated)
     }

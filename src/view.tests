@@ -1,6 +1,7 @@
 import ./helpers { basic, library_of, lobby, numbered_words, strokes }
 import ./model
 import ./screens { Screen, down, end, escape, left, page_down, right, sample_app, shows }
+import ./styles
 import ./worlds { Key, World }
 
 test "the arrows step through the strokes, and stop at each end" {
@@ -54,6 +55,33 @@ test "the entries pane names the match that a longer entry would split" {
   library = library_of([`"HROG/-S": "logs"`, basic])
   var screen = Screen.new(App.new("a", library, strokes("KAT A HROG -S")))
   expect shows(screen.at_stroke(4), "HROG/-S logs 1 1.json would split KAT/A/HROG")
+}
+
+test "the panes say that a stroke was written as a number, and blame no dictionary" {
+  var screen = Screen.new(App.new("a", library_of([lobby]), strokes("RAOPL #S-T")))
+  text = screen.at_stroke(2)
+  expect shows(text, "2 1-9 as a number") and shows(text, "it's written as a number")
+  expect not text.contains("1.json") and not text.contains("No dictionary")
+  expect shows(screen.press("d"), "it's written as a number")
+}
+
+test "a number is still called one beside a longer entry that lost" {
+  library = library_of([`"HROG/1": "login"`, basic])
+  var screen = Screen.new(App.new("a", library, strokes("KAT A HROG 1")))
+  text = screen.at_stroke(4)
+  expect shows(text, "written as a number") and shows(text, "login 1 1.json would split KAT/A/HROG")
+}
+
+fn Screen.has_untranslated_mark(edit self) -> Bool {
+  @render().runs().any(row => row.any(part => part.style.color == styles.untranslated.color))
+}
+
+test "only a stroke that's neither an entry nor a number is marked as untranslated" {
+  (pressed, is_number, is_marked) =
+    each(("1", true, false), ("2", false, false), ("12K", false, true))
+  var screen = Screen.new(App.new("a", library_of([`"2": "2"`]), strokes(pressed)))
+  expect screen.has_untranslated_mark() == is_marked
+  expect screen.press("").contains("as a number") == is_number
 }
 
 test "Tab reaches the entries that don't fit" {
