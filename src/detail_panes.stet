@@ -103,6 +103,7 @@ fn pending(state: App) -> List<Line> {
   var lines = List<Line>()
   if next.case is some(case) { lines.push(line(case.description, styles.added)) }
   if next.attaches { lines.push(line("no space", styles.added)) }
+  if next.keeps_spelling { lines.push(line("a suffix as it is", styles.added)) }
   if next.is_glue and not next.attaches { lines.push(line("glued if spelled", styles.added)) }
   lines
 }

@@ -63,8 +63,20 @@ test "an entry wins over a number, and a correction lets the next digit join on 
 }
 
 test "a suffix can respell letters that several strokes wrote" {
-  spelled = `"T*": "{&t}", "*EU": "{&i}", "*E": "{&e}", "KPA": "{^}", "-G": "{^ing}"`
+  spelled = `"T*": "{&t}", "*EU": "{&i}", "*E": "{&e}", "KPA": "{}", "-G": "{^ing}"`
   expect history([spelled], "T* *EU *E KPA -G *") == ["T", "Ti", "Tie", "Tie", "Tying", "Tie"]
+}
+
+test "\{^} between a word and a suffix stops the respelling" {
+  expect history([lobby], "HROB EUFT").last() == "Lobbist"
+  expect history([lobby], "HROB TK-LS EUFT -S").last() == "Lobbyists"
+  expect history([`"EUFT": "{^}{^ist}"`, lobby], "HROB EUFT").last() == "Lobbyist"
+  expect history([lobby], "KAT TK-LS STOP -D").last() == "Catstopped"
+}
+
+test "a correction brings back whether the next suffix respells" {
+  expect history([lobby], "PHAEUBG TK-LS -G * -D") == ["Make", "Make", "Makeing", "Make", "Makeed"]
+  expect history([lobby], "PHAEUBG TK-LS * -G").last() == "Making"
 }
 
 fn Replay.modeled(self, spans: [Span]) -> List<model.Phrase> {

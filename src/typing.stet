@@ -12,6 +12,8 @@ pub data Pending {
   case: Case? = none,
   attaches: Bool = false,
   is_glue: Bool = false,
+  // After {^}, a suffix is attached as it is. The word is kept, for a further suffix to respell.
+  keeps_spelling: Bool = false,
   // The letters at the end of the text that a suffix may respell.
   word: Text = "",
   // What's joined on before those letters, back to the last space. It's only for showing.
@@ -91,6 +93,7 @@ fn Output.add(edit self, part: Part) {
 fn Output.add_affix(edit self, affix: Affix) {
   if affix.text.is_empty() {
     @pending.attaches = @pending.attaches or affix.attaches_before or affix.attaches_after
+    if not affix.carries_case { @pending.keeps_spelling = true }
     return
   }
 
@@ -111,9 +114,14 @@ fn is_suffix(text: Str) -> Bool {
 }
 
 fn Output.add_suffix(edit self, written: Str) {
+  // After {^}, it takes no letter from the word.
+  claim if old @pending.keeps_spelling {
+    @erased == old @erased and (old @text).bytes.is_prefix_of(@text.bytes)
+  }
+
   word = @pending.whole_word()
   suffix = in_case(written, @pending.case.take())
-  join = spelling.join(@pending.word, suffix)
+  join = spelling.join(if @pending.keeps_spelling { "" } else { @pending.word }, suffix)
   @erase(join.dropped)
   result = @pending.whole_word() + join.ending
   @write(join.ending, attaches: true, word_so_far: copy @pending.word)

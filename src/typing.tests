@@ -35,6 +35,22 @@ test "prefixes, infixes and suffixes attach" {
 
 expect typed(`make;{^}ing`) == "Makeing"
 
+test "a suffix is attached as it is after \{^}, whichever translation has that" {
+  expect typed("lobby{each(`;{^};`, `{^};`, `;{^}`, `{^}`, `;{^^};`)}\{^ist}") == "Lobbyist"
+  expect typed(`stop;{^};{^ed};box;{^};{>};{^s}`) == "Stoped boxs"
+}
+
+test "a further suffix respells the whole result" {
+  expect typed(`make;{^};{^able};{^ly}`) == "Makeably"
+  expect typed(`car;{^};{^ry};{^ed};be;{^};{^gin};{^ing}`) == "Carried beginning"
+}
+
+test "a suffix still respells unless \{^} is pending after its word" {
+  expect typed(`cat;{^};stop;{^ed}`) == "Catstopped"
+  expect typed(each(`{^}make;{^ing}`, `{make^};{^ing}`, `make;{^~|^};{^ing}`, `make;{^};{};{^ing}`))
+    == "Making"
+}
+
 test "Plover's attach command is written as it stands, and a colon is still a prefix" {
   expect typed(`cat;{:attach:re^};do`) == `Cat {:attach:re^} do`
   expect typed(`cat;{:^};do`) == "Cat :do" and typed(`cat;{:};do`) == "Cat: do"

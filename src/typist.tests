@@ -71,6 +71,10 @@ fn is_glued_after(earlier: [Piece]) -> Bool {
   earlier.last_where(piece => piece.settles()) is some(last) and last.role is :glue
 }
 
+fn is_spelling_kept_after(earlier: [Piece]) -> Bool {
+  earlier.last_where(piece => piece.settles() or piece.role is :no_space)?.role == :no_space
+}
+
 fn case_after(earlier: [Piece]) -> Case? {
   for _, piece in reverse earlier {
     if piece.role.asks_for is some(case) { return case }
@@ -132,7 +136,8 @@ pub fn type_pieces(pieces: [Piece]) -> (Text, Pending) {
     if not (is_glued or piece.role is :suffix) { word = "" }
     page.truncate(page.size - word.size)
     text = if piece.role is :raw { copy piece.text } else { cased(piece.text, case_after(earlier)) }
-    written = if piece.role is :suffix { with_suffix(word, text) } else { word + text }
+    respells = piece.role is :suffix and not is_spelling_kept_after(earlier)
+    written = if respells { with_suffix(word, text) } else { word + text }
     page.add(written)
     (_, letters) = unicode.split_suffix_where(written, char => unicode.is_letter(char))
     word = if piece.role is :raw { "" } else { letters }
@@ -144,6 +149,7 @@ pub fn type_pieces(pieces: [Piece]) -> (Text, Pending) {
     case: case_after(pieces),
     attaches: is_joined_after(pieces),
     is_glue: is_glued_after(pieces),
+    keeps_spelling: is_spelling_kept_after(pieces),
     lead: last_word(page).trim_suffix(word).last_bytes(48),
     word,
   }

@@ -114,6 +114,14 @@ test "a suffix shows its word and its spelling rule" {
   expect shows(text, "carry + ed") and shows(text, "y becomes i")
 }
 
+test "the panes say that a suffix after \{^} is attached as it is" {
+  var screen = Screen.new(App.new("a", library_of([lobby]), strokes("PHAEUBG TK-LS -G")))
+  expect shows(screen.at_stroke(2), "a suffix as it is")
+  text = screen.at_stroke(3)
+  expect shows(text, "Make + ing") and shows(text, "attached as it is")
+  expect not shows(text, "a suffix as it is") and screen.press("r").contains("none found")
+}
+
 test "a suffix is shown with the whole word that it attached to" {
   var screen = Screen.new(sample_app())
   expect shows(screen.at_stroke(19), "KRAEUT + s")
