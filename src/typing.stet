@@ -67,7 +67,12 @@ pub fn type_translation(before: Pending, translation: Str) -> Output {
   claim result.stays_within(before.word.size)
 
   var output = Output { erased: 0, text: "", attachments: [], pending: before }
-  for part in markup.parse(translation) { output.add(part) }
+  for part in markup.parse(translation) {
+    invariant output.stays_within(before.word.size)
+
+    output.add(part)
+  }
+
   output
 }
 
@@ -114,6 +119,10 @@ fn is_suffix(text: Str) -> Bool {
 }
 
 fn Output.add_suffix(edit self, written: Str) {
+  claim every size: Int {
+    if (old self).stays_within(size) { @stays_within(size) }
+  }
+
   // After {^}, it takes no letter from the word.
   claim if old @pending.keeps_spelling {
     @erased == old @erased and (old @text).bytes.is_prefix_of(@text.bytes)
@@ -138,6 +147,9 @@ fn Output.erase(edit self, count: Size) {
 
 // Writes text in the pending case, which uses up all that was pending.
 fn Output.write(edit self, text: Str, attaches: Bool, word_so_far: Str = "") {
+  claim @erased == old @erased and (old @text).bytes.is_prefix_of(@text.bytes)
+  claim @pending.word.size <= word_so_far.size + @text.size - old @text.size
+
   cased = in_case(text, @pending.case)
   spaced = if attaches or @pending.attaches { copy cased } else { " " + cased }
   @text.add(spaced)
