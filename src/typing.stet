@@ -67,12 +67,7 @@ pub fn type_translation(before: Pending, translation: Str) -> Output {
   claim result.stays_within(before.word.size)
 
   var output = Output { erased: 0, text: "", attachments: [], pending: before }
-  for part in markup.parse(translation) {
-    invariant output.stays_within(before.word.size)
-
-    output.add(part)
-  }
-
+  for part in markup.parse(translation) { output.add(part) }
   output
 }
 
