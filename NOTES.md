@@ -3,8 +3,9 @@
 ## Rules that must always hold
 1. The longest run of my strokes that has an entry wins. If several of my dictionaries have that
    run, the one that I listed first wins. Of two runs that overlap, the one that starts first wins.
-2. A correction gives me back exactly what stood before the stroke it cancels: the text, the spacing,
-   the pending capital, whether the next digit joins on and whether the next suffix respells.
+2. A correction gives me back exactly what stood before the stroke it cancels: the text, the
+   spacing, the pending capital, whether the next digit joins on and whether the next suffix
+   respells.
 3. Every stroke that no entry matches shows in my transcript: a number stroke as all of its digits,
    and any other as I wrote it.
 4. The entry that's blamed for a word is the one that wrote it.
@@ -22,21 +23,23 @@
 - A transcript begins with a capital.
 - An untranslated stroke uses up a pending capital, and prefixes and suffixes attach to it. A longer
   match may take it in.
-- A number stroke has the number bar, at least one key that's a digit, and no other keys, however the
-  file spells it. `#S-T` is one, and `12K`, `1*9` and `#` aren't.
+- A number stroke has the number bar, at least one key that's a digit, and no other keys, however
+  the file spells it. `#S-T` is one, and `12K`, `1*9` and `#` aren't.
 - A number stroke that no entry matches is typed exactly as if an entry had given its digits, in
   steno order and with no hyphen. A longer match may take it in. It counts as translated, and the
   panes say that it was written as a number, and blame no dictionary.
 - A command that README.md doesn't list, such as `{#Return}`, `{*-|}` or `=undo`, is written into
-  the transcript as it stands, like a word. So is any that begins with a colon and then a letter,
-  even if it ends in `^`, as `{:attach:re^}` does. `\{` and `\}` are plain braces.
+  the transcript as it stands, though `{<}` capitalizes it like any word. So is any that begins with
+  a colon and then a letter, even if it ends in `^`, as `{:attach:re^}` does. `\{` and `\}` are
+  plain braces.
 - Suffixes follow English spelling rules, with no word list. A word of several syllables doubles its
   last consonant only if it has one of some common endings, such as "begin" or "refer". A word that
   ends in a capital is never respelled. Punctuation after a suffix's letters, as in `{^s'}`, doesn't
   change how it's spelled.
-- After a word and then `{^}`, in the same translation or not, a suffix is attached as it is, and its
-  pane says so. A further suffix respells the whole result. `{^^}` is the same as `{^}`, and `{}`
-  forgets it, like anything else that's pending. A prefix's `^`, or `{^~|^}`, stops no respelling.
+- After a word and then `{^}`, in the same translation or not, a suffix is attached as it is, and
+  its pane says so. A further suffix respells the whole result. `{^^}` is the same as `{^}`, and
+  `{}` forgets it, like anything else that's pending. A prefix's `^`, or `{^~|^}`, stops no
+  respelling.
 - A suffix respells a word as if any prefix, or anything joined on before it by `{^}`, weren't
   there. Fingerspelled letters count as one word.
 - Any text uses up a pending capital, even a comma, unless it's written with `~|`.
@@ -51,9 +54,9 @@
 - A new entry needs some text, and `\n` in it is a line break. It goes into the first dictionary,
   or the one that was last chosen.
 - Saving changes or adds that one entry, and keeps the rest of the file byte for byte.
-- A dictionary that's a pipe or a device can be replayed and previewed, but then nothing is saved, in
-  any dictionary. `s` says so at once, names it, and leaves the preview open. A link counts as what it
-  leads to.
+- A dictionary that's a pipe or a device can be replayed and previewed, but then nothing is saved,
+  in any dictionary. `s` says so at once, names it, and leaves the preview open. A link counts as
+  what it leads to.
 - If the disk itself fails during the write, the file may already have been replaced. `s` then says
   that the entry may or may not have been saved, and can be pressed again.
 - If any dictionary's entries have changed on disk, nothing is saved. They're all read again, and

@@ -33,7 +33,9 @@ The sample has three kinds of mistake to find. Press `t` to read the finished tr
 
 ## Files
 **Strokes** are in English steno order, as in `KAT`, `TP-PL` or `1-9`, with spaces, slashes or line
-breaks between them. Plover's strokes.log works too. A lone `*` is the correction stroke.
+breaks between them. Plover's strokes.log works too. A lone `*` is the correction stroke. A stroke
+of digits alone is written as a number if no entry matches it, so `1 2 0 5` reads "1205", and `1-9`
+reads "19".
 
 **Dictionaries** are Plover's JSON, as in `{"KAT/A/HROG": "catalog"}`. A translation can hold these:
 
@@ -46,6 +48,13 @@ breaks between them. Plover's strokes.log works too. A lone `*` is the correctio
 | `{&a}` | fingerspelling, which joins other fingerspelling and digits |
 | `{}` | forget what's pending |
 
+Suffixes are spelled by rules, with no word list, and the rules misspell some words, such as
+"lobbist", "paniced" and "equippage". To get round that, put `{^}` between the word and the suffix,
+which is then attached as it is, or add an entry for the whole word.
+
+You can replay and preview with a dictionary that's a pipe, as from the shell's `<(…)`. To save,
+every dictionary has to be an ordinary file, or a link to one.
+
 ## What's proved
 These hold for any strokes and dictionaries, once they've been read, and for calls that return.
 
@@ -54,9 +63,11 @@ These hold for any strokes and dictionaries, once they've been read, and for cal
 - A stroke takes the longest run that has an entry, among the runs that begin where a translation
   on the page begins. The first dictionary that has that run supplies the entry.
 - After a correction, the text, its spacing and what's pending are exactly as they were before the
-  stroke that it cancels.
-- A stroke that matches no entry is written as steno, and no later suffix takes a letter from it.
-  That the steno spells its keys is only tested.
+  stroke that it cancels. That includes whether the next digit joins on, and whether the next suffix
+  respells.
+- A stroke that matches no entry is written as its digits if it's a number stroke, and otherwise as
+  steno, and no later suffix takes anything from it. Which strokes are numbers, and that the digits
+  or the steno spell its keys, is only tested.
 - The entry that's recorded for some text is the one that was typed there, and the transcript is
   what those entries typed, one after another. What a translation types is only tested.
 
@@ -72,6 +83,8 @@ These hold for any strokes and dictionaries, once they've been read, and for cal
 - Nothing else writes a file, and it writes only the chosen dictionary.
 - It writes only after it has read all the dictionaries again, in the order that you gave, and found
   in each the entries that it was told the preview used, outranked ones too.
+- It reads a dictionary again only after it has looked, and found no pipe or device there. It
+  doesn't see one that takes a file's place between the look and the read.
 - What it writes has passed the checks below. It reports success only if the write succeeded.
 
 The proofs stop short of the screen. That the panes draw these things, that `s` saves the preview
@@ -82,18 +95,21 @@ When its turn comes to write, the program checks that the file still has the ent
 previewed with, and that the new file reads back as just those and your entry.
 
 Copies of this program take turns to save. Other steno software doesn't, so a change that it makes
-in the instant before the file is replaced can be lost. If it keeps the dictionary in memory, have it
-read the file again after you save here, or its own next save may drop your entry.
+in the instant before the file is replaced can be lost. If it keeps the dictionary in memory, have
+it read the file again after you save here, or its own next save may drop your entry.
+
+If the disk itself fails during the write, the file is the old one or the new one, and you're told
+that the entry may or may not have been saved.
 
 ## What's only tested
 - On generated strokes and dictionaries, a plain model that shares no code with the program gives
-  the same spacing, capitals, suffixes, withdrawn words and competing entries, with the reason that
-  each lost. The transcript on the screen is compared with it too, and a preview has to draw every
-  listed passage.
+  the same spacing, capitals, numbers, suffixes, withdrawn words and competing entries, with the
+  reason that each lost. The transcript on the screen is compared with it too, and a preview has to
+  draw every listed passage.
 - At 80 by 24, a preview's passages and a stroke's details can be read in full, however long the
   entries are.
-- A save keeps every other byte of generated dictionaries. It's tried with a full disk, power cuts
-  and two copies at once.
+- A save keeps every other byte of generated dictionaries. It's tried with a full disk, each call to
+  the disk failing in turn, power cuts, pipes, links and two copies at once.
 - Reading the files, most of the spelling rules, searching and the other panes rest mainly on
   examples.
-- The built program is run on 200,000 strokes with 200,000 entries.
+- The built program is run on 200,000 strokes with 200,000 entries, and with a named pipe.
