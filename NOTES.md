@@ -1,23 +1,47 @@
 # Notes
 
+## Open question
+- Can a later entry start inside a fold that took in earlier strokes? With `KAT/A/HROG` as catalog
+  and `HROGS/KEUL` as an entry too, `KAT A HROGS KEUL` reads "Catalogs KEUL". The fold counts as a
+  run under rule 1, so it wins by starting first, and `HROGS/KEUL` is listed as splitting it.
+
 ## Rules that must always hold
 1. The longest run of my strokes that has an entry wins. If several of my dictionaries have that
    run, the one that I listed first wins. Of two runs that overlap, the one that starts first wins.
 2. A correction gives me back exactly what stood before the stroke it cancels: the text, the
    spacing, the pending capital, whether the next digit joins on and whether the next suffix
    respells.
-3. Every stroke that no entry matches shows in my transcript: a number stroke as all of its digits,
-   and any other as I wrote it.
+3. Every stroke that no entry matches, as written or as a fold, shows in my transcript: a number
+   stroke as all of its digits, and any other as I wrote it.
 4. The entry that's blamed for a word is the one that wrote it.
-5. Before I save an entry, I'm shown every passage that it would change.
+5. Before I save an entry, I'm shown every passage that it would change, through folds too.
 6. Saving writes the entry that I previewed, and never loses or alters another.
 7. A save that can't be made changes no file, says truly why, and leaves the program answering my
    keys.
+8. A stroke is folded only if no entry matches it as written. The two entries that are blamed for a
+   fold wrote its text, and together they have exactly the keys that I pressed.
+9. One correction cancels a whole fold, and gives me back exactly what stood before it.
 
 ## Other rules
 - SPEC.md names no file formats and no steno system. The program follows Plover, the open steno
   engine, since a replay is only useful if it makes the mistakes that her own software made.
-- Suffix keys aren't folded into a stroke, so `WAUBGD` isn't read as `WAUBG` and `-D`.
+- A stroke that no entry matches as written, alone or at the end of a longer run, is tried as a
+  fold. An entry that would split an earlier translation doesn't match, so it doesn't stop a fold.
+- A fold takes one of `-Z`, `-D`, `-S` and `-G` out of the stroke. It needs an entry for that key
+  alone, and one for the stem, which is the rest of the stroke, alone or after whole translations
+  from the end of the page. Each comes from the first dictionary that has it. The rest can't be
+  nothing or a lone `*`, and a number with no entry isn't a stem.
+- Of several folds, the stem with the most strokes wins, and then the first key in that order,
+  whichever dictionaries they're in.
+- A fold types the stem's translation and then the key's, as if each were a translation of its own.
+  Later strokes, and `a`, see its strokes as they were written, with the key.
+- A fold counts as translated. `r` stops at one only if it withdraws or respells what an earlier
+  stroke wrote. `f` and `F` pass over one that was later withdrawn or canceled.
+- A fold that lost is listed after the entries, with the first of these reasons that's true: an
+  entry matched as written, it would split an earlier translation, its stem is shorter, or its key
+  comes later.
+- With `--no-fold`, nothing is folded in the replay, in a preview or after a save, and no fold is
+  listed among the competing entries.
 - Corrections in a row go further back, to the first stroke. One with nothing to cancel does
   nothing. A dictionary's entry for a lone `*` is never used, and no other stroke is a correction.
 - A transcript begins with a capital.
