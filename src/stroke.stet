@@ -20,7 +20,30 @@ pub type Outline = List<Stroke>
 // The asterisk by itself, which cancels the stroke before it.
 pub const correction = Stroke(1 << 10)
 
+// The right-hand keys that can be folded into a stroke, with the one that's preferred first.
+pub table SuffixKey | stroke: Stroke {
+  z                 | Stroke(1 << 22)
+  d                 | Stroke(1 << 21)
+  s                 | Stroke(1 << 20)
+  g                 | Stroke(1 << 18)
+}
+
 fn Stroke.has_key(self, key: Int) -> Bool { (u32(self) >> key) & 1 == 1 }
+
+// The two have exactly this stroke's keys between them, and none in common.
+pub spec fn Stroke.is_made_of(self, one: Stroke, other: Stroke) -> Bool {
+  u32(one) | u32(other) == u32(self) and u32(one) & u32(other) == 0
+}
+
+// Returns the rest of the stroke, if it has the key and the rest is neither nothing nor a lone *.
+pub fn Stroke.without(self, key: SuffixKey) -> Stroke? {
+  claim every rest: Stroke {
+    (result == rest) == (@is_made_of(rest, key.stroke) and u32(rest) != 0 and rest != correction)
+  }
+
+  rest = Stroke(u32(self) & ~u32(key.stroke))
+  if rest == self or u32(rest) == 0 or rest == correction { none } else { rest }
+}
 
 // Reads a stroke such as KAT, -G, TP-PL or 1-9. Returns none unless its keys are in steno order.
 pub fn Stroke.parse(text: Str) -> Stroke? {

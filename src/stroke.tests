@@ -73,3 +73,20 @@ test "Plover's log is read without its translations" {
 }
 
 expect parse_strokes("KAT\nA dog") fails NotAStroke { line_number: 2, text: "dog" }
+
+expect SuffixKey.all.map(key => key.stroke.notation()) == ["-Z", "-D", "-S", "-G"]
+
+// What's left of the stroke without each of the suffix keys that can be taken out.
+fn rests(text: Str) -> List<Text> {
+  stroke = Stroke.parse(text) else panic("{text} isn't steno")
+  SuffixKey.all.filter_map(key => stroke.without(key)?.notation())
+}
+
+test "a suffix key is taken out of a stroke wherever it sits" {
+  expect rests("KAGT") == ["KAT"] and rests("1-S") == ["1"] and rests("K*S") == ["K*"]
+  expect rests("-GSDZ") == ["-GSD", "-GSZ", "-GDZ", "-SDZ"]
+}
+
+test "a left-hand S isn't a suffix key, and the rest can't be nothing or a lone *" {
+  expect rests(each("SKAT", "-Z", "-D", "-S", "-G", "*Z", "*D", "*S", "*G")).is_empty()
+}
