@@ -43,6 +43,10 @@ pub spec fn Output.stays_within(self, word_size: Int) -> Bool {
   @erased <= word_size and @pending.word.size <= word_size - @erased + @text.size
 }
 
+spec fn Output.applied_to(self, page: [u8]) -> [u8] {
+  page[..max(page.size - @erased, 0)] + @text.bytes
+}
+
 // A stroke with no translation is written as it is. It leaves no word for a suffix to respell.
 pub fn type_raw(before: Pending, notation: Str) -> Output {
   claim result.text.ends_with(notation)
@@ -68,6 +72,29 @@ pub fn type_translation(before: Pending, translation: Str) -> Output {
 
   var output = Output { erased: 0, text: "", attachments: [], pending: before }
   for part in markup.parse(translation) { output.add(part) }
+  output
+}
+
+// Types two translations as one output. The stem's own letters don't count as erased.
+pub fn type_fold(before: Pending, stem: Str, suffix: Str) -> Output {
+  claim result.stays_within(before.word.size)
+
+  // It does just what the two would do as translations of their own.
+  spec first = type_translation(before, stem)
+  spec second = type_translation(first.pending, suffix)
+  claim every page: [u8] {
+    result.applied_to(page) == second.applied_to(first.applied_to(page))
+  }
+
+  claim result.pending == second.pending
+    and result.attachments == first.attachments + second.attachments
+
+  var output = type_translation(before, stem)
+  ending = type_translation(output.pending, suffix)
+  output.erase(ending.erased)
+  output.text.add(ending.text)
+  output.attachments.extend(ending.attachments)
+  output.pending = ending.pending
   output
 }
 

@@ -176,3 +176,25 @@ test "any run of commands is typed as a plain model types it" (
 ) {
   check_against_model(meanings, is_packed)
 }
+
+test "a fold erases from the page only what its stem didn't write" {
+  before = type_translation(at_start, `{&t}{&i}`).pending
+  expect type_fold(before, "hope", `{^ing}`) is Output { erased: 0, text: " hoping", .. }
+  expect type_fold(before, `{&e}`, `{^ing}`) is Output { erased: 1, text: "ying", .. }
+}
+
+test "a command doesn't run on from a fold's stem into its suffix" {
+  expect type_fold(at_start, `a{^`, `ing}`).text == `A {^ ing}`
+}
+
+test "any stem and suffix, after any command, are typed as a plain model types the two" {
+  earlier = each(Meaning.all)
+  page = type_fold(at_start, "tie", earlier.translation)
+  for stem in Meaning.all {
+    for suffix in Meaning.all {
+      output = type_fold(page.pending, stem.translation, suffix.translation)
+      expect (page.text[..page.text.size - output.erased] + output.text, output.pending)
+        == typist.type_pieces([Meaning.tie, earlier, stem, suffix].map(meaning => meaning.piece()))
+    }
+  }
+}
