@@ -34,7 +34,11 @@ fn labeled(label: Str, text: Str, style: Style) -> Line {
 
 // What a phrase wrote, or its translation if that's only a command.
 fn wording(phrase: Phrase, text: Str) -> Text {
-  if text.is_blank() and phrase.entry is some(entry) { entry.translation } else { text.trim() }
+  match phrase.reading {
+    :entry(entry) if text.is_blank() => entry.translation
+    :fold(fold) if text.is_blank() => fold.translations()
+    else => text.trim()
+  }
 }
 
 fn listed(replay: Replay, spans: [Span]) -> Text {

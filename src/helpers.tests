@@ -29,6 +29,13 @@ pub const lobby = `
   "A*": "{&a}", "TK-LS": "{^}", "-G": "{^ing}", "-D": "{^ed}", "-S": "{^s}", "EUFT": "{^ist}"
   `
 
+// A dictionary with an entry for each suffix key.
+pub const endings = `
+  "KAT": "cat", "A": "a", "HROG": "log", "KAT/A/HROG": "catalog", "WAUBG": "walk", "HOEP": "hope",
+  "KAER": "carry", "PWAPB": "ban", "PWAPBD": "band", "KPA": "{-|}",
+  "-Z": "{^s}", "-D": "{^ed}", "-S": "{^s}", "-G": "{^ing}"
+  `
+
 // A dictionary with something of everything.
 pub const basic = `
   "KAT": "cat", "A": "a", "HROG": "log", "KAT/A/HROG": "catalog", "-T": "the", "KAER": "carry",

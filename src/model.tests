@@ -2,6 +2,7 @@
 //
 // It knows nothing of undoing. It drops the canceled strokes, and starts again from the top.
 import ./dictionary { Entry }
+import ./replay { Reading }
 import ./typing { Pending }
 import ./typist { Meaning, Piece }
 import ./worlds { Key, World }
@@ -9,7 +10,7 @@ import ./worlds { Key, World }
 pub data Press { at: Size, key: Key }
 
 // `first` and `last` are the positions of its strokes.
-pub data Phrase { notation: Text, entry: Entry?, first: Size, last: Size }
+pub data Phrase { notation: Text, reading: Reading, first: Size, last: Size }
 
 // Those of the first `count` strokes that no correction among them cancels.
 pub fn standing(world: World, count: Size) -> List<Press> {
@@ -43,7 +44,7 @@ pub fn page(world: World, count: Size) -> List<Phrase> {
   for press in standing(world, count) {
     phrases.push(Phrase {
       notation: press.key.notation,
-      entry: none,
+      reading: :unmatched,
       first: press.at,
       last: press.at,
     })
@@ -53,7 +54,7 @@ pub fn page(world: World, count: Size) -> List<Phrase> {
       entry = entries(world, notation).first() else continue
       first = phrases[start].first
       phrases.truncate(start)
-      phrases.push(Phrase { notation, entry, first, last: press.at })
+      phrases.push(Phrase { notation, reading: :entry(entry), first, last: press.at })
       break
     }
   }
@@ -72,7 +73,7 @@ pub fn unmatched(notation: Str) -> Piece {
 // Returns their text, and what's pending after it.
 pub fn typed(phrases: [Phrase]) -> (Text, Pending) {
   typist.type_pieces(phrases.map(phrase => {
-    entry = phrase.entry else return unmatched(phrase.notation)
+    :entry(entry) = phrase.reading else return unmatched(phrase.notation)
     meaning = Meaning.all.first_where(known => known.translation == entry.translation)
     (meaning else panic("no world has {entry.translation}")).piece()
   }))

@@ -6,13 +6,17 @@
 part proofs/replay
 
 import ./dictionary { Entry, Library }
-import ./stroke { Outline, Stroke, correction }
+import ./folding { Fold, Suffix }
+import ./stroke { Outline, Stroke, SuffixKey, correction }
 import ./typing { Output, Pending }
 
-// A run of strokes and its text. `entry` is none for a stroke that no entry matches.
+// What the dictionaries make of a run of strokes.
+pub type Reading = entry(Entry) | fold(Fold) | unmatched
+
+// A run of strokes, as they were written, and its text. A whole fold is one phrase.
 pub data Phrase {
   outline: Outline,
-  entry: Entry?,
+  reading: Reading,
   output: Output,
   // The stroke that wrote it, which is the last of its outline.
   at: Size,
@@ -23,10 +27,10 @@ pub data Phrase {
 
 // Whether it's a number stroke that was written as its digits, since no entry matches it.
 pub fn Phrase.is_number(self) -> Bool {
-  @entry is none and @outline is [stroke] and stroke.digits() is not none
+  @reading is :unmatched and @outline is [stroke] and stroke.digits() is not none
 }
 
-pub fn Phrase.is_untranslated(self) -> Bool { @entry is none and not @is_number() }
+pub fn Phrase.is_untranslated(self) -> Bool { @reading is :unmatched and not @is_number() }
 
 // Each case holds a position in `phrases`.
 pub type Effect = wrote(Size) | canceled(Size) | nothing_to_cancel
@@ -98,7 +102,7 @@ spec fn word_size(phrases: [Phrase], last: Size?) -> Int {
 
 spec fn is_sound_text(phrases: [Phrase], phrase: Phrase) -> Bool {
   phrase.output.stays_within(word_size(phrases, phrase.follows))
-    and if phrase.entry is none { phrase.output.pending.word.is_empty() }
+    and if phrase.reading is :unmatched { phrase.output.pending.word.is_empty() }
 }
 
 spec fn page_end(steps: [Step], count: Int) -> Size? {
@@ -136,7 +140,7 @@ pub proof fn correction_restores_the_page(replay: Replay, at: Size, id: Size) {
 pub fn Replay.new(library: Library, strokes: [Stroke]) -> Replay {
   claim result.steps.size == strokes.size
   claim every at, step in result.steps { step.stroke == strokes[at] }
-  claim every phrase in result.phrases { phrase.entry == library.look_up(phrase.outline) }
+  claim every phrase in result.phrases { is_from(library, phrase.outline, phrase.reading) }
 
   // Whatever the dictionaries say, each stroke but a correction writes one phrase.
   claim result.phrases.map(phrase => Int(phrase.at))
@@ -153,12 +157,25 @@ pub fn Replay.new(library: Library, strokes: [Stroke]) -> Replay {
     )
   }
 
-  // Each phrase is its entry's words, a number or raw steno, typed with what was pending before it.
+  // Failing that, it takes the best fold, if there is one.
+  claim every id, phrase in result.phrases {
+    is_best_fold(
+      library,
+      result.phrases[..id],
+      page_end(result.steps, phrase.at),
+      strokes[phrase.at],
+      phrase.outline,
+      phrase.reading,
+    )
+  }
+
+  // Each phrase is its entries' words, a number or raw steno, typed with what was pending.
   claim every phrase in result.phrases {
     before = pending_at(result.phrases, phrase.follows)
-    phrase.output == match phrase.entry {
-      some(used) => typing.type_translation(before, used.translation)
-      none => type_unmatched(before, strokes[phrase.at])
+    phrase.output == match phrase.reading {
+      :entry(used) => typing.type_translation(before, used.translation)
+      :fold(used) => typing.type_fold(before, used.stem.translation, used.suffix.entry.translation)
+      :unmatched => type_unmatched(before, strokes[phrase.at])
     }
   }
 
@@ -198,24 +215,29 @@ fn Replay.correct(edit self) {
 fn Replay.translate(edit self, library: Library, stroke: Stroke) {
   require stroke != correction
 
-  // The page now ends with the longest match, in its entry's words, as digits or as raw steno.
-  spec best = old @longest_match(library, stroke)
+  // The page now ends with the best match, in its entries' words, as digits or as raw steno.
+  spec best = old @best_match(library, stroke)
   claim @phrases.size == old @phrases.size + 1
     and page_end(@steps, @steps.size) == old @phrases.size
   claim @phrases.last() is some(new)
-    and (new.outline, new.entry, new.follows) == (best.outline, best.entry, best.follows)
-    and match new.entry {
-      some(used) =>
+    and (new.outline, new.reading, new.follows) == (best.outline, best.reading, best.follows)
+    and match new.reading {
+      :entry(used) =>
         new.output == typing.type_translation(@pending_after(new.follows), used.translation)
-      none => new.output.text.ends_with(stroke.digits() else stroke.notation())
+      :fold(used) => new.output == typing.type_fold(
+        @pending_after(new.follows),
+        used.stem.translation,
+        used.suffix.entry.translation,
+      )
+      :unmatched => new.output.text.ends_with(stroke.digits() else stroke.notation())
     }
 
-  Match { outline, entry, follows } = @longest_match(library, stroke)
+  Match { outline, reading, follows } = @best_match(library, stroke)
   before = @pending_after(follows)
-  output = if entry is some(found) {
-    typing.type_translation(before, found.translation)
-  } else {
-    type_unmatched(before, stroke)
+  output = match reading {
+    :entry(entry) => typing.type_translation(before, entry.translation)
+    :fold(fold) => typing.type_fold(before, fold.stem.translation, fold.suffix.entry.translation)
+    :unmatched => type_unmatched(before, stroke)
   }
 
   id = @phrases.size
@@ -224,7 +246,7 @@ fn Replay.translate(edit self, library: Library, stroke: Stroke) {
   // The new page has one more stroke than the last, and the earlier pages don't change.
   spec earlier = @steps
   spec written = @phrases
-  @phrases.push(Phrase { outline, entry, output, at: @steps.size, follows, depth })
+  @phrases.push(Phrase { outline, reading, output, at: @steps.size, follows, depth })
   @steps.push(Step { stroke, effect: :wrote(id), last: id })
   prove standing(@steps) == strokes_on(@phrases, id)
   prove every at in 0..=earlier.size {
@@ -259,7 +281,8 @@ spec fn run_of(phrases: [Phrase], last: Size?, count: Int, stroke: Stroke) -> [S
 }
 
 // `phrase` is `stroke` and some whole phrases from the end of the page, and no longer run of that
-// kind has an entry. If it has no entry, then no such run has one, and it's just the stroke.
+// kind has an entry. If it's a fold or unmatched, then no such run has one, and if it's unmatched,
+// it's just the stroke.
 spec fn is_longest_match(
   library: Library,
   phrases: [Phrase],
@@ -273,28 +296,105 @@ spec fn is_longest_match(
   })
     and (every count: Size {
       run = run_of(phrases, last, count, stroke)
-      if library.has(run) { phrase.entry is not none and run.size <= phrase.outline.size }
+      if library.has(run) {
+        phrase.reading is :entry(_) and run.size <= phrase.outline.size
+      }
     })
-    and if phrase.entry is none { phrase.outline == [stroke] and phrase.follows == last }
+    and if phrase.reading is :unmatched { phrase.outline == [stroke] and phrase.follows == last }
+}
+
+// Each of the reading's entries is the first that the dictionaries have for its strokes. A fold's
+// stem and key have exactly the outline's keys between them.
+spec fn is_from(library: Library, outline: [Stroke], reading: Reading) -> Bool {
+  match reading {
+    :entry(entry) => library.look_up(outline) == entry
+    :fold(fold) => library.look_up([fold.suffix.key.stroke]) == fold.suffix.entry
+      and outline.last() is some(pressed)
+      and pressed.without(fold.suffix.key) is some(rest)
+      and library.look_up(outline[..outline.size - 1] + [rest]) == fold.stem
+    :unmatched => not library.has(outline)
+  }
+}
+
+// If any fold has both of its entries, the stroke isn't unmatched. If it's read as a fold, no other
+// has a longer stem, or as long a stem and an earlier key.
+spec fn is_best_fold(
+  library: Library,
+  phrases: [Phrase],
+  last: Size?,
+  stroke: Stroke,
+  outline: [Stroke],
+  reading: Reading,
+) -> Bool {
+  every key: SuffixKey {
+    beats_folds_of(library, phrases, last, stroke, key, outline, reading)
+  }
+}
+
+spec fn beats_folds_of(
+  library: Library,
+  phrases: [Phrase],
+  last: Size?,
+  stroke: Stroke,
+  key: SuffixKey,
+  outline: [Stroke],
+  reading: Reading,
+) -> Bool {
+  rest = stroke.without(key) else return true
+  every count: Size {
+    stem = run_of(phrases, last, count, rest)
+    if library.has(stem) and library.has([key.stroke]) {
+      match reading {
+        :entry(_) => true
+        :fold(fold) => stem.size < outline.size
+          or (stem.size == outline.size and Int(fold.suffix.key) <= Int(key))
+        :unmatched => false
+      }
+    }
+  }
 }
 
 spec fn pending_at(phrases: [Phrase], last: Size?) -> Pending {
   if last is some(id) and id < phrases.size { phrases[id].output.pending } else { typing.at_start }
 }
 
-data Match { outline: Outline, entry: Entry?, follows: Size? }
+data Match { outline: Outline, reading: Reading, follows: Size? }
+
+// An entry that matches the stroke as it was written beats any fold.
+fn Replay.best_match(self, library: Library, stroke: Stroke) -> Match {
+  var best = @longest_match(library, stroke)
+  if best.reading is not :unmatched { return best }
+  for key in SuffixKey.all {
+    folded = @longest_fold(library, stroke, key) else continue
+    if best.reading is :unmatched or folded.outline.size > best.outline.size { best = folded }
+  }
+
+  best
+}
+
+// Returns the fold of this key that has the longest stem. Its outline has the key put back.
+fn Replay.longest_fold(self, library: Library, stroke: Stroke, key: SuffixKey) -> Match? {
+  rest = try stroke.without(key)
+  suffix = Suffix { key, entry: try library.look_up([key.stroke]) }
+  found = @longest_match(library, rest)
+  :entry(stem) = found.reading else return none
+  outline = found.outline[..found.outline.size - 1] + [stroke]
+  Match { outline, reading: :fold(Fold { stem, suffix }), follows: found.follows }
+}
 
 // Tries the stroke alone, then with the last phrase's strokes before it, then with the last two
 // phrases' and so on.
 fn Replay.longest_match(self, library: Library, stroke: Stroke) -> Match {
   spec top = page_end(@steps, @steps.size)
-  claim result.entry == library.look_up(result.outline)
-  claim if result.entry is none { result.outline == [stroke] and result.follows == top }
+  claim result.reading is not :fold(_) and is_from(library, result.outline, result.reading)
+  claim if result.reading is :unmatched { result.outline == [stroke] and result.follows == top }
   claim strokes_on(@phrases, result.follows) + result.outline
     == strokes_on(@phrases, top) + [stroke]
   claim every count: Size {
     run = run_of(@phrases, top, count, stroke)
-    if library.has(run) { result.entry is not none and run.size <= result.outline.size }
+    if library.has(run) {
+      result.reading is :entry(_) and run.size <= result.outline.size
+    }
   }
 
   claim any count in 0..=@phrases.size {
@@ -304,7 +404,8 @@ fn Replay.longest_match(self, library: Library, stroke: Stroke) -> Match {
 
   max_strokes = library.max_strokes()
   var run: Outline = [stroke], follows = @last_before(@steps.size)
-  var best = Match { outline: run, entry: library.look_up(run), follows }
+  var best = Match { outline: run, reading: :unmatched, follows }
+  if library.look_up(run) is some(entry) { best.reading = :entry(entry) }
   spec var tried = 0
   spec var matched = 0
   while follows is some(id) and run.size < max_strokes {
@@ -320,14 +421,16 @@ fn Replay.longest_match(self, library: Library, stroke: Stroke) -> Match {
       == strokes_on(@phrases, top) + [stroke]
     invariant every count in 0..=tried {
       shorter = run_of(@phrases, top, count, stroke)
-      if library.has(shorter) { best.entry is not none and shorter.size <= best.outline.size }
+      if library.has(shorter) {
+        best.reading is :entry(_) and shorter.size <= best.outline.size
+      }
     }
 
     spec tried += 1
     run = @phrases[id].outline + run
     follows = @phrases[id].follows
     if library.look_up(run) is some(entry) {
-      best = Match { outline: run, entry, follows }
+      best = Match { outline: run, reading: :entry(entry), follows }
       spec matched = tried
     }
   }
@@ -368,7 +471,9 @@ pub fn Replay.spans(self, last: Size?, count: Size) -> List<Span> {
   // Nothing that comes later takes a letter or a digit from a stroke that no entry matches.
   claim every span in result {
     span.phrase < @phrases.size
-      and if @phrases[span.phrase].entry is none { span.text == @phrases[span.phrase].output.text }
+      and if @phrases[span.phrase].reading is :unmatched {
+        span.text == @phrases[span.phrase].output.text
+      }
   }
 
   // A span has no text but what its own phrase typed.

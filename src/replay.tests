@@ -1,4 +1,4 @@
-import ./helpers { basic, library_of, lobby, strokes }
+import ./helpers { basic, endings, library_of, lobby, strokes }
 import ./model
 import ./stroke { outline_notation }
 import ./worlds { World }
@@ -79,12 +79,61 @@ test "a correction brings back whether the next suffix respells" {
   expect history([lobby], "PHAEUBG TK-LS * -G").last() == "Making"
 }
 
+test "a suffix key is read out of the stroke that it's folded into" {
+  expect history([endings], "KATS WAUBGD HOEPG KAERD KAGT").last()
+    == "Cats walked hoping carried catting"
+}
+
+test "an entry that matches as written beats any fold" {
+  expect history([endings], "PWAPBD") == ["Band"]
+  expect history([`"HROGS": "logs",` + endings], "KAT A HROGS").last() == "Cat a logs"
+  expect history([`"A/KATS": "cattery",` + endings], "A KATS").last() == "Cattery"
+}
+
+test "a fold's stem can take in earlier strokes, and one correction cancels it all" {
+  expect history([endings], "KAT A HROGS *") == ["Cat", "Cat a", "Catalogs", "Cat a"]
+  expect history([endings], "A KPA KATS * HOEPG").last() == "A Hoping"
+}
+
+test "of several folds, the longest stem wins and then the first key, whatever their priority" {
+  maze = `"PHAEUZ": "maze"`
+  maid = `"PHAEUD": "maid",` + endings
+  expect history([maze, maid], "PHAEUDZ") == ["Maids"]
+  expect history([maze, maid.replace(`"-Z": "{^s}",`, "")], "PHAEUDZ") == ["Mazed"]
+  expect history([maze, `"A/PHAEUZ": "amaze",` + maid], "A PHAEUDZ").last() == "Amazed"
+}
+
+test "a fold takes out one right-hand key, and needs an entry for the rest" {
+  expect history([`"*": "star", "KAT/*": "kitten",` + endings], "KAT KATSD SKAT 1-S *S").last()
+    == "Cat KATSD SKAT 1-S *S"
+  expect history([`"1": "one",` + endings], "1-S") == ["Ones"]
+}
+
+test "later strokes see a fold as it was written" {
+  entries = `"KATS/KEUL": "Catskill", "KAT/TPEURB": "catfish", "TPEURB": "fish",` + endings
+  expect history([entries], "KATS KEUL *") == ["Cats", "Catskill", "Cats"]
+  expect history([entries], "KATS KEULZ").last() == "Catskills"
+  expect history([entries], "KATS TPEURB").last() == "Cats fish"
+}
+
+test "neither a fold nor a later entry starts in the middle of a translation" {
+  expect history([`"HROG/KEUL": "x",` + endings], "KAT A HROG KEULS").last() == "Catalog KEULS"
+  expect history([`"HROG/KATS": "x",` + endings], "KAT A HROG KATS").last() == "Catalog cats"
+  expect history([`"HROGS/KEUL": "x",` + endings], "KAT A HROGS KEUL").last() == "Catalogs KEUL"
+}
+
+test "a fold's two translations are typed whatever they hold" {
+  expect history([`"-S": "is"`, endings], "A KPA KATS").last() == "A Cat is"
+  expect history([`"HOEP": "hope{^}"`, endings], "HOEPG") == ["Hopeing"]
+  expect history([endings], "HOEP -GS *") == ["Hope", "Hopings", "Hope"]
+}
+
 fn Replay.modeled(self, spans: [Span]) -> List<model.Phrase> {
   spans.map(span => {
     phrase = @phrases[span.phrase]
     model.Phrase {
       notation: outline_notation(phrase.outline),
-      entry: phrase.entry,
+      reading: phrase.reading,
       first: @first_stroke_of(span.phrase),
       last: phrase.at,
     }
@@ -147,7 +196,7 @@ test "no later stroke alters a stroke that no entry matches" (world: World) {
   replay = Replay.new(world.library(), world.strokes())
   for span in replay.finished_page() {
     phrase = replay.phrases[span.phrase]
-    if phrase.entry is none {
+    if phrase.reading is :unmatched {
       expect span.text.trim() == model.unmatched(outline_notation(phrase.outline)).text
     }
   }

@@ -46,5 +46,5 @@ fn tails(replay: Replay, at: Size, max_strokes: Size) -> List<Tail> {
 fn judge(tail: Tail, entry: Entry, winner: Phrase) -> Verdict {
   if tail.outline.size < winner.outline.size { return :shorter }
   if tail.inside is some(id) { return :splits(id) }
-  if winner.entry == entry { :wins } else { :outranked }
+  if winner.reading == :entry(entry) { :wins } else { :outranked }
 }

@@ -29,12 +29,13 @@ test "the one winner is the entry that wrote the text, and no loser should have 
   replay = Replay.new(library, world.strokes())
   for phrase in replay.phrases {
     rivals = rivals_of(phrase, replay, library)
-    expect rivals.count(rival => rival.verdict is :wins) == if phrase.entry is none { 0 } else { 1 }
+    expect rivals.count(rival => rival.verdict is :wins)
+      == if phrase.reading is :unmatched { 0 } else { 1 }
     for rival in rivals {
       expect match rival.verdict {
-        :wins => rival.outline == phrase.outline and phrase.entry == rival.entry
+        :wins => rival.outline == phrase.outline and phrase.reading == :entry(rival.entry)
         :outranked => rival.outline == phrase.outline
-          and phrase.entry is some(won)
+          and phrase.reading is :entry(won)
           and won.dictionary < rival.entry.dictionary
         :splits(_) => rival.outline.size > phrase.outline.size
         :shorter => rival.outline.size < phrase.outline.size
@@ -55,7 +56,7 @@ fn model_rivals(world: World, replay: Replay, at: Size) -> List<Rival> {
       verdict: Verdict = if first.at > winner.first {
         :shorter
       } else if first.at == winner.first {
-        if winner.entry == entry { :wins } else { :outranked }
+        if winner.reading == :entry(entry) { :wins } else { :outranked }
       } else {
         split = earlier.find_where(phrase => phrase.first < first.at <= phrase.last)
         :splits(replay.page_before(at)[split else panic("{notation} should have won")].phrase)

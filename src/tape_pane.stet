@@ -3,7 +3,7 @@ import unicode
 import extra/term_ui as ui
 import extra/tui { Run }
 import ./app { App }
-import ./replay { Replay }
+import ./replay { Phrase, Replay }
 import ./styles { one_line, run }
 
 // A pane this wide has room to give each key its own column, as a machine's paper tape does.
@@ -25,17 +25,20 @@ fn row(replay: Replay, at: Size, is_paper_tape: Bool) -> List<Run> {
   number = "{at + 1}".pad_start("{replay.steps.size}".size)
   keys = if is_paper_tape { step.stroke.tape_row() } else { step.stroke.notation() }
   effect = match step.effect {
-    :wrote(id) => if replay.phrases[id].entry is some(entry) {
-      mark = if replay.phrases[id].outline.size > 1 { "« " } else { "" }
-      run(mark + one_line(entry.translation))
-    } else if replay.phrases[id].is_number() {
-      run("as a number", styles.muted)
-    } else {
-      run("no entry", styles.untranslated)
-    }
+    :wrote(id) => written(replay.phrases[id])
     :canceled(id) => run("cancels {replay.phrases[id].at + 1}", styles.warning)
     :nothing_to_cancel => run("cancels nothing", styles.warning)
   }
 
   [run("{number} ", styles.muted), run("{unicode.pad_end(keys, notation_columns)} "), effect]
+}
+
+fn written(phrase: Phrase) -> Run {
+  mark = if phrase.outline.size > 1 { "« " } else { "" }
+  match phrase.reading {
+    :entry(entry) => run(mark + one_line(entry.translation))
+    :fold(fold) => run(mark + one_line(fold.translations()))
+    :unmatched if phrase.is_number() => run("as a number", styles.muted)
+    :unmatched => run("no entry", styles.untranslated)
+  }
 }

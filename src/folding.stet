@@ -1,0 +1,11 @@
+// A suffix key that's pressed in the same stroke as its word, as -D is in WAUBGD.
+import ./dictionary { Entry }
+import ./stroke { SuffixKey }
+
+// A suffix key, and the entry for that key alone.
+pub data Suffix { key: SuffixKey, entry: Entry }
+
+// The two entries that a run is read with, when a key is taken out of its last stroke.
+pub data Fold { stem: Entry, suffix: Suffix }
+
+pub fn Fold.translations(self) -> Text { "{@stem.translation} + {@suffix.entry.translation}" }
