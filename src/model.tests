@@ -2,12 +2,14 @@
 //
 // It knows nothing of undoing. It drops the canceled strokes, and starts again from the top.
 import ./dictionary { Entry }
+import ./folding { Fold, Suffix }
 import ./replay { Reading }
+import ./stroke { SuffixKey }
 import ./typing { Pending }
 import ./typist { Meaning, Piece }
-import ./worlds { Key, World }
+import ./worlds { World }
 
-pub data Press { at: Size, key: Key }
+pub data Press { at: Size, notation: Text }
 
 // `first` and `last` are the positions of its strokes.
 pub data Phrase { notation: Text, reading: Reading, first: Size, last: Size }
@@ -16,7 +18,7 @@ pub data Phrase { notation: Text, reading: Reading, first: Size, last: Size }
 pub fn standing(world: World, count: Size) -> List<Press> {
   var kept = List<Press>()
   for at, press in world.presses[..count] {
-    if press is some(key) { kept.push(Press { at, key }) } else { _ = kept.pop() }
+    if press is some(notation) { kept.push(Press { at, notation }) } else { _ = kept.pop() }
   }
 
   kept
@@ -27,7 +29,7 @@ pub fn entries(world: World, notation: Str) -> List<Entry> {
   var found = List<Entry>()
   for rank, is_personal in [true, false] {
     last = world.definitions.last_where(definition => {
-      definition.is_personal == is_personal and definition.notation() == notation
+      definition.is_personal == is_personal and definition.notation == notation
     })
 
     if last is some(definition) {
@@ -38,43 +40,76 @@ pub fn entries(world: World, notation: Str) -> List<Entry> {
   found
 }
 
+const suffix_keys: List<(SuffixKey, Text)> = [(:z, "Z"), (:d, "D"), (:s, "S"), (:g, "G")]
+
+// The stem, and both entries, of each fold that the run could be read as, in order of their keys.
+// In every world, a stroke's right-hand keys come after a hyphen or a star.
+pub fn folds(world: World, notation: Str) -> List<(Text, Fold)> {
+  stroke = notation.split('/').last() else ""
+  earlier = notation.trim_suffix(stroke)
+  middle = stroke.find('-') else stroke.find('*') else return []
+  suffix_keys.filter_map(((key, letter)) => {
+    if not stroke[middle..].contains(letter) { return none }
+    rest = (stroke[..middle] + stroke[middle..].replace(letter, "")).trim_suffix("-")
+    if rest == "" or rest == "*" { return none }
+    suffix = Suffix { key, entry: try entries(world, "-{letter}").first() }
+    (earlier + rest, Fold { stem: try entries(world, earlier + rest).first(), suffix })
+  })
+}
+
+// Where the last phrase starts once it has been looked up, and how it's read.
+fn last_reading(world: World, phrases: [Phrase]) -> (Size, Reading) {
+  runs = List.filled_by(phrases.size, start => {
+    phrases[start..].map(phrase => phrase.notation).join("/")
+  })
+
+  for start, run in runs {
+    if entries(world, run).first() is some(entry) { return (start, :entry(entry)) }
+  }
+
+  for start, run in runs {
+    if folds(world, run).first() is some((_, fold)) { return (start, :fold(fold)) }
+  }
+
+  (phrases.size - 1, :unmatched)
+}
+
 // The phrases on the page after the first `count` strokes.
 pub fn page(world: World, count: Size) -> List<Phrase> {
   var phrases = List<Phrase>()
   for press in standing(world, count) {
-    phrases.push(Phrase {
-      notation: press.key.notation,
-      reading: :unmatched,
-      first: press.at,
-      last: press.at,
-    })
-
-    for start in 0..phrases.size {
-      notation = phrases[start..].map(phrase => phrase.notation).join("/")
-      entry = entries(world, notation).first() else continue
-      first = phrases[start].first
-      phrases.truncate(start)
-      phrases.push(Phrase { notation, reading: :entry(entry), first, last: press.at })
-      break
-    }
+    last = press.at
+    phrases.push(Phrase { notation: press.notation, reading: :unmatched, first: last, last })
+    (start, reading) = last_reading(world, phrases)
+    taken = phrases.split_off(start)
+    notation = taken.map(phrase => phrase.notation).join("/")
+    phrases.push(Phrase { notation, reading, first: taken[0].first, last })
   }
 
   phrases
 }
 
-// What's typed for a stroke that no entry matches.
+// What's typed for a stroke that no entry matches. The worlds have just one number stroke.
 pub fn unmatched(notation: Str) -> Piece {
-  match Key.all.first_where(key => key.notation == notation)?.digits {
-    some(digits) => Piece { text: digits, role: :glue }
-    none => Piece { text: notation, role: :raw }
-  }
+  if notation == "1-9" { return Piece { text: "19", role: :glue } }
+  Piece { text: notation, role: :raw }
+}
+
+fn piece(entry: Entry) -> Piece {
+  meaning = Meaning.all.first_where(known => known.translation == entry.translation)
+  (meaning else panic("no world has {entry.translation}")).piece()
 }
 
 // Returns their text, and what's pending after it.
 pub fn typed(phrases: [Phrase]) -> (Text, Pending) {
-  typist.type_pieces(phrases.map(phrase => {
-    :entry(entry) = phrase.reading else return unmatched(phrase.notation)
-    meaning = Meaning.all.first_where(known => known.translation == entry.translation)
-    (meaning else panic("no world has {entry.translation}")).piece()
-  }))
+  var pieces = List<Piece>()
+  for phrase in phrases {
+    match phrase.reading {
+      :entry(entry) => pieces.push(piece(entry))
+      :fold(fold) => pieces.extend([piece(fold.stem), piece(fold.suffix.entry)])
+      :unmatched => pieces.push(unmatched(phrase.notation))
+    }
+  }
+
+  typist.type_pieces(pieces)
 }

@@ -1,7 +1,7 @@
 import ./helpers { basic, endings, library_of, lobby, strokes }
 import ./model
 import ./stroke { outline_notation }
-import ./worlds { World }
+import ./worlds { World, Worlds }
 
 // The text after each stroke.
 fn history(sources: [Str], pressed: Str) -> List<Text> {
@@ -140,7 +140,8 @@ fn Replay.modeled(self, spans: [Span]) -> List<model.Phrase> {
   })
 }
 
-test "after every stroke, the page and its entries are a plain model's" (world: World) {
+test "after every stroke, the page and its entries are a plain model's" (worlds: Worlds) {
+  world = worlds.each_one()
   replay = Replay.new(world.library(), world.strokes())
   for count in 0..=min(world.presses.size, 40) {
     expected = model.page(world, count)
@@ -152,9 +153,10 @@ test "after every stroke, the page and its entries are a plain model's" (world: 
 
 // The model follows the program's way of matching, from each stroke backward. This goes the other
 // way, as a reader would.
-test "read from the left, each phrase is the longest run that has an entry" (world: World) {
+test "read from the left, each phrase is the longest run that has an entry" (worlds: Worlds) {
+  world = worlds.without_suffix_keys()
   short = World { ..world, presses: world.presses.first_items(40) }
-  keys = model.standing(short, short.presses.size).map(press => Text(press.key.notation))
+  keys = model.standing(short, short.presses.size).map(press => press.notation)
   var expected = List<Text>(), start = 0
   while start < keys.size {
     var end = keys.size
@@ -170,7 +172,8 @@ test "read from the left, each phrase is the longest run that has an entry" (wor
   expect replay.modeled(replay.finished_page()).map(phrase => phrase.notation) == expected
 }
 
-test "what a stroke withdraws is what the model's page loses" (world: World) {
+test "what a stroke withdraws is what the model's page loses" (worlds: Worlds) {
+  world = worlds.each_one()
   replay = Replay.new(world.library(), world.strokes())
   for at, step in replay.steps.first_items(40) {
     :wrote(id) = step.effect else continue
@@ -180,7 +183,8 @@ test "what a stroke withdraws is what the model's page loses" (world: World) {
   }
 }
 
-test "a stroke is canceled by the correction at which it stops standing" (world: World) {
+test "a stroke is canceled by the correction at which it stops standing" (worlds: Worlds) {
+  world = worlds.each_one()
   var expected = Map<Size, Size>()
   for at in 0..world.presses.size {
     after = model.standing(world, at + 1)
@@ -192,7 +196,8 @@ test "a stroke is canceled by the correction at which it stops standing" (world:
   expect Replay.new(world.library(), world.strokes()).canceled_by == expected
 }
 
-test "no later stroke alters a stroke that no entry matches" (world: World) {
+test "no later stroke alters a stroke that no entry matches" (worlds: Worlds) {
+  world = worlds.each_one()
   replay = Replay.new(world.library(), world.strokes())
   for span in replay.finished_page() {
     phrase = replay.phrases[span.phrase]
@@ -202,7 +207,8 @@ test "no later stroke alters a stroke that no entry matches" (world: World) {
   }
 }
 
-test "the end of a page is the same however much of it is asked for" (world: World, count: u8) {
+test "the end of a page is the same however much of it is asked for" (worlds: Worlds, count: u8) {
+  world = worlds.each_one()
   replay = Replay.new(world.library(), world.strokes())
   expect replay.spans(replay.last_before(replay.steps.size), Size(count))
     == replay.finished_page().last_items(count)

@@ -1,6 +1,6 @@
 import ./helpers { basic, library_of, outline, strokes }
 import ./model
-import ./worlds { World }
+import ./worlds { World, Worlds }
 
 // The rivals for the last stroke.
 fn verdicts(sources: [Str], pressed: Str) -> List<(Text, Verdict)> {
@@ -23,8 +23,9 @@ test "a longer entry that would split an earlier match is listed" {
 expect verdicts([basic], "KAT TPHRE").is_empty()
 
 test "the one winner is the entry that wrote the text, and no loser should have won" (
-  world: World,
+  worlds: Worlds,
 ) {
+  world = worlds.without_suffix_keys()
   library = world.library()
   replay = Replay.new(library, world.strokes())
   for phrase in replay.phrases {
@@ -51,7 +52,7 @@ fn model_rivals(world: World, replay: Replay, at: Size) -> List<Rival> {
   winner = model.page(world, at + 1).last() else panic("the stroke wrote nothing")
   var rivals = List<Rival>()
   for start, first in presses {
-    notation = presses[start..].map(press => press.key.notation).join("/")
+    notation = presses[start..].map(press => press.notation).join("/")
     for entry in model.entries(world, notation) {
       verdict: Verdict = if first.at > winner.first {
         :shorter
@@ -73,7 +74,10 @@ fn model_rivals(world: World, replay: Replay, at: Size) -> List<Rival> {
   rivals
 }
 
-test "every entry that matches is listed once, in order, with the model's verdict" (world: World) {
+test "every entry that matches is listed once, in order, with the model's verdict" (
+  worlds: Worlds,
+) {
+  world = worlds.without_suffix_keys()
   library = world.library()
   replay = Replay.new(library, world.strokes())
   for phrase in replay.phrases.first_items(40) {

@@ -1,6 +1,6 @@
 import ./helpers { basic, library_of, lobby, outline, strokes }
 import ./replay { text_of }
-import ./worlds { Definition, World }
+import ./worlds { World, Worlds }
 
 // Each passage that an entry for the last dictionary would change, as it is and as it would be.
 fn changes(sources: [Str], pressed: Str, notation: Str, translation: Str) -> List<(Text, Text)> {
@@ -51,14 +51,12 @@ test "what's typed is tidied or refused" {
   expect Proposal.parse(0, "KAT", " ") fails :no_translation
 }
 
-test "making just the listed changes gives the text that the new entry gives" (
-  world: World,
-  added: Definition,
-) {
+test "making just the listed changes gives the text that the new entry gives" (worlds: Worlds) {
+  (world, added) = worlds.each_with_entry()
   current = Replay.new(world.library(), world.strokes())
   proposal = Proposal {
     dictionary: if added.is_personal { 0 } else { 1 },
-    outline: outline(added.notation()),
+    outline: outline(added.notation),
     translation: added.meaning.translation,
   }
 

@@ -2,7 +2,7 @@ import ./app { Form }
 import ./helpers { basic, library_of, lobby, numbered_words, strokes }
 import ./replay { text_of }
 import ./screens { Screen, down, end, escape, page_down, sample_app, shows }
-import ./worlds { Definition, Key, World }
+import ./worlds { Worlds }
 
 const clear_field = "\x15"
 const back_tab = "\x1b[Z"
@@ -131,14 +131,12 @@ fn Screen.highlights(edit self, label: Str, style: Style) -> List<Text> {
     .map(row => row.filter(part => part.style == style).map(part => part.text).join(""))
 }
 
-test "every changed passage is drawn, as it is and as it would be" (
-  world: World,
-  added: Definition,
-) {
-  short = World { ..world, presses: [some(Key.s)] + world.presses.first_items(15) }
+test "every changed passage is drawn, as it is and as it would be" (worlds: Worlds) {
+  (world, added) = worlds.each_with_entry()
+  short = world.short()
   var state = App.new("a", short.library(), short.strokes())
   state.form = Form {
-    outline: added.notation(),
+    outline: added.notation,
     translation: added.meaning.translation,
     dictionary: if added.is_personal { 0 } else { 1 },
   }

@@ -2,7 +2,7 @@ import ./helpers { basic, library_of, lobby, numbered_words, strokes }
 import ./model
 import ./screens { Screen, down, end, escape, left, page_down, right, sample_app, shows }
 import ./styles
-import ./worlds { Key, World }
+import ./worlds { Worlds }
 
 test "the arrows step through the strokes, and stop at each end" {
   var screen = Screen.new(sample_app())
@@ -29,8 +29,8 @@ fn transcript_row(screen: Str) -> Text {
   pane[1..].trim_end()
 }
 
-test "the transcript that's drawn is the model's, so far and finished" (world: World) {
-  short = World { ..world, presses: [some(Key.s)] + world.presses.first_items(15) }
+test "the transcript that's drawn is the model's, so far and finished" (worlds: Worlds) {
+  short = worlds.each_one().short()
   var screen = Screen.new(App.new("a", short.library(), short.strokes()), columns: 300)
   for count in 1..=short.presses.size {
     expect transcript_row(screen.at_stroke(count)) == model.typed(model.page(short, count)).0
@@ -252,11 +252,12 @@ test "a translation can't send commands to the terminal" {
 }
 
 test "any keys work on any strokes, at any size" (
-  world: World,
+  worlds: Worlds,
   columns: u8,
   rows: u8,
   choices: List<u8>,
 ) {
+  world = worlds.each_one()
   state = App.new("a", world.library(), world.strokes() + strokes("*"))
   var screen = Screen.new(state, Int(columns), Int(rows) / 4)
   for choice in choices.first_items(40) {

@@ -5,26 +5,10 @@ import ./helpers { library_of, strokes }
 import ./stroke { Stroke }
 import ./typist { Meaning }
 
-pub table Key | notation: Str | digits: Str? {
-  s           | "S"           | none
-  t           | "T"           | none
-  k           | "K"           | none
-  number      | "1-9"         | "19"
-}
-
-pub data Definition { is_personal: Bool, first: Key, more: (Key?, Key?), meaning: Meaning }
-
-pub fn Definition.notation(self) -> Text {
-  var notation = Text(@first.notation)
-  for key in [@more.0, @more.1] {
-    if key is some(next) { notation.add("/{next.notation}") }
-  }
-
-  notation
-}
+pub data Definition { is_personal: Bool, notation: Text, meaning: Meaning }
 
 // A press of none is a correction.
-pub data World { definitions: List<Definition>, presses: List<Key?> }
+pub data World { definitions: List<Definition>, presses: List<Text?> }
 
 // The personal dictionary comes first.
 pub fn World.library(self) -> Library { library_of([@members(true), @members(false)]) }
@@ -32,10 +16,79 @@ pub fn World.library(self) -> Library { library_of([@members(true), @members(fal
 fn World.members(self, is_personal: Bool) -> Text {
   @definitions
     .filter(each_one => each_one.is_personal == is_personal)
-    .map(own => "{json.quote(own.notation())}: {json.quote(own.meaning.translation)}")
+    .map(own => "{json.quote(own.notation)}: {json.quote(own.meaning.translation)}")
     .join(",")
 }
 
 pub fn World.strokes(self) -> List<Stroke> {
-  strokes(@presses.map(press => press?.notation else "*").join(" "))
+  strokes(@presses.map(press => press else "*").join(" "))
 }
+
+// Its first strokes, after one that isn't a correction.
+pub fn World.short(self) -> World {
+  World { ..self, presses: [some("S")] + @presses.first_items(15) }
+}
+
+table Key | notation: Str {
+  s       | "S"
+  t       | "T"
+  k       | "K"
+  number  | "1-9"
+}
+
+data Run { first: Key, more: (Key?, Key?) }
+
+fn Run.notation(self) -> Text {
+  [some(@first), @more.0, @more.1].filter_map(key => key?.notation).join("/")
+}
+
+// With suffix keys there are too many runs for chance to match, so these are picked to compete.
+const folding_strokes: List<Text> = ["S", "T", "S-Z", "T-Z", "S-DZ", "S-GS", "-DZ", "1-9Z", "*Z"]
+
+const folding_outlines: List<Text> = [
+  "-Z", "-D", "-S", "-G", "S", "T", "S-Z", "S-D", "S-S", "S-G", "S-DZ", "1-9", "*", "S/T", "T/S",
+  "T/S-Z", "T/S-D", "T/S-G", "S-Z/T", "S-Z/S-Z", "T-Z/S", "T/1-9", "T/*", "S/T/S", "T/S/T",
+]
+
+type FoldingStroke = Int where 0 <= it < folding_strokes.size
+type FoldingOutline = Int where 0 <= it < folding_outlines.size
+
+data Drawn<Outline> { is_personal: Bool, outline: Outline, meaning: Meaning }
+
+fn Drawn.written(self, notation: Str) -> Definition {
+  Definition { is_personal: @is_personal, notation, meaning: @meaning }
+}
+
+data Draw<Outline, Press> {
+  definitions: List<Drawn<Outline>>,
+  added: Drawn<Outline>,
+  presses: List<Press?>,
+}
+
+// A test's parameter. It has a world with no suffix keys, and one that's full of them.
+pub type Worlds { plain: Draw<Run, Key>, folding: Draw<FoldingOutline, FoldingStroke> }
+
+pub fn Worlds.without_suffix_keys(self) -> World {
+  World {
+    definitions: @plain.definitions.map(drawn => drawn.written(drawn.outline.notation())),
+    presses: @plain.presses.map(press => press.map(key => Text(key.notation))),
+  }
+}
+
+fn Worlds.with_suffix_keys(self) -> World {
+  World {
+    definitions: @folding.definitions.map(drawn => drawn.written(folding_outlines[drawn.outline])),
+    presses: @folding.presses.map(press => press.map(index => folding_strokes[index])),
+  }
+}
+
+// The test runs with each world in turn, and an entry to try in it.
+pub fn Worlds.each_with_entry(self) -> (World, Definition) {
+  if each(false, true) {
+    (@with_suffix_keys(), @folding.added.written(folding_outlines[@folding.added.outline]))
+  } else {
+    (@without_suffix_keys(), @plain.added.written(@plain.added.outline.notation()))
+  }
+}
+
+pub fn Worlds.each_one(self) -> World { @each_with_entry().0 }
