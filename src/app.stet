@@ -33,20 +33,22 @@ pub type App {
   pub notice: Text = "",
 }
   // The replay and the transcript are never out of date with the dictionaries.
-  claim @replay.value == Replay.new(@library, @replay.strokes())
+  claim @replay.value == Replay.new(@library, @replay.strokes(), @replay.folds)
   claim @finished.value == @replay.finished_page()
   // Nor is a preview.
   claim if @trial is some(trial) {
     trial.starts_from(@library)
       and trial.replay.strokes() == @replay.strokes()
+      and trial.replay.folds == @replay.folds
       and trial.passages == passages.changed(@finished.value, trial.finished.value)
   }
 
-pub fn App.new(name: Str, take library: Library, strokes: [Stroke]) -> App {
+pub fn App.new(name: Str, take library: Library, strokes: [Stroke], folds: Bool = true) -> App {
   require not strokes.is_empty()
   claim result.replay.strokes() == strokes and identical(result.library, library)
+  claim result.replay.folds == folds
 
-  replay = Frozen.of(Replay.new(library, strokes))
+  replay = Frozen.of(Replay.new(library, strokes, folds))
   finished = Frozen.of(replay.finished_page())
   App { name, notice: unreadable_keys_notice(library), library, replay, finished }
 }
@@ -145,7 +147,7 @@ pub fn App.close_trial(edit self) { @trial = none }
 
 // `save` is given the dictionaries that the trial started from.
 pub fn App.save_trial(edit self, save: fn(Library, Trial) -> SaveResult) {
-  claim @replay.strokes() == old @replay.strokes()
+  claim @replay.strokes() == old @replay.strokes() and @replay.folds == old @replay.folds
 
   trial = copy @trial else return
   match save(@library, trial.value) {
@@ -156,7 +158,7 @@ pub fn App.save_trial(edit self, save: fn(Library, Trial) -> SaveResult) {
       @notice = "Saved {outline_notation(trial.proposal.outline)} in {place}."
     }
     :out_of_date(library) => {
-      @replay = Frozen.of(Replay.new(library, @replay.strokes()))
+      @replay = Frozen.of(Replay.new(library, @replay.strokes(), @replay.folds))
       @finished = Frozen.of(@replay.finished_page())
       (@library, @trial) = (library, none)
       @notice = "Not saved: a dictionary has changed on disk. It's been read again, so press Enter for a new preview."

@@ -1,4 +1,4 @@
-// steno STROKES -d DICTIONARY...
+// steno STROKES -d DICTIONARY... [--no-fold]
 //
 // Replays a stenographer's strokes through her dictionaries, on the whole terminal.
 import cli
@@ -15,6 +15,7 @@ import ./view
 data Options {
   strokes: cli.File,
   dictionaries: List<cli.File>,  // a JSON dictionary. Give the highest priority first
+  no_fold: Bool,                 // don't read a suffix key that's folded into a stroke
 } where not dictionaries.is_empty(), "name at least one dictionary with -d"
 
 Options is cli.Cli { strokes as "STROKES", dictionaries as "-d --dictionary" }
@@ -38,15 +39,15 @@ fn run_on_screen(edit state: App, dictionary_paths: [Path]) -> ui.Ending {
   ending
 }
 
-fn load(strokes_path: Path, dictionary_paths: [Path]) -> App {
+fn load(strokes_path: Path, dictionary_paths: [Path], folds: Bool) -> App {
   strokes = files.read_strokes(strokes_path)
-  App.new(files.file_name(strokes_path), files.read_library(dictionary_paths), strokes)
+  App.new(files.file_name(strokes_path), files.read_library(dictionary_paths), strokes, folds)
 }
 
 fn main() -> u8 {
   options = cli.read<Options>("steno") catch e { return cli.report(e) }
   dictionary_paths = options.dictionaries.map(file => file.path())
-  var state = load(options.strokes.path(), dictionary_paths) catch problem {
+  var state = load(options.strokes.path(), dictionary_paths, not options.no_fold) catch problem {
     return io.report(1, "steno: {system.unquoted_line(problem.message)}")
   }
 

@@ -45,6 +45,7 @@ const suffix_keys: List<(SuffixKey, Text)> = [(:z, "Z"), (:d, "D"), (:s, "S"), (
 // The stem, and both entries, of each fold that the run could be read as, in order of their keys.
 // In every world, a stroke's right-hand keys come after a hyphen or a star.
 pub fn folds(world: World, notation: Str) -> List<(Text, Fold)> {
+  if not world.folds { return [] }
   stroke = notation.split('/').last() else ""
   earlier = notation.trim_suffix(stroke)
   middle = stroke.find('-') else stroke.find('*') else return []

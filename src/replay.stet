@@ -48,6 +48,8 @@ pub spec fn is_in_order(spans: [Span]) -> Bool {
 }
 
 pub type Replay {
+  // Whether a stroke that no entry matches is tried as a fold.
+  pub readonly folds: Bool,
   pub readonly steps: List<Step> = [],
   pub readonly phrases: List<Phrase> = [],
   // For each stroke that was canceled, the correction that did it.
@@ -137,8 +139,8 @@ pub proof fn correction_restores_the_page(replay: Replay, at: Size, id: Size) {
     == replay.pending_after(replay.last_before(canceled))
 }
 
-pub fn Replay.new(library: Library, strokes: [Stroke]) -> Replay {
-  claim result.steps.size == strokes.size
+pub fn Replay.new(library: Library, strokes: [Stroke], folds: Bool = true) -> Replay {
+  claim result.steps.size == strokes.size and result.folds == folds
   claim every at, step in result.steps { step.stroke == strokes[at] }
   claim every phrase in result.phrases { is_from(library, phrase.outline, phrase.reading) }
 
@@ -157,16 +159,20 @@ pub fn Replay.new(library: Library, strokes: [Stroke]) -> Replay {
     )
   }
 
-  // Failing that, it takes the best fold, if there is one.
+  // Failing that, it takes the best fold if there is one, unless folding is off.
   claim every id, phrase in result.phrases {
-    is_best_fold(
-      library,
-      result.phrases[..id],
-      page_end(result.steps, phrase.at),
-      strokes[phrase.at],
-      phrase.outline,
-      phrase.reading,
-    )
+    if not folds {
+      phrase.reading is not :fold(_)
+    } else {
+      is_best_fold(
+        library,
+        result.phrases[..id],
+        page_end(result.steps, phrase.at),
+        strokes[phrase.at],
+        phrase.outline,
+        phrase.reading,
+      )
+    }
   }
 
   // Each phrase is its entries' words, a number or raw steno, typed with what was pending.
@@ -179,7 +185,7 @@ pub fn Replay.new(library: Library, strokes: [Stroke]) -> Replay {
     }
   }
 
-  var replay = Replay {}
+  var replay = Replay { folds }
   for stroke in strokes { replay.press(library, stroke) }
   replay
 }
@@ -363,7 +369,7 @@ data Match { outline: Outline, reading: Reading, follows: Size? }
 // An entry that matches the stroke as it was written beats any fold.
 fn Replay.best_match(self, library: Library, stroke: Stroke) -> Match {
   var best = @longest_match(library, stroke)
-  if best.reading is not :unmatched { return best }
+  if best.reading is not :unmatched or not @folds { return best }
   for key in SuffixKey.all {
     folded = @longest_fold(library, stroke, key) else continue
     if best.reading is :unmatched or folded.outline.size > best.outline.size { best = folded }

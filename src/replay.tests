@@ -128,6 +128,11 @@ test "a fold's two translations are typed whatever they hold" {
   expect history([endings], "HOEP -GS *") == ["Hope", "Hopings", "Hope"]
 }
 
+test "with folding off, a stroke that would fold is left as it is" {
+  replay = Replay.new(library_of([endings]), strokes("KATS WAUBGD HOEPG KAERD KAGT"), folds: false)
+  expect text_of(replay.finished_page()) == "KATS WAUBGD HOEPG KAERD KAGT"
+}
+
 fn Replay.modeled(self, spans: [Span]) -> List<model.Phrase> {
   spans.map(span => {
     phrase = @phrases[span.phrase]
@@ -142,7 +147,7 @@ fn Replay.modeled(self, spans: [Span]) -> List<model.Phrase> {
 
 test "after every stroke, the page and its entries are a plain model's" (worlds: Worlds) {
   world = worlds.each_one()
-  replay = Replay.new(world.library(), world.strokes())
+  replay = world.replay()
   for count in 0..=min(world.presses.size, 40) {
     expected = model.page(world, count)
     page = replay.page_before(count)
@@ -168,13 +173,13 @@ test "read from the left, each phrase is the longest run that has an entry" (wor
     start = end
   }
 
-  replay = Replay.new(short.library(), short.strokes())
+  replay = short.replay()
   expect replay.modeled(replay.finished_page()).map(phrase => phrase.notation) == expected
 }
 
 test "what a stroke withdraws is what the model's page loses" (worlds: Worlds) {
   world = worlds.each_one()
-  replay = Replay.new(world.library(), world.strokes())
+  replay = world.replay()
   for at, step in replay.steps.first_items(40) {
     :wrote(id) = step.effect else continue
     after = model.page(world, at + 1)
@@ -193,12 +198,12 @@ test "a stroke is canceled by the correction at which it stops standing" (worlds
     }
   }
 
-  expect Replay.new(world.library(), world.strokes()).canceled_by == expected
+  expect world.replay().canceled_by == expected
 }
 
 test "no later stroke alters a stroke that no entry matches" (worlds: Worlds) {
   world = worlds.each_one()
-  replay = Replay.new(world.library(), world.strokes())
+  replay = world.replay()
   for span in replay.finished_page() {
     phrase = replay.phrases[span.phrase]
     if phrase.reading is :unmatched {
@@ -209,7 +214,7 @@ test "no later stroke alters a stroke that no entry matches" (worlds: Worlds) {
 
 test "the end of a page is the same however much of it is asked for" (worlds: Worlds, count: u8) {
   world = worlds.each_one()
-  replay = Replay.new(world.library(), world.strokes())
+  replay = world.replay()
   expect replay.spans(replay.last_before(replay.steps.size), Size(count))
     == replay.finished_page().last_items(count)
 }

@@ -27,7 +27,7 @@ test "the one winner is the entry that wrote the text, and no loser should have 
 ) {
   world = worlds.without_suffix_keys()
   library = world.library()
-  replay = Replay.new(library, world.strokes())
+  replay = world.replay()
   for phrase in replay.phrases {
     rivals = rivals_of(phrase, replay, library)
     expect rivals.count(rival => rival.verdict is :wins)
@@ -79,7 +79,7 @@ test "every entry that matches is listed once, in order, with the model's verdic
 ) {
   world = worlds.without_suffix_keys()
   library = world.library()
-  replay = Replay.new(library, world.strokes())
+  replay = world.replay()
   for phrase in replay.phrases.first_items(40) {
     expect rivals_of(phrase, replay, library) == model_rivals(world, replay, phrase.at)
   }

@@ -91,6 +91,22 @@ test "a change to any dictionary since the preview needs a new preview" with sce
   })
 }
 
+test "a save, or a change on disk, leaves folding on or off as it was" with scenarios {
+  (option, before, after) = each(("", "Cats", "logs"), (" --no-fold", "KATS", "HROGS"))
+  with_files(() => {
+    write_file("day.strokes", "KATS HROG HROGS")
+    write_file("main.json", `{"-S": "{^s}"}`)
+    program = start_command("day.strokes -d user.json -d main.json{option}", has_terminal: true)
+    press(program, "t", "{before} HROG HROGS")
+    press(program, " alog\r", "new {before} log {after}")
+    write_file("main.json", `{"-S": "{^s}", "A": "a"}`)
+    press(program, "s", "has changed on disk")
+    press(program, "\r", "now {before} HROG HROGS")
+    press(program, "s", "Saved HROG")
+    expect screen(program).contains("{before} log {after}")
+  })
+}
+
 test "a dictionary that was damaged or removed meanwhile is left that way" with scenarios {
   damaged = each(`{"KAT": `, none)
   with_files(() => {

@@ -30,7 +30,7 @@ pub type Trial {
   pub readonly finished: Frozen<List<Span>>,
   pub readonly passages: List<Passage>,
 }
-  claim @replay.value == Replay.new(@library, @replay.strokes())
+  claim @replay.value == Replay.new(@library, @replay.strokes(), @replay.folds)
   claim @finished.value == @replay.finished_page()
 
 // The trial's dictionaries are `known` with the proposed entry, and differ in no other entry.
@@ -50,17 +50,17 @@ pub spec fn Trial.starts_from(self, known: Library) -> Bool {
 }
 
 pub fn Trial.run(take proposal: Proposal, take library: Library, current: Replay) -> Trial {
-  proved require current == Replay.new(library, current.strokes())
+  proved require current == Replay.new(library, current.strokes(), current.folds)
 
   // It compares today's transcript with the one that the same strokes give with the entry.
   claim result.proposal == proposal and result.starts_from(old library)
-  claim result.replay.strokes() == current.strokes()
+  claim result.replay.strokes() == current.strokes() and result.replay.folds == current.folds
   claim result.passages == passages.changed(current.finished_page(), result.finished.value)
 
   library.dictionaries[proposal.dictionary].edit_value(
     dictionary => dictionary.define(proposal.outline, proposal.translation)
   )
-  replay = Frozen.of(Replay.new(library, current.strokes()))
+  replay = Frozen.of(Replay.new(library, current.strokes(), current.folds))
   finished = Frozen.of(replay.finished_page())
   changed = passages.changed(current.finished_page(), finished.value)
   Trial { proposal, library, replay, finished, passages: changed }

@@ -1,4 +1,4 @@
-import ./helpers { basic, library_of, lobby, outline, strokes }
+import ./helpers { basic, endings, library_of, lobby, outline, strokes }
 import ./replay { text_of }
 import ./worlds { World, Worlds }
 
@@ -31,6 +31,16 @@ test "a match that the entry would break up is listed" {
     == [(" the catalog", " thicket a log")]
 }
 
+test "an entry changes a passage by giving a fold its stem or its key, or by displacing it" {
+  pressed = "KRAEUT A WAUBGD A KRAEUTS"
+  expect changes([endings], pressed, "KRAEUT", "crate")
+    == [("KRAEUT", "Crate"), (" KRAEUTS", " crates")]
+  expect changes([endings], pressed, "-D", "had") == [(" walked", " walk had")]
+  expect changes([basic], "A KATZ", "-Z", `{^s}`) == [(" KATZ", " cats")]
+  expect changes([endings], pressed, "WAUBGD", "strolled") == [(" walked", " strolled")]
+  expect changes([endings], "KAT A HROGS", "HROGS", "logs") == [("Catalogs", "Cat a logs")]
+}
+
 test "an entry that changes no finished text lists nothing" {
   expect changes([`"KAT": "Kat"`, basic], "A KAT", "KAT", "kitten").is_empty()
   expect changes([basic], "A KAT * -T", "KAT", "kitten").is_empty()
@@ -53,7 +63,7 @@ test "what's typed is tidied or refused" {
 
 test "making just the listed changes gives the text that the new entry gives" (worlds: Worlds) {
   (world, added) = worlds.each_with_entry()
-  current = Replay.new(world.library(), world.strokes())
+  current = world.replay()
   proposal = Proposal {
     dictionary: if added.is_personal { 0 } else { 1 },
     outline: outline(added.notation),
@@ -72,6 +82,5 @@ test "making just the listed changes gives the text that the new entry gives" (w
   }
 
   later = World { ..world, definitions: world.definitions + [added] }
-  expect patched + text_of(before[done..])
-    == text_of(Replay.new(later.library(), later.strokes()).finished_page())
+  expect patched + text_of(before[done..]) == text_of(later.replay().finished_page())
 }

@@ -1,5 +1,5 @@
 import ./app { Form }
-import ./helpers { basic, library_of, lobby, numbered_words, strokes }
+import ./helpers { basic, endings, library_of, lobby, numbered_words, strokes }
 import ./replay { text_of }
 import ./screens { Screen, down, end, escape, page_down, sample_app, shows }
 import ./worlds { Worlds }
@@ -22,6 +22,18 @@ test "the preview shows a number being split by an entry for one of its strokes"
   var screen = Screen.new(App.new("a", library_of([lobby]), strokes("RAOPL 1 2 0 KAT")))
   text = screen.press("g3\ratwo\r")
   expect shows(text, "now Room 120 cat") and shows(text, "new Room 1 two 0 cat")
+}
+
+test "the preview shows what an entry would change through a fold, unless folding is off" {
+  folds = each(true, false)
+  pressed = strokes("KRAEUT A WAUBGD A KRAEUTS")
+  var screen = Screen.new(App.new("a", library_of([endings]), pressed, folds))
+  text = screen.press("acrate\r")
+  if folds {
+    expect shows(text, "and 1 other would") and shows(text, "new Crate a walked a crates")
+  } else {
+    expect shows(text, "Only this passage") and shows(text, "new Crate a WAUBGD a KRAEUTS")
+  }
 }
 
 test "the outline can be changed, and a mistake in it is explained" {
@@ -134,7 +146,7 @@ fn Screen.highlights(edit self, label: Str, style: Style) -> List<Text> {
 test "every changed passage is drawn, as it is and as it would be" (worlds: Worlds) {
   (world, added) = worlds.each_with_entry()
   short = world.short()
-  var state = App.new("a", short.library(), short.strokes())
+  var state = short.app()
   state.form = Form {
     outline: added.notation,
     translation: added.meaning.translation,

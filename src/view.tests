@@ -31,7 +31,7 @@ fn transcript_row(screen: Str) -> Text {
 
 test "the transcript that's drawn is the model's, so far and finished" (worlds: Worlds) {
   short = worlds.each_one().short()
-  var screen = Screen.new(App.new("a", short.library(), short.strokes()), columns: 300)
+  var screen = Screen.new(short.app(), columns: 300)
   for count in 1..=short.presses.size {
     expect transcript_row(screen.at_stroke(count)) == model.typed(model.page(short, count)).0
   }
@@ -258,7 +258,7 @@ test "any keys work on any strokes, at any size" (
   choices: List<u8>,
 ) {
   world = worlds.each_one()
-  state = App.new("a", world.library(), world.strokes() + strokes("*"))
+  state = App.new("a", world.library(), world.strokes() + strokes("*"), world.folds)
   var screen = Screen.new(state, Int(columns), Int(rows) / 4)
   for choice in choices.first_items(40) {
     events = screen.session.active_events()

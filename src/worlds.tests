@@ -1,14 +1,16 @@
 // Small generated dictionaries and strokes. With so few keys, runs overlap and tie all the time.
 import json
+import ./app { App }
 import ./dictionary { Library }
 import ./helpers { library_of, strokes }
+import ./replay { Replay }
 import ./stroke { Stroke }
 import ./typist { Meaning }
 
 pub data Definition { is_personal: Bool, notation: Text, meaning: Meaning }
 
 // A press of none is a correction.
-pub data World { definitions: List<Definition>, presses: List<Text?> }
+pub data World { definitions: List<Definition>, presses: List<Text?>, folds: Bool = true }
 
 // The personal dictionary comes first.
 pub fn World.library(self) -> Library { library_of([@members(true), @members(false)]) }
@@ -23,6 +25,10 @@ fn World.members(self, is_personal: Bool) -> Text {
 pub fn World.strokes(self) -> List<Stroke> {
   strokes(@presses.map(press => press else "*").join(" "))
 }
+
+pub fn World.replay(self) -> Replay { Replay.new(@library(), @strokes(), @folds) }
+
+pub fn World.app(self) -> App { App.new("a", @library(), @strokes(), @folds) }
 
 // Its first strokes, after one that isn't a correction.
 pub fn World.short(self) -> World {
@@ -82,12 +88,15 @@ fn Worlds.with_suffix_keys(self) -> World {
   }
 }
 
+type Kind = plain | folded | not_folded
+
 // The test runs with each world in turn, and an entry to try in it.
 pub fn Worlds.each_with_entry(self) -> (World, Definition) {
-  if each(false, true) {
-    (@with_suffix_keys(), @folding.added.written(folding_outlines[@folding.added.outline]))
-  } else {
-    (@without_suffix_keys(), @plain.added.written(@plain.added.outline.notation()))
+  added = @folding.added.written(folding_outlines[@folding.added.outline])
+  match each(Kind.all) {
+    :plain => (@without_suffix_keys(), @plain.added.written(@plain.added.outline.notation()))
+    :folded => (@with_suffix_keys(), added)
+    :not_folded => (World { ..@with_suffix_keys(), folds: false }, added)
   }
 }
 
