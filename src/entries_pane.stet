@@ -3,8 +3,9 @@ import extra/term_ui as ui
 import extra/tui { Style }
 import ./app { App }
 import ./detail_panes { Line }
+import ./dictionary { Entry }
 import ./rivals { Rival, rivals_of }
-import ./stroke { outline_notation }
+import ./stroke { Stroke, outline_notation }
 import ./styles { one_line, run }
 
 const columns = [
@@ -49,24 +50,38 @@ pub fn in_full(state: App) -> List<Line> {
   var lines = List<Line>()
   if state.replay.phrases[id].is_number() { lines.push([run(number_note)]) }
   for rival in rivals_of(state.replay.phrases[id], state.replay.value, state.library) {
-    source = state.library.title(rival.entry.dictionary)
-    lines.push([
-      run("{outline_notation(rival.outline)} in {source}: {outcome(state, rival)}", styles.muted),
-    ])
-    lines.push([run(one_line(rival.entry.translation), style_of(rival))])
+    sources = each_part(rival, (outline, entry) => {
+      "{outline_notation(outline)} in {state.library.title(entry.dictionary)}"
+    })
+
+    lines.push([run("{sources}: {outcome(state, rival)}", styles.muted)])
+    lines.push([run(translations(rival), style_of(rival))])
   }
 
   lines
 }
 
 fn style_of(rival: Rival) -> Style {
-  if rival.verdict is :wins { styles.added } else { styles.plain }
+  if rival.verdict.is_win() { styles.added } else { styles.plain }
+}
+
+// Describes the rival's entry, or both entries of a fold that lost.
+fn each_part(rival: Rival, describe: fn([Stroke], Entry) -> Text) -> Text {
+  first = describe(rival.outline, rival.entry)
+  suffix = rival.suffix else return first
+  "{first} + {describe([suffix.key.stroke], suffix.entry)}"
+}
+
+fn translations(rival: Rival) -> Text {
+  each_part(rival, (_, entry) => one_line(entry.translation))
 }
 
 fn cell(state: App, rival: Rival, column: Size) -> Text {
   match column {
-    0 => outline_notation(rival.outline)
-    1 => one_line(rival.entry.translation)
+    0 => each_part(rival, (outline, _) => outline_notation(outline))
+    1 => translations(rival)
+    2 if rival.suffix is some(suffix) and suffix.entry.dictionary != rival.entry.dictionary =>
+      each_part(rival, (_, entry) => state.library.title(entry.dictionary))
     2 => state.library.title(rival.entry.dictionary)
     else => outcome(state, rival)
   }
@@ -75,8 +90,12 @@ fn cell(state: App, rival: Rival, column: Size) -> Text {
 fn outcome(state: App, rival: Rival) -> Text {
   match rival.verdict {
     :wins => "wins"
+    :wins_as_stem => "wins as the stem"
+    :wins_as_key => "wins as the key"
     :outranked => "lower priority"
     :splits(id) => "would split {outline_notation(state.replay.phrases[id].outline)}"
-    :shorter => "shorter"
+    :shorter => if rival.suffix is none { "shorter" } else { "shorter stem" }
+    :not_as_written => "entry matched as written"
+    :later_key => "later key"
   }
 }

@@ -1,31 +1,66 @@
-// The entries that competed for a stroke, and why all but one of them lost.
+// The entries and the folds that competed for a stroke, and why each loser lost.
 import ./dictionary { Entry, Library }
+import ./folding { Suffix, stem_of }
 import ./replay { Phrase, Replay }
-import ./stroke { Outline }
+import ./stroke { Outline, SuffixKey }
 
 pub type Verdict =
   | wins
+  | wins_as_stem
+  | wins_as_key
   | outranked     // A dictionary with a higher priority has the same outline.
-  | splits(Size)  // It's longer, but it would start in the middle of this earlier phrase.
+  | splits(Size)  // It would start in the middle of this earlier phrase.
   | shorter
+  | not_as_written  // It's a fold, and an entry matched the stroke as it was written.
+  | later_key       // It's a fold, and the one that won has as long a stem and an earlier key.
 
-pub data Rival { outline: Outline, entry: Entry, verdict: Verdict }
+pub fn Verdict.is_win(self) -> Bool { self is :wins | :wins_as_stem | :wins_as_key }
+
+// A fold that lost has a `suffix`, and then `outline` and `entry` are its stem's.
+pub data Rival { outline: Outline, entry: Entry, verdict: Verdict, suffix: Suffix? = none }
 
 // A run that ends with the current stroke, and the phrase that it starts in the middle of, if any.
 data Tail { outline: Outline, inside: Size? }
 
-// Returns every entry that matches the strokes up to the one that wrote `phrase`. The winner comes
-// first, and then the rest from the longest down.
+// Returns every entry and fold that matches the strokes up to the one that wrote `phrase`. What won
+// comes first, then the other entries from the longest down, and then the other folds.
 pub fn rivals_of(phrase: Phrase, replay: Replay, library: Library) -> List<Rival> {
+  runs = tails(replay, phrase.at, library.max_strokes())
   var rivals = List<Rival>()
-  for tail in tails(replay, phrase.at, library.max_strokes()) {
+  if phrase.reading is :fold(fold) {
+    stem = stem_of(phrase.outline, fold.suffix.key) else panic("a fold has its key")
+    rivals.append(part_of_fold(library, stem, fold.stem, :wins_as_stem))
+    rivals.append(part_of_fold(library, [fold.suffix.key.stroke], fold.suffix.entry, :wins_as_key))
+  }
+
+  for tail in runs {
     for entry in library.entries_for(tail.outline) {
       rivals.push(Rival { outline: tail.outline, verdict: judge(tail, entry, phrase), entry })
     }
   }
 
-  rivals.sort_by(rival => (rival.verdict is not :wins, -rival.outline.size))
+  rivals.sort_by(rival => (not rival.verdict.is_win(), -rival.outline.size))
+  if replay.folds {
+    for _, tail in reverse runs { rivals.append(lost_folds(library, tail, phrase)) }
+  }
+
   rivals
+}
+
+// The entry that a fold used for its stem or its key, and those that it outranked.
+fn part_of_fold(library: Library, outline: Outline, used: Entry, win: Verdict) -> List<Rival> {
+  library.entries_for(outline).map(entry => {
+    Rival { outline, entry, verdict: if entry == used { win } else { :outranked } }
+  })
+}
+
+fn lost_folds(library: Library, tail: Tail, winner: Phrase) -> List<Rival> {
+  SuffixKey.all.filter_map(key => {
+    outline = try stem_of(tail.outline, key)
+    suffix = Suffix { key, entry: try library.look_up([key.stroke]) }
+    entry = try library.look_up(outline)
+    Rival { outline, entry, suffix, verdict: try why_fold_lost(tail, key, winner) }
+  })
 }
 
 fn tails(replay: Replay, at: Size, max_strokes: Size) -> List<Tail> {
@@ -44,7 +79,16 @@ fn tails(replay: Replay, at: Size, max_strokes: Size) -> List<Tail> {
 }
 
 fn judge(tail: Tail, entry: Entry, winner: Phrase) -> Verdict {
-  if tail.outline.size < winner.outline.size { return :shorter }
+  // A shorter entry would still have beaten a fold, if it didn't split a phrase.
+  if winner.reading is :entry(_) and tail.outline.size < winner.outline.size { return :shorter }
   if tail.inside is some(id) { return :splits(id) }
   if winner.reading == :entry(entry) { :wins } else { :outranked }
+}
+
+// Returns none for the fold that won.
+fn why_fold_lost(tail: Tail, key: SuffixKey, winner: Phrase) -> Verdict? {
+  if winner.reading is :entry(_) { return :not_as_written }
+  if tail.inside is some(id) { return :splits(id) }
+  if tail.outline.size < winner.outline.size { return :shorter }
+  if winner.reading is :fold(fold) and fold.suffix.key == key { none } else { :later_key }
 }

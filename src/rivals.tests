@@ -1,5 +1,7 @@
-import ./helpers { basic, library_of, outline, strokes }
+import ./helpers { basic, endings, library_of, outline, strokes }
 import ./model
+import ./stroke { Stroke }
+import ./typing
 import ./worlds { World, Worlds }
 
 // The rivals for the last stroke.
@@ -22,6 +24,24 @@ test "a longer entry that would split an earlier match is listed" {
 
 expect verdicts([basic], "KAT TPHRE").is_empty()
 
+test "a fold's two entries win, and those that they outranked are listed" {
+  expect verdicts([`"-S": "is"`, endings, `"KAT": "kitten"`], "KATS")
+    == [("cat", :wins_as_stem), ("is", :wins_as_key), ("kitten", :outranked), (`{^s}`, :outranked)]
+}
+
+test "each fold that lost is told why" {
+  expect verdicts([endings], "PWAPBD") == [("band", :wins), ("ban", :not_as_written)]
+  expect verdicts([endings], "KAT A HROGS").last() == ("log", :shorter)
+  expect verdicts([`"PHAEUZ": "maze"`, `"PHAEUD": "maid",` + endings], "PHAEUDZ")
+    == [("maid", :wins_as_stem), (`{^s}`, :wins_as_key), ("maze", :later_key)]
+  expect verdicts([`"HROG/KEUL": "x"`, endings], "KAT A HROG KEULS") == [("x", :splits(2))]
+}
+
+test "an entry that's shorter than the fold that won lost by splitting a phrase" {
+  entries = `"KAT/A": "cater", "A/HROGS": "analogs"`
+  expect verdicts([entries, endings], "KAT A HROGS")[2] == ("analogs", :splits(1))
+}
+
 test "the one winner is the entry that wrote the text, and no loser should have won" (
   worlds: Worlds,
 ) {
@@ -40,8 +60,32 @@ test "the one winner is the entry that wrote the text, and no loser should have 
           and won.dictionary < rival.entry.dictionary
         :splits(_) => rival.outline.size > phrase.outline.size
         :shorter => rival.outline.size < phrase.outline.size
+        :wins_as_stem | :wins_as_key | :not_as_written | :later_key => false
       }
     }
+  }
+}
+
+// The keys of each stroke, as the paper tape has them.
+fn tape(strokes: [Stroke]) -> List<Text> { strokes.map(stroke => stroke.tape_row()) }
+
+test "the two entries that are blamed for a fold wrote it, and have just the keys pressed" (
+  worlds: Worlds,
+) {
+  world = worlds.each_one()
+  replay = world.replay()
+  for phrase in replay.phrases.filter(phrase => phrase.reading is :fold(_)) {
+    winners = rivals_of(phrase, replay, world.library()).filter(rival => rival.verdict.is_win())
+    [stem, key] = winners else panic("there are {winners.size} winners")
+    before = replay.pending_after(phrase.follows)
+    expect phrase.output == typing.type_fold(before, stem.entry.translation, key.entry.translation)
+
+    var keys = tape(stem.outline)
+    [key_row] = tape(key.outline) else panic("the key isn't one stroke")
+    rest = keys.pop() else panic("there's no stem")
+    column = key_row.bytes.skip(0, " ")
+    expect key_row.trim().size == 1 and rest[column] == ' '
+    expect keys + [rest[..column] + key_row.trim() + rest[column + 1..]] == tape(phrase.outline)
   }
 }
 
@@ -50,34 +94,61 @@ fn model_rivals(world: World, replay: Replay, at: Size) -> List<Rival> {
   presses = model.standing(world, at + 1)
   earlier = model.page(world, at)
   winner = model.page(world, at + 1).last() else panic("the stroke wrote nothing")
-  var rivals = List<Rival>()
-  for start, first in presses {
-    notation = presses[start..].map(press => press.notation).join("/")
-    for entry in model.entries(world, notation) {
-      verdict: Verdict = if first.at > winner.first {
-        :shorter
-      } else if first.at == winner.first {
-        if winner.reading == :entry(entry) { :wins } else { :outranked }
-      } else {
-        split = earlier.find_where(phrase => phrase.first < first.at <= phrase.last)
-        :splits(replay.page_before(at)[split else panic("{notation} should have won")].phrase)
+  var winners = List<Rival>(), entries = List<Rival>(), folds = List<Rival>()
+  if winner.reading is :fold(_) {
+    (stem, fold) = model.folds(world, winner.notation)[0]
+    key = "-{fold.suffix.key.name.upper_ascii()}"
+    for (notation, win) in [(stem, Verdict.wins_as_stem), (key, Verdict.wins_as_key)] {
+      for rank, entry in model.entries(world, notation) {
+        rival = Rival { outline: outline(notation), entry, verdict: win }
+        if rank == 0 {
+          winners.push(rival)
+        } else {
+          entries.push(Rival { ..rival, verdict: :outranked })
+        }
       }
-
-      rivals.insert(if verdict is :wins { 0 } else { rivals.size }, Rival {
-        outline: outline(notation),
-        entry,
-        verdict,
-      })
     }
   }
 
-  rivals
+  for start, first in presses {
+    notation = presses[start..].map(press => press.notation).join("/")
+    splits = earlier
+      .find_where(phrase => phrase.first < first.at <= phrase.last)
+      .map(index => Verdict.splits(replay.page_before(at)[index].phrase))
+
+    for entry in model.entries(world, notation) {
+      verdict: Verdict = if winner.reading is not :entry(_) or first.at < winner.first {
+        splits else panic("{notation} should have won")
+      } else if first.at > winner.first {
+        :shorter
+      } else {
+        if winner.reading == :entry(entry) { :wins } else { :outranked }
+      }
+
+      rival = Rival { outline: outline(notation), entry, verdict }
+      if verdict is :wins { winners.push(rival) } else { entries.push(rival) }
+    }
+
+    for rank, (stem, fold) in model.folds(world, notation) {
+      verdict: Verdict = match splits {
+        _ if winner.reading is :entry(_) => :not_as_written
+        some(split) => split
+        none if first.at > winner.first => :shorter
+        none if rank > 0 => :later_key
+        none => continue
+      }
+
+      folds.push(Rival { outline: outline(stem), entry: fold.stem, suffix: fold.suffix, verdict })
+    }
+  }
+
+  winners + entries.sorted_by(rival => -rival.outline.size) + folds
 }
 
-test "every entry that matches is listed once, in order, with the model's verdict" (
+test "every entry and fold that matches is listed once, in order, with the model's verdict" (
   worlds: Worlds,
 ) {
-  world = worlds.without_suffix_keys()
+  world = worlds.each_one()
   library = world.library()
   replay = world.replay()
   for phrase in replay.phrases.first_items(40) {

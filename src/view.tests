@@ -1,4 +1,4 @@
-import ./helpers { basic, library_of, lobby, numbered_words, strokes }
+import ./helpers { basic, endings, library_of, lobby, numbered_words, strokes }
 import ./model
 import ./screens { Screen, down, end, escape, left, page_down, right, sample_app, shows }
 import ./styles
@@ -55,6 +55,39 @@ test "the entries pane names the match that a longer entry would split" {
   library = library_of([`"HROG/-S": "logs"`, basic])
   var screen = Screen.new(App.new("a", library, strokes("KAT A HROG -S")))
   expect shows(screen.at_stroke(4), "HROG/-S logs 1 1.json would split KAT/A/HROG")
+}
+
+// The screen at the last of these strokes.
+fn at_last(sources: [Str], pressed: Str) -> Screen {
+  var screen = Screen.new(App.new("a", library_of(sources), strokes(pressed)))
+  _ = screen.press(end)
+  screen
+}
+
+test "the entries pane blames a dictionary for each of a fold's entries" {
+  var screen = at_last([`"-S": "is"`, endings], "A KPA KATS")
+  text = screen.press("")
+  expect shows(text, "A Cat is") and shows(text, "KAT cat 2 2.json wins as the stem")
+  expect shows(text, "-S is 1 1.json wins as the key")
+  expect shows(text, `-S {^s} 2 2.json lower priority`)
+}
+
+test "the entries pane lists a fold that lost, and says why" {
+  (pressed, row) = each(
+    ("PWAPBD", `PWAPB + -D ban + {^ed} 2 2.json entry matched as written`),
+    ("KAT A HROGS", `HROG + -S log + {^s} 2 2.json shorter stem`),
+    ("PHAEUDZ", `PHAEUZ + -D maze + {^ed} 1 1.json + 2 2.json later key`),
+    ("A A KATS", `A/KAT + -S x + {^s} 2 2.json would split A/A`),
+  )
+
+  second = `"PHAEUD": "maid", "A/A": "aa", "A/KAT": "x",` + endings
+  var screen = at_last([`"PHAEUZ": "maze"`, second], pressed)
+  expect shows(screen.press(""), row)
+}
+
+test "the details give the dictionary of both entries of a fold that lost" {
+  var screen = at_last([`"PWAPB": "ban"`, endings], "PWAPBD")
+  expect shows(screen.press("d"), "PWAPB in 1 1.json + -D in 2 2.json: entry matched as written")
 }
 
 test "the panes say that a stroke was written as a number, and blame no dictionary" {
