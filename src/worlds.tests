@@ -48,31 +48,57 @@ fn Run.notation(self) -> Text {
   [some(@first), @more.0, @more.1].filter_map(key => key?.notation).join("/")
 }
 
-// With suffix keys there are too many runs for chance to match, so these are picked to compete.
-const folding_strokes: List<Text> = ["S", "T", "S-Z", "T-Z", "S-DZ", "S-GS", "-DZ", "1-9Z", "*Z"]
-
-const folding_outlines: List<Text> = [
-  "-Z", "-D", "-S", "-G", "S", "T", "S-Z", "S-D", "S-S", "S-G", "S-DZ", "1-9", "*", "S/T", "T/S",
-  "T/S-Z", "T/S-D", "T/S-G", "S-Z/T", "S-Z/S-Z", "T-Z/S", "T/1-9", "T/*", "S/T/S", "T/S/T",
-]
-
-type FoldingStroke = Int where 0 <= it < folding_strokes.size
-type FoldingOutline = Int where 0 <= it < folding_outlines.size
-
 data Drawn<Outline> { is_personal: Bool, outline: Outline, meaning: Meaning }
 
 fn Drawn.written(self, notation: Str) -> Definition {
   Definition { is_personal: @is_personal, notation, meaning: @meaning }
 }
 
-data Draw<Outline, Press> {
-  definitions: List<Drawn<Outline>>,
-  added: Drawn<Outline>,
-  presses: List<Press?>,
+data Plain { definitions: List<Drawn<Run>>, added: Drawn<Run>, presses: List<Key?> }
+
+// With suffix keys there are too many runs for chance to match, so these are picked to compete.
+const folding_outlines: List<Text> = [
+  "-Z", "-D", "-S", "-G", "S", "T", "S-Z", "S-D", "S-S", "S-G", "1-9", "*", "S/T", "T/S", "S/S",
+  "T/S-Z", "T/S-D", "S/S-Z", "S/S-D", "S/S-DZ", "S-Z/T", "S-Z/S-Z", "T/1-9", "T/*", "S/T/S",
+  "T/S/S",
+]
+
+type Pick = Int where 0 <= it < folding_outlines.size
+
+table Chord | notation: Str {
+  s_gs      | "S-GS"
+  t_z       | "T-Z"
+  dz        | "-DZ"
+  number_z  | "1-9Z"
+  star_z    | "*Z"
+}
+
+// The strokes that most folds need are drawn more often than the other chords.
+type Press = s | t | s_z | s_dz | chord(Chord) | correction
+
+fn Press.notation(self) -> Text? {
+  match self {
+    :s => "S"
+    :t => "T"
+    :s_z => "S-Z"
+    :s_dz => "S-DZ"
+    :chord(chord) => Text(chord.notation)
+    :correction => none
+  }
+}
+
+data Stock { is_defined: Bool, is_personal: Bool, meaning: Meaning }
+
+// A generated list is often short, so `stock` has a place for each of those outlines.
+data Folding {
+  stock: [Stock; 26],
+  more: List<Drawn<Pick>>,
+  added: Drawn<Pick>,
+  presses: [Press; 24],
 }
 
 // A test's parameter. It has a world with no suffix keys, and one that's full of them.
-pub type Worlds { plain: Draw<Run, Key>, folding: Draw<FoldingOutline, FoldingStroke> }
+pub type Worlds { plain: Plain, folding: Folding }
 
 pub fn Worlds.without_suffix_keys(self) -> World {
   World {
@@ -82,10 +108,18 @@ pub fn Worlds.without_suffix_keys(self) -> World {
 }
 
 fn Worlds.with_suffix_keys(self) -> World {
-  World {
-    definitions: @folding.definitions.map(drawn => drawn.written(folding_outlines[drawn.outline])),
-    presses: @folding.presses.map(press => press.map(index => folding_strokes[index])),
+  var definitions = @folding.more.map(drawn => drawn.written(folding_outlines[drawn.outline]))
+  for index, stock in @folding.stock {
+    if not stock.is_defined { continue }
+    notation = folding_outlines[index]
+    definitions.push(Definition {
+      is_personal: stock.is_personal,
+      notation,
+      meaning: stock.meaning,
+    })
   }
+
+  World { definitions, presses: @folding.presses.map(press => press.notation()) }
 }
 
 type Kind = plain | folded | not_folded
