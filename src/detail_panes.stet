@@ -91,7 +91,10 @@ pub fn suffixes(state: App) -> List<Line> {
   for attachment in state.replay.phrases[id].output.attachments {
     if effect is :canceled(_) {
       lines.push(line("{attachment.suffix} is taken off"))
-      lines.push(line(attachment.word, styles.added))
+      lines.push(match state.replay.phrases[id].reading {
+        :fold(_) => line("with the whole fold", styles.muted)  // Its stem doesn't come back.
+        :entry(_) | :unmatched => line(attachment.word, styles.added)
+      })
     } else {
       lines.push(line("{attachment.word} + {attachment.suffix}".trim_prefix(" ")))
       lines.push(line(attachment.result, styles.added))

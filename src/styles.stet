@@ -5,6 +5,7 @@ pub const plain = Style {}
 pub const muted = Style { dim: true }
 pub const strong = Style { bold: true }
 pub const untranslated = Style { color: :red, bold: true }
+pub const folded = Style { color: :cyan }
 pub const removed = Style { color: :yellow, strike: true }
 pub const added = Style { color: :green, bold: true }
 pub const warning = Style { color: :yellow, bold: true }

@@ -213,6 +213,55 @@ test "all of a stroke's entries, withdrawn words and suffixes can be read, howev
   for suffix in suffixes.words() { expect text.words().has(suffix) }
 }
 
+test "a fold's row is marked, and has both translations" {
+  var screen = at_last([endings], "WAUBGD KAT A HROGS")
+  text = screen.press("")
+  expect shows(text, `1 WAUBGD ƒ walk+{^ed}`) and shows(text, `4 HROGS ƒ« catalog+{^s}`)
+  expect text.count("ƒ") == 2 and not screen.has_untranslated_mark()
+}
+
+test "a long stem leaves room in its row for the key's translation" {
+  library = library_of([`"WAUBG": "walk very slowly round the block"`, endings])
+  state = App.new("a", library, strokes("WAUBGD ".repeat(each(1, 100))))
+  var screen = Screen.new(state, columns: each(80, 120))
+  expect screen.press("").lines()[2].contains(`…+{^ed}`)
+}
+
+test "the panes show what a fold withdrew, and how its suffix attached" {
+  var screen = at_last([endings], "KAT A HROGS HOEPG")
+  var text = screen.at_stroke(3)
+  expect shows(text, "out Cat · a") and shows(text, "in Catalogs") and shows(text, "Catalog + s")
+  text = screen.at_stroke(4)
+  expect shows(text, "hope + ing") and shows(text, "the final e is")
+}
+
+test "a canceled fold doesn't say that its stem comes back" {
+  var screen = at_last([endings], "KAT A HROGS *")
+  text = screen.press("d")
+  expect shows(text, "out Catalogs") and shows(text, "back Cat · a")
+  expect shows(text, "with the whole fold") and not text.words().has("Catalog")
+}
+
+test "a fold that wrote nothing is named by both of its commands" {
+  var screen = at_last([`"-Z": "{^}"`, endings], "KPAZ *")
+  expect shows(screen.press(""), `out {-|} + {^}`)
+}
+
+test "all of a fold's entries, and the folds that lost, can be read, however long" (
+  lengths: [u8; 5],
+) {
+  texts = List.filled_by(5, at => numbered_words("Entry{at}n", lengths[at]))
+  [stem, key, outranked, other_stem, other_key] = texts else panic("there are five")
+  library = library_of([
+    `"S-D": "` + stem + `", "-Z": "` + key + `", "S-Z": "` + other_stem + `"`,
+    `"-Z": "` + outranked + `", "-D": "` + other_key + `"`,
+  ])
+
+  var screen = Screen.new(App.new("a", library, strokes("S-DZ")))
+  text = screen.details_at(1)
+  for word in texts.join(" ").words() { expect text.contains(word) }
+}
+
 test "a capital is shown until a word uses it" {
   var screen = Screen.new(sample_app())
   expect shows(screen.at_stroke(5), "a capital") and not shows(screen.at_stroke(6), "a capital")
