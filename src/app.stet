@@ -110,6 +110,10 @@ pub fn App.go_to_untranslated(edit self, direction: Direction) {
   @jump(landmarks.untranslated(@replay.value, @finished.value), direction, "Untranslated")
 }
 
+pub fn App.go_to_fold(edit self, direction: Direction) {
+  @jump(landmarks.folds(@replay.value, @finished.value), direction, "Folds")
+}
+
 pub fn App.go_to_rewrite(edit self, direction: Direction) {
   @jump(landmarks.rewrites(@replay.value), direction, "Rewrites")
 }

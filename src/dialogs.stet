@@ -15,6 +15,7 @@ const keys: List<(Text, Text)> = [
   ("/", "find text in the finished transcript"),
   ("n N", "the next or the previous place that has that text"),
   ("u U", "the next or the previous untranslated stroke"),
+  ("f F", "the next or the previous fold, which is marked ƒ"),
   ("r R", "the next or the previous rewrite or correction"),
   ("a", "try a new entry, and see what it would change"),
   ("Tab", "scroll the competing entries, or the strokes again"),

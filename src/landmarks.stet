@@ -10,6 +10,14 @@ pub fn untranslated(replay: Replay, finished: [Span]) -> List<Size> {
   })
 }
 
+// The strokes that are still folds in the finished page.
+pub fn folds(replay: Replay, finished: [Span]) -> List<Size> {
+  finished.filter_map(span => {
+    phrase = replay.phrases[span.phrase]
+    if phrase.reading is :fold(_) { phrase.at } else { none }
+  })
+}
+
 // The strokes that changed earlier text: longer matches, suffixes that respell, and corrections.
 pub fn rewrites(replay: Replay) -> List<Size> {
   var found = List<Size>()

@@ -1,4 +1,4 @@
-import ./helpers { basic, library_of, strokes }
+import ./helpers { basic, endings, library_of, strokes }
 
 fn replayed(pressed: Str) -> Replay { Replay.new(library_of([basic]), strokes(pressed)) }
 
@@ -8,6 +8,17 @@ test "a canceled stroke isn't counted as untranslated" {
 }
 
 expect rewrites(replayed("* KAT A HROG -S KAER -D *")) == [3, 6, 7]
+
+test "a fold is a rewrite only if it withdraws or respells what an earlier stroke wrote" {
+  replay = Replay.new(library_of([endings]), strokes("KAERD KAT A HROGS KAER -DZ KAT -DZ HOEPG"))
+  expect rewrites(replay) == [3, 5]
+}
+
+test "a fold that was withdrawn or canceled isn't counted" {
+  library = library_of([`"KATS/KEUL": "Catskill"`, endings])
+  replay = Replay.new(library, strokes("KATS KEUL KATS KEUL * HOEPG * KATS KEULZ PWAPBD"))
+  expect folds(replay, replay.finished_page()) == [2, 8]
+}
 
 test "text is found across strokes, in any case" {
   replay = replayed("KAT KAER -D KAT A HROG")

@@ -36,6 +36,14 @@ test "the preview shows what an entry would change through a fold, unless foldin
   }
 }
 
+test "a offers a fold's strokes as they were written, and the saved entry displaces it" {
+  (pressed, offered) = each(("KRAEUT A WAUBGD A KRAEUTS", "WAUBGD"), ("KAT A HROGS", "KAT/A/HROGS"))
+  var screen = Screen.new(App.new("a", library_of([endings]), strokes(pressed)))
+  expect shows(screen.press("fa"), "Outline {offered} ") and screen.state.at == 2
+  expect screen.press("strolled\rs").contains("trolled")
+  expect screen.press("f").contains("Folds: none found")
+}
+
 test "the outline can be changed, and a mistake in it is explained" {
   var screen = Screen.new(sample_app())
   expect screen.press("g31\ramy cat a log{back_tab}{clear_field}my\r").contains("in steno order")

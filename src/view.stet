@@ -67,6 +67,8 @@ fn shortcuts(edit state: App) {
   if ui.is_pressed(:char('N')) { state.go_to_occurrence(:backward) }
   if ui.is_pressed(:char('u')) { state.go_to_untranslated(:forward) }
   if ui.is_pressed(:char('U')) { state.go_to_untranslated(:backward) }
+  if ui.is_pressed(:char('f')) { state.go_to_fold(:forward) }
+  if ui.is_pressed(:char('F')) { state.go_to_fold(:backward) }
   if ui.is_pressed(:char('r')) { state.go_to_rewrite(:forward) }
   if ui.is_pressed(:char('R')) { state.go_to_rewrite(:backward) }
   if ui.is_pressed(:char('g')) { state.open(:go_to) }

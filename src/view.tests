@@ -295,6 +295,27 @@ test "u and U pass over numbers" {
   expect screen.press("u").contains("stroke 3 of") and screen.press("U").contains("stroke 4 of")
 }
 
+test "u and r pass over a fold that rewrites nothing" {
+  var screen = at_last([endings], "KATS WAUBGD HOEPG KAERD KAGT")
+  expect screen.press(each("u", "U", "r", "R")).contains("none found")
+}
+
+test "f and F go round the folds in the finished transcript" {
+  pressed = strokes("KATS WAUBGD * KAT KAT A HROGS")
+  var screen = Screen.new(App.new("a", library_of([endings]), pressed))
+  expect screen.press("tf").contains("Cats cat catalogs") and screen.state.at == 6
+  expect screen.press("f").contains("stroke 1 of") and screen.press("F").contains("stroke 7 of")
+
+  screen = Screen.new(App.new("a", library_of([endings]), strokes("KATS KATS KATS")))
+  expect screen.press("F").contains("Folds: 3 of 3") and screen.press("F").contains("Folds: 2 of 3")
+}
+
+test "f finds no fold if folding is off" {
+  pressed = strokes("KATS WAUBGD HOEPG KAERD KAGT")
+  var screen = Screen.new(App.new("a", library_of([endings]), pressed, folds: false))
+  expect screen.press(each("f", "F")).contains("Folds: none found")
+}
+
 test "g goes to a stroke that exists" {
   var screen = Screen.new(sample_app())
   expect screen.press("g93\r").contains("stroke 93 of")
@@ -304,7 +325,8 @@ test "g goes to a stroke that exists" {
 
 test "? lists the keys" {
   var screen = Screen.new(sample_app())
-  expect screen.press("?").contains("untranslated stroke")
+  text = screen.press("?")
+  expect text.contains("untranslated stroke") and shows(text, "f F the next or the previous fold")
   expect not screen.press(escape).contains("untranslated stroke")
 }
 
