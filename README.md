@@ -11,13 +11,15 @@ what's pending. You can try a new entry, see every passage that it would change,
 Give `-d` for each dictionary, with the highest priority first. It fits 80 by 24, and a wider
 terminal shows the strokes as paper tape.
 
-The sample has three kinds of mistake to find. Press `t` to read the finished transcript, and then:
+The sample has four kinds of mistake to find. Press `t` to read the finished transcript, and then:
 
 - Type `/catalog` and Enter. The strokes for "cat a log" were withdrawn for a longer match. Press
   `a`, type `cat a log` and press Enter to see that this entry would spoil another passage. Press
   Esc twice to leave it.
 - Type `/mark` and Enter. "Left a Mark" comes from personal.json, which outranks main.json.
 - Press `u` to reach the untranslated KRAEUT. Press `a`, type `crate`, and press Enter and `s`.
+- Press `f` to reach "my doing". No dictionary has TKOG, so it was folded into TKO, "do", and -G.
+  Press `a`, type `dog`, and press Enter and `s`.
 
 | Key | What it does |
 |-|-|
@@ -26,7 +28,7 @@ The sample has three kinds of mistake to find. Press `t` to read the finished tr
 | `t` | the transcript so far, or the finished one |
 | `d` | the stroke's entries, withdrawn words and suffixes in full, where a pane cuts them off |
 | `/`, `n` `N` | find text in the finished transcript, and its next or previous place |
-| `u` `U`, `r` `R` | the next or previous untranslated stroke, or rewrite |
+| `u` `U`, `f` `F`, `r` `R` | the next or previous untranslated stroke, fold, or rewrite |
 | `a` | try an entry. Enter previews it, and then `s` saves it |
 | Tab | scroll the competing entries, or a long summary above a preview |
 | `?`, `q` | list the keys, quit |
@@ -36,6 +38,11 @@ The sample has three kinds of mistake to find. Press `t` to read the finished tr
 breaks between them. Plover's strokes.log works too. A lone `*` is the correction stroke. A stroke
 of digits alone is written as a number if no entry matches it, so `1 2 0 5` reads "1205", and `1-9`
 reads "19".
+
+A stroke that no entry matches is tried as a **fold**: a stem and one of the suffix keys `-Z`, `-D`,
+`-S` and `-G`, each with an entry of its own. So `WAUBGD` reads "walked", from `WAUBG` and `-D`. Its
+row is marked ƒ, and the competing entries also list the folds that lost. If your software doesn't
+fold, give `--no-fold`.
 
 **Dictionaries** are Plover's JSON, as in `{"KAT/A/HROG": "catalog"}`. A translation can hold these:
 

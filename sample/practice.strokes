@@ -6,3 +6,4 @@ STKPWHR TK SHE HRAOEUBG T KW-PL
 SHE HREFT A PHARBG OPB -T PWOBGS -S SKP UPB SEUP -D PHEU PWAG TP-PL
 STKPWHR WAS -T KRAEUT TPH -T KAT A HROG KW-PL
 -FRPBLGTS KWRE KW-BG PHR PHARBG WEB PW* ORD -D 12 TPR -T KAT A HROG * * * PWAOBG TP-PL
+STKPWHR WAS T PHEU TKOG KW-PL

@@ -6,10 +6,10 @@ import ./worlds { Worlds }
 
 test "the arrows step through the strokes, and stop at each end" {
   var screen = Screen.new(sample_app())
-  expect screen.press(left).contains("stroke 1 of 93")
+  expect screen.press(left).contains("stroke 1 of 99")
   expect screen.press(right).contains("Practice dictate ")
   expect screen.press(down).contains("Practice dictation ")
-  expect screen.press(end + right).contains("stroke 93 of 93")
+  expect screen.press(end + right).contains("stroke 99 of 99")
 }
 
 test "t shows the finished transcript, and marks the word that the stroke ended up in" {
@@ -310,6 +310,14 @@ test "f and F go round the folds in the finished transcript" {
   expect screen.press("F").contains("Folds: 3 of 3") and screen.press("F").contains("Folds: 2 of 3")
 }
 
+test "f finds the sample's fold that goes wrong, and an entry puts it right" {
+  var screen = Screen.new(sample_app())
+  text = screen.press("f")
+  expect text.contains("Folds: 1 of 1") and text.contains("Was it my doing")
+  expect shows(text, "TKO do 2 main.json wins as the stem")
+  expect screen.press("adog\rs").contains("Was it my dog")
+}
+
 test "f finds no fold if folding is off" {
   pressed = strokes("KATS WAUBGD HOEPG KAERD KAGT")
   var screen = Screen.new(App.new("a", library_of([endings]), pressed, folds: false))
@@ -318,9 +326,9 @@ test "f finds no fold if folding is off" {
 
 test "g goes to a stroke that exists" {
   var screen = Screen.new(sample_app())
-  expect screen.press("g93\r").contains("stroke 93 of")
-  expect screen.press("g{each("0", "94", "x", "")}\r").contains("numbered from 1 to 93")
-  expect screen.press("g5" + escape).contains("stroke 93 of")
+  expect screen.press("g99\r").contains("stroke 99 of")
+  expect screen.press("g{each("0", "100", "x", "")}\r").contains("numbered from 1 to 99")
+  expect screen.press("g5" + escape).contains("stroke 99 of")
 }
 
 test "? lists the keys" {
