@@ -42,6 +42,8 @@ pub type App {
       and trial.replay.folds == @replay.folds
       and trial.passages == passages.changed(@finished.value, trial.finished.value)
   }
+  // Nothing turns folding on or off once the program has started.
+  claim every method { @replay.folds == old @replay.folds }
 
 pub fn App.new(name: Str, take library: Library, strokes: [Stroke], folds: Bool = true) -> App {
   require not strokes.is_empty()
@@ -151,7 +153,7 @@ pub fn App.close_trial(edit self) { @trial = none }
 
 // `save` is given the dictionaries that the trial started from.
 pub fn App.save_trial(edit self, save: fn(Library, Trial) -> SaveResult) {
-  claim @replay.strokes() == old @replay.strokes() and @replay.folds == old @replay.folds
+  claim @replay.strokes() == old @replay.strokes()
 
   trial = copy @trial else return
   match save(@library, trial.value) {

@@ -155,7 +155,9 @@ pub fn Replay.new(library: Library, strokes: [Stroke], folds: Bool = true) -> Re
       result.phrases[..id],
       page_end(result.steps, phrase.at),
       strokes[phrase.at],
-      phrase,
+      phrase.outline,
+      phrase.reading,
+      phrase.follows,
     )
   }
 
@@ -294,19 +296,18 @@ spec fn is_longest_match(
   phrases: [Phrase],
   last: Size?,
   stroke: Stroke,
-  phrase: Phrase,
+  outline: [Stroke],
+  reading: Reading,
+  follows: Size?,
 ) -> Bool {
   (any count in 0..=phrases.size {
-    phrase.outline == run_of(phrases, last, count, stroke)
-      and phrase.follows == end_without(phrases, last, count)
+    outline == run_of(phrases, last, count, stroke) and follows == end_without(phrases, last, count)
   })
     and (every count: Size {
       run = run_of(phrases, last, count, stroke)
-      if library.has(run) {
-        phrase.reading is :entry(_) and run.size <= phrase.outline.size
-      }
+      if library.has(run) { reading is :entry(_) and run.size <= outline.size }
     })
-    and if phrase.reading is :unmatched { phrase.outline == [stroke] and phrase.follows == last }
+    and if reading is :unmatched { outline == [stroke] and follows == last }
 }
 
 // Each of the reading's entries is the first that the dictionaries have for its strokes. A fold's
@@ -368,6 +369,19 @@ data Match { outline: Outline, reading: Reading, follows: Size? }
 
 // An entry that matches the stroke as it was written beats any fold.
 fn Replay.best_match(self, library: Library, stroke: Stroke) -> Match {
+  spec top = page_end(@steps, @steps.size)
+  claim is_from(library, result.outline, result.reading)
+  claim strokes_on(@phrases, result.follows) + result.outline
+    == strokes_on(@phrases, top) + [stroke]
+  claim is_longest_match(
+    library, @phrases, top, stroke, result.outline, result.reading, result.follows,
+  )
+  claim if @folds {
+    is_best_fold(library, @phrases, top, stroke, result.outline, result.reading)
+  } else {
+    result.reading is not :fold(..)
+  }
+
   var best = @longest_match(library, stroke)
   if best.reading is not :unmatched or not @folds { return best }
   for key in SuffixKey.all {
@@ -380,12 +394,42 @@ fn Replay.best_match(self, library: Library, stroke: Stroke) -> Match {
 
 // Returns the fold of this key that has the longest stem. Its outline has the key put back.
 fn Replay.longest_fold(self, library: Library, stroke: Stroke, key: SuffixKey) -> Match? {
+  spec top = page_end(@steps, @steps.size)
+  claim if result is some(found) {
+    found.reading is :fold(fold)
+      and fold.suffix.key == key
+      and is_from(library, found.outline, found.reading)
+  }
+
+  claim if result is some(found) {
+    strokes_on(@phrases, found.follows) + found.outline == strokes_on(@phrases, top) + [stroke]
+  }
+
+  claim if result is some(found) {
+    any count in 0..=@phrases.size {
+      found.outline == run_of(@phrases, top, count, stroke)
+        and found.follows == end_without(@phrases, top, count)
+    }
+  }
+
+  claim match result {
+    some(found) => beats_folds_of(library, @phrases, top, stroke, key, found.outline, found.reading)
+    none => beats_folds_of(library, @phrases, top, stroke, key, [stroke], :unmatched)
+  }
+
   rest = try stroke.without(key)
   suffix = Suffix { key, entry: try library.look_up([key.stroke]) }
-  found = @longest_match(library, rest)
-  :entry(stem) = found.reading else return none
-  outline = found.outline[..found.outline.size - 1] + [stroke]
-  Match { outline, reading: :fold(Fold { stem, suffix }), follows: found.follows }
+  Match { outline, reading, follows } = @longest_match(library, rest)
+  :entry(stem) = reading else return none
+  prove every count: Size {
+    run = run_of(@phrases, top, count, rest)
+    run.last() == rest and run_of(@phrases, top, count, stroke) == run[..run.size - 1] + [stroke]
+  } by {
+    runs_differ_at_the_end(@phrases, top, count, rest, stroke)
+  }
+
+  written = outline[..outline.size - 1] + [stroke]
+  Match { outline: written, reading: :fold(Fold { stem, suffix }), follows }
 }
 
 // Tries the stroke alone, then with the last phrase's strokes before it, then with the last two

@@ -31,3 +31,16 @@ proof fn runs_grow(phrases: [Phrase], last: Size?, few: Int, many: Int, stroke: 
 
   if few < many { runs_grow(phrases, last, few, many - 1, stroke) }
 }
+
+proof fn runs_differ_at_the_end(
+  phrases: [Phrase],
+  last: Size?,
+  count: Int,
+  one: Stroke,
+  other: Stroke,
+) {
+  spec run = run_of(phrases, last, count, one)
+  claim run.last() == one and run_of(phrases, last, count, other) == run[..run.size - 1] + [other]
+
+  if count > 0 { runs_differ_at_the_end(phrases, last, count - 1, one, other) }
+}
