@@ -37,6 +37,8 @@
   Later strokes, and `a`, see its strokes as they were written, with the key.
 - A fold counts as translated. `r` stops at one only if it withdraws or respells what an earlier
   stroke wrote. `f` and `F` pass over one that was later withdrawn or canceled.
+- After a correction that cancels a fold, the suffix pane says that the suffix went with the whole
+  fold, and names no word as coming back.
 - A fold that lost is listed after the entries, with the first of these reasons that's true: an
   entry matched as written, it would split an earlier translation, its stem is shorter, or its key
   comes later.

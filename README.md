@@ -69,13 +69,18 @@ These hold for any strokes and dictionaries, once they've been read, and for cal
 - After each stroke, every stroke that hasn't been canceled is in the transcript, once and in order.
 - A stroke takes the longest run that has an entry, among the runs that begin where a translation
   on the page begins. The first dictionary that has that run supplies the entry.
+- A stroke is folded just when no such run has an entry, some fold has both of its entries, and
+  folding is on. The longest stem wins, and then the first key. Each of the two entries is the first
+  dictionary's that has it, and the stem and the key have exactly the keys that were pressed. That
+  the suffix keys are `-Z`, `-D`, `-S` and `-G`, in that order, is only tested.
+- A fold types just what its two translations would type one after the other.
 - After a correction, the text, its spacing and what's pending are exactly as they were before the
-  stroke that it cancels. That includes whether the next digit joins on, and whether the next suffix
-  respells.
-- A stroke that matches no entry is written as its digits if it's a number stroke, and otherwise as
-  steno, and no later suffix takes anything from it. Which strokes are numbers, and that the digits
-  or the steno spell its keys, is only tested.
-- The entry that's recorded for some text is the one that was typed there, and the transcript is
+  stroke that it cancels. That includes all of a fold, whether the next digit joins on, and whether
+  the next suffix respells.
+- A stroke that matches no entry and isn't folded is written as its digits if it's a number stroke,
+  and otherwise as steno, and no later suffix takes anything from it. Which strokes are numbers, and
+  that the digits or the steno spell its keys, is only tested.
+- The entries that are recorded for some text are those that were typed there, and the transcript is
   what those entries typed, one after another. What a translation types is only tested.
 
 **A preview**
@@ -84,7 +89,8 @@ These hold for any strokes and dictionaries, once they've been read, and for cal
 - The two read the same outside the listed passages. Each passage reads differently, and takes in
   no translation that keeps both its strokes and its text.
 - Whatever keys are pressed, the replay and any preview are those of the dictionaries that the
-  program holds at the time.
+  program holds at the time, with folding on or off as it was at the start. That `--no-fold` turns
+  it off is only tested.
 
 **A save**
 - Nothing else writes a file, and it writes only the chosen dictionary.
@@ -110,13 +116,14 @@ that the entry may or may not have been saved.
 
 ## What's only tested
 - On generated strokes and dictionaries, a plain model that shares no code with the program gives
-  the same spacing, capitals, numbers, suffixes, withdrawn words and competing entries, with the
-  reason that each lost. The transcript on the screen is compared with it too, and a preview has to
-  draw every listed passage.
+  the same spacing, capitals, numbers, suffixes, folds, withdrawn words and competing entries, with
+  the reason that each entry or fold lost. The transcript on the screen is compared with it too, and
+  a preview has to draw every listed passage.
 - At 80 by 24, a preview's passages and a stroke's details can be read in full, however long the
   entries are.
 - A save keeps every other byte of generated dictionaries. It's tried with a full disk, each call to
   the disk failing in turn, power cuts, pipes, links and two copies at once.
 - Reading the files, most of the spelling rules, searching and the other panes rest mainly on
   examples.
-- The built program is run on 200,000 strokes with 200,000 entries, and with a named pipe.
+- The built program is run on 200,000 strokes with 200,000 entries, on 100,000 folds, and with a
+  named pipe.
