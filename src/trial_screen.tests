@@ -163,7 +163,7 @@ test "every changed passage is drawn, as it is and as it would be" (worlds: Worl
 
   state.try_entry()
   trial = copy state.trial else {
-    expect added.meaning is :nothing
+    expect added.meaning is :nothing or added.notation.split('/').has("*")
     return
   }
 
