@@ -288,7 +288,7 @@ spec fn run_of(phrases: [Phrase], last: Size?, count: Int, stroke: Stroke) -> [S
   if id < phrases.size { phrases[id].outline + shorter } else { shorter }
 }
 
-// `phrase` is `stroke` and some whole phrases from the end of the page, and no longer run of that
+// `outline` is `stroke` and some whole phrases from the end of the page, and no longer run of that
 // kind has an entry. If it's a fold or unmatched, then no such run has one, and if it's unmatched,
 // it's just the stroke.
 spec fn is_longest_match(
@@ -379,7 +379,7 @@ fn Replay.best_match(self, library: Library, stroke: Stroke) -> Match {
   claim if @folds {
     is_best_fold(library, @phrases, top, stroke, result.outline, result.reading)
   } else {
-    result.reading is not :fold(..)
+    result.reading is not :fold(_)
   }
 
   var best = @longest_match(library, stroke)
