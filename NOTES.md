@@ -1,13 +1,14 @@
 # Notes
 
 ## Open question
-- Can a later entry start inside a fold that took in earlier strokes? With `KAT/A/HROG` as catalog
-  and `HROGS/KEUL` as an entry too, `KAT A HROGS KEUL` reads "Catalogs KEUL". The fold counts as a
-  run under rule 1, so it wins by starting first, and `HROGS/KEUL` is listed as splitting it.
+- Should `{*>}` change an untranslated stroke? It would turn "TPHRE" into "tPHRE", which isn't the
+  stroke as I wrote it. Rule 3 wins for now, so `A TPHRE HRO*ER` reads "A TPHRE". What's attached to
+  the stroke still changes, as in "ReTPHRE" and "TPHREED".
 
 ## Rules that must always hold
 1. The longest run of my strokes that has an entry wins. If several of my dictionaries have that
    run, the one that I listed first wins. Of two runs that overlap, the one that starts first wins.
+   A fold counts as a run, so a later entry can't start inside it.
 2. A correction gives me back exactly what stood before the stroke it cancels: the text, the
    spacing, the pending capital, whether the next digit joins on and whether the next suffix
    respells.
@@ -21,6 +22,8 @@
 8. A stroke is folded only if no entry matches it as written. The two entries that are blamed for a
    fold wrote its text, and together they have exactly the keys that I pressed.
 9. One correction cancels a whole fold, and gives me back exactly what stood before it.
+10. `{*-|}`, `{*>}` and `{*<}` change only the case of letters, and only in the last word.
+11. One correction gives me back the word exactly as it stood before such a command's stroke.
 
 ## Other rules
 - SPEC.md names no file formats and no steno system. The program follows Plover, the open steno
@@ -54,7 +57,18 @@
 - A number stroke that no entry matches is typed exactly as if an entry had given its digits, in
   steno order and with no hyphen. A longer match may take it in. It counts as translated, and the
   panes say that it was written as a number, and blame no dictionary.
-- A command that README.md doesn't list, such as `{#Return}`, `{*-|}` or `=undo`, is written into
+- The last word, for `{*-|}`, `{*>}` and `{*<}`, is all the letters, digits, accents, apostrophes
+  and hyphens that end the transcript, from the first letter or digit among them. It can be of any
+  length, and can end in an apostrophe or a hyphen. Curly apostrophes count, and dashes don't.
+- Those commands change letters as `{-|}`, `{>}` and `{<}` do, so ß in all capitals is SS. They add
+  no text, and whatever is pending stays pending. A later suffix attaches to the changed word. If a
+  longer match withdraws a command, its change goes too.
+- A word whose case was changed still belongs to the strokes that wrote it. A search goes to them,
+  and a preview lists it under their numbers.
+- `r` stops at such a command only if its stroke leaves an earlier stroke's letters in another case.
+  The Withdrawn pane then shows the whole word before and after, as it does when a correction or a
+  longer match undoes the change.
+- A command that README.md doesn't list, such as `{#Return}`, `{*!}` or `=undo`, is written into
   the transcript as it stands, though `{<}` capitalizes it like any word. So is any that begins with
   a colon and then a letter, even if it ends in `^`, as `{:attach:re^}` does. `\{` and `\}` are
   plain braces.
