@@ -1,5 +1,6 @@
 // Turns one translation into text: its spaces, its capitals and the spelling of its suffixes.
 import unicode
+import ./casing { Tail, in_case }
 import ./markup { Affix, Case, Part }
 import ./spelling { Rule }
 
@@ -16,16 +17,7 @@ pub data Pending {
   keeps_spelling: Bool = false,
   // The letters at the end of the text that a suffix may respell.
   word: Text = "",
-  // What's joined on before those letters, back to the last space. It's only for showing.
-  lead: Text = "",
-}
-
-// The text since the last space.
-fn Pending.whole_word(self) -> Text { @lead + @word }
-
-fn lead_in(text: Str) -> Text {
-  (_, lead) = unicode.split_suffix_where(text, char => not char.is_space())
-  lead.last_bytes(word_ending_bytes)
+  tail: Tail = Tail {},
 }
 
 // A transcript begins with a capital, and with no space.
@@ -54,7 +46,8 @@ pub fn type_raw(before: Pending, notation: Str) -> Output {
     and result.text.size == notation.size + if before.attaches { 0 } else { 1 }
 
   text = if before.attaches { Text(notation) } else { " " + notation }
-  pending = Pending { lead: lead_in(before.whole_word() + text) }
+  var pending = Pending { tail: before.tail }
+  pending.tail.add(text)
   Output { erased: 0, text, attachments: [], pending }
 }
 
@@ -113,7 +106,7 @@ fn Output.add(edit self, part: Part) {
     }
     :pause(mark) => @write(mark, attaches: true)
     :case(case) => @pending.case = case
-    :reset => @pending = Pending { word: @pending.word, lead: @pending.lead }
+    :reset => @pending = Pending { word: @pending.word, tail: @pending.tail }
   }
 }
 
@@ -150,11 +143,11 @@ fn Output.add_suffix(edit self, written: Str) {
     @erased == old @erased and (old @text).bytes.is_prefix_of(@text.bytes)
   }
 
-  word = @pending.whole_word()
+  word = copy @pending.tail.text
   suffix = in_case(written, @pending.case.take())
   join = spelling.join(if @pending.keeps_spelling { "" } else { @pending.word }, suffix)
   @erase(join.dropped)
-  result = @pending.whole_word() + join.ending
+  result = @pending.tail.text + join.ending
   @write(join.ending, attaches: true, word_so_far: copy @pending.word)
   @attachments.push(Attachment { word, suffix, result, rule: join.rule })
 }
@@ -164,7 +157,9 @@ fn Output.erase(edit self, count: Size) {
   own = min(count, @text.size)
   @text.truncate(@text.size - own)
   @erased += count - own
-  @pending.word.truncate(@pending.word.size - count)
+  kept = @pending.word.size - count
+  @pending.tail.erase(@pending.word[kept..])
+  @pending.word.truncate(kept)
 }
 
 // Writes text in the pending case, which uses up all that was pending.
@@ -177,18 +172,6 @@ fn Output.write(edit self, text: Str, attaches: Bool, word_so_far: Str = "") {
   @text.add(spaced)
   joined = word_so_far + cased
   (_, letters) = unicode.split_suffix_where(joined, char => unicode.is_letter(char))
-  word = letters.last_bytes(word_ending_bytes)
-  ending = @pending.whole_word() + spaced
-  @pending = Pending { word, lead: lead_in(ending[..ending.size - word.size]) }
-}
-
-fn in_case(text: Str, case: Case?) -> Text {
-  first = text.chars.first() else return ""
-  rest = text[first.utf8_size()..]
-  match case {
-    none => text
-    some(:capital) => "{unicode.title_char(first)}{rest}"
-    some(:lower) => "{unicode.lower_char(first)}{rest}"
-    some(:upper) => unicode.upper(text)
-  }
+  @pending.tail.add(spaced)
+  @pending = Pending { word: letters.last_bytes(word_ending_bytes), tail: @pending.tail }
 }

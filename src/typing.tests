@@ -9,7 +9,8 @@ fn typed(translations: Str) -> Text {
     page.truncate(page.size - output.erased)
     page.add(output.text)
     pending = output.pending
-    expect page.ends_with(pending.lead + pending.word)
+    expect page.size == pending.tail.size
+    expect page.ends_with(pending.tail.text) and pending.tail.text.ends_with(pending.word)
   }
 
   page
@@ -61,15 +62,15 @@ test "glue attaches only to glue" {
 }
 
 test "an attachment says what was respelled, and why" {
-  output = type_translation(Pending { word: "carry" }, `{^ed}`)
+  output = type_translation(type_translation(Pending {}, "carry").pending, `{^ed}`)
   expect output.erased == 1 and output.text == "ied"
   expect output.attachments
     == [Attachment { word: "carry", suffix: "ed", result: "carried", rule: :y_to_i }]
 }
 
 test "a raw stroke takes no case, and leaves nothing to respell" {
-  output = type_raw(Pending { case: :lower, word: "the" }, "TPHRE")
-  pending = Pending { lead: "TPHRE" }
+  output = type_raw(type_translation(at_start, `the{>}`).pending, "TPHRE")
+  pending = Pending { tail: Tail { size: 9, text: "TPHRE" } }
   expect output == Output { erased: 0, text: " TPHRE", attachments: [], pending }
 }
 

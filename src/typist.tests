@@ -3,6 +3,7 @@
 // It calls none of the program's code. It's told what each command means and doesn't parse it, and
 // where the program carries what's pending forward, it looks back over all that was typed.
 import unicode
+import ./casing { Tail }
 import ./markup { Case }
 import ./typing { Pending }
 
@@ -143,15 +144,14 @@ pub fn type_pieces(pieces: [Piece]) -> (Text, Pending) {
     word = if piece.role is :raw { "" } else { letters }
   }
 
-  // The program keeps no more of a word, or of what leads up to it, than this.
-  word = Text(word.last_bytes(48))
   pending = Pending {
     case: case_after(pieces),
     attaches: is_joined_after(pieces),
     is_glue: is_glued_after(pieces),
     keeps_spelling: is_spelling_kept_after(pieces),
-    lead: last_word(page).trim_suffix(word).last_bytes(48),
-    word,
+    // The program keeps no more of the page than this.
+    word: word.last_bytes(48),
+    tail: Tail { size: page.size, text: last_word(page).last_bytes(96) },
   }
 
   (page, pending)
