@@ -1,4 +1,8 @@
-// The end of the transcript, and the case of its letters.
+// The last word of the transcript, and the commands that change its case.
+//
+// Such a command doesn't type the word again, which would take it away from the strokes that wrote
+// it. It records a Change, which is applied when the page is read. A letter such as İ has another
+// size in its other case, so positions count the bytes of the page as it was typed.
 import unicode
 import ./markup { Case }
 
@@ -6,20 +10,105 @@ import ./markup { Case }
 // itself at each stroke.
 const tail_bytes = 96
 
-// `size` is that of the whole page, and `text` is what follows its last space.
-pub data Tail { size: Size = 0, text: Text = "" }
+// Each character from `start` up to `end` is put in this case.
+pub data Change { start: Size, end: Size, case: Case }
 
-pub fn Tail.add(edit self, typed: Str) {
-  @size += typed.size
-  joined = @text + typed
-  (_, since_space) = unicode.split_suffix_where(joined, char => not char.is_space())
-  @text = since_space.last_bytes(tail_bytes)
+// All that a command needs to know of the last word, however long that is.
+pub data Word {
+  start: Size,
+  // Its first character, as it now reads, and whether that's a key of an untranslated stroke.
+  initial: Char,
+  is_key: Bool,
+  // After the first character, there's no small letter before this position.
+  capitals_end: Size,
+  // Where it starts in the tail's text. It's negative if its start has been cut off.
+  start_in_tail: Int,
 }
 
-// Takes off the letters that a suffix drops.
+// `size` is that of the whole page, and `text` is what follows its last space, as it now reads.
+pub data Tail { size: Size = 0, text: Text = "", last_word: Word? = none }
+
+fn starts_word(char: Char) -> Bool { unicode.is_letter(char) or unicode.is_digit(char) }
+
+pub fn continues_word(char: Char) -> Bool {
+  starts_word(char)
+    or char is '\'' | '’' | '-' | '\u{2010}' | '\u{2011}'
+    or unicode.category(char) is :nonspacing_mark | :spacing_mark | :enclosing_mark
+}
+
+fn is_small(char: Char) -> Bool { char is 'a'..='z' or unicode.upper("{char}") != "{char}" }
+
+pub fn Tail.add(edit self, typed: Str, is_steno: Bool = false) {
+  for char in typed.chars {
+    end = @size + char.utf8_size()
+    if not continues_word(char) {
+      @last_word = none
+    } else if edit @last_word is some(word) {
+      if word.capitals_end == @size and not is_small(char) { word.capitals_end = end }
+    } else if starts_word(char) {
+      @last_word = Word {
+        start: @size,
+        initial: char,
+        is_key: is_steno and unicode.is_letter(char),
+        capitals_end: end,
+        start_in_tail: @text.size,
+      }
+    }
+
+    if char.is_space() { @text.clear() } else { @text.push_char(char) }
+    @size = end
+  }
+
+  if @text.size > tail_bytes {
+    kept = Text(@text.last_bytes(tail_bytes))
+    if edit @last_word is some(word) { word.start_in_tail -= @text.size - kept.size }
+    @text = kept
+  }
+}
+
+// Takes off the letters that a suffix drops, which are given as they were typed.
 pub fn Tail.erase(edit self, typed: Str) {
   @size -= typed.size
-  @text.truncate(@text.size - typed.size)
+  @text.truncate(@text.size - last_chars(@text, typed.char_count()).size)
+  if @last_word is some(word) and word.start >= @size { @last_word = none }
+  if edit @last_word is some(word) { word.capitals_end = min(word.capitals_end, @size) }
+}
+
+// Changes the case of the last word, and returns what that does to the page.
+pub fn Tail.recase(edit self, case: Case) -> List<Change> {
+  edit word = @last_word else return []
+
+  // An untranslated stroke has to show as it was written, and that's in capitals.
+  if word.is_key and case is :lower { return [] }
+
+  var changes: List<Change> = [Change { start: word.start, end: word.start + 1, case }]
+  word.initial = in_case("{word.initial}", case).chars.first() else panic("no case is empty")
+  if case is :upper {
+    changes.push(Change { start: word.capitals_end, end: @size, case })
+    word.capitals_end = @size
+  }
+
+  if case is :upper or word.start_in_tail >= 0 {
+    start = max(word.start_in_tail, 0)
+    @text = @text[..start] + in_case(@text[start..], case)
+  }
+
+  changes
+}
+
+// Returns some text that was typed at `start`, as it reads after the changes.
+pub fn recased(typed: Str, start: Size, changes: [Change]) -> Text {
+  var text = ""
+  for (offset, char) in unicode.char_indices(typed) {
+    var letter = "{char}"
+    for change in changes {
+      if change.start <= start + offset < change.end { letter = in_case(letter, change.case) }
+    }
+
+    text.add(letter)
+  }
+
+  text
 }
 
 pub fn in_case(text: Str, case: Case?) -> Text {
@@ -31,4 +120,8 @@ pub fn in_case(text: Str, case: Case?) -> Text {
     some(:lower) => "{unicode.lower_char(first)}{rest}"
     some(:upper) => unicode.upper(text)
   }
+}
+
+pub fn last_chars(text: Str, count: Size) -> Str {
+  text[text.first_chars(text.char_count() - count).size..]
 }

@@ -1,6 +1,8 @@
 // Short ways for tests to write their inputs.
+import ./casing { Tail }
 import ./dictionary { Dictionary, Library }
 import ./stroke { Outline, Stroke, parse_outline, parse_strokes }
+import ./typing { Pending }
 
 pub fn outline(text: Str) -> Outline { parse_outline(text) else panic("{text} isn't steno") }
 
@@ -16,6 +18,12 @@ pub fn library_of(sources: [Str]) -> Library {
 
 pub fn strokes(text: Str) -> List<Stroke> {
   parse_strokes(text) catch e { panic("{e.text} isn't steno") }
+}
+
+// Leaves out what's kept of the last word for the commands that change its case. The plain model
+// has no need of that, since it reads the page.
+pub fn as_modeled(pending: Pending) -> Pending {
+  Pending { ..pending, tail: Tail { ..pending.tail, last_word: none } }
 }
 
 // Words that are each easy to find on a screen, as in "Old0x Old1x Old2x".

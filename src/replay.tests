@@ -1,4 +1,4 @@
-import ./helpers { basic, endings, library_of, lobby, strokes }
+import ./helpers { as_modeled, basic, endings, library_of, lobby, strokes }
 import ./model
 import ./stroke { outline_notation }
 import ./worlds { World, Worlds }
@@ -151,7 +151,8 @@ test "after every stroke, the page and its entries are a plain model's" (worlds:
   for count in 0..=min(world.presses.size, 40) {
     expected = model.page(world, count)
     page = replay.page_before(count)
-    expect (text_of(page), replay.pending_after(replay.last_before(count))) == model.typed(expected)
+    pending = replay.pending_after(replay.last_before(count))
+    expect (text_of(page), as_modeled(pending)) == model.typed(expected)
     expect replay.modeled(page) == expected
   }
 }

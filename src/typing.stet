@@ -47,7 +47,7 @@ pub fn type_raw(before: Pending, notation: Str) -> Output {
 
   text = if before.attaches { Text(notation) } else { " " + notation }
   var pending = Pending { tail: before.tail }
-  pending.tail.add(text)
+  pending.tail.add(text, is_steno: true)
   Output { erased: 0, text, attachments: [], pending }
 }
 

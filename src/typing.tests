@@ -1,3 +1,4 @@
+import ./helpers { as_modeled }
 import ./typist { Meaning, Piece }
 
 // Types translations that are separated by semicolons.
@@ -70,8 +71,8 @@ test "an attachment says what was respelled, and why" {
 
 test "a raw stroke takes no case, and leaves nothing to respell" {
   output = type_raw(type_translation(at_start, `the{>}`).pending, "TPHRE")
-  pending = Pending { tail: Tail { size: 9, text: "TPHRE" } }
-  expect output == Output { erased: 0, text: " TPHRE", attachments: [], pending }
+  expect output is Output { erased: 0, text: " TPHRE", attachments: [], .. }
+  expect as_modeled(output.pending) == Pending { tail: Tail { size: 9, text: "TPHRE" } }
 }
 
 test "a number is typed exactly as an entry's digits are" (meanings: List<Meaning>, number: u32) {
@@ -144,7 +145,7 @@ fn check_against_model(meanings: [Meaning?], is_packed: Bool) {
   }
 
   pieces = meanings.map(meaning => meaning?.piece() else Piece { text: "TPHRE", role: :raw })
-  expect (page, pending) == typist.type_pieces(pieces)
+  expect (page, as_modeled(pending)) == typist.type_pieces(pieces)
 
   // Each suffix is shown with the page's last word, as it was before and after.
   suffixes = List.filled_by(pieces.size, at => at).filter(at => pieces[at].role is :suffix)
@@ -194,7 +195,7 @@ test "any stem and suffix, after any command, are typed as a plain model types t
   for stem in Meaning.all {
     for suffix in Meaning.all {
       output = type_fold(page.pending, stem.translation, suffix.translation)
-      expect (page.text[..page.text.size - output.erased] + output.text, output.pending)
+      expect (page.text[..page.text.size - output.erased] + output.text, as_modeled(output.pending))
         == typist.type_pieces([Meaning.tie, earlier, stem, suffix].map(meaning => meaning.piece()))
     }
   }
