@@ -51,6 +51,7 @@ fold, give `--no-fold`.
 | `{^ing}` `{re^}` `{^-^}` `{^}` | a suffix, a prefix, both at once, or just no space |
 | `{.}` `{?}` `{!}` `{,}` `{:}` `{;}` | punctuation. The first three ask for a capital |
 | `{-\|}` `{>}` `{<}` | what comes next has a capital, a small letter, or all capitals |
+| `{*-\|}` `{*>}` `{*<}` | the last word now starts with a capital or a small letter, or is all capitals |
 | `{~\|"^}` | text that passes a pending capital on |
 | `{&a}` | fingerspelling, which joins other fingerspelling and digits |
 | `{}` | forget what's pending |

@@ -20,10 +20,10 @@ pub fn strokes(text: Str) -> List<Stroke> {
   parse_strokes(text) catch e { panic("{e.text} isn't steno") }
 }
 
-// Leaves out what's kept of the last word for the commands that change its case. The plain model
-// has no need of that, since it reads the page.
+// The plain model changes a word's case on the page itself. So it has the word as it now reads, and
+// keeps nothing else for those commands.
 pub fn as_modeled(pending: Pending) -> Pending {
-  Pending { ..pending, tail: Tail { ..pending.tail, last_word: none } }
+  Pending { ..pending, word: pending.cased_word(), tail: Tail { ..pending.tail, last_word: none } }
 }
 
 // Words that are each easy to find on a screen, as in "Old0x Old1x Old2x".
@@ -42,6 +42,13 @@ pub const endings = `
   "KAT": "cat", "A": "a", "HROG": "log", "KAT/A/HROG": "catalog", "WAUBG": "walk", "HOEP": "hope",
   "KAER": "carry", "PWAPB": "ban", "PWAPBD": "band", "KPA": "{-|}",
   "-Z": "{^s}", "-D": "{^ed}", "-S": "{^s}", "-G": "{^ing}"
+  `
+
+// A dictionary with the commands that change the last word's case.
+pub const names = `
+  "KAT": "cat", "A": "a", "HROG": "log", "HOEP": "hope", "PHARBG": "Mark", "TPHORBG": "new york",
+  "RE": "{re^}", "H-PB": "{^-^}", "-G": "{^ing}", "-S": "{^s}", "AES": "{^'s}", "TP-PL": "{.}",
+  "KPA": "{-|}", "KA*P": "{*-|}", "HRO*ER": "{*>}", "*UP": "{*<}"
   `
 
 // A dictionary with something of everything.

@@ -18,6 +18,7 @@ pub type Part =
   | full_stop(Text)  // {.} {?} {!}
   | pause(Text)      // {,} {:} {;}
   | case(Case)       // {-|} {>} {<}
+  | recase(Case)     // {*-|} {*>} {*<}
   | reset            // {}
 
 // Every text is a translation. An unknown command, or a brace that's never closed, is read as
@@ -57,6 +58,9 @@ fn parse_command(command: Str) -> Part {
     "-|" => :case(:capital)
     ">" => :case(:lower)
     "<" => :case(:upper)
+    "*-|" => :recase(:capital)
+    "*>" => :recase(:lower)
+    "*<" => :recase(:upper)
     "." | "?" | "!" => :full_stop(command)
     "," | ":" | ";" => :pause(command)
     _ if command.starts_with("&") => :glue(command.trim_prefix("&"))
@@ -83,11 +87,12 @@ test "a translation is split into words and commands" {
   expect parse(`Mr. {-|}`) == [:words("Mr."), :case(:capital)]
   expect parse(`{,}you know{?}`) == [:pause(","), :words("you know"), :full_stop("?")]
   expect parse(`12{&a}`) == [:glue("12"), :glue("a")]
+  expect parse(`{*-|}Street{*<}`) == [:recase(:capital), :words("Street"), :recase(:upper)]
   expect parse("").is_empty()
 }
 
 test "what isn't a known command is read as words" {
-  text = each(`{#Return}`, `{PLOVER:TOGGLE}`, `{^ing`, `a}b`, `C:\steno`)
+  text = each(`{#Return}`, `{PLOVER:TOGGLE}`, `{^ing`, `a}b`, `C:\steno`, `{*!}`, `{*}`, `{*<<}`)
   expect parse(text) == [:words(text)]
   expect parse(`\{^a\}`) == [:words(`{^a}`)]
 }

@@ -5,6 +5,7 @@
 // withdraws the ones between, and a correction just goes back to an earlier last phrase.
 part proofs/replay
 
+import ./casing { Change }
 import ./dictionary { Entry, Library }
 import ./folding { Fold, Suffix }
 import ./stroke { Outline, Stroke, SuffixKey, correction }
@@ -38,7 +39,8 @@ pub type Effect = wrote(Size) | canceled(Size) | nothing_to_cancel
 // `last` is the phrase that ends the page after this stroke.
 pub data Step { stroke: Stroke, effect: Effect, last: Size? }
 
-// The text that a phrase has on the page, with its space, and after any respelling by a suffix.
+// The text that a phrase has on the page, with its space, after any respelling by a suffix and any
+// change of case by a command.
 pub data Span { phrase: Size, text: Text }
 
 pub spec fn is_in_order(spans: [Span]) -> Bool {
@@ -518,6 +520,36 @@ pub fn Replay.phrase_count(self, last: Size?) -> Size {
 
 // Returns the final `count` phrases of the page that ends with `last`, in reading order.
 pub fn Replay.spans(self, last: Size?, count: Size) -> List<Span> {
+  @recased(@typed_spans(last, count))
+}
+
+// Applies the changes of case that these phrases made. They have to be the end of a page.
+fn Replay.recased(self, take spans: List<Span>) -> List<Span> {
+  last = spans.last()?.phrase
+  var ends = List<Int>(), end = @pending_after(last).tail.size - spans.sum(span => span.text.size)
+  var changes = Map<Size, List<Change>>()
+  for span in spans {
+    end += span.text.size
+    ends.push(end)
+    for change in @phrases[span.phrase].output.changes {
+      for index in ends.partition_point(other => other <= change.start)..ends.size {
+        if ends[index] - spans[index].text.size >= change.end { break }
+        changes.get_or_insert(index, []).push(change)
+      }
+    }
+  }
+
+  for index, own in changes {
+    edit span = spans[index]
+    if @phrases[span.phrase].reading is :unmatched { continue }
+    span.text = casing.recased(span.text, ends[index] - span.text.size, own)
+  }
+
+  spans
+}
+
+// The same spans, in the case that they were typed in.
+fn Replay.typed_spans(self, last: Size?, count: Size) -> List<Span> {
   // Nothing that comes later takes a letter or a digit from a stroke that no entry matches.
   claim every span in result {
     span.phrase < @phrases.size

@@ -1,4 +1,4 @@
-import ./helpers { as_modeled, basic, endings, library_of, lobby, strokes }
+import ./helpers { as_modeled, basic, endings, library_of, lobby, names, strokes }
 import ./model
 import ./stroke { outline_notation }
 import ./worlds { World, Worlds }
@@ -131,6 +131,66 @@ test "a fold's two translations are typed whatever they hold" {
 test "with folding off, a stroke that would fold is left as it is" {
   replay = Replay.new(library_of([endings]), strokes("KATS WAUBGD HOEPG KAERD KAGT"), folds: false)
   expect text_of(replay.finished_page()) == "KATS WAUBGD HOEPG KAERD KAGT"
+}
+
+// The finished text, with these entries as well as those in `names`.
+fn reads(pressed: Str, more: Str = "") -> Text { history([more, names], pressed).last() else "" }
+
+test "a command changes the case of the last word, however many strokes wrote it" {
+  expect reads("A KAT KA*P A PHARBG HRO*ER HROG *UP") == "A Cat a mark LOG"
+  expect reads("A RE HOEP -G KA*P") == "A Rehoping"
+  expect reads("A KAT H-PB HROG AES *UP") == "A CAT-LOG'S"
+  expect reads("A TPHORBG KA*P") == "A new York" and reads("KAT HRO*ER") == "cat"
+  expect reads("A {"A* ".repeat(200)}KA*P", `"A*": "{&a}"`) == "A A{"a".repeat(199)}"
+  expect reads("RE 1 A* *UP", `"A*": "{&a}"`) == "RE1A"
+}
+
+test "a command does nothing if there's no last word, or it's in that case already" {
+  expect reads("HRO*ER KAT") == "Cat" and reads("A KAT TP-PL *UP HROG") == "A cat. Log"
+  expect reads("A PHARBG KA*P") == "A Mark"
+}
+
+test "what was pending before a change of case stays pending" {
+  expect reads("A KAT KPA *UP HROG") == "A CAT Log" and reads("A RE KA*P HROG") == "A Relog"
+  expect reads("A A* *UP A*", `"A*": "{&a}"`) == "A Aa"
+  expect reads("A HOEP TK-LS KA*P -G", `"TK-LS": "{^}"`) == "A Hopeing"
+}
+
+test "a suffix attaches to the changed word by the usual rules" {
+  expect reads("A HOEP KA*P -G") == "A Hoping" and reads("A KAT *UP -S") == "A CATs"
+  expect reads("A HOEP *UP -G") == "A HOPEing"
+  expect reads("A S HRO*ER -G", `"S": "İce"`) == "A icing"
+  expect reads("A S HRO*ER -G", `"S": "İe"`) == "A ying"
+  expect reads("A S", `"S": "{&t}{&i}{*<}{&e}{^ing}"`) == "A Tying"
+}
+
+test "a change of case goes with its command, at a correction or a longer match" {
+  expect history([names], "A KAT *UP HRO*ER * *")[2..] == ["A CAT", "A cAT", "A CAT", "A cat"]
+  expect history([`"KA*P/HROG": "backlog"`, names], "A KAT KA*P HROG *")[2..]
+    == ["A Cat", "A cat backlog", "A Cat"]
+}
+
+test "a change of case can be anywhere in a translation or a fold" {
+  expect reads("A HROG STRAOET", `"STRAOET": "{*-|}Street"`) == "A Log Street"
+  expect reads("A KAT S", `"S": "{^s}{*<}and{*-|}log"`) == "A CATS And log"
+  expect reads("A KATS KA*P") == "A Cats" and reads("A KATZ", `"-Z": "{*<}"`) == "A CAT"
+  expect reads("A HOEP KA*PG") == "A Hoping"
+}
+
+test "other commands for the last word stand as they're written" {
+  command = each(`{*!}`, `{:retro_case:cap_first_word}`)
+  expect reads("A KAT A*FPS", `"A*FPS": "` + command + `"`) == "A cat {command}"
+}
+
+test "a change of case leaves an untranslated stroke as it was written, but not what's attached" {
+  expect reads("A TPHRE HRO*ER") == "A TPHRE" and reads("A TPHRE -G HRO*ER") == "A TPHREing"
+  expect reads("A RE TPHRE KA*P") == "A ReTPHRE" and reads("A TPHRE -G *UP") == "A TPHREING"
+  expect reads("RE TPHRE HRO*ER") == "reTPHRE"
+}
+
+test "a word whose case was changed still belongs to the strokes that wrote it" {
+  replay = Replay.new(library_of([`"S": "ışık"`, names]), strokes("A RE S -S *UP HROG"))
+  expect replay.finished_page().map(span => span.text) == ["A", " RE", "IŞIK", "S", "", " log"]
 }
 
 fn Replay.modeled(self, spans: [Span]) -> List<model.Phrase> {

@@ -1,6 +1,6 @@
 // Turns one translation into text: its spaces, its capitals and the spelling of its suffixes.
 import unicode
-import ./casing { Tail, in_case }
+import ./casing { Change, Tail, in_case, last_chars }
 import ./markup { Affix, Case, Part }
 import ./spelling { Rule }
 
@@ -15,10 +15,13 @@ pub data Pending {
   is_glue: Bool = false,
   // After {^}, a suffix is attached as it is. The word is kept, for a further suffix to respell.
   keeps_spelling: Bool = false,
-  // The letters at the end of the text that a suffix may respell.
+  // The letters at the end of the text that a suffix may respell, as they were typed.
   word: Text = "",
   tail: Tail = Tail {},
 }
+
+// Those letters as they now read, since a command may have changed their case.
+pub fn Pending.cased_word(self) -> Str { last_chars(@tail.text, @word.char_count()) }
 
 // A transcript begins with a capital, and with no space.
 pub const at_start = Pending { case: :capital, attaches: true }
@@ -26,8 +29,15 @@ pub const at_start = Pending { case: :capital, attaches: true }
 // A suffix that was attached, such as carry, ed and carried.
 pub data Attachment { word: Text, suffix: Text, result: Text, rule: Rule }
 
-// What a translation does: it takes `erased` bytes off the end of the text, and then adds `text`.
-pub data Output { erased: Size, text: Text, attachments: List<Attachment>, pending: Pending }
+// What a translation does: it takes `erased` bytes off the end of the text, adds `text`, and then
+// makes `changes` to the case of the page.
+pub data Output {
+  erased: Size,
+  text: Text,
+  changes: List<Change> = [],
+  attachments: List<Attachment>,
+  pending: Pending,
+}
 
 // It erases only letters of the word before it, which has `word_size` bytes, and the word that it
 // leaves to be respelled doesn't begin any earlier than that one.
@@ -86,6 +96,7 @@ pub fn type_fold(before: Pending, stem: Str, suffix: Str) -> Output {
   ending = type_translation(output.pending, suffix)
   output.erase(ending.erased)
   output.text.add(ending.text)
+  output.changes.extend(ending.changes)
   output.attachments.extend(ending.attachments)
   output.pending = ending.pending
   output
@@ -106,6 +117,7 @@ fn Output.add(edit self, part: Part) {
     }
     :pause(mark) => @write(mark, attaches: true)
     :case(case) => @pending.case = case
+    :recase(case) => @changes.extend(@pending.tail.recase(case))
     :reset => @pending = Pending { word: @pending.word, tail: @pending.tail }
   }
 }
@@ -145,8 +157,8 @@ fn Output.add_suffix(edit self, written: Str) {
 
   word = copy @pending.tail.text
   suffix = in_case(written, @pending.case.take())
-  join = spelling.join(if @pending.keeps_spelling { "" } else { @pending.word }, suffix)
-  @erase(join.dropped)
+  join = spelling.join(if @pending.keeps_spelling { "" } else { @pending.cased_word() }, suffix)
+  @erase(last_chars(@pending.word, join.dropped).size)
   result = @pending.tail.text + join.ending
   @write(join.ending, attaches: true, word_so_far: copy @pending.word)
   @attachments.push(Attachment { word, suffix, result, rule: join.rule })
@@ -160,6 +172,9 @@ fn Output.erase(edit self, count: Size) {
   kept = @pending.word.size - count
   @pending.tail.erase(@pending.word[kept..])
   @pending.word.truncate(kept)
+
+  // What's typed in the place of those letters doesn't take on their case.
+  for edit change in @changes { change.end = min(change.end, @pending.tail.size) }
 }
 
 // Writes text in the pending case, which uses up all that was pending.
