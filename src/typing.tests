@@ -1,20 +1,30 @@
 import ./helpers { as_modeled }
 import ./typist { Meaning, Piece }
 
+data Page { typed: Text = "", changes: List<Change> = [], pending: Pending = at_start }
+
+fn Page.add(edit self, output: Output) {
+  @typed.truncate(@typed.size - output.erased)
+  for edit change in @changes { change.end = min(change.end, @typed.size) }
+  @typed.add(output.text)
+  @changes.extend(output.changes)
+  @pending = output.pending
+}
+
+fn Page.text(self) -> Text { casing.recased(@typed, 0, @changes) }
+
 // Types translations that are separated by semicolons.
 fn typed(translations: Str) -> Text {
-  var page = "", pending = at_start
+  var page = Page {}
   for translation in translations.split(';') {
-    output = type_translation(pending, translation)
-    expect output.erased <= pending.word.size
-    page.truncate(page.size - output.erased)
-    page.add(output.text)
-    pending = output.pending
-    expect page.size == pending.tail.size
-    expect page.ends_with(pending.tail.text) and pending.tail.text.ends_with(pending.word)
+    output = type_translation(page.pending, translation)
+    expect output.erased <= page.pending.word.size
+    page.add(output)
+    expect page.typed.size == page.pending.tail.size and page.typed.ends_with(page.pending.word)
+    expect page.text().ends_with(page.pending.tail.text)
   }
 
-  page
+  page.text()
 }
 
 test "words are spaced, and sentences begin with capitals" {
@@ -100,6 +110,9 @@ const fragments: List<Text> = [
   `{&}`,
   `{-|}`,
   `{<}`,
+  `{*-|}`,
+  `{*>}`,
+  `{*<}`,
   `{.}`,
   `{}`,
   `{~|}`,
@@ -131,21 +144,19 @@ fn check_against_model(meanings: [Meaning?], is_packed: Bool) {
     }
   }
 
-  var page = "", pending = at_start, attachments = List<Attachment>()
+  var page = Page {}, attachments = List<Attachment>()
   for translation in translations {
     output = match translation {
-      some(text) => type_translation(pending, text)
-      none => type_raw(pending, "TPHRE")
+      some(text) => type_translation(page.pending, text)
+      none => type_raw(page.pending, "TPHRE")
     }
 
-    page.truncate(page.size - output.erased)
-    page.add(output.text)
-    pending = output.pending
+    page.add(output)
     attachments.extend(output.attachments)
   }
 
   pieces = meanings.map(meaning => meaning?.piece() else Piece { text: "TPHRE", role: :raw })
-  expect (page, as_modeled(pending)) == typist.type_pieces(pieces)
+  expect (page.text(), as_modeled(page.pending)) == typist.type_pieces(pieces)
 
   // Each suffix is shown with the page's last word, as it was before and after.
   suffixes = List.filled_by(pieces.size, at => at).filter(at => pieces[at].role is :suffix)
@@ -191,11 +202,13 @@ test "a command doesn't run on from a fold's stem into its suffix" {
 
 test "any stem and suffix, after any command, are typed as a plain model types the two" {
   earlier = each(Meaning.all)
-  page = type_fold(at_start, "tie", earlier.translation)
+  var start = Page {}
+  start.add(type_fold(at_start, "tie", earlier.translation))
   for stem in Meaning.all {
     for suffix in Meaning.all {
-      output = type_fold(page.pending, stem.translation, suffix.translation)
-      expect (page.text[..page.text.size - output.erased] + output.text, as_modeled(output.pending))
+      var page = copy start
+      page.add(type_fold(start.pending, stem.translation, suffix.translation))
+      expect (page.text(), as_modeled(page.pending))
         == typist.type_pieces([Meaning.tie, earlier, stem, suffix].map(meaning => meaning.piece()))
     }
   }

@@ -21,39 +21,46 @@ pub table Role | joins_left: Bool | joins_right: Bool | asks_for: Case? {
   capital      | false            | false             | :capital
   lower        | false            | false             | :lower
   upper        | false            | false             | :upper
+  last_capital | false            | false             | none
+  last_lower   | false            | false             | none
+  last_upper   | false            | false             | none
   no_space     | false            | true              | none
   forget       | false            | false             | none
 }
 
 // Each is a translation, with the text that it writes.
-pub table Meaning | translation: Str | text: Str   | role: Role {
-  tie             | "tie"            | "tie"       | :word
-  carry           | "carry"          | "carry"     | :word
-  two_words       | "café stop"      | "café stop" | :word
-  name            | "Éva"            | "Éva"       | :word
-  unknown         | `{#Tab}`         | `{#Tab}`    | :word
-  nothing         | ""               | ""          | :word
-  ing             | `{^ing}`         | "ing"       | :suffix
-  ed              | `{^ed}`          | "ed"        | :suffix
-  plural          | `{^s}`           | "s"         | :suffix
-  prefix          | `{re^}`          | "re"        | :prefix
-  hyphen          | `{^-^}`          | "-"         | :infix
-  letter          | `{&e}`           | "e"         | :glue
-  consonant       | `{&t}`           | "t"         | :glue
-  digits          | "12"             | "12"        | :glue
-  full_stop       | `{.}`            | "."         | :full_stop
-  question        | `{?}`            | "?"         | :full_stop
-  exclamation     | `{!}`            | "!"         | :full_stop
-  comma           | `{,}`            | ","         | :pause
-  colon           | `{:}`            | ":"         | :pause
-  semicolon       | `{;}`            | ";"         | :pause
-  open_quote      | `{~|"^}`         | `"`         | :opening
-  close_quote     | `{^~|"}`         | `"`         | :closing
-  capital         | `{-|}`           | ""          | :capital
-  small           | `{>}`            | ""          | :lower
-  all_capitals    | `{<}`            | ""          | :upper
-  no_space        | `{^}`            | ""          | :no_space
-  forget          | `{}`             | ""          | :forget
+pub table Meaning  | translation: Str | text: Str   | role: Role {
+  tie              | "tie"            | "tie"       | :word
+  carry            | "carry"          | "carry"     | :word
+  two_words        | "café stop"      | "café stop" | :word
+  name             | "Éva"            | "Éva"       | :word
+  unknown          | `{#Tab}`         | `{#Tab}`    | :word
+  nothing          | ""               | ""          | :word
+  ing              | `{^ing}`         | "ing"       | :suffix
+  ed               | `{^ed}`          | "ed"        | :suffix
+  plural           | `{^s}`           | "s"         | :suffix
+  possessive       | `{^'s}`          | "'s"        | :suffix
+  prefix           | `{re^}`          | "re"        | :prefix
+  hyphen           | `{^-^}`          | "-"         | :infix
+  letter           | `{&e}`           | "e"         | :glue
+  consonant        | `{&t}`           | "t"         | :glue
+  digits           | "12"             | "12"        | :glue
+  full_stop        | `{.}`            | "."         | :full_stop
+  question         | `{?}`            | "?"         | :full_stop
+  exclamation      | `{!}`            | "!"         | :full_stop
+  comma            | `{,}`            | ","         | :pause
+  colon            | `{:}`            | ":"         | :pause
+  semicolon        | `{;}`            | ";"         | :pause
+  open_quote       | `{~|"^}`         | `"`         | :opening
+  close_quote      | `{^~|"}`         | `"`         | :closing
+  capital          | `{-|}`           | ""          | :capital
+  small            | `{>}`            | ""          | :lower
+  all_capitals     | `{<}`            | ""          | :upper
+  now_capital      | `{*-|}`          | ""          | :last_capital
+  now_small        | `{*>}`           | ""          | :last_lower
+  now_all_capitals | `{*<}`           | ""          | :last_upper
+  no_space         | `{^}`            | ""          | :no_space
+  forget           | `{}`             | ""          | :forget
 }
 
 pub data Piece { text: Text, role: Role }
@@ -100,6 +107,29 @@ fn cased(text: Str, case: Case?) -> Text {
   written
 }
 
+// The case that a command gives to the last word.
+pub table case_for_last_word(role: Role) -> Case? {
+  :last_capital => :capital
+  :last_lower   => :lower
+  :last_upper   => :upper
+  else          => none
+}
+
+fn is_letter_or_digit(char: Char) -> Bool { unicode.is_letter(char) or char.is_digit() }
+
+// Returns what's before the word that ends the page, and that word, which may be empty.
+pub fn cut_at_last_word(page: Str) -> (Str, Str) {
+  (_, run) =
+    unicode.split_suffix_where(page, char => is_letter_or_digit(char) or char is '\'' | '-')
+  word = run.trim_start_chars(ascii_set("'-"))
+  (page.trim_suffix(word), word)
+}
+
+pub fn with_last_word_in(page: Str, case: Case) -> Text {
+  (before, word) = cut_at_last_word(page)
+  before + cased(word, case)
+}
+
 fn is_vowel(char: Char) -> Bool { char is 'a' | 'e' | 'é' | 'i' | 'o' }
 
 // Knows just enough English for the words that the meanings can make.
@@ -126,8 +156,14 @@ pub fn last_word(page: Str) -> Text { page.split(' ').list().last() else "" }
 
 // Returns the page, and what's pending at its end.
 pub fn type_pieces(pieces: [Piece]) -> (Text, Pending) {
-  var page = "", word = ""
+  var page = "", word = "", raw_positions = Set<Size>()
   for at, piece in pieces {
+    if case_for_last_word(piece.role) is some(case) {
+      changed = with_last_word_in(page, case)
+      if raw_positions.all(position => changed[position] == page[position]) { page = changed }
+      word = page.last_bytes(word.size)
+    }
+
     if piece.text.is_empty() { continue }
     earlier = pieces[..at]
     is_glued = piece.role is :glue and is_glued_after(earlier)
@@ -139,6 +175,10 @@ pub fn type_pieces(pieces: [Piece]) -> (Text, Pending) {
     text = if piece.role is :raw { copy piece.text } else { cased(piece.text, case_after(earlier)) }
     respells = piece.role is :suffix and not is_spelling_kept_after(earlier)
     written = if respells { with_suffix(word, text) } else { word + text }
+    if piece.role is :raw {
+      raw_positions.extend(List.filled_by(text.size, i => page.size + i))
+    }
+
     page.add(written)
     (_, letters) = unicode.split_suffix_where(written, char => unicode.is_letter(char))
     word = if piece.role is :raw { "" } else { letters }
