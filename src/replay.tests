@@ -1,6 +1,8 @@
+import unicode
 import ./helpers { as_modeled, basic, endings, library_of, lobby, names, strokes }
 import ./model
 import ./stroke { outline_notation }
+import ./typist
 import ./worlds { World, Worlds }
 
 // The text after each stroke.
@@ -278,4 +280,40 @@ test "the end of a page is the same however much of it is asked for" (worlds: Wo
   replay = world.replay()
   expect replay.spans(replay.last_before(replay.steps.size), Size(count))
     == replay.finished_page().last_items(count)
+}
+
+// Some of these have letters that change size with their case, and one is longer than a Tail.
+const odd_entries = `
+  "S": "İe", "T": "ışık", "K": "straße", "P": "{&ɐ}", "W": "{&i}", "H": "{&e}", "R": "{^/^}",
+  "O": "{^honorificabilitudinitatibus-honorificabilitudinitatibus-honorificabilitudinitatibus}"
+  `
+
+const odd_presses: List<Text> = [
+  "S", "T", "K", "P", "W", "H", "R", "O", "RE", "H-PB", "-G", "AES", "TP-PL", "KPA", "KA*P", "KA*P",
+  "HRO*ER", "HRO*ER", "*UP", "*UP",
+]
+
+test "a command changes just the last word's case, and one correction undoes it" (picks: [u8; 32]) {
+  library = library_of([odd_entries, names])
+  pressed = picks.map(pick => odd_presses[pick % odd_presses.size])
+  replay = Replay.new(library, strokes(pressed.join(" ")))
+  for at, press in pressed {
+    before = text_of(replay.page_before(at))
+    after = text_of(replay.page_before(at + 1))
+    if press is not ("KA*P" | "HRO*ER" | "*UP") {
+      // No change is lost later, though a suffix may drop two letters.
+      expect after.starts_with(before.first_chars(before.char_count() - 2))
+      continue
+    }
+
+    expect unicode.upper(after.replace("İ", "I")) == unicode.upper(before.replace("İ", "I"))
+    expect after == typist.with_last_word_in(before, match press {
+      "KA*P" => :capital
+      "HRO*ER" => :lower
+      else => :upper
+    })
+
+    corrected = Replay.new(library, strokes(pressed[..=at].join(" ") + " *"))
+    expect corrected.finished_page() == replay.page_before(at)
+  }
 }

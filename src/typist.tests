@@ -99,7 +99,7 @@ fn cased(text: Str, case: Case?) -> Text {
     written.add(match case {
       some(:upper) => unicode.upper("{char}")
       some(:capital) if is_first => unicode.upper("{char}")
-      some(:lower) if is_first => unicode.lower("{char}")
+      some(:lower) if is_first => unicode.lower_simple("{char}")
       else => "{char}"
     })
   }

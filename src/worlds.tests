@@ -122,7 +122,19 @@ fn Worlds.with_suffix_keys(self) -> World {
   World { definitions, presses: @folding.presses.map(press => press.notation()) }
 }
 
-type Kind = plain | folded | not_folded
+// Swaps the rarer meanings for the commands that change the last word's case, so that those meet.
+fn Definition.often_recasing(self) -> Definition {
+  meaning: Meaning = match @meaning {
+    :question | :exclamation | :unknown => :now_capital
+    :colon | :semicolon | :nothing => :now_small
+    :comma | :close_quote | :forget => :now_all_capitals
+    else => @meaning
+  }
+
+  Definition { ..self, meaning }
+}
+
+type Kind = plain | folded | not_folded | recasing
 
 // The test runs with each world in turn, and an entry to try in it.
 pub fn Worlds.each_with_entry(self) -> (World, Definition) {
@@ -131,6 +143,11 @@ pub fn Worlds.each_with_entry(self) -> (World, Definition) {
     :plain => (@without_suffix_keys(), @plain.added.written(@plain.added.outline.notation()))
     :folded => (@with_suffix_keys(), added)
     :not_folded => (World { ..@with_suffix_keys(), folds: false }, added)
+    :recasing => {
+      world = @with_suffix_keys()
+      definitions = world.definitions.map(definition => definition.often_recasing())
+      (World { ..world, definitions }, added.often_recasing())
+    }
   }
 }
 
