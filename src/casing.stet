@@ -96,6 +96,16 @@ pub fn Tail.recase(edit self, case: Case) -> List<Change> {
   changes
 }
 
+// Whether the page reads differently once it loses `erased` bytes and has these changes.
+pub fn Tail.is_recased_by(self, erased: Size, changes: [Change]) -> Bool {
+  word = @last_word else return false
+  end = @size - erased
+  initial = "{word.initial}"
+  small = word.capitals_end
+  (word.start < end and recased(initial, word.start, changes) != initial)
+    or (small < end and changes.any(change => change.start <= small < change.end))
+}
+
 // Returns some text that was typed at `start`, as it reads after the changes.
 pub fn recased(typed: Str, start: Size, changes: [Change]) -> Text {
   var text = ""

@@ -18,12 +18,15 @@ pub fn folds(replay: Replay, finished: [Span]) -> List<Size> {
   })
 }
 
-// The strokes that changed earlier text: longer matches, suffixes that respell, and corrections.
+// The strokes that changed earlier text: longer matches, suffixes that respell, commands that
+// change its case, and corrections.
 pub fn rewrites(replay: Replay) -> List<Size> {
   var found = List<Size>()
   for at, step in replay.steps {
     is_rewrite = match step.effect {
-      :wrote(id) => replay.phrases[id].outline.size > 1 or replay.phrases[id].output.erased > 0
+      :wrote(id) => replay.phrases[id].outline.size > 1
+        or replay.phrases[id].output.erased > 0
+        or replay.recases(id)
       :canceled(_) => true
       :nothing_to_cancel => false
     }

@@ -631,6 +631,13 @@ pub fn Replay.withdrawn_by(self, id: Size) -> List<Span> {
   @spans(last, @phrase_count(last) - @phrases[id].depth)
 }
 
+// Whether a phrase changes the case of letters that the phrases before it wrote.
+pub fn Replay.recases(self, id: Size) -> Bool {
+  output = @phrases[id].output
+  not output.changes.is_empty()
+    and @pending_after(@phrases[id].follows).tail.is_recased_by(output.erased, output.changes)
+}
+
 // The whole page as it stood before stroke `at`.
 pub fn Replay.page_before(self, at: Size) -> List<Span> {
   // Every stroke that hasn't been canceled is on the page, once and in order.

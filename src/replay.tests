@@ -251,6 +251,20 @@ test "what a stroke withdraws is what the model's page loses" (worlds: Worlds) {
   }
 }
 
+// What the phrases up to this one have on the page.
+fn text_through(page: [Span], last: Size?) -> Text {
+  text_of(page.filter(span => last is some(id) and span.phrase <= id))
+}
+
+test "a phrase recases just when the text that it follows reads differently" (worlds: Worlds) {
+  replay = worlds.each_one().replay()
+  for id, phrase in replay.phrases.first_items(40) {
+    before = text_of(replay.spans(phrase.follows, phrase.depth))
+    after = text_through(replay.page_before(phrase.at + 1), phrase.follows)
+    expect replay.recases(id) == not before.starts_with(after)
+  }
+}
+
 test "a stroke is canceled by the correction at which it stops standing" (worlds: Worlds) {
   world = worlds.each_one()
   var expected = Map<Size, Size>()
@@ -306,6 +320,7 @@ test "a command changes just the last word's case, and one correction undoes it"
       continue
     }
 
+    expect replay.recases(at) == (after != before)
     expect unicode.upper(after.replace("İ", "I")) == unicode.upper(before.replace("İ", "I"))
     expect after == typist.with_last_word_in(before, match press {
       "KA*P" => :capital
