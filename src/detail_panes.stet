@@ -32,6 +32,11 @@ fn labeled(label: Str, text: Str, style: Style) -> Line {
   line(label.pad_end(5), styles.muted) + line(text, style)
 }
 
+// A change of case takes just one row when it shares the pane with withdrawn words.
+fn case_line(before: Str, after: Str) -> Line {
+  labeled("case", before, styles.removed) + line(" → ") + line(after, styles.added)
+}
+
 // What a phrase wrote, or its translation if that's only a command.
 fn wording(phrase: Phrase, text: Str) -> Text {
   match phrase.reading {
@@ -50,23 +55,31 @@ pub fn withdrawals(state: App) -> List<Line> {
   var lines = List<Line>()
   match replay.steps[state.at].effect {
     :wrote(id) => {
-      phrase = replay.phrases[id]
       withdrawn = replay.withdrawn_by(id)
-      if withdrawn.is_empty() {
-        lines.push(line("nothing", styles.muted))
-      } else {
+      recased = replay.word_recased_by(id)
+      if not withdrawn.is_empty() {
         lines.push(labeled("out", listed(replay, withdrawn), styles.removed))
-        lines.push(labeled("in", wording(phrase, phrase.output.text), styles.added))
+        lines.push(labeled("in", listed(replay, replay.spans(id, 1)), styles.added))
+        if recased is some((before, after)) { lines.push(case_line(before, after)) }
+      } else if recased is some((before, after)) {
+        lines.push(labeled("out", before, styles.removed))
+        lines.push(labeled("in", after, styles.added))
+      } else {
+        lines.push(line("nothing", styles.muted))
       }
 
       if fate(state) is some(later) { lines.push(line(later, styles.warning)) }
     }
     :canceled(id) => {
       phrase = replay.phrases[id]
-      lines.push(labeled("out", wording(phrase, phrase.output.text), styles.removed))
+      lines.push(labeled("out", listed(replay, replay.spans(id, 1)), styles.removed))
       restored = replay.withdrawn_by(id)
       if not restored.is_empty() {
         lines.push(labeled("back", listed(replay, restored), styles.added))
+      }
+
+      if replay.word_recased_by(id) is some((before, after)) {
+        lines.push(case_line(after, before))
       }
 
       lines.push(line("as before stroke {phrase.at + 1}", styles.muted))

@@ -5,6 +5,7 @@
 // withdraws the ones between, and a correction just goes back to an earlier last phrase.
 part proofs/replay
 
+import unicode
 import ./casing { Change }
 import ./dictionary { Entry, Library }
 import ./folding { Fold, Suffix }
@@ -636,6 +637,36 @@ pub fn Replay.recases(self, id: Size) -> Bool {
   output = @phrases[id].output
   not output.changes.is_empty()
     and @pending_after(@phrases[id].follows).tail.is_recased_by(output.erased, output.changes)
+}
+
+// The word before and after a phrase's stroke, if that changed the case of an earlier word. It may
+// have done so by a command, or by withdrawing one.
+pub fn Replay.word_recased_by(self, id: Size) -> (Text, Text)? {
+  start = try @word_start(@phrases[id].follows)
+  involved = [id] + @withdrawn_by(id).map(span => span.phrase)
+  if not involved.any(other => @recases(other) and @word_start(@phrases[other].follows) == start) {
+    return none
+  }
+
+  before = @word_at(@last_before(@phrases[id].at), start)
+  after = @word_at(id, start)
+  if before == after { none } else { (before, after) }
+}
+
+fn Replay.word_start(self, last: Size?) -> Size? { @pending_after(last).tail.last_word?.start }
+
+// The word that was typed at position `start`, as it reads on the page that ends with `last`.
+fn Replay.word_at(self, last: Size?, start: Size) -> Text {
+  var count = 1, next = last
+  while next is some(id) and @phrases[id].output.start() > start {
+    count += 1
+    next = @phrases[id].follows
+  }
+
+  var spans = @typed_spans(last, count)
+  spans[0].text = Text(spans[0].text[start - @phrases[spans[0].phrase].output.start()..])
+  text = text_of(@recased(spans))
+  unicode.split_prefix_where(text, char => casing.continues_word(char)).0
 }
 
 // The whole page as it stood before stroke `at`.

@@ -320,7 +320,9 @@ test "a command changes just the last word's case, and one correction undoes it"
       continue
     }
 
+    words = (Text(typist.cut_at_last_word(before).1), Text(typist.cut_at_last_word(after).1))
     expect replay.recases(at) == (after != before)
+    expect replay.word_recased_by(at) == if after != before { some(words) } else { none }
     expect unicode.upper(after.replace("İ", "I")) == unicode.upper(before.replace("İ", "I"))
     expect after == typist.with_last_word_in(before, match press {
       "KA*P" => :capital

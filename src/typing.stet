@@ -39,6 +39,9 @@ pub data Output {
   pending: Pending,
 }
 
+// Where its text goes on the page.
+pub fn Output.start(self) -> Size { @pending.tail.size - @text.size }
+
 // It erases only letters of the word before it, which has `word_size` bytes, and the word that it
 // leaves to be respelled doesn't begin any earlier than that one.
 pub spec fn Output.stays_within(self, word_size: Int) -> Bool {

@@ -1,4 +1,4 @@
-import ./helpers { basic, endings, library_of, lobby, numbered_words, strokes }
+import ./helpers { basic, endings, library_of, lobby, names, numbered_words, strokes }
 import ./model
 import ./screens { Screen, down, end, escape, left, page_down, right, sample_app, shows }
 import ./styles
@@ -260,6 +260,63 @@ test "all of a fold's entries, and the folds that lost, can be read, however lon
   var screen = Screen.new(App.new("a", library, strokes("S-DZ")))
   text = screen.details_at(1)
   for word in texts.join(" ").words() { expect text.contains(word) }
+}
+
+test "r stops at each change of case, and the pane and d show the word before and after" {
+  pressed = strokes("A KAT KA*P A PHARBG HRO*ER HROG *UP")
+  var screen = Screen.new(App.new("a", library_of([names]), pressed))
+  for (number, before, after) in [(3, "cat", "Cat"), (6, "Mark", "mark"), (8, "log", "LOG")] {
+    text = screen.press("r")
+    expect text.contains("stroke {number} of")
+    expect shows(text, "out {before} ") and shows(text, "in {after} ")
+    expect screen.details_at(number).words().has(before)
+  }
+
+  expect screen.press("").contains("A Cat a mark LOG")
+}
+
+// The rows of the Withdrawn pane at the last of these strokes.
+fn withdrawn_rows(more: Str, pressed: Str) -> List<Text> {
+  var state = App.new("a", library_of([more, names]), strokes(pressed))
+  state.go_to(state.stroke_count())
+  detail_panes.withdrawals(state).map(runs => runs.map(part => part.text).join(""))
+}
+
+test "the whole of a changed word is shown, and nothing round it" {
+  more = `"STRAOET": "{*-|}Street", "S": "ı/ışık", "T": "{^ing}{*-|}"`
+  (pressed, before, after) = each(
+    ("A KAT H-PB HROG AES *UP", "cat-log's", "CAT-LOG'S"),
+    ("A TPHORBG KA*P", "york", "York"),
+    ("A HROG STRAOET", "log", "Log"),
+    ("A S *UP HRO*ER", "IŞIK", "iŞIK"),
+    ("A HOEP T", "hope", "Hoping"),
+    ("A RE HOEP -G KA*P", "rehoping", "Rehoping"),
+  )
+
+  expect withdrawn_rows(more, pressed) == ["out  {before}", "in   {after}"]
+}
+
+test "a command that changes no earlier stroke's word withdraws nothing" {
+  pressed = each("HRO*ER", "A KAT TP-PL *UP", "A PHARBG KA*P", "A KATZ", "TPHRE HRO*ER")
+  expect withdrawn_rows(`"-Z": "{*<}"`, pressed) == ["nothing"]
+}
+
+test "a correction or a longer match shows the change of case that it undoes or makes" {
+  more = `"KA*P/HROG": "backlog", "KA*P/KA*P": "{*<}", "KA*P/KAT": "{*-|}tom{*<}"`
+  expect withdrawn_rows(more, "A KAT *UP *")
+    == [`out  {*<}`, "case CAT → cat", "as before stroke 3"]
+  expect withdrawn_rows(more, "A KAT KA*P HROG") == [`out  {*-|}`, "in   backlog", "case Cat → cat"]
+  expect withdrawn_rows(more, "A KAT KA*P KA*P") == [`out  {*-|}`, `in   {*<}`, "case Cat → CAT"]
+  expect withdrawn_rows(more, "A KAT KA*P KAT") == [`out  {*-|}`, "in   TOM"]
+}
+
+test "all of a long word that was changed can be read" {
+  word = numbered_words("part", 99).replace(" ", "-")
+  var screen = at_last([`"S": "` + word + `"`, names], "A S *UP")
+  text = screen.details_at(3).chars.filter(char => not char.is_space() and char != '│')
+  for part in word.split('-') {
+    expect text.map(char => "{char}").join("").contains(part.upper_ascii())
+  }
 }
 
 test "a capital is shown until a word uses it" {
