@@ -1,4 +1,4 @@
-import ./helpers { basic, endings, library_of, lobby, outline, strokes }
+import ./helpers { basic, endings, library_of, lobby, names, outline, strokes }
 import ./replay { text_of }
 import ./worlds { World, Worlds }
 
@@ -39,6 +39,13 @@ test "an entry changes a passage by giving a fold its stem or its key, or by dis
   expect changes([basic], "A KATZ", "-Z", `{^s}`) == [(" KATZ", " cats")]
   expect changes([endings], pressed, "WAUBGD", "strolled") == [(" walked", " strolled")]
   expect changes([endings], "KAT A HROGS", "HROGS", "logs") == [("Catalogs", "Cat a logs")]
+}
+
+test "an entry changes a passage by changing an earlier word's case, or by no longer doing so" {
+  pressed = "A KAT KA*P A HROG KA*P"
+  expect changes([names], pressed, "KA*P", `{*<}`) == [(" Cat", " CAT"), (" Log", " LOG")]
+  expect changes([names], pressed, "KA*P/A", "the") == [(" Cat a", " cat the")]
+  expect changes([names], "A RE HOEP -G *UP", "HOEP", "stop") == [("HOPING", "STOPPING")]
 }
 
 test "an entry that changes no finished text lists nothing" {

@@ -1,5 +1,5 @@
 import ./app { Form }
-import ./helpers { basic, endings, library_of, lobby, numbered_words, strokes }
+import ./helpers { basic, endings, library_of, lobby, names, numbered_words, strokes }
 import ./replay { text_of }
 import ./screens { Screen, down, end, escape, page_down, sample_app, shows }
 import ./worlds { Worlds }
@@ -42,6 +42,15 @@ test "a offers a fold's strokes as they were written, and the saved entry displa
   expect shows(screen.press("fa"), "Outline {offered} ") and screen.state.at == 2
   expect screen.press("strolled\rs").contains("trolled")
   expect screen.press("f").contains("Folds: none found")
+}
+
+test "the preview shows each word whose case would change, and saving changes them" {
+  pressed = strokes("A KAT KA*P A HROG KA*P")
+  var screen = Screen.new(App.new("a", library_of([names]), pressed))
+  _ = screen.press("g3\ra" + `{*<}` + "\r")
+  expect screen.highlights("now", styles.warning) == [" Cat", " Log"]
+  expect screen.highlights("new", styles.added) == [" CAT", " LOG"]
+  expect screen.press("st").contains("A CAT a LOG")
 }
 
 test "the outline can be changed, and a mistake in it is explained" {
