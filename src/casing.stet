@@ -23,7 +23,7 @@ pub data Word {
   capitals_end: Size,
   // Where it starts in the tail's text. It's negative if its start has been cut off.
   start_in_tail: Int,
-}
+} where start < capitals_end
 
 // `size` is that of the whole page, and `text` is what follows its last space, as it now reads.
 pub data Tail { size: Size = 0, text: Text = "", last_word: Word? = none }
@@ -76,6 +76,12 @@ pub fn Tail.erase(edit self, typed: Str) {
 
 // Changes the case of the last word, and returns what that does to the page.
 pub fn Tail.recase(edit self, case: Case) -> List<Change> {
+  // It does nothing without a last word, and changes nothing before that word's start.
+  claim match old @last_word {
+    some(word) => every change in result { change.case == case and change.start >= word.start }
+    none => result.is_empty() and self == old self
+  }
+
   edit word = @last_word else return []
 
   // An untranslated stroke has to show as it was written, and that's in capitals.
@@ -106,22 +112,42 @@ pub fn Tail.is_recased_by(self, erased: Size, changes: [Change]) -> Bool {
     or (small < end and changes.any(change => change.start <= small < change.end))
 }
 
+// The two have the same characters, apart from case. It says nothing of text that isn't ASCII.
+pub spec fn differs_only_in_case(typed: [u8], text: [u8]) -> Bool {
+  if (every byte in typed { byte < 128 }) {
+    text.size == typed.size
+      and every at, byte in typed { text[at].lower_ascii() == byte.lower_ascii() }
+  }
+}
+
 // Returns some text that was typed at `start`, as it reads after the changes.
 pub fn recased(typed: Str, start: Size, changes: [Change]) -> Text {
-  var text = ""
-  for (offset, char) in unicode.char_indices(typed) {
+  claim differs_only_in_case(typed.bytes, result.bytes)
+
+  var text = "", offset = 0
+  for char in typed.chars {
+    invariant 0 <= offset
+      and offset + _rest.size == typed.size
+      and _rest.bytes == typed.bytes[offset..]
+    invariant differs_only_in_case(typed.bytes[..offset], text.bytes)
+
     var letter = "{char}"
     for change in changes {
+      invariant differs_only_in_case("{char}".bytes, letter.bytes)
+
       if change.start <= start + offset < change.end { letter = in_case(letter, change.case) }
     }
 
     text.add(letter)
+    offset += char.utf8_size()
   }
 
   text
 }
 
 pub fn in_case(text: Str, case: Case?) -> Text {
+  claim differs_only_in_case(text.bytes, result.bytes)
+
   first = text.chars.first() else return ""
   rest = text[first.utf8_size()..]
   match case {

@@ -521,15 +521,39 @@ pub fn Replay.phrase_count(self, last: Size?) -> Size {
 
 // Returns the final `count` phrases of the page that ends with `last`, in reading order.
 pub fn Replay.spans(self, last: Size?, count: Size) -> List<Span> {
+  claim is_in_order(result) and @is_recasing_of(@typed_spans(last, count), result)
+
   @recased(@typed_spans(last, count))
+}
+
+// The spans are those that were typed, apart from case. They're just the same if none of their
+// phrases has a command that changes it, and so is each stroke that no entry matches.
+spec fn Replay.is_recasing_of(self, typed: [Span], spans: [Span]) -> Bool {
+  spans.size == typed.size
+    and (every at, span in typed {
+      spans[at].phrase == span.phrase
+        and casing.differs_only_in_case(span.text.bytes, spans[at].text.bytes)
+        and if @phrases.get(span.phrase)?.reading is some(:unmatched) { spans[at] == span }
+    })
+    and if @has_no_changes(typed) { spans == typed }
+}
+
+spec fn Replay.has_no_changes(self, spans: [Span]) -> Bool {
+  every span in spans {
+    span.phrase < @phrases.size and @phrases[span.phrase].output.changes.is_empty()
+  }
 }
 
 // Applies the changes of case that these phrases made. They have to be the end of a page.
 fn Replay.recased(self, take spans: List<Span>) -> List<Span> {
+  claim @is_recasing_of(old spans, result)
+
   last = spans.last()?.phrase
   var ends = List<Int>(), end = @pending_after(last).tail.size - spans.sum(span => span.text.size)
   var changes = Map<Size, List<Change>>()
   for span in spans {
+    invariant changes.is_empty() or not @has_no_changes(spans)
+
     end += span.text.size
     ends.push(end)
     for change in @phrases[span.phrase].output.changes {
@@ -541,6 +565,11 @@ fn Replay.recased(self, take spans: List<Span>) -> List<Span> {
   }
 
   for index, own in changes {
+    invariant @is_recasing_of(old spans, spans)
+    invariant every at, span in spans {
+      if _rest.has(at) { span == (old spans)[at] }
+    }
+
     edit span = spans[index]
     if @phrases[span.phrase].reading is :unmatched { continue }
     span.text = casing.recased(span.text, ends[index] - span.text.size, own)
@@ -673,7 +702,12 @@ fn Replay.word_at(self, last: Size?, start: Size) -> Text {
 pub fn Replay.page_before(self, at: Size) -> List<Span> {
   // Every stroke that hasn't been canceled is on the page, once and in order.
   claim result.flat_map(span => @phrases[span.phrase].outline) == standing(@steps[..at])
-  claim result.flat_map(span => span.text.bytes) == text_on(@phrases, page_end(@steps, at))
+
+  // It's all that their entries typed, apart from the case that commands have changed.
+  spec end = page_end(@steps, at)
+  spec typed = @typed_spans(end, @phrase_count(end))
+  claim typed.flat_map(span => span.text.bytes) == text_on(@phrases, end)
+  claim @is_recasing_of(typed, result)
 
   last = @last_before(at)
   @spans(last, @phrase_count(last))
@@ -681,7 +715,7 @@ pub fn Replay.page_before(self, at: Size) -> List<Span> {
 
 pub fn Replay.finished_page(self) -> List<Span> {
   claim result.flat_map(span => @phrases[span.phrase].outline) == standing(@steps)
-  claim result.flat_map(span => span.text.bytes) == text_on(@phrases, page_end(@steps, @steps.size))
+  claim result == @page_before(@steps.size)
 
   @page_before(@steps.size)
 }

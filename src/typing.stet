@@ -92,6 +92,14 @@ pub fn type_fold(before: Pending, stem: Str, suffix: Str) -> Output {
     result.applied_to(page) == second.applied_to(first.applied_to(page))
   }
 
+  // The stem's changes of case stop where the suffix's text starts.
+  claim result.changes.size == first.changes.size + second.changes.size
+    and result.changes[first.changes.size..] == second.changes
+  claim every at, change in first.changes {
+    result.changes[at]
+      == Change { ..change, end: min(change.end, first.pending.tail.size - second.erased) }
+  }
+
   claim result.pending == second.pending
     and result.attachments == first.attachments + second.attachments
 
@@ -106,6 +114,12 @@ pub fn type_fold(before: Pending, stem: Str, suffix: Str) -> Output {
 }
 
 fn Output.add(edit self, part: Part) {
+  // A change of case adds no text, erases none, and leaves all that was pending.
+  claim if part is :recase(_) {
+    (@erased, @text, @attachments) == old (@erased, @text, @attachments)
+      and @pending == Pending { ..old @pending, tail: @pending.tail }
+  }
+
   match part {
     :words(text) => @write(text, attaches: false)
     :affix(affix) => @add_affix(affix)
