@@ -39,7 +39,11 @@ pub fn continues_word(char: Char) -> Bool {
 fn is_small(char: Char) -> Bool { char is 'a'..='z' or unicode.upper("{char}") != "{char}" }
 
 pub fn Tail.add(edit self, typed: Str, is_steno: Bool = false) {
+  claim @size == old @size + typed.size
+
   for char in typed.chars {
+    invariant @size + _rest.size == old @size + typed.size
+
     end = @size + char.utf8_size()
     if not continues_word(char) {
       @last_word = none

@@ -107,6 +107,7 @@ spec fn word_size(phrases: [Phrase], last: Size?) -> Int {
 
 spec fn is_sound_text(phrases: [Phrase], phrase: Phrase) -> Bool {
   phrase.output.stays_within(word_size(phrases, phrase.follows))
+    and phrase.output.size_before() == pending_at(phrases, phrase.follows).tail.size
     and if phrase.reading is :unmatched { phrase.output.pending.word.is_empty() }
 }
 
@@ -526,21 +527,31 @@ pub fn Replay.spans(self, last: Size?, count: Size) -> List<Span> {
   @recased(@typed_spans(last, count))
 }
 
-// The spans are those that were typed, apart from case. They're just the same if none of their
-// phrases has a command that changes it, and so is each stroke that no entry matches.
+// The spans are those that were typed, apart from case. Each is just the same unless a change of
+// case reaches it, and a stroke that no entry matches is the same even then.
 spec fn Replay.is_recasing_of(self, typed: [Span], spans: [Span]) -> Bool {
-  spans.size == typed.size
-    and (every at, span in typed {
-      spans[at].phrase == span.phrase
-        and casing.differs_only_in_case(span.text.bytes, spans[at].text.bytes)
-        and if @phrases.get(span.phrase)?.reading is some(:unmatched) { spans[at] == span }
-    })
-    and if @has_no_changes(typed) { spans == typed }
+  spans.size == typed.size and every at, span in typed {
+    spans[at].phrase == span.phrase
+      and casing.differs_only_in_case(span.text.bytes, spans[at].text.bytes)
+      and (spans[at] == span or @is_reached(typed, at))
+      and if @phrases.get(span.phrase)?.reading is some(:unmatched) { spans[at] == span }
+  }
 }
 
-spec fn Replay.has_no_changes(self, spans: [Span]) -> Bool {
-  every span in spans {
-    span.phrase < @phrases.size and @phrases[span.phrase].output.changes.is_empty()
+// Where the first `count` spans end on the page as it was typed.
+spec fn Replay.end_of(self, spans: [Span], count: Int) -> Int {
+  pending_at(@phrases, spans.last()?.phrase).tail.size
+    - spans.sum(span => span.text.size)
+    + spans[..count].sum(span => span.text.size)
+}
+
+// Whether that span's phrase, or a later one, changes the case of any of its positions.
+spec fn Replay.is_reached(self, spans: [Span], at: Int) -> Bool {
+  any later in at..spans.size {
+    spans[later].phrase < @phrases.size
+      and any change in @phrases[spans[later].phrase].output.changes {
+        change.start < @end_of(spans, at + 1) and @end_of(spans, at) < change.end
+      }
   }
 }
 
@@ -551,8 +562,14 @@ fn Replay.recased(self, take spans: List<Span>) -> List<Span> {
   last = spans.last()?.phrase
   var ends = List<Int>(), end = @pending_after(last).tail.size - spans.sum(span => span.text.size)
   var changes = Map<Size, List<Change>>()
-  for span in spans {
-    invariant changes.is_empty() or not @has_no_changes(spans)
+  for at, span in spans {
+    invariant ends.size == at and end == @end_of(spans, at)
+    invariant every index in 0..at {
+      ends[index] == @end_of(spans, index + 1) and ends[index] <= end
+    }
+
+    invariant ends.is_sorted()
+    invariant every index, _ in changes { @is_reached(spans, index) }
 
     end += span.text.size
     ends.push(end)
@@ -709,6 +726,10 @@ pub fn Replay.page_before(self, at: Size) -> List<Span> {
   claim typed.flat_map(span => span.text.bytes) == text_on(@phrases, end)
   claim @is_recasing_of(typed, result)
 
+  // Those commands count their positions from the start of that text.
+  claim pending_at(@phrases, end).tail.size == text_on(@phrases, end).size
+
+  proof word_is_on_the_page(self, page_end(@steps, at))
   last = @last_before(at)
   @spans(last, @phrase_count(last))
 }

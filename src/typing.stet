@@ -48,6 +48,9 @@ pub spec fn Output.stays_within(self, word_size: Int) -> Bool {
   @erased <= word_size and @pending.word.size <= word_size - @erased + @text.size
 }
 
+// The size of the page that it was typed on.
+pub spec fn Output.size_before(self) -> Int { @pending.tail.size - @text.size + @erased }
+
 spec fn Output.applied_to(self, page: [u8]) -> [u8] {
   page[..max(page.size - @erased, 0)] + @text.bytes
 }
@@ -74,7 +77,7 @@ pub fn type_number(before: Pending, digits: Str) -> Output {
 }
 
 pub fn type_translation(before: Pending, translation: Str) -> Output {
-  claim result.stays_within(before.word.size)
+  claim result.stays_within(before.word.size) and result.size_before() == before.tail.size
 
   var output = Output { erased: 0, text: "", attachments: [], pending: before }
   for part in markup.parse(translation) { output.add(part) }
@@ -83,7 +86,7 @@ pub fn type_translation(before: Pending, translation: Str) -> Output {
 
 // Types two translations as one output. The stem's own letters don't count as erased.
 pub fn type_fold(before: Pending, stem: Str, suffix: Str) -> Output {
-  claim result.stays_within(before.word.size)
+  claim result.stays_within(before.word.size) and result.size_before() == before.tail.size
 
   // It does just what the two would do as translations of their own.
   spec first = type_translation(before, stem)
@@ -114,6 +117,8 @@ pub fn type_fold(before: Pending, stem: Str, suffix: Str) -> Output {
 }
 
 fn Output.add(edit self, part: Part) {
+  claim @size_before() == old @size_before()
+
   // A change of case adds no text, erases none, and leaves all that was pending.
   claim if part is :recase(_) {
     (@erased, @text, @attachments) == old (@erased, @text, @attachments)
@@ -163,6 +168,7 @@ fn is_suffix(text: Str) -> Bool {
 }
 
 fn Output.add_suffix(edit self, written: Str) {
+  claim @size_before() == old @size_before()
   claim every size: Int {
     if (old self).stays_within(size) { @stays_within(size) }
   }
@@ -196,6 +202,7 @@ fn Output.erase(edit self, count: Size) {
 
 // Writes text in the pending case, which uses up all that was pending.
 fn Output.write(edit self, text: Str, attaches: Bool, word_so_far: Str = "") {
+  claim @size_before() == old @size_before()
   claim @erased == old @erased and (old @text).bytes.is_prefix_of(@text.bytes)
   claim @pending.word.size <= word_so_far.size + @text.size - old @text.size
 
