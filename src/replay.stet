@@ -715,6 +715,14 @@ fn Replay.word_at(self, last: Size?, start: Size) -> Text {
   unicode.split_prefix_where(text, char => casing.continues_word(char)).0
 }
 
+// `typed` has the text of the page that ends with `last`, changes of case count their positions
+// from the start of that text, and `spans` differ from it only by those changes.
+spec fn Replay.is_page(self, last: Size?, typed: [Span], spans: [Span]) -> Bool {
+  typed.flat_map(span => span.text.bytes) == text_on(@phrases, last)
+    and pending_at(@phrases, last).tail.size == text_on(@phrases, last).size
+    and @is_recasing_of(typed, spans)
+}
+
 // The whole page as it stood before stroke `at`.
 pub fn Replay.page_before(self, at: Size) -> List<Span> {
   // Every stroke that hasn't been canceled is on the page, once and in order.
@@ -722,12 +730,7 @@ pub fn Replay.page_before(self, at: Size) -> List<Span> {
 
   // It's all that their entries typed, apart from the case that commands have changed.
   spec end = page_end(@steps, at)
-  spec typed = @typed_spans(end, @phrase_count(end))
-  claim typed.flat_map(span => span.text.bytes) == text_on(@phrases, end)
-  claim @is_recasing_of(typed, result)
-
-  // Those commands count their positions from the start of that text.
-  claim pending_at(@phrases, end).tail.size == text_on(@phrases, end).size
+  claim @is_page(end, @typed_spans(end, @phrase_count(end)), result)
 
   proof word_is_on_the_page(self, page_end(@steps, at))
   last = @last_before(at)
@@ -736,7 +739,8 @@ pub fn Replay.page_before(self, at: Size) -> List<Span> {
 
 pub fn Replay.finished_page(self) -> List<Span> {
   claim result.flat_map(span => @phrases[span.phrase].outline) == standing(@steps)
-  claim result == @page_before(@steps.size)
+  spec end = page_end(@steps, @steps.size)
+  claim @is_page(end, @typed_spans(end, @phrase_count(end)), result)
 
   @page_before(@steps.size)
 }
