@@ -68,9 +68,9 @@
 - `r` stops at such a command only if its stroke leaves an earlier stroke's letters in another case.
   The Withdrawn pane then shows the whole word before and after, as it does when a correction or a
   longer match undoes the change.
-- A command that README.md doesn't list, such as `{#Return}`, `{*!}` or `=undo`, is written into
-  the transcript as it stands, though `{<}` capitalizes it like any word. So is any that begins with
-  a colon and then a letter, even if it ends in `^`, as `{:attach:re^}` does. `\{` and `\}` are
+- A command that README.md doesn't list, such as `{#Return}`, `{*!}` or `=undo`, is written into the
+  transcript as it stands, though its case is changed like any other text's. So is any that begins
+  with a colon and then a letter, even if it ends in `^`, as `{:attach:re^}` does. `\{` and `\}` are
   plain braces.
 - Suffixes follow English spelling rules, with no word list. A word of several syllables doubles its
   last consonant only if it has one of some common endings, such as "begin" or "refer". A word that

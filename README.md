@@ -56,6 +56,12 @@ fold, give `--no-fold`.
 | `{&a}` | fingerspelling, which joins other fingerspelling and digits |
 | `{}` | forget what's pending |
 
+The **last word** is the one that ends the transcript, however many strokes wrote it. It starts with
+a letter or a digit, and runs on through prefixes, suffixes, fingerspelling, apostrophes and
+hyphens. After a period there's none, and its three commands do nothing. When one changes an earlier
+stroke's word, the Withdrawn pane shows it before and after, and `r` stops there. An untranslated
+stroke keeps its capitals.
+
 Suffixes are spelled by rules, with no word list, and the rules misspell some words, such as
 "lobbist", "paniced" and "equippage". To get round that, put `{^}` between the word and the suffix,
 which is then attached as it is, or add an entry for the whole word.
@@ -76,13 +82,18 @@ These hold for any strokes and dictionaries, once they've been read, and for cal
   the suffix keys are `-Z`, `-D`, `-S` and `-G`, in that order, is only tested.
 - A fold types just what its two translations would type one after the other.
 - After a correction, the text, its spacing and what's pending are exactly as they were before the
-  stroke that it cancels. That includes all of a fold, whether the next digit joins on, and whether
-  the next suffix respells.
+  stroke that it cancels. That includes all of a fold, the case of the last word, whether the next
+  digit joins on, and whether the next suffix respells.
 - A stroke that matches no entry and isn't folded is written as its digits if it's a number stroke,
-  and otherwise as steno, and no later suffix takes anything from it. Which strokes are numbers, and
+  and otherwise as steno, and no later suffix or command alters it. Which strokes are numbers, and
   that the digits or the steno spell its keys, is only tested.
 - The entries that are recorded for some text are those that were typed there, and the transcript is
-  what those entries typed, one after another. What a translation types is only tested.
+  what those entries typed, one after another, but for what `{*-|}`, `{*>}` and `{*<}` change. What
+  a translation types is only tested.
+- Those three commands add no text, and leave what's pending. A translation's text stays as it was
+  typed unless one of them reaches it, and if it's ASCII, then only its case changes. That they
+  reach just the last word, the case that they give it, and what they do to text that isn't ASCII,
+  are only tested.
 
 **A preview**
 - It compares today's finished transcript with the one that the same strokes give when the chosen
@@ -117,14 +128,14 @@ that the entry may or may not have been saved.
 
 ## What's only tested
 - On generated strokes and dictionaries, a plain model that shares no code with the program gives
-  the same spacing, capitals, numbers, suffixes, folds, withdrawn words and competing entries, with
-  the reason that each entry or fold lost. The transcript on the screen is compared with it too, and
-  a preview has to draw every listed passage.
+  the same spacing, capitals, numbers, suffixes, folds, changes of case, withdrawn words and
+  competing entries, with the reason that each entry or fold lost. The transcript on the screen is
+  compared with it too, and a preview has to draw every listed passage.
 - At 80 by 24, a preview's passages and a stroke's details can be read in full, however long the
   entries are.
 - A save keeps every other byte of generated dictionaries. It's tried with a full disk, each call to
   the disk failing in turn, power cuts, pipes, links and two copies at once.
 - Reading the files, most of the spelling rules, searching and the other panes rest mainly on
   examples.
-- The built program is run on 200,000 strokes with 200,000 entries, on 100,000 folds, and with a
-  named pipe.
+- The built program is run on 200,000 strokes with 200,000 entries, on 100,000 folds, on 100,000
+  changes of case, and with a named pipe.
