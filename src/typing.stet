@@ -23,6 +23,9 @@ pub data Pending {
 // Those letters as they now read, since a command may have changed their case.
 pub fn Pending.cased_word(self) -> Str { last_chars(@tail.text, @word.char_count()) }
 
+// Those letters and what's joined on before them, back to the last space. It's only for showing.
+fn Pending.whole_word(self) -> Str { @tail.text.last_bytes(@word.size + word_ending_bytes) }
+
 // A transcript begins with a capital, and with no space.
 pub const at_start = Pending { case: :capital, attaches: true }
 
@@ -178,11 +181,11 @@ fn Output.add_suffix(edit self, written: Str) {
     @erased == old @erased and (old @text).bytes.is_prefix_of(@text.bytes)
   }
 
-  word = copy @pending.tail.text
+  word = Text(@pending.whole_word())
   suffix = in_case(written, @pending.case.take())
   join = spelling.join(if @pending.keeps_spelling { "" } else { @pending.cased_word() }, suffix)
   @erase(last_chars(@pending.word, join.dropped).size)
-  result = @pending.tail.text + join.ending
+  result = @pending.whole_word() + join.ending
   @write(join.ending, attaches: true, word_so_far: copy @pending.word)
   @attachments.push(Attachment { word, suffix, result, rule: join.rule })
 }

@@ -30,8 +30,11 @@ fn transcript_row(screen: Str) -> Text {
 }
 
 test "the transcript that's drawn is the model's, so far and finished" (worlds: Worlds) {
+  set_time_limit(120s)
+
+  // The pane's first row has to hold 16 folds, each of the longest translation twice.
   short = worlds.each_one().short()
-  var screen = Screen.new(short.app(), columns: 300)
+  var screen = Screen.new(short.app(), columns: 560, rows: 20)
   for count in 1..=short.presses.size {
     expect transcript_row(screen.at_stroke(count)) == model.typed(model.page(short, count)).0
   }
