@@ -74,8 +74,8 @@
   plain braces.
 - Suffixes follow English spelling rules, with no word list. A word of several syllables doubles its
   last consonant only if it has one of some common endings, such as "begin" or "refer". A word that
-  ends in a capital is never respelled. Punctuation after a suffix's letters, as in `{^s'}`, doesn't
-  change how it's spelled.
+  ends in a capital is never respelled, nor is one that would lose half of a ligature such as ﬁ.
+  Punctuation after a suffix's letters, as in `{^s'}`, doesn't change how it's spelled.
 - After a word and then `{^}`, in the same translation or not, a suffix is attached as it is, and
   its pane says so. A further suffix respells the whole result. `{^^}` is the same as `{^}`, and
   `{}` forgets it, like anything else that's pending. A prefix's `^`, or `{^~|^}`, stops no

@@ -183,7 +183,13 @@ fn Output.add_suffix(edit self, written: Str) {
 
   word = Text(@pending.whole_word())
   suffix = in_case(written, @pending.case.take())
-  join = spelling.join(if @pending.keeps_spelling { "" } else { @pending.cased_word() }, suffix)
+  var join = spelling.join(if @pending.keeps_spelling { "" } else { @pending.cased_word() }, suffix)
+
+  // In capitals, a ligature such as ﬁ reads as two letters, and one can't be dropped alone.
+  if unicode.upper(last_chars(@pending.word, join.dropped)).char_count() > join.dropped {
+    join = spelling.join("", suffix)
+  }
+
   @erase(last_chars(@pending.word, join.dropped).size)
   result = @pending.whole_word() + join.ending
   @write(join.ending, attaches: true, word_so_far: copy @pending.word)

@@ -68,6 +68,10 @@ test "Plover's attach command is written as it stands, and a colon is still a pr
   expect typed(`cat;{:^};do`) == "Cat :do" and typed(`cat;{:};do`) == "Cat: do"
 }
 
+test "a suffix loses no letter of a ligature that was put in capitals" {
+  expect typed(`a;ﬁ;{*<};{^e};{^ing}`) == "A FIeing"
+}
+
 test "glue attaches only to glue" {
   expect typed(`room;{&b};12;3;now;{&o};{-|}{&k}`) == "Room b123 now oK"
 }
