@@ -70,7 +70,8 @@ You can replay and preview with a dictionary that's a pipe, as from the shell's 
 every dictionary has to be an ordinary file, or a link to one.
 
 ## What's proved
-These hold for any strokes and dictionaries, once they've been read, and for calls that return.
+These hold for any strokes and dictionaries, once they've been read. They don't rule out a crash or
+a hang.
 
 **The replay**
 - After each stroke, every stroke that hasn't been canceled is in the transcript, once and in order.
@@ -87,13 +88,14 @@ These hold for any strokes and dictionaries, once they've been read, and for cal
 - A stroke that matches no entry and isn't folded is written as its digits if it's a number stroke,
   and otherwise as steno, and no later suffix or command alters it. Which strokes are numbers, and
   that the digits or the steno spell its keys, is only tested.
-- The entries that are recorded for some text are those that were typed there, and the transcript is
-  what those entries typed, one after another, but for what `{*-|}`, `{*>}` and `{*<}` change. What
-  a translation types is only tested.
-- Those three commands add no text, and leave what's pending. A translation's text stays as it was
-  typed unless one of them reaches it, and if it's ASCII, then only its case changes. That they
-  reach just the last word, the case that they give it, and what they do to text that isn't ASCII,
-  are only tested.
+- The entry that's blamed for some text is the one that typed it. The transcript is what the entries
+  typed, one after another, apart from letters that a suffix drops and changes of case.
+- `{*-|}`, `{*>}` and `{*<}` add no text, and leave what's pending. In a translation whose text is
+  all ASCII, they change nothing but case. That they change the last word and no other, that they
+  give it the right case, and what they do to other text, such as "café", are only tested.
+
+How a translation is read and typed is only tested. That covers recognizing its commands, these three
+too, and its spacing, capitals and spelling.
 
 **A preview**
 - It compares today's finished transcript with the one that the same strokes give when the chosen
@@ -106,14 +108,15 @@ These hold for any strokes and dictionaries, once they've been read, and for cal
 
 **A save**
 - Nothing else writes a file, and it writes only the chosen dictionary.
-- It writes only after it has read all the dictionaries again, in the order that you gave, and found
-  in each the entries that it was told the preview used, outranked ones too.
-- It reads a dictionary again only after it has looked, and found no pipe or device there. It
-  doesn't see one that takes a file's place between the look and the read.
+- It first reads all the dictionaries again, and writes only if each still has just the entries that
+  the preview used, outranked ones too.
+- Before it reads a dictionary again, it checks that it isn't a pipe or a device. It can miss one
+  that takes the file's place just after that check.
 - What it writes has passed the checks below. It reports success only if the write succeeded.
 
-The proofs stop short of the screen. That the panes draw these things, that `s` saves the preview
-that's shown, and that the screen then says truly how the save went, is only tested.
+The proofs stop short of the screen. It's only tested that the panes show these things truly, that
+`s` gives the save the preview that's shown and the dictionaries that it used, and that the screen
+then says how the save went.
 
 ## What's checked on every save
 When its turn comes to write, the program checks that the file still has the entries that you
