@@ -24,6 +24,8 @@
 9. One correction cancels a whole fold, and gives me back exactly what stood before it.
 10. `{*-|}`, `{*>}` and `{*<}` change only the case of letters, and only in the last word.
 11. One correction gives me back the word exactly as it stood before such a command's stroke.
+12. A log is either refused, or gives exactly the strokes that are whole in it, in order, wherever
+    it was cut or joined.
 
 ## Other rules
 - SPEC.md names no file formats and no steno system. The program follows Plover, the open steno
@@ -88,6 +90,10 @@
   file.
 - The program doesn't start, and exits with 1, if a file can't be read, a word in the strokes isn't
   a stroke, there are no strokes, or a dictionary is damaged or named twice.
+- In a log, a record's name between a translation's quotes is only text, unless it follows a date or
+  the quotes aren't closed at the end of the line. Then it's a second record. Plain strokes before a
+  record are refused too, but what's left of a date that was cut is passed over. The keys in a
+  stroke's brackets aren't read.
 - A preview and a search cover the finished transcript, and not text that was withdrawn or canceled
   on the way. A search ignores case, and jumps go round at the ends.
 - A preview calls a passage "this passage" if the current stroke lies between its first and last.

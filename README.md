@@ -35,9 +35,14 @@ The sample has four kinds of mistake to find. Press `t` to read the finished tra
 
 ## Files
 **Strokes** are in English steno order, as in `KAT`, `TP-PL` or `1-9`, with spaces, slashes or line
-breaks between them. Plover's strokes.log works too. A lone `*` is the correction stroke. A stroke
-of digits alone is written as a number if no entry matches it, so `1 2 0 5` reads "1205", and `1-9`
-reads "19".
+breaks between them. A lone `*` is the correction stroke. A stroke of digits alone is written as a
+number if no entry matches it, so `1 2 0 5` reads "1205", and `1-9` reads "19".
+
+Plover's strokes.log works too. A file with any line of that log is a **log**, and each of its lines
+has to be blank or hold one record, of a stroke or a translation. A crash can leave a line with two
+records, or with none. The program then names the file and the first such line, and exits with 1. A
+line ends with LF, CRLF or a lone CR. A stroke that was cut short still counts if it got as far as
+the space after its colon, as in `Stroke(HROG : ['H-',`.
 
 A stroke that no entry matches is tried as a **fold**: a stem and one of the suffix keys `-Z`, `-D`,
 `-S` and `-G`, each with an entry of its own. So `WAUBGD` reads "walked", from `WAUBG` and `-D`. Its
@@ -138,7 +143,9 @@ that the entry may or may not have been saved.
   entries are.
 - A save keeps every other byte of generated dictionaries. It's tried with a full disk, each call to
   the disk failing in turn, power cuts, pipes, links and two copies at once.
-- Reading the files, most of the spelling rules, searching and the other panes rest mainly on
-  examples.
+- A log is refused or gives exactly its whole strokes, when each kind of record is cut at every byte
+  and another is joined on, and on generated logs with many cuts.
+- The rest of reading the files, most of the spelling rules, searching and the other panes rest
+  mainly on examples.
 - The built program is run on 200,000 strokes with 200,000 entries, on 100,000 folds, on 100,000
   changes of case, and with a named pipe.

@@ -3,6 +3,7 @@ import io
 import ./dictionary { Dictionary, Library }
 import ./entry_edit
 import ./stroke { NotAStroke, Stroke, parse_strokes }
+import ./stroke_log { DamagedLog }
 import ./trial { SaveResult, Trial }
 
 // How long a save waits for another copy of the program to finish its own.
@@ -18,10 +19,12 @@ pub fn file_name(path: Path) -> Text {
 }
 
 pub fn read_strokes(path: Path) -> List<Stroke> {
-  strokes = parse_strokes(io.read_text(path)) catch e {
+  strokes = strokes_in(path) catch e {
     message = match e {
       io.Error(problem) => problem.unquoted()
       NotAStroke(bad) => "{path.display()}: line {bad.line_number}: {bad.text} isn't a stroke"
+      DamagedLog(bad) =>
+        "{path.display()}: line {bad.line_number}: the log is damaged: this line isn't one record"
     }
 
     fail FileProblem { message }
@@ -32,6 +35,15 @@ pub fn read_strokes(path: Path) -> List<Stroke> {
   }
 
   strokes
+}
+
+fn strokes_in(path: Path) -> List<Stroke> {
+  source = io.read(path)
+  if source.utf8() is some(text) { return parse_strokes(text) }
+
+  // A log can be cut in the middle of a letter, and then it helps more to name the damaged line.
+  _ = parse_strokes(source.utf8_lossy()) catch NotAStroke(_) { [] }
+  fail io.error(path, :not_utf8)
 }
 
 spec fn was_read_from(path: Path, dictionary: Dictionary) -> Bool {

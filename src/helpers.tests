@@ -17,7 +17,7 @@ pub fn library_of(sources: [Str]) -> Library {
 }
 
 pub fn strokes(text: Str) -> List<Stroke> {
-  parse_strokes(text) catch e { panic("{e.text} isn't steno") }
+  parse_strokes(text) catch _ { panic("{text} isn't steno") }
 }
 
 // The plain model changes a word's case on the page itself. So it has the word as it now reads, and

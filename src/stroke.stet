@@ -1,4 +1,5 @@
 // Strokes, and the notation that dictionaries and stroke logs write them in.
+import ./stroke_log { DamagedLog }
 
 // The keys in steno order. A letter that appears twice has a key under each hand.
 const key_letters = "#STKPWHRAO*EUFRPBLGTSDZ"
@@ -121,22 +122,23 @@ pub fn outline_notation(outline: [Stroke]) -> Text {
 
 pub data NotAStroke { line_number: Int, text: Text }
 
-// Reads a file of strokes. They're separated by spaces, slashes or line breaks, or else each is on
-// a line of Plover's strokes.log, whose lines about translations are passed over.
+// Reads a file of strokes. They're separated by spaces, slashes or line breaks, unless any line is
+// from Plover's strokes.log. Then every line has to be.
 pub fn parse_strokes(text: Str) -> List<Stroke> {
+  is_log = stroke_log.has_record(text)
   var strokes = List<Stroke>()
-  for index, line in text.trim_prefix("\u{feff}").lines() {
-    for word in strokes_in_line(line).replace("/", " ").words() {
-      strokes.push(Stroke.parse(word) else fail NotAStroke { line_number: index + 1, text: word })
+  for index, line in text.replace("\r\n", "\n").replace("\r", "\n").lines() {
+    line_number = index + 1
+    written = if is_log {
+      stroke_log.stroke_in(line) else fail DamagedLog { line_number }
+    } else {
+      line
+    }
+
+    for word in written.replace("/", " ").words() {
+      strokes.push(Stroke.parse(word) else fail NotAStroke { line_number, text: word })
     }
   }
 
   strokes
-}
-
-// A line of Plover's log looks like this: 2027-01-07 09:30:00,123 Stroke(KAT : ['K-', 'A-', '-T'])
-fn strokes_in_line(line: Str) -> Str {
-  (head, some(call)) = line.cut('(') else return line
-  if head.ends_with("Translation") { return "" }
-  if head.ends_with("Stroke") and call.cut_text(" : ") is (stroke, some(_)) { stroke } else { line }
 }

@@ -1,0 +1,47 @@
+// Plover's strokes.log, in which each line is the record of a stroke or of a translation:
+//
+//     2027-01-07 09:30:00,123 Stroke(KAT : ['K-', 'A-', '-T'])
+//     2027-01-07 09:30:00,124 Translation(('KAT',) : "cat")
+//
+// A crash can cut a line anywhere, and the next record then goes on from there.
+import ./stroke { Stroke }
+
+const record_starts: List<Text> = ["Stroke(", "Translation("]
+
+// What comes before a record's name, with a 0 for each digit. A * may follow it.
+const date_shape = "0000-00-00 00:00:00,000 "
+const date_chars = ascii_set("0123456789-:, *")
+
+pub data DamagedLog { line_number: Int }
+
+pub fn has_record(text: Str) -> Bool { record_starts.any(start => text.contains(start)) }
+
+// Returns the stroke that a line records, which is empty for a translation or a blank line. Returns
+// none unless the line is blank or holds just one record.
+pub fn stroke_in(line: Str) -> Str? {
+  if line.is_blank() { return "" }
+  (head, some(rest)) = line.cut('(') else return none
+  if head.strip_suffix("Translation") is some(before) {
+    return if has_strokes(before) or hides_record(rest) { none } else { "" }
+  }
+
+  before = try head.strip_suffix("Stroke")
+  (stroke, some(_)) = rest.cut_text(" : ") else return none
+  if has_strokes(before) or has_record(rest) { none } else { stroke }
+}
+
+// A file of plain strokes may have been joined on before a record's date.
+fn has_strokes(before: Str) -> Bool {
+  words = before.trim_end_chars(date_chars).replace("/", " ")
+  words.words().any(word => Stroke.parse(word) is not none)
+}
+
+// Whether another record begins in the rest of a translation's line. Between quotes that are closed
+// at the end of the line, a record's name is only text, unless it has a date.
+fn hides_record(rest: Str) -> Bool {
+  if not has_record(rest) { return false }
+  unescaped = rest.trim_end().replace(`\"`, "")
+  [outline, text, ")"] = unescaped.split('"').list() else return true
+  shape = text.bytes.map(byte => if byte.is_digit() { u8('0') } else { byte }).replace("*", "")
+  has_record(outline) or record_starts.any(start => shape.contains(date_shape + start))
+}
