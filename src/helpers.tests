@@ -51,6 +51,13 @@ pub const names = `
   "KPA": "{-|}", "KA*P": "{*-|}", "HRO*ER": "{*>}", "*UP": "{*<}"
   `
 
+// A dictionary for questions, paragraphs and suffixes that have a longer form.
+pub const hearing = `
+  "A": "a", "KAT": "cat", "HROG": "log", "HOEP": "hope", "KAER": "care", "PHARBG": "Mark",
+  "STRAS": "straße", "TPUL": "{^ful}", "TPUL/HREU": "{^fully}", "-G": "{^ing}", "TK-LS": "{^}",
+  "KPA": "{-|}", "KA*P": "{*-|}", "*UP": "{*<}", "STKPWHR": "Q.\t{^}{-|}", "R-R": "{^\n\n^}"
+  `
+
 // A dictionary with something of everything.
 pub const basic = `
   "KAT": "cat", "A": "a", "HROG": "log", "KAT/A/HROG": "catalog", "-T": "the", "KAER": "carry",

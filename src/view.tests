@@ -1,4 +1,4 @@
-import ./helpers { basic, endings, library_of, lobby, names, numbered_words, strokes }
+import ./helpers { basic, endings, hearing, library_of, lobby, names, numbered_words, strokes }
 import ./model
 import ./screens { Screen, down, end, escape, left, page_down, right, sample_app, shows }
 import ./styles
@@ -142,6 +142,37 @@ test "a correction shows what it took away and what came back" {
 
   screen = Screen.new(App.new("a", library_of([basic]), strokes("KAER -D *")))
   expect shows(screen.at_stroke(3), "ed is taken off")
+}
+
+// Checks the row under the one that says that the suffix is taken off, in the pane and in d.
+fn expect_taken_off(more: Str, pressed: Str, suffix: Str, expected: Str) {
+  var screen = at_last([more, hearing], pressed)
+  for text in [screen.press(""), screen.press("d")] {
+    cells = text.lines().map(row => row.split_text("│").map(cell => cell.trim()))
+    row = cells.find_where(found => found.has("{suffix} is taken off")) else panic("{text}")
+    expect cells[row + 1].has(expected)
+  }
+}
+
+test "after a correction, the Suffix pane and d show the word as it's left" {
+  (more, pressed, suffix, word) = each(
+    ("", "A KAER TPUL HREU *", "fully", "careful"),
+    ("", "A HOEP -G *", "ing", "hope"),
+    (`"-Z": "{*<}{^s}"`, "A KAT -Z *", "s", "cat"),
+    (`"KA*P/-G": "{^ing}"`, "A HOEP KA*P -G *", "ing", "Hope"),
+    (`"-Z": "{^ful}{^ly}"`, "A KAER -Z *", "ly", "care"),
+    (`"HROG/-G": "{^ing}"`, "A HOEP HROG -G *", "ing", "hope"),
+    (`"HOEP/-G": "hope{^ing}"`, "A HOEP -G *", "ing", "hope"),
+    (`"HOEPG": "hope{^ing}", "RE": "{re^}"`, "A RE HOEPG *", "ing", "re"),
+  )
+
+  expect_taken_off(more, pressed, suffix, word)
+}
+
+test "after a correction, they name no word that went with the stroke" {
+  more = `"HOEPG": "hope{^ing}", "KAT/A/HROG": "catalog{^ing}"`
+  pressed = each("A HOEPG *", "A HOEP HOEPG *", "HOEPG *", "KAT A HROG *", "-G *", "A R-R -G *")
+  expect_taken_off(more, pressed, "ing", "with the whole entry")
 }
 
 test "a suffix shows its word and its spelling rule" {
