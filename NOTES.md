@@ -26,6 +26,7 @@
 11. One correction gives me back the word exactly as it stood before such a command's stroke.
 12. A log is either refused, or gives exactly the strokes that are whole in it, in order, wherever
     it was cut or joined.
+13. A word that a pane shows as coming back is the word that my transcript then has.
 
 ## Other rules
 - SPEC.md names no file formats and no steno system. The program follows Plover, the open steno
@@ -44,6 +45,9 @@
   stroke wrote. `f` and `F` pass over one that was later withdrawn or canceled.
 - After a correction that cancels a fold, the suffix pane says that the suffix went with the whole
   fold, and names no word as coming back.
+- After any other correction, the suffix pane shows the word that lost the suffix as the transcript
+  then has it, from one space to the next. If the canceled entry wrote all of that word, the pane
+  says "with the whole entry" and names none, unless the same word comes back from what it withdrew.
 - A fold that lost is listed after the entries, with the first of these reasons that's true: an
   entry matched as written, it would split an earlier translation, its stem is shorter, or its key
   comes later.

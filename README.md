@@ -143,6 +143,8 @@ that the entry may or may not have been saved.
   entries are.
 - A save keeps every other byte of generated dictionaries. It's tried with a full disk, each call to
   the disk failing in turn, power cuts, pipes, links and two copies at once.
+- After a correction, a word that a pane shows as coming back is compared with the transcript, on
+  generated dictionaries.
 - A log is refused or gives exactly its whole strokes, when each kind of record is cut at every byte
   and another is joined on, and on generated logs with many cuts.
 - The rest of reading the files, most of the spelling rules, searching and the other panes rest

@@ -106,7 +106,10 @@ pub fn suffixes(state: App) -> List<Line> {
       lines.push(line("{attachment.suffix} is taken off"))
       lines.push(match state.replay.phrases[id].reading {
         :fold(_) => line("with the whole fold", styles.muted)  // Its stem doesn't come back.
-        :entry(_) | :unmatched => line(attachment.word, styles.added)
+        :entry(_) | :unmatched => match state.replay.word_left_by(id, attachment) {
+          some(word) => line(word, styles.added)
+          none => line("with the whole entry", styles.muted)
+        }
       })
     } else {
       lines.push(line("{attachment.word} + {attachment.suffix}".trim_prefix(" ")))

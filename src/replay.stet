@@ -10,7 +10,7 @@ import ./casing { Change }
 import ./dictionary { Entry, Library }
 import ./folding { Fold, Suffix }
 import ./stroke { Outline, Stroke, SuffixKey, correction }
-import ./typing { Output, Pending }
+import ./typing { Attachment, Output, Pending }
 
 // What the dictionaries make of a run of strokes.
 pub type Reading = entry(Entry) | fold(Fold) | unmatched
@@ -713,6 +713,35 @@ fn Replay.word_at(self, last: Size?, start: Size) -> Text {
   spans[0].text = Text(spans[0].text[start - @phrases[spans[0].phrase].output.start()..])
   text = text_of(@recased(spans))
   unicode.split_prefix_where(text, char => casing.continues_word(char)).0
+}
+
+// The word that one of a phrase's suffixes was attached to, as it reads once that phrase is
+// canceled. Returns none if the word goes with the phrase.
+pub fn Replay.word_left_by(self, id: Size, attachment: Attachment) -> Text? {
+  follows = @phrases[id].follows
+  words = @words_from(follows, @last_before(@phrases[id].at))
+  is_in_word = not @pending_after(follows).tail.text.is_empty()
+  if is_in_word and not attachment.is_after_space { return words[0] }
+
+  // The phrase wrote the word, but it may have withdrawn the same one, which then comes back.
+  withdrawn = if is_in_word { words[1..] } else { words[..] }
+  Text(try withdrawn.last_where(word => unicode.equals_no_case(word, attachment.word)))
+}
+
+// The words between spaces on the page that ends with `last`, from where its phrase `first` ends.
+// If that's in a word, they start with all of that word.
+fn Replay.words_from(self, first: Size?, last: Size?) -> List<Text> {
+  var kept = 0, next = first
+  while next is some(id) {
+    kept += 1
+    if @phrases[id].output.text.chars.any(char => char.is_space()) { break }
+    next = @phrases[id].follows
+  }
+
+  spans = @spans(last, kept + @phrase_count(last) - @phrase_count(first))
+  earlier = text_of(spans[..kept])
+  text = unicode.split_suffix_where(earlier, char => not char.is_space()).1 + text_of(spans[kept..])
+  unicode.words(text).map(word => Text(word))
 }
 
 // `typed` has the text of the page that ends with `last`, changes of case count their positions

@@ -29,8 +29,9 @@ fn Pending.whole_word(self) -> Str { @tail.text.last_bytes(@word.size + word_end
 // A transcript begins with a capital, and with no space.
 pub const at_start = Pending { case: :capital, attaches: true }
 
-// A suffix that was attached, such as carry, ed and carried.
-pub data Attachment { word: Text, suffix: Text, result: Text, rule: Rule }
+// A suffix that was attached, such as carry, ed and carried. `is_after_space` says that its own
+// translation had written a space or a line break, so no earlier one wrote any of the word.
+pub data Attachment { word: Text, suffix: Text, result: Text, rule: Rule, is_after_space: Bool }
 
 // What a translation does: it takes `erased` bytes off the end of the text, adds `text`, and then
 // makes `changes` to the case of the page.
@@ -182,6 +183,7 @@ fn Output.add_suffix(edit self, written: Str) {
   }
 
   word = Text(@pending.whole_word())
+  is_after_space = @text.chars.any(char => char.is_space())
   suffix = in_case(written, @pending.case.take())
   var join = spelling.join(if @pending.keeps_spelling { "" } else { @pending.cased_word() }, suffix)
 
@@ -193,7 +195,7 @@ fn Output.add_suffix(edit self, written: Str) {
   @erase(last_chars(@pending.word, join.dropped).size)
   result = @pending.whole_word() + join.ending
   @write(join.ending, attaches: true, word_so_far: copy @pending.word)
-  @attachments.push(Attachment { word, suffix, result, rule: join.rule })
+  @attachments.push(Attachment { word, suffix, result, rule: join.rule, is_after_space })
 }
 
 // Erases from this translation's own text first, and then from the text before it.

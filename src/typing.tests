@@ -79,8 +79,15 @@ test "glue attaches only to glue" {
 test "an attachment says what was respelled, and why" {
   output = type_translation(type_translation(Pending {}, "carry").pending, `{^ed}`)
   expect output.erased == 1 and output.text == "ied"
-  expect output.attachments
-    == [Attachment { word: "carry", suffix: "ed", result: "carried", rule: :y_to_i }]
+  expect output.attachments == [
+    Attachment {
+      word: "carry",
+      suffix: "ed",
+      result: "carried",
+      rule: :y_to_i,
+      is_after_space: false,
+    },
+  ]
 }
 
 test "a raw stroke takes no case, and leaves nothing to respell" {

@@ -144,14 +144,16 @@ test "a correction shows what it took away and what came back" {
   expect shows(screen.at_stroke(3), "ed is taken off")
 }
 
-// Checks the row under the one that says that the suffix is taken off, in the pane and in d.
+// Whether the screen says that the suffix is taken off, with just `expected` under that.
+fn is_taken_off(screen: Str, suffix: Str, expected: Str) -> Bool {
+  cells = screen.lines().map(row => row.split_text("│").map(cell => cell.trim()))
+  cells.find_where(row => row.has("{suffix} is taken off")) is some(at)
+    and cells[at + 1].has(expected)
+}
+
 fn expect_taken_off(more: Str, pressed: Str, suffix: Str, expected: Str) {
   var screen = at_last([more, hearing], pressed)
-  for text in [screen.press(""), screen.press("d")] {
-    cells = text.lines().map(row => row.split_text("│").map(cell => cell.trim()))
-    row = cells.find_where(found => found.has("{suffix} is taken off")) else panic("{text}")
-    expect cells[row + 1].has(expected)
-  }
+  for key in ["", "d"] { expect is_taken_off(screen.press(key), suffix, expected) }
 }
 
 test "after a correction, the Suffix pane and d show the word as it's left" {
@@ -160,7 +162,7 @@ test "after a correction, the Suffix pane and d show the word as it's left" {
     ("", "A HOEP -G *", "ing", "hope"),
     (`"-Z": "{*<}{^s}"`, "A KAT -Z *", "s", "cat"),
     (`"KA*P/-G": "{^ing}"`, "A HOEP KA*P -G *", "ing", "Hope"),
-    (`"-Z": "{^ful}{^ly}"`, "A KAER -Z *", "ly", "care"),
+    (`"-Z": "{^ful}{^ly}"`, "A KAER -Z *", "ful", "care"),
     (`"HROG/-G": "{^ing}"`, "A HOEP HROG -G *", "ing", "hope"),
     (`"HOEP/-G": "hope{^ing}"`, "A HOEP -G *", "ing", "hope"),
     (`"HOEPG": "hope{^ing}", "RE": "{re^}"`, "A RE HOEPG *", "ing", "re"),
@@ -171,8 +173,14 @@ test "after a correction, the Suffix pane and d show the word as it's left" {
 
 test "after a correction, they name no word that went with the stroke" {
   more = `"HOEPG": "hope{^ing}", "KAT/A/HROG": "catalog{^ing}"`
-  pressed = each("A HOEPG *", "A HOEP HOEPG *", "HOEPG *", "KAT A HROG *", "-G *", "A R-R -G *")
+  pressed = each("A HOEPG *", "A HOEP HOEPG *", "HOEPG *", "KAT A HROG *", "A R-R -G *")
   expect_taken_off(more, pressed, "ing", "with the whole entry")
+  expect_taken_off(more, "-G *", "Ing", "with the whole entry")
+}
+
+test "d shows the word that's left under each of an entry's suffixes" {
+  var screen = at_last([`"-Z": "{^ful}{^ly}"`, hearing], "A KAER -Z *")
+  expect is_taken_off(screen.press("d"), each("ful", "ly"), "care")
 }
 
 test "a suffix shows its word and its spelling rule" {
