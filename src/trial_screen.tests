@@ -1,5 +1,5 @@
 import ./app { Form }
-import ./helpers { basic, endings, library_of, lobby, names, numbered_words, strokes }
+import ./helpers { basic, endings, hearing, library_of, lobby, names, numbered_words, strokes }
 import ./replay { text_of }
 import ./screens { Screen, down, end, escape, page_down, sample_app, shows }
 import ./worlds { Worlds }
@@ -131,6 +131,61 @@ test "the passage after a canceled stroke isn't called this one" {
   var screen = Screen.new(App.new("a", library_of([basic]), strokes("KAT * HROG")))
   text = screen.press("alodge{back_tab}{clear_field}HROG\r")
   expect shows(text, "1 passage would change, but not this one")
+}
+
+// The preview of an entry at the stroke with this number.
+fn previewed(pressed: Str, number: Int, outline: Str, translation: Str) -> Text {
+  more = `"RE": "{re^}", "HRO*ER": "{*>}", "TP-PL": "{.}", "STRAOET": "{*-|}Street", "KPA/A": "an"`
+  var screen = Screen.new(App.new("a", library_of([more, hearing]), strokes(pressed)))
+  screen.state.form = Form { outline, translation }
+  screen.state.try_entry()
+  screen.at_stroke(number)
+}
+
+test "the passage that a command acts on is this passage" {
+  (pressed, outline, translation) = each(
+    ("A KAT KA*P A HROG", "KA*P", `{*<}`),
+    ("A KAT KPA HROG", "KPA", `{<}`),
+    ("A KAT TK-LS HROG", "TK-LS", `{}`),
+    ("A KAT KPA TK-LS KAT * HROG", "HROG", "dog"),
+    ("A PHARBG KA*P", "KA*P", `{*<}`),
+    ("A TPHRE HRO*ER", "TPHRE", "flea"),
+    ("A KAT STRAOET", "KAT", "dog"),
+    ("RE KAT *UP", "RE", `{un^}`),
+  )
+
+  text = previewed(pressed, 3, outline, translation)
+  expect shows(text, "Only this passage would change") and text.contains("(this passage)")
+}
+
+test "the same command's other passages aren't this one" {
+  text = previewed("A KAT KA*P A HROG KA*P", 3, "KA*P", `{*<}`)
+  expect shows(text, "This passage and 1 other would change")
+  expect shows(text, "Stroke 2 (this passage)") and shows(text, "Stroke 5 │")
+  expect shows(
+    previewed("A KAT KA*P A HROG KA*P", 1, "KA*P", `{*<}`),
+    "2 passages would change, but not this one",
+  )
+}
+
+test "a passage that today's entry doesn't act on isn't this one" {
+  (pressed, outline, translation) = each(
+    ("A PHARBG KA*P A HROG KA*P", "KA*P", `{}`),
+    ("A PHARBG KA*P HROG", "KA*P", `{-|}`),
+    ("A TP-PL KA*P HROG", "HROG", "dog"),
+    ("A KAT KPA HROG", "KAT", "dog"),
+    ("A KAT KA*P * HROG", "KAT", "dog"),
+    ("A KAT KPA * KPA HROG", "HROG", "dog"),
+    ("A KAT KPA A HROG", "HROG", "dog"),
+    ("KAT KAT * KA*P", "KAT", "dog"),
+  )
+
+  expect shows(previewed(pressed, 3, outline, translation), "1 passage would change, but not this")
+}
+
+test "no passage that's marked as this one is counted among the others" {
+  text = previewed("A RE KAT KA*P", 4, "KA*P", `{^s}`)
+  expect text.count("(this passage)") == 2 and shows(text, "Only this passage would change")
 }
 
 fn any_stroke() -> Str { each("KAT", "A", "*") }
