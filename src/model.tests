@@ -101,8 +101,7 @@ fn piece(entry: Entry) -> Piece {
   (meaning else panic("no world has {entry.translation}")).piece()
 }
 
-// Returns their text, and what's pending after it.
-pub fn typed(phrases: [Phrase]) -> (Text, Pending) {
+fn pieces_of(phrases: [Phrase]) -> List<Piece> {
   var pieces = List<Piece>()
   for phrase in phrases {
     match phrase.reading {
@@ -112,5 +111,23 @@ pub fn typed(phrases: [Phrase]) -> (Text, Pending) {
     }
   }
 
-  typist.type_pieces(pieces)
+  pieces
+}
+
+// Returns their text, and what's pending after it.
+pub fn typed(phrases: [Phrase]) -> (Text, Pending) { typist.type_pieces(pieces_of(phrases)) }
+
+// The phrases whose text the one at `index` acts on. `texts` is what each has on the finished page.
+pub fn acted_on(phrases: [Phrase], texts: [Text], index: Size) -> List<Int> {
+  with_text = List.filled_by(phrases.size, at => at).filter(at => not texts[at].is_empty())
+  own = pieces_of(phrases[index..=index])
+  command = own.find_where(piece => typist.case_for_last_word(piece.role) is not none) else {
+    if own.any(piece => not piece.text.is_empty()) { return [] }
+    return with_text.filter(at => at > index).first_items(1)
+  }
+
+  page = typist.type_pieces(pieces_of(phrases[..index]) + own[..command]).0
+  (before, word) = typist.cut_at_last_word(page)
+  if word.is_empty() { return [] }
+  with_text.filter(at => at < index and typed(phrases[..=at]).0.size > before.size)
 }

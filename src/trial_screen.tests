@@ -1,8 +1,9 @@
 import ./app { Form }
 import ./helpers { basic, endings, hearing, library_of, lobby, names, numbered_words, strokes }
+import ./model
 import ./replay { text_of }
 import ./screens { Screen, down, end, escape, page_down, sample_app, shows }
-import ./worlds { Worlds }
+import ./worlds { Definition, World, Worlds }
 
 const clear_field = "\x15"
 const back_tab = "\x1b[Z"
@@ -215,10 +216,8 @@ fn Screen.highlights(edit self, label: Str, style: Style) -> List<Text> {
     .map(row => row.filter(part => part.style == style).map(part => part.text).join(""))
 }
 
-test "every changed passage is drawn, as it is and as it would be" (worlds: Worlds) {
-  (world, added) = worlds.each_with_entry()
-  short = world.short()
-  var state = short.app()
+fn trying(world: World, added: Definition) -> App {
+  var state = world.app()
   state.form = Form {
     outline: added.notation,
     translation: added.meaning.translation,
@@ -226,6 +225,49 @@ test "every changed passage is drawn, as it is and as it would be" (worlds: Worl
   }
 
   state.try_entry()
+  state
+}
+
+test "this passage has the current stroke, or text that its entry acts on" (worlds: Worlds) {
+  set_time_limit(120s)
+  (world, added) = worlds.each_with_entry()
+  short = world.short()
+  var screen = Screen.new(trying(short, added), columns: 80, rows: 120)
+  trial = copy screen.state.trial else return
+  phrases = model.page(short, short.presses.size)
+  texts = screen.state.finished.value.map(span => span.text)
+  standing = model.standing(short, short.presses.size).map(press => press.at)
+  for at in 0..short.presses.size {
+    reached = match phrases.find_where(phrase => phrase.last >= at) {
+      some(index) if standing.has(at) => model.acted_on(phrases, texts, index)
+      else => []
+    }
+
+    expected = trial.passages.map(shown => {
+      (start, stop) = (shown.start.before, shown.end.before)
+      phrases[start].first <= at <= phrases[stop - 1].last
+        or reached.any(index => start <= index < stop)
+    })
+
+    text = screen.at_stroke(at + 1)
+    headings = passage_rows(text).filter(row => row.starts_with("│ Stroke"))
+    expect headings.map(row => row.contains("(this passage)")) == expected
+
+    others = expected.count(is_this => not is_this)
+    if expected.has(true) {
+      expect shows(
+        text,
+        if others == 0 { "Only this passage" } else { "passage and {others} other" },
+      )
+    } else if others > 0 {
+      expect shows(text, "but not this one")
+    }
+  }
+}
+
+test "every changed passage is drawn, as it is and as it would be" (worlds: Worlds) {
+  (world, added) = worlds.each_with_entry()
+  state = trying(world.short(), added)
   trial = copy state.trial else {
     expect added.meaning is :nothing or added.notation.split('/').has("*")
     return
