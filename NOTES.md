@@ -101,6 +101,10 @@
 - A preview and a search cover the finished transcript, and not text that was withdrawn or canceled
   on the way. A search ignores case, and jumps go round at the ends.
 - A preview calls a passage "this passage" if the current stroke lies between its first and last.
+  So it does if the passage holds any of the word that the stroke's `{*-|}`, `{*>}` or `{*<}` acts
+  on, even to no effect, or the next text after any other entry that writes none. A line break is
+  text. This goes by today's entry, or by the longer match that took the stroke in, and not for a
+  correction or a canceled stroke. Several passages can be marked, and "others" counts the rest.
 - A new entry needs some text, and `\n` in it is a line break. It goes into the first dictionary,
   or the one that was last chosen.
 - Saving changes or adds that one entry, and keeps the rest of the file byte for byte.

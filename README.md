@@ -138,7 +138,8 @@ that the entry may or may not have been saved.
 - On generated strokes and dictionaries, a plain model that shares no code with the program gives
   the same spacing, capitals, numbers, suffixes, folds, changes of case, withdrawn words and
   competing entries, with the reason that each entry or fold lost. The transcript on the screen is
-  compared with it too, and a preview has to draw every listed passage.
+  compared with it too. A preview has to draw every listed passage, and call the same ones "this
+  passage".
 - At 80 by 24, a preview's passages and a stroke's details can be read in full, however long the
   entries are.
 - A save keeps every other byte of generated dictionaries. It's tried with a full disk, each call to

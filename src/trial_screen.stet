@@ -3,6 +3,7 @@ import extra/term_ui as ui
 import extra/tui { Style }
 import ./app { App }
 import ./passages { Passage }
+import ./reach
 import ./replay { Span, text_of }
 import ./stroke { outline_notation }
 import ./styles { one_line, run }
@@ -16,9 +17,10 @@ const max_summary_rows = 6
 
 pub fn show(state: App, trial: Trial) {
   ui.scroll("summary", height: :at_most(max_summary_rows), () => summary(state, trial))
-  ui.panel(count_title(state, trial), height: :fill, padding: (1, 0), () => {
+  is_current = current_passages(state, trial)
+  ui.panel(count_title(is_current), height: :fill, padding: (1, 0), () => {
     ui.scroll_list("passages", trial.passages.size, index => {
-      passage(state, trial, trial.passages[index])
+      passage(state, trial, trial.passages[index], is_current[index])
     })
   })
 
@@ -45,15 +47,30 @@ fn summary(state: App, trial: Trial) {
   }
 }
 
-fn count_title(state: App, trial: Trial) -> Text {
-  has_this = trial.passages.any(changed => holds_current_stroke(state, changed))
-  others = trial.passages.size - if has_this { 1 } else { 0 }
-  match (has_this, others) {
+fn count_title(is_current: [Bool]) -> Text {
+  others = is_current.count(is_this => not is_this)
+  match (is_current.has(true), others) {
     (false, 0) => "No passage would change"
     (true, 0) => "Only this passage would change"
     (true, _) => "This passage and {others.with_noun("other", "others")} would change"
     (false, _) => "{others.with_noun("passage", "passages")} would change, but not this one"
   }
+}
+
+// Whether each passage is "this passage": it holds the current stroke, or text that that acts on.
+fn current_passages(state: App, trial: Trial) -> List<Bool> {
+  replay = state.replay.value
+  stands = replay.steps[state.at].effect is :wrote(_) and not replay.canceled_by.has(state.at)
+  reached = if stands {
+    reach.acted_on(replay, state.finished.value, state.finished_index())
+  } else {
+    []
+  }
+
+  trial.passages.map(changed => {
+    next = reached.get(reached.partition_point(index => index < changed.start.before))
+    holds_current_stroke(state, changed) or (next is some(index) and index < changed.end.before)
+  })
 }
 
 // A correction or a canceled stroke is in a passage only if the passage began before it.
@@ -66,15 +83,12 @@ fn first_stroke(state: App, changed: Passage) -> Size {
   state.replay.first_stroke_of(state.finished.value[changed.start.before].phrase)
 }
 
-fn passage(state: App, trial: Trial, changed: Passage) {
+fn passage(state: App, trial: Trial, changed: Passage, is_current: Bool) {
   page = state.finished.value
   first = first_stroke(state, changed) + 1
   last = state.replay.phrases[page[changed.end.before - 1].phrase].at + 1
   place = if first == last { "Stroke {first}" } else { "Strokes {first} to {last}" }
-  ui.label(
-    place + if holds_current_stroke(state, changed) { " (this passage)" } else { "" },
-    style: styles.strong,
-  )
+  ui.label(place + if is_current { " (this passage)" } else { "" }, style: styles.strong)
   excerpt("now", page, changed.start.before, changed.end.before, styles.warning)
   excerpt("new", trial.finished.value, changed.start.after, changed.end.after, styles.added)
   ui.label("")
