@@ -379,6 +379,26 @@ test "a search goes to the stroke that wrote the text" {
   expect screen.press("/quail\r").contains("none found") and screen.state.at == 51
 }
 
+fn after_search(typed: Str) -> Text {
+  pressed = strokes("STKPWHR A KAT R-R HROG A STRAS *UP")
+  var screen = Screen.new(App.new("a", library_of([hearing]), pressed))
+  screen.press("/{typed}\r")
+}
+
+test "a search finds words across a tab or a blank line, and after a change of case" {
+  (typed, number) =
+    each(("Q. A cat", 1), ("cat log", 3), ("cat  log", 3), ("straße", 7), ("strasse", 7))
+  text = after_search(typed)
+  expect text.contains("stroke {number} of") and text.contains(": 1 of 1")
+}
+
+test "a tab or a line break that's pasted into a search is a space" {
+  text = after_search("\x1b[200~cat{each("\t", "\n", "\r", "\r\n\r\n")}log\x1b[201~")
+  expect text.contains("stroke 3 of") and text.contains(": 1 of 1")
+}
+
+expect after_search("catlog").contains("none found")
+
 test "u and r go to untranslated strokes and to rewrites" {
   var screen = Screen.new(sample_app())
   expect screen.press("u").contains("stroke 18 of") and screen.press("r").contains("stroke 31 of")
