@@ -1,4 +1,6 @@
+import json
 import ./helpers { basic, endings, library_of, names, strokes }
+import ./replay { text_of }
 
 fn replayed(pressed: Str) -> Replay { Replay.new(library_of([basic]), strokes(pressed)) }
 
@@ -56,6 +58,76 @@ test "text is found across strokes, in any case" {
   expect occurrences(replay, page, "CAT") == [0, 5] and occurrences(replay, page, "a") == [0, 1, 5]
   expect occurrences(replay, page, " carried cat") == [1]
   expect occurrences(replay, page, each("", " ", "carry")).is_empty()
+}
+
+// Replays a stroke for each of these translations.
+fn typed_out(translations: [Text]) -> Replay {
+  keys = List.filled_by(translations.size, at => Text("STKPWHRAOEUF"[at..at + 1]))
+  members = List.filled_by(keys.size, at => "\"{keys[at]}\": {json.quote(translations[at])}")
+  Replay.new(library_of([members.join(",")]), strokes(keys.join(" ")), folds: false)
+}
+
+const case_commands: List<Text> = [`{}`, `{*-|}`, `{*>}`, `{*<}`, `{*>}{*<}`, `{*<}{*>}`]
+
+fn in_each_case(text: Str) -> List<Text> {
+  [Text(text), unicode.upper(text), unicode.lower(text), unicode.lower_simple(text)]
+}
+
+test "no change of case hides any letter" {
+  set_time_limit(120s)
+  command = each(case_commands)
+  for code in 0..0x20000 {
+    letter = "{Char.of(u32(code)) else continue}"
+    queries = in_each_case(letter)
+    if queries.all(query => query == letter) { continue }
+    replay = typed_out(["1", "{letter}2", command])
+    for query in queries {
+      expect occurrences(replay, replay.finished_page(), query + "2") == [1]
+    }
+  }
+}
+
+const gaps: List<Text> = [" ", "  ", "\t", "\n", "\r\n", " \n\n\t"]
+
+const phrasings: List<Text> = [
+  "cat",
+  "Straße",
+  "ışık İzmir",
+  "ΟΔΟΣ\tﬁne",
+  "Q.\t\{^}\{-|}",
+  "\{^\n\n^}",
+  "\{^ }",
+  "\r\n",
+  "a  log",
+  `{^ing}`,
+  `{^}`,
+  `{<}`,
+  `{*-|}`,
+  `{*>}`,
+  `{*<}`,
+]
+
+test "any words that stand together are found, in any case and with any spacing" (
+  picks: [u8; 12],
+  gap: u8,
+) {
+  replay = typed_out(picks.map(pick => phrasings[pick % phrasings.size]))
+  page = replay.finished_page()
+  words = text_of(page).words().list()
+  for first in 0..words.size {
+    // The stroke with which the page first has this word.
+    writer = page.find_where(span => text_of(page[..=span.phrase]).words().count() > first)
+    for count in 1..=3 {
+      for query in in_each_case(words[first..].first_items(count).join(gaps[gap % gaps.size])) {
+        expect occurrences(replay, page, query).any(at => at == writer)
+      }
+    }
+  }
+}
+
+test "a space in a search has to be in the transcript, and the other way round" {
+  replay = typed_out(["cat" + each(gaps) + "log", "hope", `{^ful}`])
+  expect occurrences(replay, replay.finished_page(), each("catlog", "hope ful", "c at")).is_empty()
 }
 
 test "the next landmark goes round at the ends" {
