@@ -27,6 +27,8 @@
 12. A log is either refused, or gives exactly the strokes that are whole in it, in order, wherever
     it was cut or joined.
 13. A word that a pane shows as coming back is the word that my transcript then has.
+14. A search finds any words that stand together in my finished transcript, whatever their case and
+    spacing.
 
 ## Other rules
 - SPEC.md names no file formats and no steno system. The program follows Plover, the open steno
@@ -99,7 +101,9 @@
   record are refused too, but what's left of a date that was cut is passed over. The keys in a
   stroke's brackets aren't read.
 - A preview and a search cover the finished transcript, and not text that was withdrawn or canceled
-  on the way. A search ignores case, and jumps go round at the ends.
+  on the way. Jumps go round at the ends.
+- In a search, any run of spaces, tabs and line breaks counts as one space, in the transcript and in
+  what's typed. Letters match if a change of case could link them, so ß is ss, and ı and İ are i.
 - A preview calls a passage "this passage" if the current stroke lies between its first and last.
   So it does if the passage holds any of the word that the stroke's `{*-|}`, `{*>}` or `{*<}` acts
   on, even to no effect, or the next text after any other entry that writes none. A line break is

@@ -148,7 +148,9 @@ that the entry may or may not have been saved.
   generated dictionaries.
 - A log is refused or gives exactly its whole strokes, when each kind of record is cut at every byte
   and another is joined on, and on generated logs with many cuts.
-- The rest of reading the files, most of the spelling rules, searching and the other panes rest
-  mainly on examples.
+- A search finds words that stand together in generated transcripts, in any case and spacing, and
+  every letter that has a case, after each change of case.
+- The rest of reading the files, most of the spelling rules and the other panes rest mainly on
+  examples.
 - The built program is run on 200,000 strokes with 200,000 entries, on 100,000 folds, on 100,000
   changes of case, and with a named pipe.

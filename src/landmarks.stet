@@ -37,16 +37,16 @@ pub fn rewrites(replay: Replay) -> List<Size> {
   found
 }
 
-// The strokes that wrote the start of each occurrence of `query`, in any case.
+// The strokes that wrote the start of each occurrence of `query`, in any case and spacing.
 pub fn occurrences(replay: Replay, finished: [Span], query: Str) -> List<Size> {
   var page = "", ends = List<Size>(), found = List<Size>()
   for span in finished {
-    page.add(searchable(span.text))
+    add_searchable(edit page, span.text)
     ends.push(page.size)
   }
 
-  wanted = searchable(query.trim())
-  var from = 0
+  var wanted = "", from = 0
+  add_searchable(edit wanted, unicode.trim(query))
   while not wanted.is_empty() and page.bytes[from..].find_bytes(wanted) is some(offset) {
     index = ends.partition_point(end => end <= from + offset)
     found.push(replay.phrases[finished[index].phrase].at)
@@ -56,7 +56,17 @@ pub fn occurrences(replay: Replay, finished: [Span], query: Str) -> List<Size> {
   found
 }
 
-fn searchable(text: Str) -> Text { unicode.fold_simple(text).replace("\n", " ") }
+// Adds text in a form that's the same in any case, with one space for each run of whitespace.
+// Folding alone would keep ı from I, and İ from i, so it goes by way of capitals and drops İ's dot.
+fn add_searchable(edit searched: Text, text: Str) {
+  for char in unicode.fold_full(unicode.upper(text)).chars {
+    if char.is_space() {
+      if not searched.ends_with(" ") { searched.push(' ') }
+    } else if not (char == '\u{307}' and searched.ends_with("i")) {
+      searched.push_char(char)
+    }
+  }
+}
 
 pub type Direction = forward | backward
 
