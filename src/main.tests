@@ -68,6 +68,15 @@ test "a damaged dictionary is refused by name" {
   expect is_refused("steno: main.json: it isn't a JSON dictionary")
 }
 
+test "the first entry whose translation isn't text is named" {
+  value = each("5", "null", "true", `["log"]`, `{"a": "b"}`, "[".repeat(200) + "]".repeat(200))
+  Fs.files["main.json"] = concat([`{"KAT": "cat", "HROG": `, value, `, "A": null}`])
+  expect is_refused(
+    `steno: main.json: it isn't a JSON dictionary: the translation of "HROG" isn't text`
+  )
+  expect not Log.lines.any(line => line.contains("*") or line.contains(`"A"`))
+}
+
 test "a missing dictionary is refused by name" {
   _ = Fs.files.swap_remove("user.json")
   expect is_refused("steno: user.json: no such file")
