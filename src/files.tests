@@ -75,3 +75,38 @@ test "a save goes ahead just when every dictionary is an ordinary file, and else
     expect Fs.files == before
   }
 }
+
+// How the file spells a key, and how a message names it.
+table Key    | spelled: Str     | named: Str {
+  usual      | `"KAT"`          | `"KAT"`
+  unusual    | `"#S-T"`         | `"#S-T"`
+  correction | `"*"`            | `"*"`
+  not_steno  | `"café au lait"` | `"café au lait"`
+  empty      | `""`             | `""`
+  escaped    | `"KAT\/\u0041"`  | `"KAT\/\u0041" (KAT/A)`
+}
+
+table Value | written: Str    | is_text: Bool {
+  word      | `"cat"`         | true
+  quotation | `"\"A\": 5 \\"` | true
+  nothing   | `""`            | true
+  number    | "5"             | false
+  null      | "null"          | false
+  truth     | "true"          | false
+  list      | `["log"]`       | false
+  object    | `{"a": "b"}`    | false
+}
+
+test "a dictionary is refused just if a translation isn't text, and the first such is named" (
+  members: List<(Key, Value)>,
+) {
+  source = "\{" + members.map(((key, value)) => "{key.spelled}: {value.written}").join(",\n") + "}"
+  (key, _) = members.first_where(((_, value)) => not value.is_text) else {
+    expect parse_dictionary("user.json", source) succeeds
+    return
+  }
+
+  expect parse_dictionary("user.json", source) fails FileProblem {
+    message: "user.json: it isn't a JSON dictionary: the translation of {key.named} isn't text",
+  }
+}
