@@ -96,6 +96,8 @@
   file.
 - The program doesn't start, and exits with 1, if a file can't be read, a word in the strokes isn't
   a stroke, there are no strokes, or a dictionary is damaged or named twice.
+- If a dictionary has translations that aren't text, the message names the first one's key as the
+  file spells it, and again without its escapes if it has any.
 - In a log, a record's name between a translation's quotes is only text, unless it follows a date or
   the quotes aren't closed at the end of the line. Then it's a second record. Plain strokes before a
   record are refused too, but what's left of a date that was cut is passed over. The keys in a

@@ -1,5 +1,6 @@
 // Dictionaries in Plover's JSON format, and the order of priority among them.
 import json
+import ./entry_edit
 import ./stroke { Outline, Stroke, parse_outline }
 
 pub type Dictionary {
@@ -27,9 +28,26 @@ pub fn Dictionary.parse(name: Str, source: [u8]) -> Dictionary {
   dictionary
 }
 
+// An entry whose translation isn't text. `spelled` is its key in the file, with quotes and escapes.
+pub data NotText { key: Text, spelled: Text }
+
+NotText is Shown {
+  fn text(self) -> Text {
+    unescaped = if @spelled.has('\\') { " ({@key})" } else { "" }
+    "the translation of {@spelled}{unescaped} isn't text"
+  }
+}
+
 fn read_members(source: [u8]) -> List<(Text, Text)> {
-  document = json.parse_with(source, json.Options { allow_duplicates: true })
-  document.root().entries().map(member => (Text(member.name), member.value.text()))
+  document = json.parse_with(source, json.Options { allow_duplicates: true, keep_deeper_raw: true })
+  var members = List<(Text, Text)>()
+  for member in document.root().entries() {
+    translation = member.value.as_text()
+      else fail NotText { key: member.name, spelled: entry_edit.spelled_key(source, members.size) }
+    members.push((member.name, translation))
+  }
+
+  members
 }
 
 pub fn Dictionary.define(edit self, take outline: Outline, take translation: Text) {

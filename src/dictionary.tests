@@ -20,6 +20,9 @@ test "a key that isn't steno is set aside, and the rest is read" {
 }
 
 test "a file that isn't an object of texts is refused" {
-  source = each("", "[]", `{"KAT": 1}`, `{"KAT": null}`, `{"KAT": "cat"`)
-  expect Dictionary.parse("user.json", source) fails json.Error { .. }
+  expect Dictionary.parse("user.json", each("", "[]", `{"KAT": "cat"`)) fails json.Error { .. }
+  expect Dictionary.parse("user.json", each(`{"KAT": 1}`, `{"KAT": null}`)) fails NotText {
+    key: "KAT",
+    ..,
+  }
 }

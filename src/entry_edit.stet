@@ -30,6 +30,12 @@ pub fn with_entry(source: [u8], outline: [Stroke], translation: Str) -> List<u8>
   }
 }
 
+// Returns an entry's key as the file has it. The translations before it all have to be text.
+pub fn spelled_key(source: [u8], index: Size) -> Text {
+  key = quoted_strings(source)[2 * index]
+  source[key.start..key.end].utf8_lossy()
+}
+
 fn spells(source: [u8], key: Quoted, outline: [Stroke]) -> Bool {
   text = json.unquote(source[key.start..key.end].utf8_lossy()) else return false
   parse_outline(text) is some(found) and found == outline
