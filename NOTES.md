@@ -1,10 +1,5 @@
 # Notes
 
-## Open question
-- Should `{*>}` change an untranslated stroke? It would turn "TPHRE" into "tPHRE", which isn't the
-  stroke as I wrote it. Rule 3 wins for now, so `A TPHRE HRO*ER` reads "A TPHRE". What's attached to
-  the stroke still changes, as in "ReTPHRE" and "TPHREED".
-
 ## Rules that must always hold
 1. The longest run of my strokes that has an entry wins. If several of my dictionaries have that
    run, the one that I listed first wins. Of two runs that overlap, the one that starts first wins.
@@ -71,6 +66,8 @@
 - Those commands change letters as `{-|}`, `{>}` and `{<}` do, so ß in all capitals is SS. They add
   no text, and whatever is pending stays pending. A later suffix attaches to the changed word. If a
   longer match withdraws a command, its change goes too.
+- An untranslated stroke keeps its capitals, so `A TPHRE HRO*ER` reads "A TPHRE". What's attached to
+  it still changes, as in "ReTPHRE" and "TPHREED".
 - A word whose case was changed still belongs to the strokes that wrote it. A search goes to them,
   and a preview lists it under their numbers.
 - `r` stops at such a command only if its stroke leaves an earlier stroke's letters in another case.
@@ -95,7 +92,7 @@
 - A dictionary's keys that aren't steno are pointed out at the start, never matched, and kept in the
   file.
 - The program doesn't start, and exits with 1, if a file can't be read, a word in the strokes isn't
-  a stroke, there are no strokes, or a dictionary is damaged or named twice.
+  a stroke, there are no strokes, a log or a dictionary is damaged, or a dictionary is named twice.
 - If a dictionary has translations that aren't text, the message names the first one's key as the
   file spells it, and again without its escapes if it has any.
 - In a log, a record's name between a translation's quotes is only text, unless it follows a date or
@@ -115,8 +112,8 @@
   or the one that was last chosen.
 - Saving changes or adds that one entry, and keeps the rest of the file byte for byte.
 - A dictionary that's a pipe or a device can be replayed and previewed, but then nothing is saved,
-  in any dictionary. `s` says so at once, names it, and leaves the preview open. A link counts as
-  what it leads to.
+  in any dictionary. `s` says so at once, names it, and leaves the preview open. A symbolic link
+  counts as what it leads to.
 - If the disk itself fails during the write, the file may already have been replaced. `s` then says
   that the entry may or may not have been saved, and can be pressed again.
 - If any dictionary's entries have changed on disk, nothing is saved. They're all read again, and

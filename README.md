@@ -74,6 +74,15 @@ which is then attached as it is, or add an entry for the whole word.
 You can replay and preview with a dictionary that's a pipe, as from the shell's `<(…)`. To save,
 every dictionary has to be an ordinary file, or a link to one.
 
+## Limits
+- `{<}` covers only the next text, and not the rest of its word. Before `{re^}` and `log`, it gives
+  "RElog".
+- Two hyphens are part of a word, even if they stand for a dash. So `{*-|}` turns "cat--log" into
+  "Cat--log".
+- A save follows a symbolic link, but a hard link's other name keeps the old entries.
+- Paper tape isn't a file of strokes. Each group of keys in a row would be read as a stroke of its
+  own. Strokes can't come from standard input, either.
+
 ## What's proved
 These hold for any strokes and dictionaries, once they've been read. They don't rule out a crash or
 a hang.
