@@ -162,4 +162,4 @@ that the entry may or may not have been saved.
 - The rest of reading the files, most of the spelling rules and the other panes rest mainly on
   examples.
 - The built program is run on 200,000 strokes with 200,000 entries, on 100,000 folds, on 100,000
-  changes of case, and with a named pipe.
+  changes of case, on a log of 200,000 strokes, and with a named pipe.

@@ -21,7 +21,7 @@ fn main() {
   replay("A HRO*ER KAT KA*P PHARBG HRO*ER HROG *UP\n".repeat(25_000), [
     ("t", "a Cat mark LOG a Cat mark LOG"),
     ("R", "Rewrites: 75,001 of 75,001"),
-    ("a\{*-|}\r", "25,000 passages would change"),
+    ("a\{*-|}\r", "This passage and 24,999 others would change"),
     ("s", "a Cat mark Log a Cat mark Log"),
   ])
 
