@@ -97,17 +97,18 @@
   file spells it, and again without its escapes if it has any.
 - In a log, a record's name between a translation's quotes is only text, unless it follows a date or
   the quotes aren't closed at the end of the line. Then it's a second record. Plain strokes before a
-  record are refused too, but what's left of a date that was cut is passed over. The keys in a
-  stroke's brackets aren't read.
+  record on its line are refused too, unless they could be what's left of a date, such as `20`. The
+  keys in a stroke's brackets aren't read.
 - A preview and a search cover the finished transcript, and not text that was withdrawn or canceled
   on the way. Jumps go round at the ends.
 - In a search, any run of spaces, tabs and line breaks counts as one space, in the transcript and in
   what's typed. Letters match if a change of case could link them, so ß is ss, and ı and İ are i.
 - A preview calls a passage "this passage" if the current stroke lies between its first and last.
-  So it does if the passage holds any of the word that the stroke's `{*-|}`, `{*>}` or `{*<}` acts
-  on, even to no effect, or the next text after any other entry that writes none. A line break is
-  text. This goes by today's entry, or by the longer match that took the stroke in, and not for a
-  correction or a canceled stroke. Several passages can be marked, and "others" counts the rest.
+- A passage is also "this passage" if it holds any of the word that the stroke's `{*-|}`, `{*>}` or
+  `{*<}` acts on, even to no effect. For any other entry that writes no text, it's the one with the
+  next text, which may be a line break. The entry is today's, or the longer match that took the
+  stroke in. A correction or a canceled stroke acts on nothing.
+- Several passages can be "this passage", and the title's "others" counts only the rest.
 - A new entry needs some text, and `\n` in it is a line break. It goes into the first dictionary,
   or the one that was last chosen.
 - Saving changes or adds that one entry, and keeps the rest of the file byte for byte.

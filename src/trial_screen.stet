@@ -57,7 +57,7 @@ fn count_title(is_current: [Bool]) -> Text {
   }
 }
 
-// Whether each passage is "this passage": it holds the current stroke, or text that that acts on.
+// Whether each passage is "this passage": it holds the current stroke, or text that it acts on.
 fn current_passages(state: App, trial: Trial) -> List<Bool> {
   replay = state.replay.value
   stands = replay.steps[state.at].effect is :wrote(_) and not replay.canceled_by.has(state.at)
