@@ -31,35 +31,15 @@ pub fn numbered_words(stem: Str, last: u8) -> Text {
   List.filled_by(Int(last) + 1, number => "{stem}{number}x").join(" ")
 }
 
-// A dictionary for numbers and spellings.
-pub const lobby = `
-  "KAT": "cat", "TKO": "do", "RAOPL": "room", "PHAEUBG": "make", "HROB": "lobby", "STOP": "stop",
-  "A*": "{&a}", "TK-LS": "{^}", "-G": "{^ing}", "-D": "{^ed}", "-S": "{^s}", "EUFT": "{^ist}"
-  `
-
-// A dictionary with an entry for each suffix key.
-pub const endings = `
-  "KAT": "cat", "A": "a", "HROG": "log", "KAT/A/HROG": "catalog", "WAUBG": "walk", "HOEP": "hope",
-  "KAER": "carry", "PWAPB": "ban", "PWAPBD": "band", "KPA": "{-|}",
-  "-Z": "{^s}", "-D": "{^ed}", "-S": "{^s}", "-G": "{^ing}"
-  `
-
-// A dictionary with the commands that change the last word's case.
-pub const names = `
-  "KAT": "cat", "A": "a", "HROG": "log", "HOEP": "hope", "PHARBG": "Mark", "TPHORBG": "new york",
-  "RE": "{re^}", "H-PB": "{^-^}", "-G": "{^ing}", "-S": "{^s}", "AES": "{^'s}", "TP-PL": "{.}",
-  "KPA": "{-|}", "KA*P": "{*-|}", "HRO*ER": "{*>}", "*UP": "{*<}"
-  `
-
-// A dictionary for questions, paragraphs and suffixes that have a longer form.
-pub const hearing = `
-  "A": "a", "KAT": "cat", "HROG": "log", "HOEP": "hope", "KAER": "care", "PHARBG": "Mark",
-  "STRAS": "straße", "TPUL": "{^ful}", "TPUL/HREU": "{^fully}", "-G": "{^ing}", "TK-LS": "{^}",
-  "KPA": "{-|}", "KA*P": "{*-|}", "*UP": "{*<}", "STKPWHR": "Q.\t{^}{-|}", "R-R": "{^\n\n^}"
-  `
-
-// A dictionary with something of everything.
-pub const basic = `
-  "KAT": "cat", "A": "a", "HROG": "log", "KAT/A/HROG": "catalog", "-T": "the", "KAER": "carry",
-  "-D": "{^ed}", "-S": "{^s}", "TP-PL": "{.}", "KPA": "{-|}", "RE": "{re^}", "*": "star"
+// The dictionary that the examples share: words, then affixes, then commands. A test that needs
+// other entries gives them itself. The entry for a lone * must never be used.
+pub const common = `
+  "A": "a", "-T": "the", "KAT": "cat", "HROG": "log", "KAT/A/HROG": "catalog", "WAUBG": "walk",
+  "HOEP": "hope", "KAER": "carry", "PHAEUBG": "make", "STOP": "stop", "HROB": "lobby",
+  "RAOPL": "room", "PWAPB": "ban", "PWAPBD": "band", "PHARBG": "Mark", "TPHORBG": "new york",
+  "STRAS": "straße", "*": "star",
+  "-Z": "{^s}", "-D": "{^ed}", "-S": "{^s}", "-G": "{^ing}", "EUFT": "{^ist}", "AES": "{^'s}",
+  "RE": "{re^}", "H-PB": "{^-^}", "A*": "{&a}",
+  "TK-LS": "{^}", "TP-PL": "{.}", "KPA": "{-|}", "KA*P": "{*-|}", "HRO*ER": "{*>}", "*UP": "{*<}",
+  "STKPWHR": "Q.\t{^}{-|}", "R-R": "{^\n\n^}"
   `

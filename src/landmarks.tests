@@ -1,8 +1,8 @@
 import json
-import ./helpers { basic, endings, library_of, names, strokes }
+import ./helpers { common, library_of, strokes }
 import ./replay { text_of }
 
-fn replayed(pressed: Str) -> Replay { Replay.new(library_of([basic]), strokes(pressed)) }
+fn replayed(pressed: Str) -> Replay { Replay.new(library_of([common]), strokes(pressed)) }
 
 test "a canceled stroke isn't counted as untranslated" {
   replay = replayed("TPHRE KAT TKOG * TKOG")
@@ -12,19 +12,19 @@ test "a canceled stroke isn't counted as untranslated" {
 expect rewrites(replayed("* KAT A HROG -S KAER -D *")) == [3, 6, 7]
 
 test "a fold is a rewrite only if it withdraws or respells what an earlier stroke wrote" {
-  replay = Replay.new(library_of([endings]), strokes("KAERD KAT A HROGS KAER -DZ KAT -DZ HOEPG"))
+  replay = Replay.new(library_of([common]), strokes("KAERD KAT A HROGS KAER -DZ KAT -DZ HOEPG"))
   expect rewrites(replay) == [3, 5]
 }
 
-fn with_names(pressed: Str) -> Replay {
+fn with_commands(pressed: Str) -> Replay {
   more = `"-Z": "{*<}", "S": "{*-|}{*>}", "T": "{^s}{*<}", "K": "{*<}{*>}"`
-  Replay.new(library_of([more, names]), strokes(pressed))
+  Replay.new(library_of([more, common]), strokes(pressed))
 }
 
 test "a command is a rewrite if it changes the case of what an earlier stroke wrote" {
-  expect rewrites(with_names("A KAT KA*P A PHARBG HRO*ER HROG *UP")) == [2, 5, 7]
-  expect rewrites(with_names("A PHARBG *UP *UP -S *UP")) == [2, 5]
-  expect rewrites(with_names(each("A KAT T", "A KAT K", "A KAT KA*PS"))) == [2]
+  expect rewrites(with_commands("A KAT KA*P A PHARBG HRO*ER HROG *UP")) == [2, 5, 7]
+  expect rewrites(with_commands("A PHARBG *UP *UP -S *UP")) == [2, 5]
+  expect rewrites(with_commands(each("A KAT T", "A KAT K", "A KAT KA*PS"))) == [2]
 }
 
 test "a command that changes nothing, or only its own stroke's text, isn't a rewrite" {
@@ -38,16 +38,16 @@ test "a command that changes nothing, or only its own stroke's text, isn't a rew
     "1 KA*P",
     "TPHRE HRO*ER *UP",
   )
-  expect rewrites(with_names(pressed)).is_empty()
+  expect rewrites(with_commands(pressed)).is_empty()
 }
 
 test "a search goes to the stroke that wrote a word, and not to one that changed its case" {
-  replay = with_names("A KAT HROG *UP")
+  replay = with_commands("A KAT HROG *UP")
   expect occurrences(replay, replay.finished_page(), "log") == [2]
 }
 
 test "a fold that was withdrawn or canceled isn't counted" {
-  library = library_of([`"KATS/KEUL": "Catskill"`, endings])
+  library = library_of([`"KATS/KEUL": "Catskill"`, common])
   replay = Replay.new(library, strokes("KATS KEUL KATS KEUL * HOEPG * KATS KEULZ PWAPBD"))
   expect folds(replay, replay.finished_page()) == [2, 8]
 }

@@ -1,5 +1,5 @@
 import unicode
-import ./helpers { as_modeled, basic, endings, library_of, lobby, names, strokes }
+import ./helpers { as_modeled, common, library_of, strokes }
 import ./model
 import ./stroke { outline_notation }
 import ./typist
@@ -12,14 +12,14 @@ fn history(sources: [Str], pressed: Str) -> List<Text> {
 }
 
 test "a longer match withdraws the words before it" {
-  expect history([basic], "-T KAT A HROG -S")
+  expect history([common], "-T KAT A HROG -S")
     == ["The", "The cat", "The cat a", "The catalog", "The catalogs"]
 }
 
 test "length comes before priority, and priority settles a tie" {
-  expect history([`"HROG": "lodge", "A/HROG": "along"`, basic], "HROG KAT A HROG").last()
+  expect history([`"HROG": "lodge", "A/HROG": "along"`, common], "HROG KAT A HROG").last()
     == "Lodge catalog"
-  expect history([`"KAT/A/HROG": "catalogue"`, basic], "KAT A HROG").last() == "Catalogue"
+  expect history([`"KAT/A/HROG": "catalogue"`, common], "KAT A HROG").last() == "Catalogue"
 }
 
 test "a run doesn't start in the middle of an earlier match" {
@@ -28,40 +28,40 @@ test "a run doesn't start in the middle of an earlier match" {
 }
 
 test "corrections bring back withdrawn words, one stroke at a time" {
-  expect history([basic], "KAT A HROG * * * * KAT")
+  expect history([common], "KAT A HROG * * * * KAT")
     == ["Cat", "Cat a", "Catalog", "Cat a", "Cat", "", "", "Cat"]
 }
 
 test "a correction brings back spelling, spacing and a pending capital" {
-  expect history([basic], "KAER -D *") == ["Carry", "Carried", "Carry"]
-  expect history([basic], "A RE KAT * HROG").last() == "A relog"
-  expect history([basic], "A TP-PL KAT * HROG").last() == "A. Log"
-  expect history([basic], "A TP-PL * HROG").last() == "A log"
+  expect history([common], "KAER -D *") == ["Carry", "Carried", "Carry"]
+  expect history([common], "A RE KAT * HROG").last() == "A relog"
+  expect history([common], "A TP-PL KAT * HROG").last() == "A. Log"
+  expect history([common], "A TP-PL * HROG").last() == "A log"
 }
 
 test "a run can match across a correction" {
-  expect history([basic], "KAT A -T * HROG").last() == "Catalog"
+  expect history([common], "KAT A -T * HROG").last() == "Catalog"
 }
 
 test "a stroke with no translation stays, unless a longer match takes it in" {
-  expect history([basic], "A TPHRE -D").last() == "A TPHREed"
+  expect history([common], "A TPHRE -D").last() == "A TPHREed"
   expect history([`"TPHRE/KAT": "flea"`], "TPHRE KAT *") == ["TPHRE", "Flea", "TPHRE"]
   expect history([], "KAT 1*9") == ["KAT", "KAT 1*9"]
 }
 
 test "a number stroke with no entry is written as its digits" {
   expect history([], "KAT 1-9") == ["KAT", "KAT 19"]
-  expect history([lobby], "RAOPL 1 2 0 5").last() == "Room 1205"
-  expect history([lobby], "RAOPL A* #S-T -S").last() == "Room a19s"
-  expect history([lobby], "50 -7 KAT").last() == "507 cat"
-  expect history([lobby], "RAOPL 1 12K 1*9 2").last() == "Room 1 12K 1*9 2"
+  expect history([common], "RAOPL 1 2 0 5").last() == "Room 1205"
+  expect history([common], "RAOPL A* #S-T -S").last() == "Room a19s"
+  expect history([common], "50 -7 KAT").last() == "507 cat"
+  expect history([common], "RAOPL 1 12K 1*9 2").last() == "Room 1 12K 1*9 2"
 }
 
 test "an entry wins over a number, and a correction lets the next digit join on again" {
-  expect history([`"1/2": "half"`, lobby], "RAOPL 5 1 2 * 0")
+  expect history([`"1/2": "half"`, common], "RAOPL 5 1 2 * 0")
     == ["Room", "Room 5", "Room 51", "Room 5 half", "Room 51", "Room 510"]
-  expect history([`"#T": "two"`, lobby], "1 2 0").last() == "1 two 0"
-  expect history([lobby], "RAOPL 1 * A*").last() == "Room a"
+  expect history([`"#T": "two"`, common], "1 2 0").last() == "1 two 0"
+  expect history([common], "RAOPL 1 * A*").last() == "Room a"
 }
 
 test "a suffix can respell letters that several strokes wrote" {
@@ -70,81 +70,81 @@ test "a suffix can respell letters that several strokes wrote" {
 }
 
 test "\{^} between a word and a suffix stops the respelling" {
-  expect history([lobby], "HROB EUFT").last() == "Lobbist"
-  expect history([lobby], "HROB TK-LS EUFT -S").last() == "Lobbyists"
-  expect history([`"EUFT": "{^}{^ist}"`, lobby], "HROB EUFT").last() == "Lobbyist"
-  expect history([lobby], "KAT TK-LS STOP -D").last() == "Catstopped"
+  expect history([common], "HROB EUFT").last() == "Lobbist"
+  expect history([common], "HROB TK-LS EUFT -S").last() == "Lobbyists"
+  expect history([`"EUFT": "{^}{^ist}"`, common], "HROB EUFT").last() == "Lobbyist"
+  expect history([common], "KAT TK-LS STOP -D").last() == "Catstopped"
 }
 
 test "a correction brings back whether the next suffix respells" {
-  expect history([lobby], "PHAEUBG TK-LS -G * -D") == ["Make", "Make", "Makeing", "Make", "Makeed"]
-  expect history([lobby], "PHAEUBG TK-LS * -G").last() == "Making"
+  expect history([common], "PHAEUBG TK-LS -G * -D") == ["Make", "Make", "Makeing", "Make", "Makeed"]
+  expect history([common], "PHAEUBG TK-LS * -G").last() == "Making"
 }
 
 test "a suffix key is read out of the stroke that it's folded into" {
-  expect history([endings], "KATS WAUBGD HOEPG KAERD KAGT").last()
+  expect history([common], "KATS WAUBGD HOEPG KAERD KAGT").last()
     == "Cats walked hoping carried catting"
 }
 
 test "an entry that matches as written beats any fold" {
-  expect history([endings], "PWAPBD") == ["Band"]
-  expect history([`"HROGS": "logs",` + endings], "KAT A HROGS").last() == "Cat a logs"
-  expect history([`"A/KATS": "cattery",` + endings], "A KATS").last() == "Cattery"
+  expect history([common], "PWAPBD") == ["Band"]
+  expect history([`"HROGS": "logs",` + common], "KAT A HROGS").last() == "Cat a logs"
+  expect history([`"A/KATS": "cattery",` + common], "A KATS").last() == "Cattery"
 }
 
 test "a fold's stem can take in earlier strokes, and one correction cancels it all" {
-  expect history([endings], "KAT A HROGS *") == ["Cat", "Cat a", "Catalogs", "Cat a"]
-  expect history([endings], "A KPA KATS * HOEPG").last() == "A Hoping"
+  expect history([common], "KAT A HROGS *") == ["Cat", "Cat a", "Catalogs", "Cat a"]
+  expect history([common], "A KPA KATS * HOEPG").last() == "A Hoping"
 }
 
 test "of several folds, the longest stem wins and then the first key, whatever their priority" {
   maze = `"PHAEUZ": "maze"`
-  maid = `"PHAEUD": "maid",` + endings
+  maid = `"PHAEUD": "maid",` + common
   expect history([maze, maid], "PHAEUDZ") == ["Maids"]
   expect history([maze, maid.replace(`"-Z": "{^s}",`, "")], "PHAEUDZ") == ["Mazed"]
   expect history([maze, `"A/PHAEUZ": "amaze",` + maid], "A PHAEUDZ").last() == "Amazed"
 }
 
 test "a fold takes out one right-hand key, and needs an entry for the rest" {
-  expect history([`"*": "star", "KAT/*": "kitten",` + endings], "KAT KATSD SKAT 1-S *S").last()
+  expect history([`"KAT/*": "kitten",` + common], "KAT KATSD SKAT 1-S *S").last()
     == "Cat KATSD SKAT 1-S *S"
-  expect history([`"1": "one",` + endings], "1-S") == ["Ones"]
+  expect history([`"1": "one",` + common], "1-S") == ["Ones"]
 }
 
 test "later strokes see a fold as it was written" {
-  entries = `"KATS/KEUL": "Catskill", "KAT/TPEURB": "catfish", "TPEURB": "fish",` + endings
+  entries = `"KATS/KEUL": "Catskill", "KAT/TPEURB": "catfish", "TPEURB": "fish",` + common
   expect history([entries], "KATS KEUL *") == ["Cats", "Catskill", "Cats"]
   expect history([entries], "KATS KEULZ").last() == "Catskills"
   expect history([entries], "KATS TPEURB").last() == "Cats fish"
 }
 
 test "neither a fold nor a later entry starts in the middle of a translation" {
-  expect history([`"HROG/KEUL": "x",` + endings], "KAT A HROG KEULS").last() == "Catalog KEULS"
-  expect history([`"HROG/KATS": "x",` + endings], "KAT A HROG KATS").last() == "Catalog cats"
-  expect history([`"HROGS/KEUL": "x",` + endings], "KAT A HROGS KEUL").last() == "Catalogs KEUL"
+  expect history([`"HROG/KEUL": "x",` + common], "KAT A HROG KEULS").last() == "Catalog KEULS"
+  expect history([`"HROG/KATS": "x",` + common], "KAT A HROG KATS").last() == "Catalog cats"
+  expect history([`"HROGS/KEUL": "x",` + common], "KAT A HROGS KEUL").last() == "Catalogs KEUL"
 }
 
 test "a fold's two translations are typed whatever they hold" {
-  expect history([`"-S": "is"`, endings], "A KPA KATS").last() == "A Cat is"
-  expect history([`"HOEP": "hope{^}"`, endings], "HOEPG") == ["Hopeing"]
-  expect history([endings], "HOEP -GS *") == ["Hope", "Hopings", "Hope"]
+  expect history([`"-S": "is"`, common], "A KPA KATS").last() == "A Cat is"
+  expect history([`"HOEP": "hope{^}"`, common], "HOEPG") == ["Hopeing"]
+  expect history([common], "HOEP -GS *") == ["Hope", "Hopings", "Hope"]
 }
 
 test "with folding off, a stroke that would fold is left as it is" {
-  replay = Replay.new(library_of([endings]), strokes("KATS WAUBGD HOEPG KAERD KAGT"), folds: false)
+  replay = Replay.new(library_of([common]), strokes("KATS WAUBGD HOEPG KAERD KAGT"), folds: false)
   expect text_of(replay.finished_page()) == "KATS WAUBGD HOEPG KAERD KAGT"
 }
 
-// The finished text, with these entries as well as those in `names`.
-fn reads(pressed: Str, more: Str = "") -> Text { history([more, names], pressed).last() else "" }
+// The finished text, with these entries as well as the common ones.
+fn reads(pressed: Str, more: Str = "") -> Text { history([more, common], pressed).last() else "" }
 
 test "a command changes the case of the last word, however many strokes wrote it" {
   expect reads("A KAT KA*P A PHARBG HRO*ER HROG *UP") == "A Cat a mark LOG"
   expect reads("A RE HOEP -G KA*P") == "A Rehoping"
   expect reads("A KAT H-PB HROG AES *UP") == "A CAT-LOG'S"
   expect reads("A TPHORBG KA*P") == "A new York" and reads("KAT HRO*ER") == "cat"
-  expect reads("A {"A* ".repeat(200)}KA*P", `"A*": "{&a}"`) == "A A{"a".repeat(199)}"
-  expect reads("RE 1 A* *UP", `"A*": "{&a}"`) == "RE1A"
+  expect reads("A {"A* ".repeat(200)}KA*P") == "A A{"a".repeat(199)}"
+  expect reads("RE 1 A* *UP") == "RE1A"
 }
 
 test "a command does nothing if there's no last word, or it's in that case already" {
@@ -154,8 +154,8 @@ test "a command does nothing if there's no last word, or it's in that case alrea
 
 test "what was pending before a change of case stays pending" {
   expect reads("A KAT KPA *UP HROG") == "A CAT Log" and reads("A RE KA*P HROG") == "A Relog"
-  expect reads("A A* *UP A*", `"A*": "{&a}"`) == "A Aa"
-  expect reads("A HOEP TK-LS KA*P -G", `"TK-LS": "{^}"`) == "A Hopeing"
+  expect reads("A A* *UP A*") == "A Aa"
+  expect reads("A HOEP TK-LS KA*P -G") == "A Hopeing"
 }
 
 test "a suffix attaches to the changed word by the usual rules" {
@@ -167,8 +167,8 @@ test "a suffix attaches to the changed word by the usual rules" {
 }
 
 test "a change of case goes with its command, at a correction or a longer match" {
-  expect history([names], "A KAT *UP HRO*ER * *")[2..] == ["A CAT", "A cAT", "A CAT", "A cat"]
-  expect history([`"KA*P/HROG": "backlog"`, names], "A KAT KA*P HROG *")[2..]
+  expect history([common], "A KAT *UP HRO*ER * *")[2..] == ["A CAT", "A cAT", "A CAT", "A cat"]
+  expect history([`"KA*P/HROG": "backlog"`, common], "A KAT KA*P HROG *")[2..]
     == ["A Cat", "A cat backlog", "A Cat"]
 }
 
@@ -191,7 +191,7 @@ test "a change of case leaves an untranslated stroke as it was written, but not 
 }
 
 test "a word whose case was changed still belongs to the strokes that wrote it" {
-  replay = Replay.new(library_of([`"S": "ışık"`, names]), strokes("A RE S -S *UP HROG"))
+  replay = Replay.new(library_of([`"S": "ışık"`, common]), strokes("A RE S -S *UP HROG"))
   expect replay.finished_page().map(span => span.text) == ["A", " RE", "IŞIK", "S", "", " log"]
 }
 
@@ -308,7 +308,7 @@ const odd_presses: List<Text> = [
 ]
 
 test "a command changes just the last word's case, and one correction undoes it" (picks: [u8; 32]) {
-  library = library_of([odd_entries, names])
+  library = library_of([odd_entries, common])
   pressed = picks.map(pick => odd_presses[pick % odd_presses.size])
   replay = Replay.new(library, strokes(pressed.join(" ")))
   for at, press in pressed {

@@ -1,4 +1,4 @@
-import ./helpers { basic, endings, library_of, outline, strokes }
+import ./helpers { common, library_of, outline, strokes }
 import ./model
 import ./stroke { Stroke }
 import ./typing
@@ -13,33 +13,33 @@ fn verdicts(sources: [Str], pressed: Str) -> List<(Text, Verdict)> {
 }
 
 test "each loser is told why it lost" {
-  expect verdicts([`"KAT/A/HROG": "catalogue", "A/HROG": "analog"`, basic], "KAT A -T * HROG")
+  expect verdicts([`"KAT/A/HROG": "catalogue", "A/HROG": "analog"`, common], "KAT A -T * HROG")
     == [("catalogue", :wins), ("catalog", :outranked), ("analog", :shorter), ("log", :shorter)]
 }
 
 test "a longer entry that would split an earlier match is listed" {
-  expect verdicts([`"HROG/-S": "logs"`, basic], "KAT A HROG -S")
+  expect verdicts([`"HROG/-S": "logs"`, common], "KAT A HROG -S")
     == [(`{^s}`, :wins), ("logs", :splits(2))]
 }
 
-expect verdicts([basic], "KAT TPHRE").is_empty()
+expect verdicts([common], "KAT TPHRE").is_empty()
 
 test "a fold's two entries win, and those that they outranked are listed" {
-  expect verdicts([`"-S": "is"`, endings, `"KAT": "kitten"`], "KATS")
+  expect verdicts([`"-S": "is"`, common, `"KAT": "kitten"`], "KATS")
     == [("cat", :wins_as_stem), ("is", :wins_as_key), ("kitten", :outranked), (`{^s}`, :outranked)]
 }
 
 test "each fold that lost is told why" {
-  expect verdicts([endings], "PWAPBD") == [("band", :wins), ("ban", :not_as_written)]
-  expect verdicts([endings], "KAT A HROGS").last() == ("log", :shorter)
-  expect verdicts([`"PHAEUZ": "maze"`, `"PHAEUD": "maid",` + endings], "PHAEUDZ")
+  expect verdicts([common], "PWAPBD") == [("band", :wins), ("ban", :not_as_written)]
+  expect verdicts([common], "KAT A HROGS").last() == ("log", :shorter)
+  expect verdicts([`"PHAEUZ": "maze"`, `"PHAEUD": "maid",` + common], "PHAEUDZ")
     == [("maid", :wins_as_stem), (`{^s}`, :wins_as_key), ("maze", :later_key)]
-  expect verdicts([`"HROG/KEUL": "x"`, endings], "KAT A HROG KEULS") == [("x", :splits(2))]
+  expect verdicts([`"HROG/KEUL": "x"`, common], "KAT A HROG KEULS") == [("x", :splits(2))]
 }
 
 test "an entry that's shorter than the fold that won lost by splitting a phrase" {
   entries = `"KAT/A": "cater", "A/HROGS": "analogs"`
-  expect verdicts([entries, endings], "KAT A HROGS")[2] == ("analogs", :splits(1))
+  expect verdicts([entries, common], "KAT A HROGS")[2] == ("analogs", :splits(1))
 }
 
 test "the one winner is the entry that wrote the text, and no loser should have won" (
@@ -157,6 +157,6 @@ test "every entry and fold that matches is listed once, in order, with the model
 }
 
 test "a longer entry is listed however far back it starts" {
-  expect verdicts([`"A/HROG/-T/KAT/-S": "far"`, basic], "KAT A HROG -T A * KAT -S")
+  expect verdicts([`"A/HROG/-T/KAT/-S": "far"`, common], "KAT A HROG -T A * KAT -S")
     == [(`{^s}`, :wins), ("far", :splits(2))]
 }

@@ -1,4 +1,4 @@
-import ./helpers { basic, endings, library_of, lobby, names, outline, strokes }
+import ./helpers { common, library_of, outline, strokes }
 import ./replay { text_of }
 import ./worlds { World, Worlds }
 
@@ -17,47 +17,47 @@ fn changes(sources: [Str], pressed: Str, notation: Str, translation: Str) -> Lis
 }
 
 test "every use of the outline is listed" {
-  expect changes([basic], "KAT A HROG -T KAT A HROG", "KAT/A/HROG", "cat a log")
+  expect changes([common], "KAT A HROG -T KAT A HROG", "KAT/A/HROG", "cat a log")
     == [("Catalog", "Cat a log"), (" catalog", " cat a log")]
 }
 
 test "a passage takes in the capitals and the suffixes that the entry affects" {
-  expect changes([basic], "A TP-PL KAT -T", "TP-PL", `{,}`) == [(". Cat", ", cat")]
-  expect changes([basic], "A TPHRE -D -T", "TPHRE", "flurry") == [(" TPHREed", " flurried")]
+  expect changes([common], "A TP-PL KAT -T", "TP-PL", `{,}`) == [(". Cat", ", cat")]
+  expect changes([common], "A TPHRE -D -T", "TPHRE", "flurry") == [(" TPHREed", " flurried")]
 }
 
 test "a match that the entry would break up is listed" {
-  expect changes([basic], "A -T KAT A HROG", "-T/KAT", "thicket")
+  expect changes([common], "A -T KAT A HROG", "-T/KAT", "thicket")
     == [(" the catalog", " thicket a log")]
 }
 
 test "an entry changes a passage by giving a fold its stem or its key, or by displacing it" {
   pressed = "KRAEUT A WAUBGD A KRAEUTS"
-  expect changes([endings], pressed, "KRAEUT", "crate")
+  expect changes([common], pressed, "KRAEUT", "crate")
     == [("KRAEUT", "Crate"), (" KRAEUTS", " crates")]
-  expect changes([endings], pressed, "-D", "had") == [(" walked", " walk had")]
-  expect changes([basic], "A KATZ", "-Z", `{^s}`) == [(" KATZ", " cats")]
-  expect changes([endings], pressed, "WAUBGD", "strolled") == [(" walked", " strolled")]
-  expect changes([endings], "KAT A HROGS", "HROGS", "logs") == [("Catalogs", "Cat a logs")]
+  expect changes([common], pressed, "-D", "had") == [(" walked", " walk had")]
+  expect changes([`"A": "a", "KAT": "cat"`], "A KATZ", "-Z", `{^s}`) == [(" KATZ", " cats")]
+  expect changes([common], pressed, "WAUBGD", "strolled") == [(" walked", " strolled")]
+  expect changes([common], "KAT A HROGS", "HROGS", "logs") == [("Catalogs", "Cat a logs")]
 }
 
 test "an entry changes a passage by changing an earlier word's case, or by no longer doing so" {
   pressed = "A KAT KA*P A HROG KA*P"
-  expect changes([names], pressed, "KA*P", `{*<}`) == [(" Cat", " CAT"), (" Log", " LOG")]
-  expect changes([names], pressed, "KA*P/A", "the") == [(" Cat a", " cat the")]
-  expect changes([names], "A RE HOEP -G *UP", "HOEP", "stop") == [("HOPING", "STOPPING")]
+  expect changes([common], pressed, "KA*P", `{*<}`) == [(" Cat", " CAT"), (" Log", " LOG")]
+  expect changes([common], pressed, "KA*P/A", "the") == [(" Cat a", " cat the")]
+  expect changes([common], "A RE HOEP -G *UP", "HOEP", "stop") == [("HOPING", "STOPPING")]
 }
 
 test "an entry that changes no finished text lists nothing" {
-  expect changes([`"KAT": "Kat"`, basic], "A KAT", "KAT", "kitten").is_empty()
-  expect changes([basic], "A KAT * -T", "KAT", "kitten").is_empty()
-  expect changes([basic], "A KAT", "A/KAT", "a cat").is_empty()
-  expect changes([basic], "A KAER -D", "KAER", "carri").is_empty()
-  expect changes([lobby], "RAOPL 1 2 0", "2", "2").is_empty()
+  expect changes([`"KAT": "Kat"`, common], "A KAT", "KAT", "kitten").is_empty()
+  expect changes([common], "A KAT * -T", "KAT", "kitten").is_empty()
+  expect changes([common], "A KAT", "A/KAT", "a cat").is_empty()
+  expect changes([common], "A KAER -D", "KAER", "carri").is_empty()
+  expect changes([common], "RAOPL 1 2 0", "2", "2").is_empty()
 }
 
 test "a long run of changes is listed in readable pieces" {
-  expect changes([basic], "KAT ".repeat(30), "KAT", "dog").size == 3
+  expect changes([common], "KAT ".repeat(30), "KAT", "dog").size == 3
 }
 
 test "what's typed is tidied or refused" {

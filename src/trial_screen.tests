@@ -1,5 +1,5 @@
 import ./app { Form }
-import ./helpers { basic, endings, hearing, library_of, lobby, names, numbered_words, strokes }
+import ./helpers { common, library_of, numbered_words, strokes }
 import ./model
 import ./replay { text_of }
 import ./screens { Screen, down, end, escape, page_down, sample_app, shows }
@@ -20,7 +20,7 @@ test "the preview shows this passage and the other one that would change" {
 }
 
 test "the preview shows a number being split by an entry for one of its strokes" {
-  var screen = Screen.new(App.new("a", library_of([lobby]), strokes("RAOPL 1 2 0 KAT")))
+  var screen = Screen.new(App.new("a", library_of([common]), strokes("RAOPL 1 2 0 KAT")))
   text = screen.press("g3\ratwo\r")
   expect shows(text, "now Room 120 cat") and shows(text, "new Room 1 two 0 cat")
 }
@@ -28,7 +28,7 @@ test "the preview shows a number being split by an entry for one of its strokes"
 test "the preview shows what an entry would change through a fold, unless folding is off" {
   folds = each(true, false)
   pressed = strokes("KRAEUT A WAUBGD A KRAEUTS")
-  var screen = Screen.new(App.new("a", library_of([endings]), pressed, folds))
+  var screen = Screen.new(App.new("a", library_of([common]), pressed, folds))
   text = screen.press("acrate\r")
   if folds {
     expect shows(text, "and 1 other would") and shows(text, "new Crate a walked a crates")
@@ -39,7 +39,7 @@ test "the preview shows what an entry would change through a fold, unless foldin
 
 test "a offers a fold's strokes as they were written, and the saved entry displaces it" {
   (pressed, offered) = each(("KRAEUT A WAUBGD A KRAEUTS", "WAUBGD"), ("KAT A HROGS", "KAT/A/HROGS"))
-  var screen = Screen.new(App.new("a", library_of([endings]), strokes(pressed)))
+  var screen = Screen.new(App.new("a", library_of([common]), strokes(pressed)))
   expect shows(screen.press("fa"), "Outline {offered} ") and screen.state.at == 2
   expect screen.press("strolled\rs").contains("trolled")
   expect screen.press("f").contains("Folds: none found")
@@ -47,7 +47,7 @@ test "a offers a fold's strokes as they were written, and the saved entry displa
 
 test "the preview shows each word whose case would change, and saving changes them" {
   pressed = strokes("A KAT KA*P A HROG KA*P")
-  var screen = Screen.new(App.new("a", library_of([names]), pressed))
+  var screen = Screen.new(App.new("a", library_of([common]), pressed))
   _ = screen.press("g3\ra" + `{*<}` + "\r")
   expect screen.highlights("now", styles.warning) == [" Cat", " Log"]
   expect screen.highlights("new", styles.added) == [" CAT", " LOG"]
@@ -76,7 +76,7 @@ test "leaving a trial keeps what was typed, and changes nothing" {
 }
 
 test "the last of many passages can be scrolled to" {
-  var screen = Screen.new(App.new("a", library_of([basic]), strokes("KAT -T ".repeat(200))))
+  var screen = Screen.new(App.new("a", library_of([common]), strokes("KAT -T ".repeat(200))))
   expect screen.press("adog\r").contains("and 199 others")
   expect screen.press(end).contains("Stroke 399")
 }
@@ -129,15 +129,15 @@ test "the preview says so if only other passages would change" {
 }
 
 test "the passage after a canceled stroke isn't called this one" {
-  var screen = Screen.new(App.new("a", library_of([basic]), strokes("KAT * HROG")))
+  var screen = Screen.new(App.new("a", library_of([common]), strokes("KAT * HROG")))
   text = screen.press("alodge{back_tab}{clear_field}HROG\r")
   expect shows(text, "1 passage would change, but not this one")
 }
 
 // The preview of an entry at the stroke with this number.
 fn previewed(pressed: Str, number: Int, outline: Str, translation: Str) -> Text {
-  more = `"RE": "{re^}", "HRO*ER": "{*>}", "TP-PL": "{.}", "STRAOET": "{*-|}Street", "KPA/A": "an"`
-  var screen = Screen.new(App.new("a", library_of([more, hearing]), strokes(pressed)))
+  more = `"STRAOET": "{*-|}Street", "KPA/A": "an"`
+  var screen = Screen.new(App.new("a", library_of([more, common]), strokes(pressed)))
   screen.state.form = Form { outline, translation }
   screen.state.try_entry()
   screen.at_stroke(number)
@@ -193,7 +193,7 @@ fn any_stroke() -> Str { each("KAT", "A", "*") }
 
 test "a passage is called this one just when the current stroke is among its strokes" {
   pressed = strokes(List.filled_by(4, _ => any_stroke()).join(" "))
-  var screen = Screen.new(App.new("a", library_of([basic]), pressed))
+  var screen = Screen.new(App.new("a", library_of([common]), pressed))
   screen.state.form = Form { outline: each("KAT", "KAT/A"), translation: "kitten" }
   screen.state.try_entry()
   for number in 1..=pressed.size {

@@ -1,4 +1,4 @@
-import ./helpers { basic, endings, hearing, library_of, lobby, names, numbered_words, strokes }
+import ./helpers { common, library_of, numbered_words, strokes }
 import ./model
 import ./screens { Screen, down, end, escape, left, page_down, right, sample_app, shows }
 import ./styles
@@ -55,7 +55,7 @@ test "the entries pane names the entry and the dictionary behind a wrong word" {
 }
 
 test "the entries pane names the match that a longer entry would split" {
-  library = library_of([`"HROG/-S": "logs"`, basic])
+  library = library_of([`"HROG/-S": "logs"`, common])
   var screen = Screen.new(App.new("a", library, strokes("KAT A HROG -S")))
   expect shows(screen.at_stroke(4), "HROG/-S logs 1 1.json would split KAT/A/HROG")
 }
@@ -68,7 +68,7 @@ fn at_last(sources: [Str], pressed: Str) -> Screen {
 }
 
 test "the entries pane blames a dictionary for each of a fold's entries" {
-  var screen = at_last([`"-S": "is"`, endings], "A KPA KATS")
+  var screen = at_last([`"-S": "is"`, common], "A KPA KATS")
   text = screen.press("")
   expect shows(text, "A Cat is") and shows(text, "KAT cat 2 2.json wins as the stem")
   expect shows(text, "-S is 1 1.json wins as the key")
@@ -83,18 +83,18 @@ test "the entries pane lists a fold that lost, and says why" {
     ("A A KATS", `A/KAT + -S x + {^s} 2 2.json would split A/A`),
   )
 
-  second = `"PHAEUD": "maid", "A/A": "aa", "A/KAT": "x",` + endings
+  second = `"PHAEUD": "maid", "A/A": "aa", "A/KAT": "x",` + common
   var screen = at_last([`"PHAEUZ": "maze"`, second], pressed)
   expect shows(screen.press(""), row)
 }
 
 test "the details give the dictionary of both entries of a fold that lost" {
-  var screen = at_last([`"PWAPB": "ban"`, endings], "PWAPBD")
+  var screen = at_last([`"PWAPB": "ban"`, common], "PWAPBD")
   expect shows(screen.press("d"), "PWAPB in 1 1.json + -D in 2 2.json: entry matched as written")
 }
 
 test "the panes say that a stroke was written as a number, and blame no dictionary" {
-  var screen = Screen.new(App.new("a", library_of([lobby]), strokes("RAOPL #S-T")))
+  var screen = Screen.new(App.new("a", library_of([common]), strokes("RAOPL #S-T")))
   text = screen.at_stroke(2)
   expect shows(text, "2 1-9 as a number") and shows(text, "it's written as a number")
   expect not text.contains("1.json") and not text.contains("No dictionary")
@@ -102,7 +102,7 @@ test "the panes say that a stroke was written as a number, and blame no dictiona
 }
 
 test "a number is still called one beside a longer entry that lost" {
-  library = library_of([`"HROG/1": "login"`, basic])
+  library = library_of([`"HROG/1": "login"`, common])
   var screen = Screen.new(App.new("a", library, strokes("KAT A HROG 1")))
   text = screen.at_stroke(4)
   expect shows(text, "written as a number") and shows(text, "login 1 1.json would split KAT/A/HROG")
@@ -140,7 +140,7 @@ test "a correction shows what it took away and what came back" {
   expect shows(text, "out catalog") and shows(text, "back cat · a")
   expect shows(text, "as before stroke 88")
 
-  screen = Screen.new(App.new("a", library_of([basic]), strokes("KAER -D *")))
+  screen = Screen.new(App.new("a", library_of([common]), strokes("KAER -D *")))
   expect shows(screen.at_stroke(3), "ed is taken off")
 }
 
@@ -151,8 +151,11 @@ fn is_taken_off(screen: Str, suffix: Str, expected: Str) -> Bool {
     and cells[at + 1].has(expected)
 }
 
+// A suffix that has a longer form, and a word for it.
+const careful = `"KAER": "care", "TPUL": "{^ful}", "TPUL/HREU": "{^fully}"`
+
 fn expect_taken_off(more: Str, pressed: Str, suffix: Str, expected: Str) {
-  var screen = at_last([more, hearing], pressed)
+  var screen = at_last([more, careful, common], pressed)
   for key in ["", "d"] { expect is_taken_off(screen.press(key), suffix, expected) }
 }
 
@@ -165,7 +168,7 @@ test "after a correction, the Suffix pane and d show the word as it's left" {
     (`"-Z": "{^ful}{^ly}"`, "A KAER -Z *", "ful", "care"),
     (`"HROG/-G": "{^ing}"`, "A HOEP HROG -G *", "ing", "hope"),
     (`"HOEP/-G": "hope{^ing}"`, "A HOEP -G *", "ing", "hope"),
-    (`"HOEPG": "hope{^ing}", "RE": "{re^}"`, "A RE HOEPG *", "ing", "re"),
+    (`"HOEPG": "hope{^ing}"`, "A RE HOEPG *", "ing", "re"),
   )
 
   expect_taken_off(more, pressed, suffix, word)
@@ -179,7 +182,7 @@ test "after a correction, they name no word that went with the stroke" {
 }
 
 test "d shows the word that's left under each of an entry's suffixes" {
-  var screen = at_last([`"-Z": "{^ful}{^ly}"`, hearing], "A KAER -Z *")
+  var screen = at_last([`"-Z": "{^ful}{^ly}"`, careful, common], "A KAER -Z *")
   expect is_taken_off(screen.press("d"), each("ful", "ly"), "care")
 }
 
@@ -190,7 +193,7 @@ test "a suffix shows its word and its spelling rule" {
 }
 
 test "the panes say that a suffix after \{^} is attached as it is" {
-  var screen = Screen.new(App.new("a", library_of([lobby]), strokes("PHAEUBG TK-LS -G")))
+  var screen = Screen.new(App.new("a", library_of([common]), strokes("PHAEUBG TK-LS -G")))
   expect shows(screen.at_stroke(2), "a suffix as it is")
   text = screen.at_stroke(3)
   expect shows(text, "Make + ing") and shows(text, "attached as it is")
@@ -209,7 +212,7 @@ test "what the panes have no room for can still be read" {
     outline + `"ladies and gentlemen of the jury", "-RS": "{^er}{^s}"`,
     outline + `"ladies and gentlemen of the journey"`,
     `"HRAEUDZ": "ladies", "SKP": "and", "SKWRE": "gentlemen", "-F": "of"`,
-    basic,
+    common,
   ])
   pressed = strokes("HRAEUDZ SKP SKWRE -F -T SKWRUR KAER -RS")
   var screen = Screen.new(App.new("a", library, pressed))
@@ -256,21 +259,21 @@ test "all of a stroke's entries, withdrawn words and suffixes can be read, howev
 }
 
 test "a fold's row is marked, and has both translations" {
-  var screen = at_last([endings], "WAUBGD KAT A HROGS")
+  var screen = at_last([common], "WAUBGD KAT A HROGS")
   text = screen.press("")
   expect shows(text, `1 WAUBGD ƒ walk+{^ed}`) and shows(text, `4 HROGS ƒ« catalog+{^s}`)
   expect text.count("ƒ") == 2 and not screen.has_untranslated_mark()
 }
 
 test "a long stem leaves room in its row for the key's translation" {
-  library = library_of([`"WAUBG": "walk very slowly round the block"`, endings])
+  library = library_of([`"WAUBG": "walk very slowly round the block"`, common])
   state = App.new("a", library, strokes("WAUBGD ".repeat(each(1, 100))))
   var screen = Screen.new(state, columns: each(80, 120))
   expect screen.press("").lines()[2].contains(`…+{^ed}`)
 }
 
 test "the panes show what a fold withdrew, and how its suffix attached" {
-  var screen = at_last([endings], "KAT A HROGS HOEPG")
+  var screen = at_last([common], "KAT A HROGS HOEPG")
   var text = screen.at_stroke(3)
   expect shows(text, "out Cat · a") and shows(text, "in Catalogs") and shows(text, "Catalog + s")
   text = screen.at_stroke(4)
@@ -278,14 +281,14 @@ test "the panes show what a fold withdrew, and how its suffix attached" {
 }
 
 test "a canceled fold doesn't say that its stem comes back" {
-  var screen = at_last([endings], "KAT A HROGS *")
+  var screen = at_last([common], "KAT A HROGS *")
   text = screen.press("d")
   expect shows(text, "out Catalogs") and shows(text, "back Cat · a")
   expect shows(text, "with the whole fold") and not text.words().has("Catalog")
 }
 
 test "a fold that wrote nothing is named by both of its commands" {
-  var screen = at_last([`"-Z": "{^}"`, endings], "KPAZ *")
+  var screen = at_last([`"-Z": "{^}"`, common], "KPAZ *")
   expect shows(screen.press(""), `out {-|} + {^}`)
 }
 
@@ -306,7 +309,7 @@ test "all of a fold's entries, and the folds that lost, can be read, however lon
 
 test "r stops at each change of case, and the pane and d show the word before and after" {
   pressed = strokes("A KAT KA*P A PHARBG HRO*ER HROG *UP")
-  var screen = Screen.new(App.new("a", library_of([names]), pressed))
+  var screen = Screen.new(App.new("a", library_of([common]), pressed))
   for (number, before, after) in [(3, "cat", "Cat"), (6, "Mark", "mark"), (8, "log", "LOG")] {
     text = screen.press("r")
     expect text.contains("stroke {number} of")
@@ -319,7 +322,7 @@ test "r stops at each change of case, and the pane and d show the word before an
 
 // The rows of the Withdrawn pane at the last of these strokes.
 fn withdrawn_rows(more: Str, pressed: Str) -> List<Text> {
-  var state = App.new("a", library_of([more, names]), strokes(pressed))
+  var state = App.new("a", library_of([more, common]), strokes(pressed))
   state.go_to(state.stroke_count())
   detail_panes.withdrawals(state).map(runs => runs.map(part => part.text).join(""))
 }
@@ -354,7 +357,7 @@ test "a correction or a longer match shows the change of case that it undoes or 
 
 test "all of a long word that was changed can be read" {
   word = numbered_words("part", 99).replace(" ", "-")
-  var screen = at_last([`"S": "` + word + `"`, names], "A S *UP")
+  var screen = at_last([`"S": "` + word + `"`, common], "A S *UP")
   text = screen.details_at(3).chars.filter(char => not char.is_space() and char != '│')
   for part in word.split('-') {
     expect text.map(char => "{char}").join("").contains(part.upper_ascii())
@@ -381,7 +384,7 @@ test "a search goes to the stroke that wrote the text" {
 
 fn after_search(typed: Str) -> Text {
   pressed = strokes("STKPWHR A KAT R-R HROG A STRAS *UP")
-  var screen = Screen.new(App.new("a", library_of([hearing]), pressed))
+  var screen = Screen.new(App.new("a", library_of([common]), pressed))
   screen.press("/{typed}\r")
 }
 
@@ -406,26 +409,26 @@ test "u and r go to untranslated strokes and to rewrites" {
 }
 
 test "u and U pass over numbers" {
-  var screen = Screen.new(App.new("a", library_of([lobby]), strokes("RAOPL 1 2 0 5")))
+  var screen = Screen.new(App.new("a", library_of([common]), strokes("RAOPL 1 2 0 5")))
   expect screen.press(each("u", "U")).contains("none found")
 
-  screen = Screen.new(App.new("a", library_of([lobby]), strokes("RAOPL 1 12K 1*9 2")))
+  screen = Screen.new(App.new("a", library_of([common]), strokes("RAOPL 1 12K 1*9 2")))
   expect screen.press("u").contains("stroke 3 of") and screen.press("u").contains("stroke 4 of")
   expect screen.press("u").contains("stroke 3 of") and screen.press("U").contains("stroke 4 of")
 }
 
 test "u and r pass over a fold that rewrites nothing" {
-  var screen = at_last([endings], "KATS WAUBGD HOEPG KAERD KAGT")
+  var screen = at_last([common], "KATS WAUBGD HOEPG KAERD KAGT")
   expect screen.press(each("u", "U", "r", "R")).contains("none found")
 }
 
 test "f and F go round the folds in the finished transcript" {
   pressed = strokes("KATS WAUBGD * KAT KAT A HROGS")
-  var screen = Screen.new(App.new("a", library_of([endings]), pressed))
+  var screen = Screen.new(App.new("a", library_of([common]), pressed))
   expect screen.press("tf").contains("Cats cat catalogs") and screen.state.at == 6
   expect screen.press("f").contains("stroke 1 of") and screen.press("F").contains("stroke 7 of")
 
-  screen = Screen.new(App.new("a", library_of([endings]), strokes("KATS KATS KATS")))
+  screen = Screen.new(App.new("a", library_of([common]), strokes("KATS KATS KATS")))
   expect screen.press("F").contains("Folds: 3 of 3") and screen.press("F").contains("Folds: 2 of 3")
 }
 
@@ -439,7 +442,7 @@ test "f finds the sample's fold that goes wrong, and an entry puts it right" {
 
 test "f finds no fold if folding is off" {
   pressed = strokes("KATS WAUBGD HOEPG KAERD KAGT")
-  var screen = Screen.new(App.new("a", library_of([endings]), pressed, folds: false))
+  var screen = Screen.new(App.new("a", library_of([common]), pressed, folds: false))
   expect screen.press(each("f", "F")).contains("Folds: none found")
 }
 
@@ -465,7 +468,7 @@ test "a wide screen shows the paper tape" {
 test "the current word is in view anywhere in a long transcript" {
   pressed = strokes("KAT -T ".repeat(1500) + "KAER " + "KAT -T ".repeat(1500))
   between = each(`"the"`, `"{^\n\n^}"`, `"日本\t語"`, `""`)
-  var screen = Screen.new(App.new("long", library_of([`"-T": ` + between, basic]), pressed))
+  var screen = Screen.new(App.new("long", library_of([`"-T": ` + between, common]), pressed))
   expect screen.at_stroke(3001).contains("carry")
   _ = screen.press(each("", "t"))
   expect screen.marked_text() == "carry"
