@@ -1,9 +1,9 @@
-// Drives the view on the sample files, with no terminal. Every save succeeds, and writes nothing.
+// Drives the view with no terminal. Every save succeeds, and writes nothing.
 import extra/term_ui as ui
 import extra/tui { Frame }
-import ./app { App }
+import ./app { App, Form }
 import ./dictionary { Dictionary, Library }
-import ./helpers { strokes }
+import ./helpers { library_of, strokes }
 import ./view
 
 pub const sample_strokes: [u8] = embed "../sample/practice.strokes"
@@ -17,19 +17,29 @@ pub const page_down = "\x1b[6~"
 pub const end = "\x1b[F"
 pub const escape = "\x1b"
 
-pub fn sample_app() -> App {
-  personal = Frozen.of(Dictionary.parse("personal.json", sample_personal))
-  main = Frozen.of(Dictionary.parse("main.json", sample_main))
-  library = Library { dictionaries: [personal, main] }
-  App.new("practice.strokes", library, strokes(sample_strokes.utf8_lossy()))
-}
-
 pub data Screen { state: App, session: ui.Session }
 
 pub fn Screen.new(take state: App, columns: Int = 80, rows: Int = 24) -> Screen {
   var screen = Screen { state, session: ui.Session.new((columns, rows)) }
   _ = screen.render()
   screen
+}
+
+// The screen at the first of these strokes. Each source is the inside of a dictionary.
+pub fn screen_of(sources: [Str], pressed: Str, folds: Bool = true, columns: Int = 80) -> Screen {
+  Screen.new(App.new("a", library_of(sources), strokes(pressed), folds), columns)
+}
+
+pub fn sample_library() -> Library {
+  personal = Frozen.of(Dictionary.parse("personal.json", sample_personal))
+  main = Frozen.of(Dictionary.parse("main.json", sample_main))
+  Library { dictionaries: [personal, main] }
+}
+
+// The screen at the first stroke of the files in sample/.
+pub fn sample_screen(columns: Int = 80) -> Screen {
+  pressed = strokes(sample_strokes.utf8_lossy())
+  Screen.new(App.new("practice.strokes", sample_library(), pressed), columns)
 }
 
 pub fn Screen.render(edit self) -> Frame {
@@ -59,6 +69,12 @@ pub fn Screen.scrolled(edit self, key: Str) -> List<Text> {
 pub fn Screen.at_stroke(edit self, number: Int) -> Text {
   @state.go_to(number - 1)
   @render().text()
+}
+
+// Previews an entry without typing it into the form.
+pub fn Screen.preview(edit self, outline: Str, translation: Str, dictionary: Size = 0) {
+  @state.form = Form { outline, translation, dictionary }
+  @state.try_entry()
 }
 
 // Returns what's highlighted in the transcript, which is to the right of the strokes.

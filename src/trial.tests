@@ -72,7 +72,7 @@ test "making just the listed changes gives the text that the new entry gives" (w
   (world, added) = worlds.each_with_entry()
   current = world.replay()
   proposal = Proposal {
-    dictionary: if added.is_personal { 0 } else { 1 },
+    dictionary: added.dictionary(),
     outline: outline(added.notation),
     translation: added.meaning.translation,
   }

@@ -1,15 +1,16 @@
-import ./app { Form }
 import ./helpers { common, library_of, numbered_words, strokes }
 import ./model
 import ./replay { text_of }
-import ./screens { Screen, down, end, escape, page_down, sample_app, shows }
+import ./screens {
+  Screen, down, end, escape, page_down, sample_library, sample_screen, screen_of, shows,
+}
 import ./worlds { Definition, World, Worlds }
 
 const clear_field = "\x15"
 const back_tab = "\x1b[Z"
 
 test "the preview shows this passage and the other one that would change" {
-  var screen = Screen.new(sample_app())
+  var screen = sample_screen()
   text = screen.press("g31\racat a log\r")
   expect shows(text, "Trying KAT/A/HROG → cat a log in 1 personal.json")
   expect shows(text, `It would outrank "catalog" in 2 main.json`)
@@ -20,15 +21,14 @@ test "the preview shows this passage and the other one that would change" {
 }
 
 test "the preview shows a number being split by an entry for one of its strokes" {
-  var screen = Screen.new(App.new("a", library_of([common]), strokes("RAOPL 1 2 0 KAT")))
+  var screen = screen_of([common], "RAOPL 1 2 0 KAT")
   text = screen.press("g3\ratwo\r")
   expect shows(text, "now Room 120 cat") and shows(text, "new Room 1 two 0 cat")
 }
 
 test "the preview shows what an entry would change through a fold, unless folding is off" {
   folds = each(true, false)
-  pressed = strokes("KRAEUT A WAUBGD A KRAEUTS")
-  var screen = Screen.new(App.new("a", library_of([common]), pressed, folds))
+  var screen = screen_of([common], "KRAEUT A WAUBGD A KRAEUTS", folds)
   text = screen.press("acrate\r")
   if folds {
     expect shows(text, "and 1 other would") and shows(text, "new Crate a walked a crates")
@@ -39,15 +39,14 @@ test "the preview shows what an entry would change through a fold, unless foldin
 
 test "a offers a fold's strokes as they were written, and the saved entry displaces it" {
   (pressed, offered) = each(("KRAEUT A WAUBGD A KRAEUTS", "WAUBGD"), ("KAT A HROGS", "KAT/A/HROGS"))
-  var screen = Screen.new(App.new("a", library_of([common]), strokes(pressed)))
+  var screen = screen_of([common], pressed)
   expect shows(screen.press("fa"), "Outline {offered} ") and screen.state.at == 2
   expect screen.press("strolled\rs").contains("trolled")
   expect screen.press("f").contains("Folds: none found")
 }
 
 test "the preview shows each word whose case would change, and saving changes them" {
-  pressed = strokes("A KAT KA*P A HROG KA*P")
-  var screen = Screen.new(App.new("a", library_of([common]), pressed))
+  var screen = screen_of([common], "A KAT KA*P A HROG KA*P")
   _ = screen.press("g3\ra" + `{*<}` + "\r")
   expect screen.highlights("now", styles.warning) == [" Cat", " Log"]
   expect screen.highlights("new", styles.added) == [" CAT", " LOG"]
@@ -55,20 +54,20 @@ test "the preview shows each word whose case would change, and saving changes th
 }
 
 test "the outline can be changed, and a mistake in it is explained" {
-  var screen = Screen.new(sample_app())
+  var screen = sample_screen()
   expect screen.press("g31\ramy cat a log{back_tab}{clear_field}my\r").contains("in steno order")
   expect shows(screen.press("{clear_field}pheu/kat/a/hrog\r"), "Only this passage would change")
 }
 
 test "the preview warns of an entry that would be replaced or never used" {
-  var screen = Screen.new(sample_app())
+  var screen = sample_screen()
   text = screen.press("g52\ramarque\t{down}\r")
   expect shows(text, `never be used, since "Mark" in 1 personal.json comes first`)
   expect shows(text, `replace "mark" in 2 main.json`) and shows(text, "No passage would change")
 }
 
 test "leaving a trial keeps what was typed, and changes nothing" {
-  var screen = Screen.new(sample_app())
+  var screen = sample_screen()
   before = screen.at_stroke(18)
   _ = screen.press("acrate\r")
   expect screen.press(escape).contains("crate")
@@ -76,22 +75,20 @@ test "leaving a trial keeps what was typed, and changes nothing" {
 }
 
 test "the last of many passages can be scrolled to" {
-  var screen = Screen.new(App.new("a", library_of([common]), strokes("KAT -T ".repeat(200))))
+  var screen = screen_of([common], "KAT -T ".repeat(200))
   expect screen.press("adog\r").contains("and 199 others")
   expect screen.press(end).contains("Stroke 399")
 }
 
 test "a passage that's taller than the screen can be read to its end" {
-  library = library_of([`"S/T": "alphabet soup", "K": "last"`])
-  var screen = Screen.new(App.new("a", library, strokes("T " + "S T ".repeat(200) + "S K")))
+  var screen = screen_of([`"S/T": "alphabet soup", "K": "last"`], "T " + "S T ".repeat(200) + "S K")
   expect screen.press("abravo{back_tab}{clear_field}T/S\r").contains("Strokes 1 to 402")
   expect screen.press(end).contains("bravo last")
 }
 
 test "a long entry that would be replaced doesn't crowd out the passages" {
   caution = "Members of the jury, you are reminded not to discuss this case. ".repeat(30)
-  library = library_of([`"KAT": "` + caution + `"`])
-  var screen = Screen.new(App.new("a", library, strokes("KAT")))
+  var screen = screen_of([`"KAT": "` + caution + `"`], "KAT")
   expect shows(screen.press("acat\r"), "now Members of the jury")
 }
 
@@ -105,10 +102,9 @@ test "whatever the entries, the passages have half of the screen, and all can be
   new_length: u8,
 ) {
   sources = lengths.map(length => `"KAT": "` + numbered_words("Old", length) + `"`)
-  var screen = Screen.new(App.new("a", library_of(sources.map(text => text[..])), strokes("KAT")))
+  var screen = screen_of(sources.map(text => text[..]), "KAT")
   proposed = numbered_words("New", new_length)
-  screen.state.form = Form { outline: "KAT", translation: proposed }
-  screen.state.try_entry()
+  screen.preview("KAT", proposed)
   expect passage_rows(screen.press("")).size >= 12
 
   passages = screen.scrolled(page_down).flat_map(text => passage_rows(text)).join(" ")
@@ -123,25 +119,19 @@ test "whatever the entries, the passages have half of the screen, and all can be
 }
 
 test "the preview says so if only other passages would change" {
-  var screen = Screen.new(sample_app())
+  var screen = sample_screen()
   text = screen.press("acrate{back_tab}{clear_field}KRAEUT\r")
   expect shows(text, "2 passages would change, but not this one")
 }
 
 test "the passage after a canceled stroke isn't called this one" {
-  var screen = Screen.new(App.new("a", library_of([common]), strokes("KAT * HROG")))
+  var screen = screen_of([common], "KAT * HROG")
   text = screen.press("alodge{back_tab}{clear_field}HROG\r")
   expect shows(text, "1 passage would change, but not this one")
 }
 
-// The preview of an entry at the stroke with this number.
-fn previewed(pressed: Str, number: Int, outline: Str, translation: Str) -> Text {
-  more = `"STRAOET": "{*-|}Street", "KPA/A": "an"`
-  var screen = Screen.new(App.new("a", library_of([more, common]), strokes(pressed)))
-  screen.state.form = Form { outline, translation }
-  screen.state.try_entry()
-  screen.at_stroke(number)
-}
+// A command that writes text too, and a longer match that takes a command in.
+const command_and_text = `"STRAOET": "{*-|}Street", "KPA/A": "an"`
 
 test "the passage that a command acts on is this passage" {
   (pressed, outline, translation) = each(
@@ -155,18 +145,19 @@ test "the passage that a command acts on is this passage" {
     ("RE KAT *UP", "RE", `{un^}`),
   )
 
-  text = previewed(pressed, 3, outline, translation)
+  var screen = screen_of([command_and_text, common], pressed)
+  screen.preview(outline, translation)
+  text = screen.at_stroke(3)
   expect shows(text, "Only this passage would change") and text.contains("(this passage)")
 }
 
 test "the same command's other passages aren't this one" {
-  text = previewed("A KAT KA*P A HROG KA*P", 3, "KA*P", `{*<}`)
+  var screen = screen_of([common], "A KAT KA*P A HROG KA*P")
+  screen.preview("KA*P", `{*<}`)
+  text = screen.at_stroke(3)
   expect shows(text, "This passage and 1 other would change")
   expect shows(text, "Stroke 2 (this passage)") and shows(text, "Stroke 5 │")
-  expect shows(
-    previewed("A KAT KA*P A HROG KA*P", 1, "KA*P", `{*<}`),
-    "2 passages would change, but not this one",
-  )
+  expect shows(screen.at_stroke(1), "2 passages would change, but not this one")
 }
 
 test "a passage that today's entry doesn't act on isn't this one" {
@@ -181,22 +172,25 @@ test "a passage that today's entry doesn't act on isn't this one" {
     ("KAT KAT * KA*P", "KAT", "dog"),
   )
 
-  expect shows(previewed(pressed, 3, outline, translation), "1 passage would change, but not this")
+  var screen = screen_of([command_and_text, common], pressed)
+  screen.preview(outline, translation)
+  expect shows(screen.at_stroke(3), "1 passage would change, but not this")
 }
 
 test "no passage that's marked as this one is counted among the others" {
-  text = previewed("A RE KAT KA*P", 4, "KA*P", `{^s}`)
+  var screen = screen_of([common], "A RE KAT KA*P")
+  screen.preview("KA*P", `{^s}`)
+  text = screen.at_stroke(4)
   expect text.count("(this passage)") == 2 and shows(text, "Only this passage would change")
 }
 
 fn any_stroke() -> Str { each("KAT", "A", "*") }
 
 test "a passage is called this one just when the current stroke is among its strokes" {
-  pressed = strokes(List.filled_by(4, _ => any_stroke()).join(" "))
-  var screen = Screen.new(App.new("a", library_of([common]), pressed))
-  screen.state.form = Form { outline: each("KAT", "KAT/A"), translation: "kitten" }
-  screen.state.try_entry()
-  for number in 1..=pressed.size {
+  pressed = List.filled_by(4, _ => any_stroke()).join(" ")
+  var screen = screen_of([common], pressed)
+  screen.preview(each("KAT", "KAT/A"), "kitten")
+  for number in 1..=screen.state.stroke_count() {
     text = screen.at_stroke(number)
     for row in passage_rows(text).filter(row => row.starts_with("│ Stroke")) {
       ends = row.words().filter_map(word => word.to_int())
@@ -216,23 +210,12 @@ fn Screen.highlights(edit self, label: Str, style: Style) -> List<Text> {
     .map(row => row.filter(part => part.style == style).map(part => part.text).join(""))
 }
 
-fn trying(world: World, added: Definition) -> App {
-  var state = world.app()
-  state.form = Form {
-    outline: added.notation,
-    translation: added.meaning.translation,
-    dictionary: if added.is_personal { 0 } else { 1 },
-  }
-
-  state.try_entry()
-  state
-}
-
 test "this passage has the current stroke, or text that its entry acts on" (worlds: Worlds) {
   set_time_limit(120s)
   (world, added) = worlds.each_with_entry()
   short = world.short()
-  var screen = Screen.new(trying(short, added), columns: 80, rows: 120)
+  var screen = Screen.new(short.app(), columns: 80, rows: 120)
+  screen.preview(added.notation, added.meaning.translation, added.dictionary())
   trial = copy screen.state.trial else return
   phrases = model.page(short, short.presses.size)
   texts = screen.state.finished.value.map(span => span.text)
@@ -267,14 +250,14 @@ test "this passage has the current stroke, or text that its entry acts on" (worl
 
 test "every changed passage is drawn, as it is and as it would be" (worlds: Worlds) {
   (world, added) = worlds.each_with_entry()
-  state = trying(world.short(), added)
-  trial = copy state.trial else {
+  var screen = Screen.new(world.short().app(), columns: 200, rows: 80)
+  screen.preview(added.notation, added.meaning.translation, added.dictionary())
+  trial = copy screen.state.trial else {
     expect added.meaning is :nothing or added.notation.split('/').has("*")
     return
   }
 
-  before = copy state.finished.value
-  var screen = Screen.new(state, columns: 200, rows: 80)
+  before = copy screen.state.finished.value
   expect screen.highlights("now", styles.warning)
     == trial.passages.map(shown => text_of(before[shown.start.before..shown.end.before]))
   expect screen.highlights("new", styles.added) == trial.passages.map(
@@ -283,16 +266,16 @@ test "every changed passage is drawn, as it is and as it would be" (worlds: Worl
 }
 
 test "s saves nothing unless a preview is on the screen" {
-  var screen = Screen.new(sample_app())
+  var screen = sample_screen()
   _ = screen.press("uacrate\r")
   _ = screen.press(escape)
   _ = screen.press(each("", escape))
   expect not screen.press("s").contains("Saved")
-  expect screen.state.library.has_same_entries(sample_app().library)
+  expect screen.state.library.has_same_entries(sample_library())
 }
 
 test "a saved entry is used at once, and the replay stays at its stroke" {
-  var screen = Screen.new(sample_app())
+  var screen = sample_screen()
   text = screen.press("uacrate\rs")
   expect text.contains("Saved KRAEUT in 1 personal.json.") and text.contains("stroke 18 of")
   expect text.contains("I carried the crate") and screen.press("u").contains("none found")

@@ -1,11 +1,13 @@
 import ./helpers { common, library_of, numbered_words, strokes }
 import ./model
-import ./screens { Screen, down, end, escape, left, page_down, right, sample_app, shows }
+import ./screens {
+  Screen, down, end, escape, left, page_down, right, sample_screen, screen_of, shows,
+}
 import ./styles
-import ./worlds { Worlds }
+import ./worlds { World, Worlds }
 
 test "the arrows step through the strokes, and stop at each end" {
-  var screen = Screen.new(sample_app())
+  var screen = sample_screen()
   expect screen.press(left).contains("stroke 1 of 99")
   expect screen.press(right).contains("Practice dictate ")
   expect screen.press(down).contains("Practice dictation ")
@@ -13,13 +15,13 @@ test "the arrows step through the strokes, and stop at each end" {
 }
 
 test "t shows the finished transcript, and marks the word that the stroke ended up in" {
-  var screen = Screen.new(sample_app())
+  var screen = sample_screen()
   expect not screen.at_stroke(29).contains("my catalog")
   expect screen.press("t").contains("my catalog.") and screen.marked_text() == "catalog"
 }
 
 test "a stroke with no translation is in the transcript" {
-  var screen = Screen.new(sample_app())
+  var screen = sample_screen()
   expect screen.at_stroke(19).contains("I carried the KRAEUTs")
 }
 
@@ -45,7 +47,7 @@ test "the transcript that's drawn is the model's, so far and finished" (worlds: 
 }
 
 test "the entries pane names the entry and the dictionary behind a wrong word" {
-  var screen = Screen.new(sample_app())
+  var screen = sample_screen()
   text = screen.at_stroke(52)
   expect shows(text, "PHARBG Mark 1 personal.json wins")
   expect shows(text, "PHARBG mark 2 main.json lower priority")
@@ -55,21 +57,13 @@ test "the entries pane names the entry and the dictionary behind a wrong word" {
 }
 
 test "the entries pane names the match that a longer entry would split" {
-  library = library_of([`"HROG/-S": "logs"`, common])
-  var screen = Screen.new(App.new("a", library, strokes("KAT A HROG -S")))
+  var screen = screen_of([`"HROG/-S": "logs"`, common], "KAT A HROG -S")
   expect shows(screen.at_stroke(4), "HROG/-S logs 1 1.json would split KAT/A/HROG")
 }
 
-// The screen at the last of these strokes.
-fn at_last(sources: [Str], pressed: Str) -> Screen {
-  var screen = Screen.new(App.new("a", library_of(sources), strokes(pressed)))
-  _ = screen.press(end)
-  screen
-}
-
 test "the entries pane blames a dictionary for each of a fold's entries" {
-  var screen = at_last([`"-S": "is"`, common], "A KPA KATS")
-  text = screen.press("")
+  var screen = screen_of([`"-S": "is"`, common], "A KPA KATS")
+  text = screen.press(end)
   expect shows(text, "A Cat is") and shows(text, "KAT cat 2 2.json wins as the stem")
   expect shows(text, "-S is 1 1.json wins as the key")
   expect shows(text, `-S {^s} 2 2.json lower priority`)
@@ -84,17 +78,17 @@ test "the entries pane lists a fold that lost, and says why" {
   )
 
   second = `"PHAEUD": "maid", "A/A": "aa", "A/KAT": "x",` + common
-  var screen = at_last([`"PHAEUZ": "maze"`, second], pressed)
-  expect shows(screen.press(""), row)
+  var screen = screen_of([`"PHAEUZ": "maze"`, second], pressed)
+  expect shows(screen.press(end), row)
 }
 
 test "the details give the dictionary of both entries of a fold that lost" {
-  var screen = at_last([`"PWAPB": "ban"`, common], "PWAPBD")
+  var screen = screen_of([`"PWAPB": "ban"`, common], "PWAPBD")
   expect shows(screen.press("d"), "PWAPB in 1 1.json + -D in 2 2.json: entry matched as written")
 }
 
 test "the panes say that a stroke was written as a number, and blame no dictionary" {
-  var screen = Screen.new(App.new("a", library_of([common]), strokes("RAOPL #S-T")))
+  var screen = screen_of([common], "RAOPL #S-T")
   text = screen.at_stroke(2)
   expect shows(text, "2 1-9 as a number") and shows(text, "it's written as a number")
   expect not text.contains("1.json") and not text.contains("No dictionary")
@@ -102,8 +96,7 @@ test "the panes say that a stroke was written as a number, and blame no dictiona
 }
 
 test "a number is still called one beside a longer entry that lost" {
-  library = library_of([`"HROG/1": "login"`, common])
-  var screen = Screen.new(App.new("a", library, strokes("KAT A HROG 1")))
+  var screen = screen_of([`"HROG/1": "login"`, common], "KAT A HROG 1")
   text = screen.at_stroke(4)
   expect shows(text, "written as a number") and shows(text, "login 1 1.json would split KAT/A/HROG")
 }
@@ -115,19 +108,18 @@ fn Screen.has_untranslated_mark(edit self) -> Bool {
 test "only a stroke that's neither an entry nor a number is marked as untranslated" {
   (pressed, is_number, is_marked) =
     each(("1", true, false), ("2", false, false), ("12K", false, true))
-  var screen = Screen.new(App.new("a", library_of([`"2": "2"`]), strokes(pressed)))
+  var screen = screen_of([`"2": "2"`], pressed)
   expect screen.has_untranslated_mark() == is_marked
   expect screen.press("").contains("as a number") == is_number
 }
 
 test "Tab reaches the entries that don't fit" {
-  library = library_of(List.filled(8, `"KAT": "cat"`))
-  var screen = Screen.new(App.new("a", library, strokes("KAT")))
+  var screen = screen_of(List.filled(8, `"KAT": "cat"`), "KAT")
   expect not screen.press("").contains("8.json") and screen.press("\t" + end).contains("8.json")
 }
 
 test "a longer match shows the words that it withdrew, and they say where they went" {
-  var screen = Screen.new(sample_app())
+  var screen = sample_screen()
   text = screen.at_stroke(31)
   expect shows(text, "out cat · a") and shows(text, "in catalog") and not shows(text, "rewritten")
   expect shows(screen.at_stroke(29), "rewritten at stroke 31")
@@ -135,12 +127,12 @@ test "a longer match shows the words that it withdrew, and they say where they w
 }
 
 test "a correction shows what it took away and what came back" {
-  var screen = Screen.new(sample_app())
+  var screen = sample_screen()
   text = screen.at_stroke(89)
   expect shows(text, "out catalog") and shows(text, "back cat · a")
   expect shows(text, "as before stroke 88")
 
-  screen = Screen.new(App.new("a", library_of([common]), strokes("KAER -D *")))
+  screen = screen_of([common], "KAER -D *")
   expect shows(screen.at_stroke(3), "ed is taken off")
 }
 
@@ -155,8 +147,8 @@ fn is_taken_off(screen: Str, suffix: Str, expected: Str) -> Bool {
 const careful = `"KAER": "care", "TPUL": "{^ful}", "TPUL/HREU": "{^fully}"`
 
 fn expect_taken_off(more: Str, pressed: Str, suffix: Str, expected: Str) {
-  var screen = at_last([more, careful, common], pressed)
-  for key in ["", "d"] { expect is_taken_off(screen.press(key), suffix, expected) }
+  var screen = screen_of([more, careful, common], pressed)
+  for key in [end, "d"] { expect is_taken_off(screen.press(key), suffix, expected) }
 }
 
 test "after a correction, the Suffix pane and d show the word as it's left" {
@@ -182,18 +174,18 @@ test "after a correction, they name no word that went with the stroke" {
 }
 
 test "d shows the word that's left under each of an entry's suffixes" {
-  var screen = at_last([`"-Z": "{^ful}{^ly}"`, careful, common], "A KAER -Z *")
-  expect is_taken_off(screen.press("d"), each("ful", "ly"), "care")
+  var screen = screen_of([`"-Z": "{^ful}{^ly}"`, careful, common], "A KAER -Z *")
+  expect is_taken_off(screen.press(end + "d"), each("ful", "ly"), "care")
 }
 
 test "a suffix shows its word and its spelling rule" {
-  var screen = Screen.new(sample_app())
+  var screen = sample_screen()
   text = screen.at_stroke(16)
   expect shows(text, "carry + ed") and shows(text, "y becomes i")
 }
 
 test "the panes say that a suffix after \{^} is attached as it is" {
-  var screen = Screen.new(App.new("a", library_of([common]), strokes("PHAEUBG TK-LS -G")))
+  var screen = screen_of([common], "PHAEUBG TK-LS -G")
   expect shows(screen.at_stroke(2), "a suffix as it is")
   text = screen.at_stroke(3)
   expect shows(text, "Make + ing") and shows(text, "attached as it is")
@@ -201,21 +193,21 @@ test "the panes say that a suffix after \{^} is attached as it is" {
 }
 
 test "a suffix is shown with the whole word that it attached to" {
-  var screen = Screen.new(sample_app())
+  var screen = sample_screen()
   expect shows(screen.at_stroke(19), "KRAEUT + s")
   expect shows(screen.at_stroke(60), "unzip + ed")
 }
 
 test "what the panes have no room for can still be read" {
   outline = `"HRAEUDZ/SKP/SKWRE/-F/-T/SKWRUR": `
-  library = library_of([
+  sources: List<Text> = [
     outline + `"ladies and gentlemen of the jury", "-RS": "{^er}{^s}"`,
     outline + `"ladies and gentlemen of the journey"`,
     `"HRAEUDZ": "ladies", "SKP": "and", "SKWRE": "gentlemen", "-F": "of"`,
     common,
-  ])
-  pressed = strokes("HRAEUDZ SKP SKWRE -F -T SKWRUR KAER -RS")
-  var screen = Screen.new(App.new("a", library, pressed))
+  ]
+  pressed = "HRAEUDZ SKP SKWRE -F -T SKWRUR KAER -RS"
+  var screen = screen_of(sources, pressed)
   text = screen.press("g6\rd")
   expect shows(text, "Ladies · and · gentlemen · of · the") and shows(text, "of the journey")
   _ = screen.press(escape)
@@ -240,12 +232,12 @@ test "all of a stroke's entries, withdrawn words and suffixes can be read, howev
   loser = numbered_words("Loser", lengths[3])
   suffixes = numbered_words("s", suffix_count % 16)
   attached = suffixes.words().map(suffix => "\{^{suffix}}").join("")
-  library = library_of([
+  sources: List<Text> = [
     `"S": "` + first + `", "T": "` + second + `", "S/T/K": "` + winner + `"`,
     `"S/T/K": "` + loser + `", "P": "` + attached + `"`,
-  ])
+  ]
 
-  var screen = Screen.new(App.new("a", library, strokes("S T K * P")))
+  var screen = screen_of(sources, "S T K * P")
   for (number, expected) in [
     (3, "{first} {second} {winner} {loser}"),
     (4, "{first} {second} {winner}"),
@@ -259,21 +251,23 @@ test "all of a stroke's entries, withdrawn words and suffixes can be read, howev
 }
 
 test "a fold's row is marked, and has both translations" {
-  var screen = at_last([common], "WAUBGD KAT A HROGS")
-  text = screen.press("")
+  var screen = screen_of([common], "WAUBGD KAT A HROGS")
+  text = screen.press(end)
   expect shows(text, `1 WAUBGD ƒ walk+{^ed}`) and shows(text, `4 HROGS ƒ« catalog+{^s}`)
   expect text.count("ƒ") == 2 and not screen.has_untranslated_mark()
 }
 
 test "a long stem leaves room in its row for the key's translation" {
-  library = library_of([`"WAUBG": "walk very slowly round the block"`, common])
-  state = App.new("a", library, strokes("WAUBGD ".repeat(each(1, 100))))
-  var screen = Screen.new(state, columns: each(80, 120))
+  var screen = screen_of(
+    [`"WAUBG": "walk very slowly round the block"`, common],
+    "WAUBGD ".repeat(each(1, 100)),
+    columns: each(80, 120),
+  )
   expect screen.press("").lines()[2].contains(`…+{^ed}`)
 }
 
 test "the panes show what a fold withdrew, and how its suffix attached" {
-  var screen = at_last([common], "KAT A HROGS HOEPG")
+  var screen = screen_of([common], "KAT A HROGS HOEPG")
   var text = screen.at_stroke(3)
   expect shows(text, "out Cat · a") and shows(text, "in Catalogs") and shows(text, "Catalog + s")
   text = screen.at_stroke(4)
@@ -281,15 +275,15 @@ test "the panes show what a fold withdrew, and how its suffix attached" {
 }
 
 test "a canceled fold doesn't say that its stem comes back" {
-  var screen = at_last([common], "KAT A HROGS *")
-  text = screen.press("d")
+  var screen = screen_of([common], "KAT A HROGS *")
+  text = screen.press(end + "d")
   expect shows(text, "out Catalogs") and shows(text, "back Cat · a")
   expect shows(text, "with the whole fold") and not text.words().has("Catalog")
 }
 
 test "a fold that wrote nothing is named by both of its commands" {
-  var screen = at_last([`"-Z": "{^}"`, common], "KPAZ *")
-  expect shows(screen.press(""), `out {-|} + {^}`)
+  var screen = screen_of([`"-Z": "{^}"`, common], "KPAZ *")
+  expect shows(screen.press(end), `out {-|} + {^}`)
 }
 
 test "all of a fold's entries, and the folds that lost, can be read, however long" (
@@ -297,19 +291,18 @@ test "all of a fold's entries, and the folds that lost, can be read, however lon
 ) {
   texts = List.filled_by(5, at => numbered_words("Entry{at}n", lengths[at]))
   [stem, key, outranked, other_stem, other_key] = texts else panic("there are five")
-  library = library_of([
+  sources: List<Text> = [
     `"S-D": "` + stem + `", "-Z": "` + key + `", "S-Z": "` + other_stem + `"`,
     `"-Z": "` + outranked + `", "-D": "` + other_key + `"`,
-  ])
+  ]
 
-  var screen = Screen.new(App.new("a", library, strokes("S-DZ")))
+  var screen = screen_of(sources, "S-DZ")
   text = screen.details_at(1)
   for word in texts.join(" ").words() { expect text.contains(word) }
 }
 
 test "r stops at each change of case, and the pane and d show the word before and after" {
-  pressed = strokes("A KAT KA*P A PHARBG HRO*ER HROG *UP")
-  var screen = Screen.new(App.new("a", library_of([common]), pressed))
+  var screen = screen_of([common], "A KAT KA*P A PHARBG HRO*ER HROG *UP")
   for (number, before, after) in [(3, "cat", "Cat"), (6, "Mark", "mark"), (8, "log", "LOG")] {
     text = screen.press("r")
     expect text.contains("stroke {number} of")
@@ -322,9 +315,9 @@ test "r stops at each change of case, and the pane and d show the word before an
 
 // The rows of the Withdrawn pane at the last of these strokes.
 fn withdrawn_rows(more: Str, pressed: Str) -> List<Text> {
-  var state = App.new("a", library_of([more, common]), strokes(pressed))
-  state.go_to(state.stroke_count())
-  detail_panes.withdrawals(state).map(runs => runs.map(part => part.text).join(""))
+  var screen = screen_of([more, common], pressed)
+  _ = screen.press(end)
+  detail_panes.withdrawals(screen.state).map(runs => runs.map(part => part.text).join(""))
 }
 
 test "the whole of a changed word is shown, and nothing round it" {
@@ -357,7 +350,7 @@ test "a correction or a longer match shows the change of case that it undoes or 
 
 test "all of a long word that was changed can be read" {
   word = numbered_words("part", 99).replace(" ", "-")
-  var screen = at_last([`"S": "` + word + `"`, common], "A S *UP")
+  var screen = screen_of([`"S": "` + word + `"`, common], "A S *UP")
   text = screen.details_at(3).chars.filter(char => not char.is_space() and char != '│')
   for part in word.split('-') {
     expect text.map(char => "{char}").join("").contains(part.upper_ascii())
@@ -365,16 +358,16 @@ test "all of a long word that was changed can be read" {
 }
 
 test "a capital is shown until a word uses it" {
-  var screen = Screen.new(sample_app())
+  var screen = sample_screen()
   expect shows(screen.at_stroke(5), "a capital") and not shows(screen.at_stroke(6), "a capital")
   expect shows(screen.at_stroke(58), "no space")
 
-  screen = Screen.new(App.new("a", library_of([`"A*": "{&a}"`]), strokes("A*")))
+  screen = screen_of([`"A*": "{&a}"`], "A*")
   expect shows(screen.press(""), "glued if spelled")
 }
 
 test "a search goes to the stroke that wrote the text" {
-  var screen = Screen.new(sample_app())
+  var screen = sample_screen()
   expect screen.press("n").contains("Press / and type")
   text = screen.press("/mark\r")
   expect text.contains("stroke 52 of") and text.contains(`"mark": 1 of 2`)
@@ -382,58 +375,59 @@ test "a search goes to the stroke that wrote the text" {
   expect screen.press("/quail\r").contains("none found") and screen.state.at == 51
 }
 
-fn after_search(typed: Str) -> Text {
-  pressed = strokes("STKPWHR A KAT R-R HROG A STRAS *UP")
-  var screen = Screen.new(App.new("a", library_of([common]), pressed))
-  screen.press("/{typed}\r")
-}
+// They read "Q.", a tab, "A cat", a blank line and "log a STRASSE".
+const question = "STKPWHR A KAT R-R HROG A STRAS *UP"
 
 test "a search finds words across a tab or a blank line, and after a change of case" {
   (typed, number) =
     each(("Q. A cat", 1), ("cat log", 3), ("cat  log", 3), ("straße", 7), ("strasse", 7))
-  text = after_search(typed)
+  var screen = screen_of([common], question)
+  text = screen.press("/{typed}\r")
   expect text.contains("stroke {number} of") and text.contains(": 1 of 1")
 }
 
 test "a tab or a line break that's pasted into a search is a space" {
-  text = after_search("\x1b[200~cat{each("\t", "\n", "\r", "\r\n\r\n")}log\x1b[201~")
+  var screen = screen_of([common], question)
+  text = screen.press("/\x1b[200~cat{each("\t", "\n", "\r", "\r\n\r\n")}log\x1b[201~\r")
   expect text.contains("stroke 3 of") and text.contains(": 1 of 1")
 }
 
-expect after_search("catlog").contains("none found")
+test "a search doesn't join words across a blank line" {
+  var screen = screen_of([common], question)
+  expect screen.press("/catlog\r").contains("none found")
+}
 
 test "u and r go to untranslated strokes and to rewrites" {
-  var screen = Screen.new(sample_app())
+  var screen = sample_screen()
   expect screen.press("u").contains("stroke 18 of") and screen.press("r").contains("stroke 31 of")
   expect screen.press("RR").contains("stroke 3 of") and screen.press("U").contains("stroke 67 of")
 }
 
 test "u and U pass over numbers" {
-  var screen = Screen.new(App.new("a", library_of([common]), strokes("RAOPL 1 2 0 5")))
+  var screen = screen_of([common], "RAOPL 1 2 0 5")
   expect screen.press(each("u", "U")).contains("none found")
 
-  screen = Screen.new(App.new("a", library_of([common]), strokes("RAOPL 1 12K 1*9 2")))
+  screen = screen_of([common], "RAOPL 1 12K 1*9 2")
   expect screen.press("u").contains("stroke 3 of") and screen.press("u").contains("stroke 4 of")
   expect screen.press("u").contains("stroke 3 of") and screen.press("U").contains("stroke 4 of")
 }
 
 test "u and r pass over a fold that rewrites nothing" {
-  var screen = at_last([common], "KATS WAUBGD HOEPG KAERD KAGT")
-  expect screen.press(each("u", "U", "r", "R")).contains("none found")
+  var screen = screen_of([common], "KATS WAUBGD HOEPG KAERD KAGT")
+  expect screen.press(end + each("u", "U", "r", "R")).contains("none found")
 }
 
 test "f and F go round the folds in the finished transcript" {
-  pressed = strokes("KATS WAUBGD * KAT KAT A HROGS")
-  var screen = Screen.new(App.new("a", library_of([common]), pressed))
+  var screen = screen_of([common], "KATS WAUBGD * KAT KAT A HROGS")
   expect screen.press("tf").contains("Cats cat catalogs") and screen.state.at == 6
   expect screen.press("f").contains("stroke 1 of") and screen.press("F").contains("stroke 7 of")
 
-  screen = Screen.new(App.new("a", library_of([common]), strokes("KATS KATS KATS")))
+  screen = screen_of([common], "KATS KATS KATS")
   expect screen.press("F").contains("Folds: 3 of 3") and screen.press("F").contains("Folds: 2 of 3")
 }
 
 test "f finds the sample's fold that goes wrong, and an entry puts it right" {
-  var screen = Screen.new(sample_app())
+  var screen = sample_screen()
   text = screen.press("f")
   expect text.contains("Folds: 1 of 1") and text.contains("Was it my doing")
   expect shows(text, "TKO do 2 main.json wins as the stem")
@@ -441,47 +435,46 @@ test "f finds the sample's fold that goes wrong, and an entry puts it right" {
 }
 
 test "f finds no fold if folding is off" {
-  pressed = strokes("KATS WAUBGD HOEPG KAERD KAGT")
-  var screen = Screen.new(App.new("a", library_of([common]), pressed, folds: false))
+  var screen = screen_of([common], "KATS WAUBGD HOEPG KAERD KAGT", folds: false)
   expect screen.press(each("f", "F")).contains("Folds: none found")
 }
 
 test "g goes to a stroke that exists" {
-  var screen = Screen.new(sample_app())
+  var screen = sample_screen()
   expect screen.press("g99\r").contains("stroke 99 of")
   expect screen.press("g{each("0", "100", "x", "")}\r").contains("numbered from 1 to 99")
   expect screen.press("g5" + escape).contains("stroke 99 of")
 }
 
 test "? lists the keys" {
-  var screen = Screen.new(sample_app())
+  var screen = sample_screen()
   text = screen.press("?")
   expect text.contains("untranslated stroke") and shows(text, "f F the next or the previous fold")
   expect not screen.press(escape).contains("untranslated stroke")
 }
 
 test "a wide screen shows the paper tape" {
-  var screen = Screen.new(sample_app(), columns: 120)
+  var screen = sample_screen(columns: 120)
   expect screen.press("").contains("    P  RA       B G S   practice")
 }
 
 test "the current word is in view anywhere in a long transcript" {
-  pressed = strokes("KAT -T ".repeat(1500) + "KAER " + "KAT -T ".repeat(1500))
+  pressed = "KAT -T ".repeat(1500) + "KAER " + "KAT -T ".repeat(1500)
   between = each(`"the"`, `"{^\n\n^}"`, `"日本\t語"`, `""`)
-  var screen = Screen.new(App.new("long", library_of([`"-T": ` + between, common]), pressed))
+  var screen = screen_of([`"-T": ` + between, common], pressed)
   expect screen.at_stroke(3001).contains("carry")
   _ = screen.press(each("", "t"))
   expect screen.marked_text() == "carry"
 }
 
 test "entries that aren't steno are pointed out until the first key" {
-  var screen = Screen.new(App.new("a", library_of([`"cat": "x", "dog": "y"`]), strokes("KAT")))
+  var screen = screen_of([`"cat": "x", "dog": "y"`], "KAT")
   expect screen.press("").contains(`not used: 2 entries, such as "cat" in 1.json`)
   expect not screen.press(right).contains("not used")
 }
 
 test "a translation can't send commands to the terminal" {
-  var screen = Screen.new(App.new("a", library_of([`"KAT": "a\u001b[2Jb"`]), strokes("KAT")))
+  var screen = screen_of([`"KAT": "a\u001b[2Jb"`], "KAT")
   expect not screen.press("").contains("\x1b")
 }
 
@@ -492,7 +485,7 @@ test "any keys work on any strokes, at any size" (
   choices: List<u8>,
 ) {
   world = worlds.each_one()
-  state = App.new("a", world.library(), world.strokes() + strokes("*"), world.folds)
+  state = World { ..world, presses: world.presses + [none] }.app()
   var screen = Screen.new(state, Int(columns), Int(rows) / 4)
   for choice in choices.first_items(40) {
     events = screen.session.active_events()

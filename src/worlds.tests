@@ -9,6 +9,11 @@ import ./typist { Meaning }
 
 pub data Definition { is_personal: Bool, notation: Text, meaning: Meaning }
 
+// The position in `World.library` of the dictionary that has it.
+pub fn Definition.dictionary(self) -> Size {
+  if @is_personal { 0 } else { 1 }
+}
+
 // A press of none is a correction.
 pub data World { definitions: List<Definition>, presses: List<Text?>, folds: Bool = true }
 
