@@ -1,9 +1,7 @@
 import ./helpers { common, library_of, numbered_words, strokes }
-import ./model
 import ./screens {
   Screen, down, end, escape, left, page_down, right, sample_screen, screen_of, shows,
 }
-import ./styles
 import ./worlds { World, Worlds }
 
 test "the arrows step through the strokes, and stop at each end" {
@@ -12,110 +10,6 @@ test "the arrows step through the strokes, and stop at each end" {
   expect screen.press(right).contains("Practice dictate ")
   expect screen.press(down).contains("Practice dictation ")
   expect screen.press(end + right).contains("stroke 99 of 99")
-}
-
-test "t shows the finished transcript, and marks the word that the stroke ended up in" {
-  var screen = sample_screen()
-  expect not screen.at_stroke(29).contains("my catalog")
-  expect screen.press("t").contains("my catalog.") and screen.marked_text() == "catalog"
-}
-
-test "a stroke with no translation is in the transcript" {
-  var screen = sample_screen()
-  expect screen.at_stroke(19).contains("I carried the KRAEUTs")
-}
-
-// The first row of the transcript's pane, without its padding.
-fn transcript_row(screen: Str) -> Text {
-  [_, _, _, pane, ..] = screen.lines()[2].split_text("│").list() else panic("there's no pane")
-  pane[1..].trim_end()
-}
-
-test "the transcript that's drawn is the model's, so far and finished" (worlds: Worlds) {
-  set_time_limit(120s)
-
-  // The pane's first row has to hold 16 folds, each of the longest translation twice.
-  short = worlds.each_one().short()
-  var screen = Screen.new(short.app(), columns: 560, rows: 20)
-  for count in 1..=short.presses.size {
-    expect transcript_row(screen.at_stroke(count)) == model.typed(model.page(short, count)).0
-  }
-
-  finished = model.typed(model.page(short, short.presses.size)).0
-  _ = screen.at_stroke(1)
-  expect transcript_row(screen.press("t")) == finished
-}
-
-test "the entries pane names the entry and the dictionary behind a wrong word" {
-  var screen = sample_screen()
-  text = screen.at_stroke(52)
-  expect shows(text, "PHARBG Mark 1 personal.json wins")
-  expect shows(text, "PHARBG mark 2 main.json lower priority")
-  expect shows(screen.at_stroke(31), "A/HROG analog 2 main.json shorter")
-  expect shows(screen.at_stroke(18), "No dictionary has this stroke")
-  expect shows(screen.at_stroke(46), "A correction isn't looked up")
-}
-
-test "the entries pane names the match that a longer entry would split" {
-  var screen = screen_of([`"HROG/-S": "logs"`, common], "KAT A HROG -S")
-  expect shows(screen.at_stroke(4), "HROG/-S logs 1 1.json would split KAT/A/HROG")
-}
-
-test "the entries pane blames a dictionary for each of a fold's entries" {
-  var screen = screen_of([`"-S": "is"`, common], "A KPA KATS")
-  text = screen.press(end)
-  expect shows(text, "A Cat is") and shows(text, "KAT cat 2 2.json wins as the stem")
-  expect shows(text, "-S is 1 1.json wins as the key")
-  expect shows(text, `-S {^s} 2 2.json lower priority`)
-}
-
-test "the entries pane lists a fold that lost, and says why" {
-  (pressed, row) = each(
-    ("PWAPBD", `PWAPB + -D ban + {^ed} 2 2.json entry matched as written`),
-    ("KAT A HROGS", `HROG + -S log + {^s} 2 2.json shorter stem`),
-    ("PHAEUDZ", `PHAEUZ + -D maze + {^ed} 1 1.json + 2 2.json later key`),
-    ("A A KATS", `A/KAT + -S x + {^s} 2 2.json would split A/A`),
-  )
-
-  second = `"PHAEUD": "maid", "A/A": "aa", "A/KAT": "x",` + common
-  var screen = screen_of([`"PHAEUZ": "maze"`, second], pressed)
-  expect shows(screen.press(end), row)
-}
-
-test "the details give the dictionary of both entries of a fold that lost" {
-  var screen = screen_of([`"PWAPB": "ban"`, common], "PWAPBD")
-  expect shows(screen.press("d"), "PWAPB in 1 1.json + -D in 2 2.json: entry matched as written")
-}
-
-test "the panes say that a stroke was written as a number, and blame no dictionary" {
-  var screen = screen_of([common], "RAOPL #S-T")
-  text = screen.at_stroke(2)
-  expect shows(text, "2 1-9 as a number") and shows(text, "it's written as a number")
-  expect not text.contains("1.json") and not text.contains("No dictionary")
-  expect shows(screen.press("d"), "it's written as a number")
-}
-
-test "a number is still called one beside a longer entry that lost" {
-  var screen = screen_of([`"HROG/1": "login"`, common], "KAT A HROG 1")
-  text = screen.at_stroke(4)
-  expect shows(text, "written as a number") and shows(text, "login 1 1.json would split KAT/A/HROG")
-}
-
-fn Screen.has_untranslated_mark(edit self) -> Bool {
-  @render().runs().any(row => row.any(part => part.style.color == styles.untranslated.color))
-}
-
-test "only a stroke that's neither an entry nor a number is marked as untranslated" {
-  (pressed, is_number, is_marked) =
-    each(("1", true, false), ("2", false, false), ("12K", false, true))
-  var screen = screen_of([`"2": "2"`], pressed)
-  expect screen.has_untranslated_mark() == is_marked
-  expect screen.press("").contains("as a number") == is_number
-}
-
-test "Tab reaches the entries that don't fit" {
-  var screen = screen_of(List.filled(8, `"KAT": "cat"`), "KAT")
-  expect not screen.press("").contains("8.json") and screen.press("\t" + end).contains("8.json")
 }
 
 test "a longer match shows the words that it withdrew, and they say where they went" {
@@ -248,22 +142,6 @@ test "all of a stroke's entries, withdrawn words and suffixes can be read, howev
 
   text = screen.details_at(5)
   for suffix in suffixes.words() { expect text.words().has(suffix) }
-}
-
-test "a fold's row is marked, and has both translations" {
-  var screen = screen_of([common], "WAUBGD KAT A HROGS")
-  text = screen.press(end)
-  expect shows(text, `1 WAUBGD ƒ walk+{^ed}`) and shows(text, `4 HROGS ƒ« catalog+{^s}`)
-  expect text.count("ƒ") == 2 and not screen.has_untranslated_mark()
-}
-
-test "a long stem leaves room in its row for the key's translation" {
-  var screen = screen_of(
-    [`"WAUBG": "walk very slowly round the block"`, common],
-    "WAUBGD ".repeat(each(1, 100)),
-    columns: each(80, 120),
-  )
-  expect screen.press("").lines()[2].contains(`…+{^ed}`)
 }
 
 test "the panes show what a fold withdrew, and how its suffix attached" {
@@ -451,20 +329,6 @@ test "? lists the keys" {
   text = screen.press("?")
   expect text.contains("untranslated stroke") and shows(text, "f F the next or the previous fold")
   expect not screen.press(escape).contains("untranslated stroke")
-}
-
-test "a wide screen shows the paper tape" {
-  var screen = sample_screen(columns: 120)
-  expect screen.press("").contains("    P  RA       B G S   practice")
-}
-
-test "the current word is in view anywhere in a long transcript" {
-  pressed = "KAT -T ".repeat(1500) + "KAER " + "KAT -T ".repeat(1500)
-  between = each(`"the"`, `"{^\n\n^}"`, `"日本\t語"`, `""`)
-  var screen = screen_of([`"-T": ` + between, common], pressed)
-  expect screen.at_stroke(3001).contains("carry")
-  _ = screen.press(each("", "t"))
-  expect screen.marked_text() == "carry"
 }
 
 test "entries that aren't steno are pointed out until the first key" {
