@@ -71,6 +71,14 @@ pub fn Screen.at_stroke(edit self, number: Int) -> Text {
   @render().text()
 }
 
+// Every screen of the details of the stroke with this number.
+pub fn Screen.details_at(edit self, number: Int) -> Text {
+  _ = @press("g{number}\rd")
+  text = @scrolled(page_down).join(" ")
+  _ = @press(escape)
+  text
+}
+
 // Previews an entry without typing it into the form.
 pub fn Screen.preview(edit self, outline: Str, translation: Str, dictionary: Size = 0) {
   @state.form = Form { outline, translation, dictionary }
