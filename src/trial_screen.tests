@@ -1,10 +1,10 @@
-import ./helpers { common, library_of, numbered_words, strokes }
+import ./helpers { common, numbered_words }
 import ./model
 import ./replay { text_of }
 import ./screens {
   Screen, down, end, escape, page_down, sample_library, sample_screen, screen_of, shows,
 }
-import ./worlds { Definition, World, Worlds }
+import ./worlds { Worlds }
 
 const clear_field = "\x15"
 const back_tab = "\x1b[Z"
