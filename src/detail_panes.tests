@@ -2,7 +2,7 @@ import json
 import unicode
 import ./helpers { common, library_of, strokes }
 import ./replay { text_of }
-import ./screens { end, sample_screen, screen_of, shows }
+import ./screens { end, pane_rows, sample_screen, screen_of, shows }
 import ./typist { Meaning }
 
 test "a longer match shows the words that it withdrew, and they say where they went" {
@@ -90,10 +90,34 @@ test "a correction or a longer match shows the change of case that it undoes or 
   expect withdrawn_rows(more, "A KAT KA*P KAT") == [`out  {*-|}`, "in   TOM"]
 }
 
+// Whether a pane or a dialog has a row that's just `upper`, and under it one that's just `lower`.
+fn is_just_above(screen: Str, upper: Str, lower: Str) -> Bool {
+  cells = screen.lines().map(row => row.split_text("│").map(cell => cell.trim()))
+  cells.find_where(row => row.has(upper)) is some(at) and cells[at + 1].has(lower)
+}
+
 test "a suffix shows its word and its spelling rule" {
   var screen = sample_screen()
   text = screen.at_stroke(16)
   expect shows(text, "carry + ed") and shows(text, "y becomes i")
+}
+
+test "d gives each suffix's result and its reason" {
+  more = `
+    "TAOEU": "tie", "PWOBGS": "box", "HUPL": "humble", "TPUL": "full", "PWAEUBG": "basic",
+    "HREU": "{^ly}"
+    `
+  (pressed, spelled, reason) = each(
+    ("A TAOEU -G", "tying", "ie becomes y"),
+    ("A STOP -G", "stopping", "the consonant doubles"),
+    ("A PWOBGS -S", "boxes", "s becomes es"),
+    ("A HUPL HREU", "humbly", "le becomes ly"),
+    ("A TPUL HREU", "fully", "ll takes just y"),
+    ("A PWAEUBG HREU", "basically", "ic takes ally"),
+  )
+
+  var screen = screen_of([more, common], pressed)
+  expect is_just_above(screen.press(end + "d"), spelled, reason)
 }
 
 test "the panes say that a suffix after \{^} is attached as it is" {
@@ -110,19 +134,14 @@ test "a suffix is shown with the whole word that it attached to" {
   expect shows(screen.at_stroke(60), "unzip + ed")
 }
 
-// Whether the screen says that the suffix is taken off, with just `expected` under that.
-fn is_taken_off(screen: Str, suffix: Str, expected: Str) -> Bool {
-  cells = screen.lines().map(row => row.split_text("│").map(cell => cell.trim()))
-  cells.find_where(row => row.has("{suffix} is taken off")) is some(at)
-    and cells[at + 1].has(expected)
-}
-
 // A suffix that has a longer form, and a word for it.
 const careful = `"KAER": "care", "TPUL": "{^ful}", "TPUL/HREU": "{^fully}"`
 
 fn expect_taken_off(more: Str, pressed: Str, suffix: Str, expected: Str) {
   var screen = screen_of([more, careful, common], pressed)
-  for key in [end, "d"] { expect is_taken_off(screen.press(key), suffix, expected) }
+  for key in [end, "d"] {
+    expect is_just_above(screen.press(key), "{suffix} is taken off", expected)
+  }
 }
 
 test "after a correction, the Suffix pane and d show the word as it's left" {
@@ -149,7 +168,7 @@ test "after a correction, they name no word that went with the stroke" {
 
 test "d shows the word that's left under each of an entry's suffixes" {
   var screen = screen_of([`"-Z": "{^ful}{^ly}"`, careful, common], "A KAER -Z *")
-  expect is_taken_off(screen.press(end + "d"), each("ful", "ly"), "care")
+  expect is_just_above(screen.press(end + "d"), "{each("ful", "ly")} is taken off", "care")
 }
 
 test "a capital is shown until a word uses it" {
@@ -159,6 +178,22 @@ test "a capital is shown until a word uses it" {
 
   screen = screen_of([`"A*": "{&a}"`], "A*")
   expect shows(screen.press(""), "glued if spelled")
+}
+
+test "only the latest case that was asked for is pending" {
+  var screen = screen_of([`"HRO": "{>}", "KPAL": "{<}"`, common], "A HRO KPAL KAT")
+  for index, pending in ["nothing", "a small letter", "all capitals", "nothing"] {
+    expect pane_rows(screen.at_stroke(index + 1), "Pending") == [pending]
+  }
+
+  expect pane_rows(screen.at_stroke(4), "Transcript") == ["A CAT"]
+}
+
+test "a correction with nothing to cancel withdraws nothing, and leaves the start's capital" {
+  var screen = screen_of([common], "* A * *")
+  text = screen.at_stroke(4)
+  expect pane_rows(text, "Withdrawn") == ["nothing"]
+  expect pane_rows(text, "Pending") == ["a capital", "no space"]
 }
 
 // The rest compares what the panes show as coming back with the transcript, on generated entries.

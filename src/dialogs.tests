@@ -1,11 +1,30 @@
 import ./helpers { common, numbered_words }
-import ./screens { escape, sample_screen, screen_of, shows }
+import ./screens { back_tab, escape, sample_screen, screen_of, shows }
 
 test "? lists the keys" {
   var screen = sample_screen()
   text = screen.press("?")
   expect text.contains("untranslated stroke") and shows(text, "f F the next or the previous fold")
   expect not screen.press(escape).contains("untranslated stroke")
+}
+
+test "q closes the list of keys, and the details" {
+  var screen = screen_of([common], "A KAT")
+  before = screen.press("")
+  expect screen.press(each("?", "d")) != before and screen.press("q") == before
+}
+
+test "at a correction, the form starts with no outline, and stays open until it has one" {
+  var screen = screen_of([common], "* A * *")
+  _ = screen.at_stroke(3)
+  expect screen.press("a").contains("Try an entry") and screen.state.form.outline == ""
+  for (typed, message) in [
+    ("x\r", "Write the outline in steno order, as in KAT/A/HROG."),
+    ("{back_tab}*\r", "A lone * is the correction stroke, so it can't be in an entry."),
+  ] {
+    text = screen.press(typed)
+    expect text.contains(message) and screen.state.dialog is some(:entry)
+  }
 }
 
 test "what the panes have no room for can still be read" {

@@ -9,6 +9,14 @@ test "g goes to a stroke that exists" {
   expect screen.press("g5" + escape).contains("stroke 99 of")
 }
 
+test "g takes a number with commas, and says how many strokes there are" {
+  var screen = screen_of([common], "A KAT ".repeat(600))
+  expect screen.press("g1,100\r").contains("stroke 1,100 of 1,200")
+  text = screen.press("g1201\r")
+  expect text.contains("stroke 1,100 of 1,200")
+  expect text.contains("The strokes are numbered from 1 to 1,200.")
+}
+
 test "a search goes to the stroke that wrote the text" {
   var screen = sample_screen()
   expect screen.press("n").contains("Press / and type")
@@ -44,6 +52,12 @@ test "u and r go to untranslated strokes and to rewrites" {
   var screen = sample_screen()
   expect screen.press("u").contains("stroke 18 of") and screen.press("r").contains("stroke 31 of")
   expect screen.press("RR").contains("stroke 3 of") and screen.press("U").contains("stroke 67 of")
+}
+
+test "r passes over a correction that cancels nothing" {
+  var screen = screen_of([common], "* A * *")
+  text = screen.press(end + "r")
+  expect text.contains("stroke 3 of") and text.contains("Rewrites: 1 of 1")
 }
 
 test "u and U pass over numbers" {

@@ -30,6 +30,16 @@ test "q quits, and the terminal is put back" {
   expect Stdout.out.contains("Kitten")
 }
 
+test "q doesn't quit from the list of keys, the details or a preview" {
+  run_as_written()
+  Fs.files["day.strokes"] = copy "A KAT".bytes
+  typed: List<Text> = ["?", "q", "d", "q", "aan\r", "q", "\x1b", "\x1b", "q"]
+  for index, keys in typed { Stdin.after(1s * (index + 1), keys) }
+  started = Clock.monotonic()
+  expect main() == 0 and Clock.monotonic() - started >= 1s * typed.size
+  expect Stdout.out.contains("Trying")
+}
+
 test "Ctrl-C isn't a success" {
   run_as_written()
   Stdin.after(1s, "\x03")

@@ -1,6 +1,6 @@
 import ./helpers { common }
 import ./model
-import ./screens { Screen, sample_screen, screen_of }
+import ./screens { Screen, pane_rows, sample_screen, screen_of }
 import ./worlds { Worlds }
 
 test "t shows the finished transcript, and marks the word that the stroke ended up in" {
@@ -12,6 +12,18 @@ test "t shows the finished transcript, and marks the word that the stroke ended 
 test "a stroke with no translation is in the transcript" {
   var screen = sample_screen()
   expect screen.at_stroke(19).contains("I carried the KRAEUTs")
+}
+
+test "the transcript is empty once every stroke is canceled" {
+  var screen = screen_of([common], "* A * *")
+  expect pane_rows(screen.at_stroke(2), "Transcript") == ["A"]
+  expect pane_rows(screen.at_stroke(4), "Transcript").is_empty()
+}
+
+test "a tab stays on its row of the transcript, and each line break starts another" {
+  var screen = screen_of([common], "STKPWHR A R-R KAT")
+  rows = pane_rows(screen.at_stroke(4), "Transcript")
+  expect rows.map(row => row.words().list()) == [["Q.", "A"], [], ["cat"]]
 }
 
 // The first row of the transcript's pane, without its padding.

@@ -13,9 +13,13 @@ pub const sample_main: [u8] = embed "../sample/main.json"
 pub const right = "\x1b[C"
 pub const left = "\x1b[D"
 pub const down = "\x1b[B"
+pub const page_up = "\x1b[5~"
 pub const page_down = "\x1b[6~"
+pub const home = "\x1b[H"
 pub const end = "\x1b[F"
 pub const escape = "\x1b"
+pub const clear_field = "\x15"
+pub const back_tab = "\x1b[Z"
 
 pub data Screen { state: App, session: ui.Session }
 
@@ -101,3 +105,19 @@ pub fn Screen.marked_text(edit self) -> Text {
 
 // Whether the screen has these words in a row, with any spaces between them.
 pub fn shows(screen: Str, words: Str) -> Bool { screen.words().list().join(" ").contains(words) }
+
+// The rows of the pane whose title starts with these words, without the empty ones at its end.
+pub fn pane_rows(screen: Str, title: Str) -> List<Text> {
+  rows = screen.lines()
+  top = rows.find_where(row => row.contains("╭ {title}")) else panic("there's no {title} pane")
+  panes_before = rows[top].cut_text("╭ {title}").0.count("╭")
+  var found = List<Text>()
+  for row in rows[top + 1..] {
+    if not row.starts_with("│") { break }
+    cell = row.split_text("│").get(2 * panes_before + 1) else panic("{title} has no border")
+    found.push(cell.trim())
+  }
+
+  while found.last() == "" { _ = found.pop() }
+  found
+}

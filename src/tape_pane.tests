@@ -33,3 +33,16 @@ test "a wide screen shows the paper tape" {
   var screen = sample_screen(columns: 120)
   expect screen.press("").contains("    P  RA       B G S   practice")
 }
+
+test "a correction's row says which stroke it cancels, if any" {
+  var screen = screen_of([common], "* A * *")
+  text = screen.press("")
+  expect shows(text, "1 * cancels nothing") and shows(text, "3 * cancels 2")
+  expect shows(text, "4 * cancels nothing")
+}
+
+test "a translation's tabs and line breaks are shown as symbols" {
+  var screen = screen_of([common], "STKPWHR A R-R KAT")
+  text = screen.press("")
+  expect shows(text, `1 STKPWHR Q.⇥{^}{-|}`) and shows(text, `3 R-R {^↵↵^}`)
+}

@@ -2,12 +2,10 @@ import ./helpers { common, numbered_words }
 import ./model
 import ./replay { text_of }
 import ./screens {
-  Screen, down, end, escape, page_down, sample_library, sample_screen, screen_of, shows,
+  Screen, back_tab, clear_field, down, end, escape, page_down, sample_library, sample_screen,
+  screen_of, shows,
 }
 import ./worlds { Worlds }
-
-const clear_field = "\x15"
-const back_tab = "\x1b[Z"
 
 test "the preview shows this passage and the other one that would change" {
   var screen = sample_screen()
@@ -72,6 +70,12 @@ test "leaving a trial keeps what was typed, and changes nothing" {
   _ = screen.press("acrate\r")
   expect screen.press(escape).contains("crate")
   expect screen.press(escape) == before
+}
+
+test "q does nothing in a preview" {
+  var screen = screen_of([common], "A KAT")
+  preview = screen.press("aan\r")
+  expect preview.contains("Trying A") and screen.press("q") == preview
 }
 
 test "the last of many passages can be scrolled to" {

@@ -1,4 +1,7 @@
-import ./screens { Screen, down, end, left, right, sample_screen, screen_of }
+import ./helpers { common }
+import ./screens {
+  Screen, down, end, home, left, page_down, page_up, right, sample_screen, screen_of,
+}
 import ./worlds { World, Worlds }
 
 test "the arrows step through the strokes, and stop at each end" {
@@ -7,6 +10,14 @@ test "the arrows step through the strokes, and stop at each end" {
   expect screen.press(right).contains("Practice dictate ")
   expect screen.press(down).contains("Practice dictation ")
   expect screen.press(end + right).contains("stroke 99 of 99")
+}
+
+test "Home goes to the first stroke, and PgDn and PgUp go a page of strokes" {
+  var screen = screen_of([common], "A KAT ".repeat(600))
+  _ = screen.at_stroke(1100)
+  for (key, number) in [(home, 1), (page_down, 9), (page_down, 17), (page_up, 9)] {
+    expect screen.press(key).contains("stroke {number} of 1,200")
+  }
 }
 
 test "entries that aren't steno are pointed out until the first key" {
