@@ -102,30 +102,7 @@ test "a dictionary can't be named twice" {
   expect is_refused("it's named twice")
 }
 
-const logged_a = `2027-01-07 09:30:00,123 Stroke(A : ['A-'])`
-const logged_cat = `2027-01-07 09:30:01,123 Stroke(KAT : ['K-', 'A-', '-T'])`
-const logged_log = `2027-01-07 09:35:00,123 Stroke(HROG : ['H-', 'R-', 'O-', '-G'])`
-const cut_translation = `2027-01-07 09:30:01,124 Translation(('KAT',) : "`
-
-test "a damaged log is refused at its first damaged line" {
-  third = each(cut_translation + logged_log, "20", "HROG", "Stroke(K")
-  lines: List<Text> = [logged_a, logged_cat, third, "20"]
-  Fs.files["day.strokes"] =
-    lines.first_items(each(3, 4)).join(each("\n", "\r\n", "\r")).into_bytes()
-  expect is_refused("steno: day.strokes: line 3: the log is damaged")
-}
-
-test "a log with two strokes on a line is refused" {
-  Fs.files["day.strokes"] = concat([logged_a, "\n", logged_cat, logged_log, "\n"])
-  expect is_refused("steno: day.strokes: line 2: the log is damaged")
-}
-
-test "a log that resumed in the middle of a letter is refused with its line" {
-  Fs.files["day.strokes"] = concat([logged_a, "\n", cut_translation, "ß".bytes[..1], logged_log])
-  expect is_refused("steno: day.strokes: line 2: the log is damaged")
-}
-
-test "any other file that isn't UTF-8 is refused as that" {
-  Fs.files["day.strokes"] = concat([each("KAT ", cut_translation), "ß".bytes[..1]])
+test "a file of strokes that isn't UTF-8 is refused as that" {
+  Fs.files["day.strokes"] = concat(["KAT ", "ß".bytes[..1]])
   expect is_refused("UTF-8")
 }

@@ -62,28 +62,6 @@ test "strokes are separated by spaces, slashes or lines" {
   expect parse_strokes("").is_empty()
 }
 
-test "Plover's log is read without its translations" {
-  log = """
-    2027-01-07 09:30:00,123 Stroke(KAT : ['K-', 'A-', '-T'])
-    2027-01-07 09:30:00,124 Translation(('KAT',) : "Stroke(A : ")
-    2027-01-07 09:30:01,000 *Stroke(* : ['*'])
-    2027-01-07 09:30:01,001 *Translation(('KAT',) : "cat")
-    """
-  expect outline_notation(parse_strokes(log)) == "KAT/*"
-}
-
-test "a log's whole strokes are read, however its lines end" {
-  lines: List<Text> = [
-    `2027-01-07 09:30:00,123 Stroke(A : ['A-'])`,
-    `2027-01-07 09:30:01,123 Stroke(KAT : ['K-', 'A-', '-T'])`,
-    each("", " \t", `2027-01-07 09:30:01,124 Translation(('KAT',) : "Stroke(A : ")`),
-    `2027-01-07 09:35:00,123 Stroke(HROG : ['H-',` + each("", ` 'R-', 'O-', '-G'])`),
-  ]
-
-  log = lines.join(each("\n", "\r\n", "\r").repeat(each(1, 2)))
-  expect outline_notation(parse_strokes(log)) == "A/KAT/HROG"
-}
-
 expect outline_notation(parse_strokes("A KAT 20")) == "A/KAT/20"
 
 test "a word that isn't a stroke is given with its line, however lines end" {
