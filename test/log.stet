@@ -1,11 +1,12 @@
 // Gives the built program a long day's strokes as Plover's log. They're first ordinary questions,
 // and then all one word.
-import io
-import ./session { Session }
+import ./session { replay }
 
-const entries = `
-  "KAT": "cat", "A": "a", "STRAS": "straße", "A*": "{&a}", "-G": "{^ing}", "*UP": "{*<}",
-  "STKPWHR": "Q.\t{^}{-|}", "R-R": "{^\n\n^}"
+const dictionary = `
+  {
+    "KAT": "cat", "A": "a", "STRAS": "straße", "A*": "{&a}", "-G": "{^ing}", "*UP": "{*<}",
+    "STKPWHR": "Q.\t{^}{-|}", "R-R": "{^\n\n^}"
+  }
   `
 
 // Each stroke has a line for its translation too. The program doesn't read a stroke's keys.
@@ -16,23 +17,14 @@ fn logged(strokes: Str) -> Text {
     .join("")
 }
 
-fn replay(log: Str, steps: [(Str, Str)]) {
-  io.save("main.json", "\{{entries}}")
-  io.save("strokes.log", log)
-  var program = Session.start(["strokes.log", "-d", "main.json"])
-  program.press("", "stroke 1 of 200,000")
-  for (keys, expected) in steps { program.press(keys, expected) }
-  program.quit()
-}
-
 fn main() {
-  replay(logged("STKPWHR A KAT -G * STRAS *UP R-R").repeat(25_000), [
+  replay(dictionary, logged("STKPWHR A KAT -G * STRAS *UP R-R").repeat(25_000), [
     ("/straße q. a cat\r", "1 of 24,999"),
     (" a\{*-|}\r", "This passage and 24,999 others would change"),
     ("s", "Q. A cat Straße"),
   ])
 
-  replay(logged("A*").repeat(199_997) + logged("*UP -G *"), [
+  replay(dictionary, logged("A*").repeat(199_997) + logged("*UP -G *"), [
     ("\x1b[F", "ing is taken off"),
     ("g199998\ra\{*-|}\r", "Only this passage would change"),
     ("s", "Saved *UP"),

@@ -1,5 +1,6 @@
 // Runs the built program, PROGRAM, on a terminal of its own, for the scripts beside this file.
 import exec
+import io
 import settings
 import tasks
 import extra/tui
@@ -39,4 +40,15 @@ pub fn Session.quit(self) {
   terminal.add("q".bytes)
   while tasks.limit_waits(30s, () => terminal.next()) is not none {}
   if not exec.wait_for_end(@child) is :exited(0) { panic("it didn't end cleanly") }
+}
+
+// Runs the program on a long day's 200,000 strokes, with `dictionary` in main.json. Each step has
+// some keys to type, and the text to wait for.
+pub fn replay(dictionary: Str, strokes: Str, steps: [(Str, Str)], options: [Text] = []) {
+  io.save("main.json", dictionary)
+  io.save("day.strokes", strokes)
+  var program = Session.start(["day.strokes", "-d", "main.json"] + options)
+  program.press("", "stroke 1 of 200,000")
+  for (keys, expected) in steps { program.press(keys, expected) }
+  program.quit()
 }

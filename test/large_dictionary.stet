@@ -1,7 +1,6 @@
-// Types into the built program, PROGRAM, on a terminal of its own, and checks what it draws.
-// It has a long day's strokes and a dictionary of a professional's size.
+// Gives the built program a long day's strokes, and a dictionary of a professional's size.
 import io
-import ./session { Session }
+import ./session { replay }
 
 const sentence_count = 25_000  // of 8 strokes each
 const filler_count = 200_000
@@ -20,22 +19,15 @@ fn dictionary_start() -> Text {
 
 fn main() {
   start = dictionary_start()
-  io.save("main.json", start + `"catalog"}`)
-  io.save("day.strokes", "PHEU KAT TKOG * A HROG TPHRE TP-PL\n".repeat(sentence_count))
-
-  var program = Session.start(["day.strokes", "-d", "main.json"])
-  for (keys, expected) in [
-    ("", "stroke 1 of 200,000"),
+  strokes = "PHEU KAT TKOG * A HROG TPHRE TP-PL\n".repeat(sentence_count)
+  replay(start + `"catalog"}`, strokes, [
     ("     ", "My catalog"),
     ("U", "Untranslated: 25,000 of 25,000"),
     ("/catalog\r", `"catalog": 1 of 25,000`),
     ("acat a log\r", "This passage and 24,999 others would change"),
     ("\x1b[F", "Strokes 199994 to 199998"),
     ("s", "My cat a log"),
-  ] {
-    program.press(keys, expected)
-  }
+  ])
 
-  program.quit()
   if io.read_text("main.json") != start + `"cat a log"}` { panic("it didn't save just the entry") }
 }
