@@ -2,8 +2,8 @@
 import io
 import ./dictionary { Dictionary, Library }
 import ./entry_edit
-import ./stroke { NotAStroke, Stroke, parse_strokes }
-import ./stroke_log { DamagedLog }
+import ./stroke { Stroke }
+import ./stroke_file { parse_strokes }
 import ./trial { SaveResult, Trial }
 
 // How long a save waits for another copy of the program to finish its own.
@@ -19,12 +19,13 @@ pub fn file_name(path: Path) -> Text {
 }
 
 pub fn read_strokes(path: Path) -> List<Stroke> {
-  strokes = strokes_in(path) catch e {
-    message = match e {
-      io.Error(problem) => problem.unquoted()
-      NotAStroke(bad) => "{path.display()}: line {bad.line_number}: {bad.text} isn't a stroke"
-      DamagedLog(bad) =>
-        "{path.display()}: line {bad.line_number}: the log is damaged: this line isn't one record"
+  source = io.read(path) catch e { fail FileProblem { message: e.unquoted() } }
+  strokes = parse_strokes(source) catch problem {
+    message = match problem {
+      :not_utf8 => io.error(path, :not_utf8).unquoted()
+      :not_a_stroke(number, word) => "{path.display()}: line {number}: {word} isn't a stroke"
+      :damaged(number) =>
+        "{path.display()}: line {number}: the log is damaged: this line isn't one record"
     }
 
     fail FileProblem { message }
@@ -35,15 +36,6 @@ pub fn read_strokes(path: Path) -> List<Stroke> {
   }
 
   strokes
-}
-
-fn strokes_in(path: Path) -> List<Stroke> {
-  source = io.read(path)
-  if source.utf8() is some(text) { return parse_strokes(text) }
-
-  // A log can be cut in the middle of a letter, and then it helps more to name the damaged line.
-  _ = parse_strokes(source.utf8_lossy()) catch NotAStroke(_) { [] }
-  fail io.error(path, :not_utf8)
 }
 
 spec fn was_read_from(path: Path, dictionary: Dictionary) -> Bool {

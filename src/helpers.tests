@@ -1,7 +1,8 @@
 // Short ways for tests to write their inputs.
 import ./casing { Tail }
 import ./dictionary { Dictionary, Library }
-import ./stroke { Outline, Stroke, parse_outline, parse_strokes }
+import ./stroke { Outline, Stroke, parse_outline }
+import ./stroke_file { parse_strokes }
 import ./typing { Pending }
 
 pub fn outline(text: Str) -> Outline { parse_outline(text) else panic("{text} isn't steno") }

@@ -1,5 +1,4 @@
 // Strokes, and the notation that dictionaries and stroke logs write them in.
-import ./stroke_log { DamagedLog }
 
 // The keys in steno order. A letter that appears twice has a key under each hand.
 const key_letters = "#STKPWHRAO*EUFRPBLGTSDZ"
@@ -118,27 +117,4 @@ pub fn parse_outline(text: Str) -> Outline? {
 
 pub fn outline_notation(outline: [Stroke]) -> Text {
   outline.map(stroke => stroke.notation()).join("/")
-}
-
-pub data NotAStroke { line_number: Int, text: Text }
-
-// Reads a file of strokes. They're separated by spaces, slashes or line breaks, unless any line is
-// from Plover's strokes.log. Then every line has to be.
-pub fn parse_strokes(text: Str) -> List<Stroke> {
-  is_log = stroke_log.has_record(text)
-  var strokes = List<Stroke>()
-  for index, line in text.replace("\r\n", "\n").replace("\r", "\n").lines() {
-    line_number = index + 1
-    written = if is_log {
-      stroke_log.stroke_in(line) else fail DamagedLog { line_number }
-    } else {
-      line
-    }
-
-    for word in written.replace("/", " ").words() {
-      strokes.push(Stroke.parse(word) else fail NotAStroke { line_number, text: word })
-    }
-  }
-
-  strokes
 }

@@ -57,18 +57,6 @@ test "an outline has a stroke on both sides of each slash" {
   expect parse_outline(each("", "KAT/", "/KAT", "KAT//A")) is none
 }
 
-test "strokes are separated by spaces, slashes or lines" {
-  expect outline_notation(parse_strokes("\u{feff}KAT/A  HROG\r\n\n\t* -T\n")) == "KAT/A/HROG/*/-T"
-  expect parse_strokes("").is_empty()
-}
-
-expect outline_notation(parse_strokes("A KAT 20")) == "A/KAT/20"
-
-test "a word that isn't a stroke is given with its line, however lines end" {
-  text = "KAT{each("\n", "\r\n", "\r")}A dog"
-  expect parse_strokes(text) fails NotAStroke { line_number: 2, text: "dog" }
-}
-
 expect SuffixKey.all.map(key => key.stroke.notation()) == ["-Z", "-D", "-S", "-G"]
 
 // What's left of the stroke without each of the suffix keys that can be taken out.

@@ -12,22 +12,22 @@ const record_starts: List<Text> = ["Stroke(", "Translation("]
 const date_shape = "0000-00-00 00:00:00,000 "
 const date_chars = ascii_set("0123456789-:, *")
 
-pub data DamagedLog { line_number: Int }
+// A translation's record has no stroke, and nor has a blank line. Any other line is damaged, unless
+// it holds just one record.
+pub type Line = stroke(Str) | no_stroke | damaged
 
 pub fn has_record(text: Str) -> Bool { record_starts.any(start => text.contains(start)) }
 
-// Returns the stroke that a line records, which is empty for a translation or a blank line. Returns
-// none unless the line is blank or holds just one record.
-pub fn stroke_in(line: Str) -> Str? {
-  if line.is_blank() { return "" }
-  (head, some(rest)) = line.cut('(') else return none
+pub fn parse_line(line: Str) -> Line {
+  if line.is_blank() { return :no_stroke }
+  (head, some(rest)) = line.cut('(') else return :damaged
   if head.strip_suffix("Translation") is some(before) {
-    return if has_strokes(before) or hides_record(rest) { none } else { "" }
+    return if has_strokes(before) or hides_record(rest) { :damaged } else { :no_stroke }
   }
 
-  before = try head.strip_suffix("Stroke")
-  (stroke, some(_)) = rest.cut_text(" : ") else return none
-  if has_strokes(before) or has_record(rest) { none } else { stroke }
+  before = head.strip_suffix("Stroke") else return :damaged
+  (notation, some(_)) = rest.cut_text(" : ") else return :damaged
+  if has_strokes(before) or has_record(rest) { :damaged } else { :stroke(notation) }
 }
 
 // A file of plain strokes may have been joined on before a record's date.

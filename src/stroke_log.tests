@@ -1,7 +1,8 @@
 // Writes logs as Plover does, cuts and joins them, and compares what's read with what was written.
 import server/scenarios { run_command }
 import ./main
-import ./stroke { outline_notation, parse_strokes }
+import ./stroke { outline_notation }
+import ./stroke_file { parse_strokes }
 
 // A stroke is whole once the " : " after it has been written.
 table Record | opening: Str                | rest: Str                               | stroke: Str? {
