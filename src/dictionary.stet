@@ -1,6 +1,6 @@
 // Dictionaries in Plover's JSON format, and the order of priority among them.
 import json
-import ./entry_edit
+import ./json_strings { quoted_strings }
 import ./stroke { Outline, Stroke, parse_outline }
 
 pub type Dictionary {
@@ -43,11 +43,17 @@ fn read_members(source: [u8]) -> List<(Text, Text)> {
   var members = List<(Text, Text)>()
   for member in document.root().entries() {
     translation = member.value.as_text()
-      else fail NotText { key: member.name, spelled: entry_edit.spelled_key(source, members.size) }
+      else fail NotText { key: member.name, spelled: spelled_key(source, members.size) }
     members.push((member.name, translation))
   }
 
   members
+}
+
+// Returns an entry's key as the file has it. The translations before it all have to be text, so
+// that keys and translations take turns.
+fn spelled_key(source: [u8], index: Size) -> Text {
+  quoted_strings(source)[2 * index].spelling(source)
 }
 
 pub fn Dictionary.define(edit self, take outline: Outline, take translation: Text) {

@@ -1,9 +1,7 @@
 // Puts one entry into a dictionary's JSON, and leaves every other byte as it was.
 import json
+import ./json_strings { Quoted, quoted_strings }
 import ./stroke { outline_notation, parse_outline, Stroke }
-
-// Where a JSON string is, with its quotes.
-data Quoted { start: Size, end: Size }
 
 // `source` has to be a valid dictionary. If it has the outline, in any spelling, the entry that
 // counts gets the new translation. Otherwise the entry is added at the end.
@@ -30,30 +28,7 @@ pub fn with_entry(source: [u8], outline: [Stroke], translation: Str) -> List<u8>
   }
 }
 
-// Returns an entry's key as the file has it. The translations before it all have to be text.
-pub fn spelled_key(source: [u8], index: Size) -> Text {
-  key = quoted_strings(source)[2 * index]
-  source[key.start..key.end].utf8_lossy()
-}
-
 fn spells(source: [u8], key: Quoted, outline: [Stroke]) -> Bool {
-  text = json.unquote(source[key.start..key.end].utf8_lossy()) else return false
+  text = json.unquote(key.spelling(source)) else return false
   parse_outline(text) is some(found) and found == outline
-}
-
-fn quoted_strings(source: [u8]) -> List<Quoted> {
-  var strings = List<Quoted>(), start: Size? = none, is_escaped = false
-  for at, byte in source {
-    if byte == '"' and not is_escaped {
-      if start.take() is some(opened) {
-        strings.push(Quoted { start: opened, end: at + 1 })
-      } else {
-        start = at
-      }
-    }
-
-    is_escaped = byte == '\\' and not is_escaped
-  }
-
-  strings
 }
