@@ -3,6 +3,7 @@
 import extra/term_ui as ui
 import extra/tui { Run, Style }
 import ./app { App }
+import ./earlier_text
 import ./replay { Phrase, Replay, Span }
 import ./styles { one_line, run }
 
@@ -55,8 +56,8 @@ pub fn withdrawals(state: App) -> List<Line> {
   var lines = List<Line>()
   match replay.steps[state.at].effect {
     :wrote(id) => {
-      withdrawn = replay.withdrawn_by(id)
-      recased = replay.word_recased_by(id)
+      withdrawn = earlier_text.withdrawn_by(replay, id)
+      recased = earlier_text.word_recased_by(replay, id)
       if not withdrawn.is_empty() {
         lines.push(labeled("out", listed(replay, withdrawn), styles.removed))
         lines.push(labeled("in", listed(replay, replay.spans(id, 1)), styles.added))
@@ -73,12 +74,12 @@ pub fn withdrawals(state: App) -> List<Line> {
     :canceled(id) => {
       phrase = replay.phrases[id]
       lines.push(labeled("out", listed(replay, replay.spans(id, 1)), styles.removed))
-      restored = replay.withdrawn_by(id)
+      restored = earlier_text.withdrawn_by(replay, id)
       if not restored.is_empty() {
         lines.push(labeled("back", listed(replay, restored), styles.added))
       }
 
-      if replay.word_recased_by(id) is some((before, after)) {
+      if earlier_text.word_recased_by(replay, id) is some((before, after)) {
         lines.push(case_line(after, before))
       }
 
@@ -106,7 +107,9 @@ pub fn suffixes(state: App) -> List<Line> {
       lines.push(line("{attachment.suffix} is taken off"))
       lines.push(match state.replay.phrases[id].reading {
         :fold(_) => line("with the whole fold", styles.muted)  // Its stem doesn't come back.
-        :entry(_) | :unmatched => match state.replay.word_left_by(id, attachment) {
+        :entry(_) | :unmatched => match earlier_text.word_left_by(
+          state.replay.value, id, attachment,
+        ) {
           some(word) => line(word, styles.added)
           none => line("with the whole entry", styles.muted)
         }

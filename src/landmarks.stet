@@ -1,5 +1,6 @@
 // Finds the strokes that are worth jumping to. Each list is in order.
 import unicode
+import ./earlier_text
 import ./replay { Replay, Span }
 
 // The strokes that are still untranslated in the finished page.
@@ -26,7 +27,7 @@ pub fn rewrites(replay: Replay) -> List<Size> {
     is_rewrite = match step.effect {
       :wrote(id) => replay.phrases[id].outline.size > 1
         or replay.phrases[id].output.erased > 0
-        or replay.recases(id)
+        or earlier_text.recases(replay, id)
       :canceled(_) => true
       :nothing_to_cancel => false
     }

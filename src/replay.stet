@@ -5,12 +5,11 @@
 // withdraws the ones between, and a correction just goes back to an earlier last phrase.
 part proofs/replay
 
-import unicode
 import ./casing { Change }
 import ./dictionary { Entry, Library }
 import ./folding { Fold, Suffix }
 import ./stroke { Outline, Stroke, SuffixKey, correction }
-import ./typing { Attachment, Output, Pending }
+import ./typing { Output, Pending }
 
 // What the dictionaries make of a run of strokes.
 pub type Reading = entry(Entry) | fold(Fold) | unmatched
@@ -556,7 +555,7 @@ spec fn Replay.is_reached(self, spans: [Span], at: Int) -> Bool {
 }
 
 // Applies the changes of case that these phrases made. They have to be the end of a page.
-fn Replay.recased(self, take spans: List<Span>) -> List<Span> {
+pub fn Replay.recased(self, take spans: List<Span>) -> List<Span> {
   claim @is_recasing_of(old spans, result)
 
   last = spans.last()?.phrase
@@ -596,7 +595,7 @@ fn Replay.recased(self, take spans: List<Span>) -> List<Span> {
 }
 
 // The same spans, in the case that they were typed in.
-fn Replay.typed_spans(self, last: Size?, count: Size) -> List<Span> {
+pub fn Replay.typed_spans(self, last: Size?, count: Size) -> List<Span> {
   // Nothing that comes later takes a letter or a digit from a stroke that no entry matches.
   claim every span in result {
     span.phrase < @phrases.size
@@ -663,85 +662,6 @@ fn Replay.typed_spans(self, last: Size?, count: Size) -> List<Span> {
 
   spans.reverse()
   spans
-}
-
-// The position of a phrase's first stroke. Corrections may lie between that and its last.
-pub fn Replay.first_stroke_of(self, id: Size) -> Size {
-  var first = id
-  while @withdrawn_by(first).first() is some(span) { first = span.phrase }
-  @phrases[first].at
-}
-
-// The text that was taken off the page to make way for a phrase, as it stood then.
-pub fn Replay.withdrawn_by(self, id: Size) -> List<Span> {
-  last = @last_before(@phrases[id].at)
-  @spans(last, @phrase_count(last) - @phrases[id].depth)
-}
-
-// Whether a phrase changes the case of letters that the phrases before it wrote.
-pub fn Replay.recases(self, id: Size) -> Bool {
-  output = @phrases[id].output
-  not output.changes.is_empty()
-    and @pending_after(@phrases[id].follows).tail.is_recased_by(output.erased, output.changes)
-}
-
-// The word before and after a phrase's stroke, if that changed the case of an earlier word. It may
-// have done so by a command, or by withdrawing one.
-pub fn Replay.word_recased_by(self, id: Size) -> (Text, Text)? {
-  start = try @word_start(@phrases[id].follows)
-  involved = [id] + @withdrawn_by(id).map(span => span.phrase)
-  if not involved.any(other => @recases(other) and @word_start(@phrases[other].follows) == start) {
-    return none
-  }
-
-  before = @word_at(@last_before(@phrases[id].at), start)
-  after = @word_at(id, start)
-  if before == after { none } else { (before, after) }
-}
-
-fn Replay.word_start(self, last: Size?) -> Size? { @pending_after(last).tail.last_word?.start }
-
-// The word that was typed at position `start`, as it reads on the page that ends with `last`.
-fn Replay.word_at(self, last: Size?, start: Size) -> Text {
-  var count = 1, next = last
-  while next is some(id) and @phrases[id].output.start() > start {
-    count += 1
-    next = @phrases[id].follows
-  }
-
-  var spans = @typed_spans(last, count)
-  spans[0].text = Text(spans[0].text[start - @phrases[spans[0].phrase].output.start()..])
-  text = text_of(@recased(spans))
-  unicode.split_prefix_where(text, char => casing.continues_word(char)).0
-}
-
-// The word that one of a phrase's suffixes was attached to, as it reads once that phrase is
-// canceled. Returns none if the word goes with the phrase.
-pub fn Replay.word_left_by(self, id: Size, attachment: Attachment) -> Text? {
-  follows = @phrases[id].follows
-  words = @words_from(follows, @last_before(@phrases[id].at))
-  is_in_word = not @pending_after(follows).tail.text.is_empty()
-  if is_in_word and not attachment.is_after_space { return words[0] }
-
-  // The phrase wrote the word, but it may have withdrawn the same one, which then comes back.
-  withdrawn = if is_in_word { words[1..] } else { words[..] }
-  Text(try withdrawn.last_where(word => unicode.equals_no_case(word, attachment.word)))
-}
-
-// The words between spaces on the page that ends with `last`, from where its phrase `first` ends.
-// If that's in a word, they start with all of that word.
-fn Replay.words_from(self, first: Size?, last: Size?) -> List<Text> {
-  var kept = 0, next = first
-  while next is some(id) {
-    kept += 1
-    if @phrases[id].output.text.chars.any(char => char.is_space()) { break }
-    next = @phrases[id].follows
-  }
-
-  spans = @spans(last, kept + @phrase_count(last) - @phrase_count(first))
-  earlier = text_of(spans[..kept])
-  text = unicode.split_suffix_where(earlier, char => not char.is_space()).1 + text_of(spans[kept..])
-  unicode.words(text).map(word => Text(word))
 }
 
 // `typed` has the text of the page that ends with `last`, changes of case count their positions

@@ -2,6 +2,7 @@
 import extra/term_ui as ui
 import extra/tui { Style }
 import ./app { App }
+import ./earlier_text
 import ./passages { Passage }
 import ./reach
 import ./replay { Span, text_of }
@@ -80,7 +81,10 @@ fn holds_current_stroke(state: App, changed: Passage) -> Bool {
 }
 
 fn first_stroke(state: App, changed: Passage) -> Size {
-  state.replay.first_stroke_of(state.finished.value[changed.start.before].phrase)
+  earlier_text.first_stroke_of(
+    state.replay.value,
+    state.finished.value[changed.start.before].phrase,
+  )
 }
 
 fn passage(state: App, trial: Trial, changed: Passage, is_current: Bool) {

@@ -1,0 +1,90 @@
+// What a stroke did to the text that earlier strokes wrote: what it withdrew, and the word that it
+// touched. These only read a replay, and none of them is proved.
+import unicode
+import ./casing
+import ./replay { Replay, Span, text_of }
+import ./typing { Attachment }
+
+// The position of a phrase's first stroke. Corrections may lie between that and its last.
+pub fn first_stroke_of(replay: Replay, id: Size) -> Size {
+  var first = id
+  while withdrawn_by(replay, first).first() is some(span) { first = span.phrase }
+  replay.phrases[first].at
+}
+
+// The text that was taken off the page to make way for a phrase, as it stood then.
+pub fn withdrawn_by(replay: Replay, id: Size) -> List<Span> {
+  last = replay.last_before(replay.phrases[id].at)
+  replay.spans(last, replay.phrase_count(last) - replay.phrases[id].depth)
+}
+
+// Whether a phrase changes the case of letters that the phrases before it wrote.
+pub fn recases(replay: Replay, id: Size) -> Bool {
+  output = replay.phrases[id].output
+  not output.changes.is_empty()
+    and replay.pending_after(replay.phrases[id].follows).tail
+      .is_recased_by(output.erased, output.changes)
+}
+
+// The word before and after a phrase's stroke, if that changed the case of an earlier word. It may
+// have done so by a command, or by withdrawing one.
+pub fn word_recased_by(replay: Replay, id: Size) -> (Text, Text)? {
+  start = try word_start(replay, replay.phrases[id].follows)
+  involved = [id] + withdrawn_by(replay, id).map(span => span.phrase)
+  if not involved.any(
+    other => recases(replay, other) and word_start(replay, replay.phrases[other].follows) == start
+  ) {
+    return none
+  }
+
+  before = word_at(replay, replay.last_before(replay.phrases[id].at), start)
+  after = word_at(replay, id, start)
+  if before == after { none } else { (before, after) }
+}
+
+fn word_start(replay: Replay, last: Size?) -> Size? {
+  replay.pending_after(last).tail.last_word?.start
+}
+
+// The word that was typed at position `start`, as it reads on the page that ends with `last`.
+fn word_at(replay: Replay, last: Size?, start: Size) -> Text {
+  var count = 1, next = last
+  while next is some(id) and replay.phrases[id].output.start() > start {
+    count += 1
+    next = replay.phrases[id].follows
+  }
+
+  var spans = replay.typed_spans(last, count)
+  spans[0].text = Text(spans[0].text[start - replay.phrases[spans[0].phrase].output.start()..])
+  text = text_of(replay.recased(spans))
+  unicode.split_prefix_where(text, char => casing.continues_word(char)).0
+}
+
+// The word that one of a phrase's suffixes was attached to, as it reads once that phrase is
+// canceled. Returns none if the word goes with the phrase.
+pub fn word_left_by(replay: Replay, id: Size, attachment: Attachment) -> Text? {
+  follows = replay.phrases[id].follows
+  words = words_from(replay, follows, replay.last_before(replay.phrases[id].at))
+  is_in_word = not replay.pending_after(follows).tail.text.is_empty()
+  if is_in_word and not attachment.is_after_space { return words[0] }
+
+  // The phrase wrote the word, but it may have withdrawn the same one, which then comes back.
+  withdrawn = if is_in_word { words[1..] } else { words[..] }
+  Text(try withdrawn.last_where(word => unicode.equals_no_case(word, attachment.word)))
+}
+
+// The words between spaces on the page that ends with `last`, from where its phrase `first` ends.
+// If that's in a word, they start with all of that word.
+fn words_from(replay: Replay, first: Size?, last: Size?) -> List<Text> {
+  var kept = 0, next = first
+  while next is some(id) {
+    kept += 1
+    if replay.phrases[id].output.text.chars.any(char => char.is_space()) { break }
+    next = replay.phrases[id].follows
+  }
+
+  spans = replay.spans(last, kept + replay.phrase_count(last) - replay.phrase_count(first))
+  earlier = text_of(spans[..kept])
+  text = unicode.split_suffix_where(earlier, char => not char.is_space()).1 + text_of(spans[kept..])
+  unicode.words(text).map(word => Text(word))
+}
