@@ -3,7 +3,9 @@
 // A phrase never changes once it's written. It names the phrase that it follows, so the whole page
 // at any stroke is known from its last phrase. A longer match follows an earlier phrase, which
 // withdraws the ones between, and a correction just goes back to an earlier last phrase.
-part replay/specs, proofs/replay
+//
+// This file records the strokes. With its parts, it's the proved core of the program.
+part replay/matching, replay/pages, replay/specs, proofs/replay
 
 import ./casing { Change }
 import ./dictionary { Entry, Library }
@@ -38,10 +40,6 @@ pub type Effect = wrote(Size) | canceled(Size) | nothing_to_cancel
 
 // `last` is the phrase that ends the page after this stroke.
 pub data Step { stroke: Stroke, effect: Effect, last: Size? }
-
-// The text that a phrase has on the page, with its space, after any respelling by a suffix and any
-// change of case by a command.
-pub data Span { phrase: Size, text: Text }
 
 pub type Replay {
   // Whether a stroke that no entry matches is tried as a fold.
@@ -209,137 +207,6 @@ fn type_unmatched(before: Pending, stroke: Stroke) -> Output {
   }
 }
 
-data Match { outline: Outline, reading: Reading, follows: Size? }
-
-// An entry that matches the stroke as it was written beats any fold.
-fn Replay.best_match(self, library: Library, stroke: Stroke) -> Match {
-  spec top = page_end(@steps, @steps.size)
-  claim is_from(library, result.outline, result.reading)
-  claim strokes_on(@phrases, result.follows) + result.outline
-    == strokes_on(@phrases, top) + [stroke]
-  claim is_longest_match(
-    library, @phrases, top, stroke, result.outline, result.reading, result.follows,
-  )
-  claim if @folds {
-    is_best_fold(library, @phrases, top, stroke, result.outline, result.reading)
-  } else {
-    result.reading is not :fold(_)
-  }
-
-  var best = @longest_match(library, stroke)
-  if best.reading is not :unmatched or not @folds { return best }
-  for key in SuffixKey.all {
-    folded = @longest_fold(library, stroke, key) else continue
-    if best.reading is :unmatched or folded.outline.size > best.outline.size { best = folded }
-  }
-
-  best
-}
-
-// Returns the fold of this key that has the longest stem. Its outline has the key put back.
-fn Replay.longest_fold(self, library: Library, stroke: Stroke, key: SuffixKey) -> Match? {
-  spec top = page_end(@steps, @steps.size)
-  claim if result is some(found) {
-    found.reading is :fold(fold)
-      and fold.suffix.key == key
-      and is_from(library, found.outline, found.reading)
-  }
-
-  claim if result is some(found) {
-    strokes_on(@phrases, found.follows) + found.outline == strokes_on(@phrases, top) + [stroke]
-  }
-
-  claim if result is some(found) {
-    any count in 0..=@phrases.size {
-      found.outline == run_of(@phrases, top, count, stroke)
-        and found.follows == end_without(@phrases, top, count)
-    }
-  }
-
-  claim match result {
-    some(found) => beats_folds_of(library, @phrases, top, stroke, key, found.outline, found.reading)
-    none => beats_folds_of(library, @phrases, top, stroke, key, [stroke], :unmatched)
-  }
-
-  rest = try stroke.without(key)
-  suffix = Suffix { key, entry: try library.look_up([key.stroke]) }
-  Match { outline, reading, follows } = @longest_match(library, rest)
-  :entry(stem) = reading else return none
-  prove every count: Size {
-    run = run_of(@phrases, top, count, rest)
-    run.last() == rest and run_of(@phrases, top, count, stroke) == run[..run.size - 1] + [stroke]
-  } by {
-    runs_differ_at_the_end(@phrases, top, count, rest, stroke)
-  }
-
-  written = outline[..outline.size - 1] + [stroke]
-  Match { outline: written, reading: :fold(Fold { stem, suffix }), follows }
-}
-
-// Tries the stroke alone, then with the last phrase's strokes before it, then with the last two
-// phrases' and so on.
-fn Replay.longest_match(self, library: Library, stroke: Stroke) -> Match {
-  spec top = page_end(@steps, @steps.size)
-  claim result.reading is not :fold(_) and is_from(library, result.outline, result.reading)
-  claim if result.reading is :unmatched { result.outline == [stroke] and result.follows == top }
-  claim strokes_on(@phrases, result.follows) + result.outline
-    == strokes_on(@phrases, top) + [stroke]
-  claim every count: Size {
-    run = run_of(@phrases, top, count, stroke)
-    if library.has(run) {
-      result.reading is :entry(_) and run.size <= result.outline.size
-    }
-  }
-
-  claim any count in 0..=@phrases.size {
-    result.outline == run_of(@phrases, top, count, stroke)
-      and result.follows == end_without(@phrases, top, count)
-  }
-
-  max_strokes = library.max_strokes()
-  var run: Outline = [stroke], follows = @last_before(@steps.size)
-  var best = Match { outline: run, reading: :unmatched, follows }
-  if library.look_up(run) is some(entry) { best.reading = :entry(entry) }
-  spec var tried = 0
-  spec var matched = 0
-  while follows is some(id) and run.size < max_strokes {
-    invariant 0 <= matched <= tried <= @phrases.size
-    invariant if follows is some(next) { next + tried < @phrases.size }
-    invariant run == run_of(@phrases, top, tried, stroke)
-    invariant follows == end_without(@phrases, top, tried)
-    invariant best.outline == run_of(@phrases, top, matched, stroke)
-    invariant best.follows == end_without(@phrases, top, matched)
-    invariant best.outline.size <= run.size
-    invariant strokes_on(@phrases, follows) + run == strokes_on(@phrases, top) + [stroke]
-    invariant strokes_on(@phrases, best.follows) + best.outline
-      == strokes_on(@phrases, top) + [stroke]
-    invariant every count in 0..=tried {
-      shorter = run_of(@phrases, top, count, stroke)
-      if library.has(shorter) {
-        best.reading is :entry(_) and shorter.size <= best.outline.size
-      }
-    }
-
-    spec tried += 1
-    run = @phrases[id].outline + run
-    follows = @phrases[id].follows
-    if library.look_up(run) is some(entry) {
-      best = Match { outline: run, reading: :entry(entry), follows }
-      spec matched = tried
-    }
-  }
-
-  // No run that's left untried can be in a dictionary, unless it's the last one over again.
-  prove every count: Size {
-    longer = run_of(@phrases, top, count, stroke)
-    if count > tried { longer == run or longer.size > max_strokes }
-  } by {
-    if count > tried { runs_grow(@phrases, top, tried, count, stroke) }
-  }
-
-  best
-}
-
 pub fn Replay.strokes(self) -> List<Stroke> {
   claim result.size == @steps.size and every at, step in @steps { result[at] == step.stroke }
 
@@ -358,151 +225,4 @@ pub fn Replay.pending_after(self, last: Size?) -> Pending {
 // How many phrases are on the page that ends with this one.
 pub fn Replay.phrase_count(self, last: Size?) -> Size {
   if last is some(id) { @phrases[id].depth + 1 } else { 0 }
-}
-
-// Returns the final `count` phrases of the page that ends with `last`, in reading order.
-pub fn Replay.spans(self, last: Size?, count: Size) -> List<Span> {
-  claim is_in_order(result) and @is_recasing_of(@typed_spans(last, count), result)
-
-  @recased(@typed_spans(last, count))
-}
-
-// Applies the changes of case that these phrases made. They have to be the end of a page.
-pub fn Replay.recased(self, take spans: List<Span>) -> List<Span> {
-  claim @is_recasing_of(old spans, result)
-
-  last = spans.last()?.phrase
-  var ends = List<Int>(), end = @pending_after(last).tail.size - spans.sum(span => span.text.size)
-  var changes = Map<Size, List<Change>>()
-  for at, span in spans {
-    invariant ends.size == at and end == @end_of(spans, at)
-    invariant every index in 0..at {
-      ends[index] == @end_of(spans, index + 1) and ends[index] <= end
-    }
-
-    invariant ends.is_sorted()
-    invariant every index, _ in changes { @is_reached(spans, index) }
-
-    end += span.text.size
-    ends.push(end)
-    for change in @phrases[span.phrase].output.changes {
-      for index in ends.partition_point(other => other <= change.start)..ends.size {
-        if ends[index] - spans[index].text.size >= change.end { break }
-        changes.get_or_insert(index, []).push(change)
-      }
-    }
-  }
-
-  for index, own in changes {
-    invariant @is_recasing_of(old spans, spans)
-    invariant every at, span in spans {
-      if _rest.has(at) { span == (old spans)[at] }
-    }
-
-    edit span = spans[index]
-    if @phrases[span.phrase].reading is :unmatched { continue }
-    span.text = casing.recased(span.text, ends[index] - span.text.size, own)
-  }
-
-  spans
-}
-
-// The same spans, in the case that they were typed in.
-pub fn Replay.typed_spans(self, last: Size?, count: Size) -> List<Span> {
-  // Nothing that comes later takes a letter or a digit from a stroke that no entry matches.
-  claim every span in result {
-    span.phrase < @phrases.size
-      and if @phrases[span.phrase].reading is :unmatched {
-        span.text == @phrases[span.phrase].output.text
-      }
-  }
-
-  // A span has no text but what its own phrase typed.
-  claim every span in result {
-    span.text.bytes.is_prefix_of(@phrases[span.phrase].output.text.bytes)
-  }
-
-  // None is left out: the last is `last`, and each follows the one before it.
-  claim result.size == min(count, page_size(@phrases, last))
-  claim if result.last() is some(span) { last == span.phrase }
-  claim every at in 1..result.size { @phrases[result[at].phrase].follows == result[at - 1].phrase }
-  claim is_in_order(result)
-
-  // A whole page has all of its phrases' strokes, and all of their text.
-  claim if count >= page_size(@phrases, last) {
-    result.flat_map(span => @phrases[span.phrase].outline) == strokes_on(@phrases, last)
-  }
-
-  claim if count >= page_size(@phrases, last) {
-    result.flat_map(span => span.text.bytes) == text_on(@phrases, last)
-  }
-
-  var spans = List<Span>(), next = last, to_erase = 0
-  while next is some(id) and spans.size < count {
-    invariant 0 <= to_erase <= word_size(@phrases, next)
-    invariant spans.size <= count
-      and spans.size + page_size(@phrases, next) == page_size(@phrases, last)
-    invariant every span in spans {
-      span.phrase < @phrases.size and if next is some(earlier) { earlier < span.phrase }
-    }
-
-    invariant every earlier, span in spans {
-      every later in 0..earlier { span.phrase < spans[later].phrase }
-    }
-
-    invariant strokes_on(@phrases, next)
-        + spans.reversed().flat_map(span => @phrases[span.phrase].outline)
-      == strokes_on(@phrases, last)
-    invariant next == if spans.last() is some(span) { @phrases[span.phrase].follows } else { last }
-    invariant if spans.first() is some(span) { last == span.phrase }
-    invariant every at in 1..spans.size {
-      @phrases[spans[at - 1].phrase].follows == spans[at].phrase
-    }
-
-    invariant to_erase <= text_on(@phrases, next).size
-    invariant text_on(@phrases, next)[..text_on(@phrases, next).size - to_erase]
-        + spans.reversed().flat_map(span => span.text.bytes)
-      == text_on(@phrases, last)
-
-    output = @phrases[id].output
-    proof word_is_on_the_page(self, @phrases[id].follows)
-    proof later_phrases_are_ignored(@phrases, id, @phrases[id].follows)
-    cut = min(to_erase, output.text.size)
-    spans.push(Span { phrase: id, text: output.text[..output.text.size - cut] })
-    to_erase += output.erased - cut
-    next = @phrases[id].follows
-  }
-
-  spans.reverse()
-  spans
-}
-
-// The whole page as it stood before stroke `at`.
-pub fn Replay.page_before(self, at: Size) -> List<Span> {
-  // Every stroke that hasn't been canceled is on the page, once and in order.
-  claim result.flat_map(span => @phrases[span.phrase].outline) == standing(@steps[..at])
-
-  // It's all that their entries typed, apart from the case that commands have changed.
-  spec end = page_end(@steps, at)
-  claim @is_page(end, @typed_spans(end, @phrase_count(end)), result)
-
-  proof word_is_on_the_page(self, page_end(@steps, at))
-  last = @last_before(at)
-  @spans(last, @phrase_count(last))
-}
-
-pub fn Replay.finished_page(self) -> List<Span> {
-  claim result.flat_map(span => @phrases[span.phrase].outline) == standing(@steps)
-  spec end = page_end(@steps, @steps.size)
-  claim @is_page(end, @typed_spans(end, @phrase_count(end)), result)
-
-  @page_before(@steps.size)
-}
-
-pub fn text_of(spans: [Span]) -> Text {
-  claim result.bytes == spans.flat_map(span => span.text.bytes)
-
-  var text = ""
-  for span in spans { text.add(span.text) }
-  text
 }
