@@ -6,15 +6,21 @@
 import unicode
 import ./markup { Case }
 
-// Keeping just this much means that a long run of fingerspelling doesn't hold a longer copy of
-// itself at each stroke.
-const tail_bytes = 96
+// The spelling rules only look at how a word ends, so `Pending.letters` is cut to this size.
+// Otherwise a long run of fingerspelling would hold a longer copy of itself at each stroke.
+pub const letters_bytes = 48
+
+// A suffix is shown with those letters, and with this much of what's joined on before them.
+pub const joined_bytes = 48
+
+// Both are read from a Tail's text, so it has to have room for them.
+const tail_bytes = letters_bytes + joined_bytes
 
 // Each character from `start` up to `end` is put in this case.
 pub data Change { start: Size, end: Size, case: Case }
 
 // All that a command needs to know of the last word, however long that is.
-pub data Word {
+pub data LastWord {
   start: Size,
   // Its first character, as it now reads, and whether that's a key of an untranslated stroke.
   initial: Char,
@@ -25,8 +31,14 @@ pub data Word {
   start_in_tail: Int,
 } where start < capitals_end
 
-// `size` is that of the whole page, and `text` is what follows its last space, as it now reads.
-pub data Tail { size: Size = 0, text: Text = "", last_word: Word? = none }
+// What's kept of the end of a page.
+pub data Tail {
+  // The size of the whole page.
+  size: Size = 0,
+  // The token that follows its last space, as it now reads, cut to its last `tail_bytes`.
+  text: Text = "",
+  last_word: LastWord? = none,
+}
 
 fn starts_word(char: Char) -> Bool { unicode.is_letter(char) or unicode.is_digit(char) }
 
@@ -50,7 +62,7 @@ pub fn Tail.add(edit self, typed: Str, is_steno: Bool = false) {
     } else if edit @last_word is some(word) {
       if word.capitals_end == @size and not is_small(char) { word.capitals_end = end }
     } else if starts_word(char) {
-      @last_word = Word {
+      @last_word = LastWord {
         start: @size,
         initial: char,
         is_key: is_steno and unicode.is_letter(char),

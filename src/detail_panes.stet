@@ -107,15 +107,15 @@ pub fn suffixes(state: App) -> List<Line> {
       lines.push(line("{attachment.suffix} is taken off"))
       lines.push(match state.replay.phrases[id].reading {
         :fold(_) => line("with the whole fold", styles.muted)  // Its stem doesn't come back.
-        :entry(_) | :unmatched => match earlier_text.word_left_by(
+        :entry(_) | :unmatched => match earlier_text.token_left_by(
           state.replay.value, id, attachment,
         ) {
-          some(word) => line(word, styles.added)
+          some(token) => line(token, styles.added)
           none => line("with the whole entry", styles.muted)
         }
       })
     } else {
-      lines.push(line("{attachment.word} + {attachment.suffix}".trim_prefix(" ")))
+      lines.push(line("{attachment.token} + {attachment.suffix}".trim_prefix(" ")))
       lines.push(line(attachment.result, styles.added))
       lines.push(line(attachment.rule.reason, styles.muted))
     }

@@ -60,22 +60,22 @@ fn word_at(replay: Replay, last: Size?, start: Size) -> Text {
   unicode.split_prefix_where(text, char => casing.continues_word(char)).0
 }
 
-// The word that one of a phrase's suffixes was attached to, as it reads once that phrase is
-// canceled. Returns none if the word goes with the phrase.
-pub fn word_left_by(replay: Replay, id: Size, attachment: Attachment) -> Text? {
+// The token that one of a phrase's suffixes was attached to, as it reads once that phrase is
+// canceled. Returns none if the token goes with the phrase.
+pub fn token_left_by(replay: Replay, id: Size, attachment: Attachment) -> Text? {
   follows = replay.phrases[id].follows
-  words = words_from(replay, follows, replay.last_before(replay.phrases[id].at))
-  is_in_word = not replay.pending_after(follows).tail.text.is_empty()
-  if is_in_word and not attachment.is_after_space { return words[0] }
+  tokens = tokens_from(replay, follows, replay.last_before(replay.phrases[id].at))
+  is_in_token = not replay.pending_after(follows).tail.text.is_empty()
+  if is_in_token and not attachment.is_after_space { return tokens[0] }
 
-  // The phrase wrote the word, but it may have withdrawn the same one, which then comes back.
-  withdrawn = if is_in_word { words[1..] } else { words[..] }
-  Text(try withdrawn.last_where(word => unicode.equals_no_case(word, attachment.word)))
+  // The phrase wrote the token, but it may have withdrawn the same one, which then comes back.
+  withdrawn = if is_in_token { tokens[1..] } else { tokens[..] }
+  Text(try withdrawn.last_where(token => unicode.equals_no_case(token, attachment.token)))
 }
 
-// The words between spaces on the page that ends with `last`, from where its phrase `first` ends.
-// If that's in a word, they start with all of that word.
-fn words_from(replay: Replay, first: Size?, last: Size?) -> List<Text> {
+// The tokens on the page that ends with `last`, from where its phrase `first` ends.
+// If that's in a token, they start with all of that token.
+fn tokens_from(replay: Replay, first: Size?, last: Size?) -> List<Text> {
   var kept = 0, next = first
   while next is some(id) {
     kept += 1
@@ -86,5 +86,5 @@ fn words_from(replay: Replay, first: Size?, last: Size?) -> List<Text> {
   spans = replay.spans(last, kept + replay.phrase_count(last) - replay.phrase_count(first))
   earlier = text_of(spans[..kept])
   text = unicode.split_suffix_where(earlier, char => not char.is_space()).1 + text_of(spans[kept..])
-  unicode.words(text).map(word => Text(word))
+  unicode.words(text).map(token => Text(token))
 }

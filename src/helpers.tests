@@ -21,10 +21,14 @@ pub fn strokes(text: Str) -> List<Stroke> {
   parse_strokes(text) catch _ { panic("{text} isn't steno") }
 }
 
-// The plain model changes a word's case on the page itself. So it has the word as it now reads, and
-// keeps nothing else for those commands.
+// The plain model changes a word's case on the page itself. So it has the letters as they now read,
+// and keeps nothing else for those commands.
 pub fn as_modeled(pending: Pending) -> Pending {
-  Pending { ..pending, word: pending.cased_word(), tail: Tail { ..pending.tail, last_word: none } }
+  Pending {
+    ..pending,
+    letters: pending.cased_letters(),
+    tail: Tail { ..pending.tail, last_word: none },
+  }
 }
 
 // Words that are each easy to find on a screen, as in "Old0x Old1x Old2x".

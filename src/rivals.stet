@@ -20,12 +20,12 @@ pub fn Verdict.is_win(self) -> Bool { self is :wins | :wins_as_stem | :wins_as_k
 pub data Rival { outline: Outline, entry: Entry, verdict: Verdict, suffix: Suffix? = none }
 
 // A run that ends with the current stroke, and the phrase that it starts in the middle of, if any.
-data Tail { outline: Outline, inside: Size? }
+data Candidate { outline: Outline, inside: Size? }
 
 // Returns every entry and fold that matches the strokes up to the one that wrote `phrase`. What won
 // comes first, then the other entries from the longest down, and then the other folds.
 pub fn rivals_of(phrase: Phrase, replay: Replay, library: Library) -> List<Rival> {
-  runs = tails(replay, phrase.at, library.max_strokes())
+  runs = candidates(replay, phrase.at, library.max_strokes())
   var rivals = List<Rival>()
   if phrase.reading is :fold(fold) {
     stem = stem_of(phrase.outline, fold.suffix.key) else panic("a fold has its key")
@@ -33,15 +33,15 @@ pub fn rivals_of(phrase: Phrase, replay: Replay, library: Library) -> List<Rival
     rivals.append(part_of_fold(library, [fold.suffix.key.stroke], fold.suffix.entry, :wins_as_key))
   }
 
-  for tail in runs {
-    for entry in library.entries_for(tail.outline) {
-      rivals.push(Rival { outline: tail.outline, verdict: judge(tail, entry, phrase), entry })
+  for run in runs {
+    for entry in library.entries_for(run.outline) {
+      rivals.push(Rival { outline: run.outline, verdict: judge(run, entry, phrase), entry })
     }
   }
 
   rivals.sort_by(rival => (not rival.verdict.is_win(), -rival.outline.size))
   if replay.folds {
-    for _, tail in reverse runs { rivals.append(lost_folds(library, tail, phrase)) }
+    for _, run in reverse runs { rivals.append(lost_folds(library, run, phrase)) }
   }
 
   rivals
@@ -54,22 +54,22 @@ fn part_of_fold(library: Library, outline: Outline, used: Entry, win: Verdict) -
   })
 }
 
-fn lost_folds(library: Library, tail: Tail, winner: Phrase) -> List<Rival> {
+fn lost_folds(library: Library, run: Candidate, winner: Phrase) -> List<Rival> {
   SuffixKey.all.filter_map(key => {
-    outline = try stem_of(tail.outline, key)
+    outline = try stem_of(run.outline, key)
     suffix = Suffix { key, entry: try library.look_up([key.stroke]) }
     entry = try library.look_up(outline)
-    Rival { outline, entry, suffix, verdict: try why_fold_lost(tail, key, winner) }
+    Rival { outline, entry, suffix, verdict: try why_fold_lost(run, key, winner) }
   })
 }
 
-fn tails(replay: Replay, at: Size, max_strokes: Size) -> List<Tail> {
+fn candidates(replay: Replay, at: Size, max_strokes: Size) -> List<Candidate> {
   var outline: Outline = [replay.steps[at].stroke], next = replay.last_before(at)
-  var found: List<Tail> = [Tail { outline, inside: none }]
+  var found: List<Candidate> = [Candidate { outline, inside: none }]
   while next is some(id) and outline.size < max_strokes {
     for index, earlier in reverse replay.phrases[id].outline {
       outline.insert(0, earlier)
-      found.push(Tail { outline, inside: if index > 0 { id } else { none } })
+      found.push(Candidate { outline, inside: if index > 0 { id } else { none } })
     }
 
     next = replay.phrases[id].follows
@@ -78,17 +78,17 @@ fn tails(replay: Replay, at: Size, max_strokes: Size) -> List<Tail> {
   found
 }
 
-fn judge(tail: Tail, entry: Entry, winner: Phrase) -> Verdict {
+fn judge(run: Candidate, entry: Entry, winner: Phrase) -> Verdict {
   // A shorter entry would still have beaten a fold, if it didn't split a phrase.
-  if winner.reading is :entry(_) and tail.outline.size < winner.outline.size { return :shorter }
-  if tail.inside is some(id) { return :splits(id) }
+  if winner.reading is :entry(_) and run.outline.size < winner.outline.size { return :shorter }
+  if run.inside is some(id) { return :splits(id) }
   if winner.reading == :entry(entry) { :wins } else { :outranked }
 }
 
 // Returns none for the fold that won.
-fn why_fold_lost(tail: Tail, key: SuffixKey, winner: Phrase) -> Verdict? {
+fn why_fold_lost(run: Candidate, key: SuffixKey, winner: Phrase) -> Verdict? {
   if winner.reading is :entry(_) { return :not_as_written }
-  if tail.inside is some(id) { return :splits(id) }
-  if tail.outline.size < winner.outline.size { return :shorter }
+  if run.inside is some(id) { return :splits(id) }
+  if run.outline.size < winner.outline.size { return :shorter }
   if winner.reading is :fold(fold) and fold.suffix.key == key { none } else { :later_key }
 }

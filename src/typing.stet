@@ -1,37 +1,39 @@
 // Turns one translation into text: its spaces, its capitals and the spelling of its suffixes.
+//
+// The end of the text is measured in three ways. Of `"re-hope`:
+// - the token is all of it, since a token is the text between two spaces;
+// - the last word, whose case a command changes, is re-hope;
+// - the letters, which a suffix may respell, are hope.
 import unicode
-import ./casing { Change, Tail, in_case, last_chars }
+import ./casing { Change, Tail, in_case, joined_bytes, last_chars, letters_bytes }
 import ./markup { Affix, Case, Part }
 import ./spelling { Rule }
-
-// The spelling rules only look at how a word ends. Keeping just this much of it means that a long
-// run of fingerspelling doesn't hold a longer copy of itself at each stroke.
-const word_ending_bytes = 48
 
 // All that the text so far passes on to the next translation.
 pub data Pending {
   case: Case? = none,
   attaches: Bool = false,
   is_glue: Bool = false,
-  // After {^}, a suffix is attached as it is. The word is kept, for a further suffix to respell.
+  // After {^}, a suffix is attached as it is. The letters are kept, for a further one to respell.
   keeps_spelling: Bool = false,
   // The letters at the end of the text that a suffix may respell, as they were typed.
-  word: Text = "",
+  letters: Text = "",
   tail: Tail = Tail {},
 }
 
 // Those letters as they now read, since a command may have changed their case.
-pub fn Pending.cased_word(self) -> Str { last_chars(@tail.text, @word.char_count()) }
+pub fn Pending.cased_letters(self) -> Str { last_chars(@tail.text, @letters.char_count()) }
 
-// Those letters and what's joined on before them, back to the last space. It's only for showing.
-fn Pending.whole_word(self) -> Str { @tail.text.last_bytes(@word.size + word_ending_bytes) }
+// The last token, or the end of a long one: those letters, and some of what's joined on before
+// them. It's only for showing.
+fn Pending.token_end(self) -> Str { @tail.text.last_bytes(@letters.size + joined_bytes) }
 
 // A transcript begins with a capital, and with no space.
 pub const at_start = Pending { case: :capital, attaches: true }
 
 // A suffix that was attached, such as carry, ed and carried. `is_after_space` says that its own
-// translation had written a space or a line break, so no earlier one wrote any of the word.
-pub data Attachment { word: Text, suffix: Text, result: Text, rule: Rule, is_after_space: Bool }
+// translation had written a space or a line break, so no earlier one wrote any of the token.
+pub data Attachment { token: Text, suffix: Text, result: Text, rule: Rule, is_after_space: Bool }
 
 // What a translation does: it takes `erased` bytes off the end of the text, adds `text`, and then
 // makes `changes` to the case of the page.
@@ -46,10 +48,10 @@ pub data Output {
 // Where its text goes on the page.
 pub fn Output.start(self) -> Size { @pending.tail.size - @text.size }
 
-// It erases only letters of the word before it, which has `word_size` bytes, and the word that it
-// leaves to be respelled doesn't begin any earlier than that one.
-pub spec fn Output.stays_within(self, word_size: Int) -> Bool {
-  @erased <= word_size and @pending.word.size <= word_size - @erased + @text.size
+// It erases only from the letters before it, which have `letters_size` bytes, and the letters that
+// it leaves to be respelled don't begin any earlier than those.
+pub spec fn Output.stays_within(self, letters_size: Int) -> Bool {
+  @erased <= letters_size and @pending.letters.size <= letters_size - @erased + @text.size
 }
 
 // The size of the page that it was typed on.
@@ -59,7 +61,7 @@ spec fn Output.applied_to(self, page: [u8]) -> [u8] {
   page[..max(page.size - @erased, 0)] + @text.bytes
 }
 
-// A stroke with no translation is written as it is. It leaves no word for a suffix to respell.
+// A stroke with no translation is written as it is. It leaves no letters for a suffix to respell.
 pub fn type_raw(before: Pending, notation: Str) -> Output {
   claim result.text.ends_with(notation)
   claim result.erased == 0
@@ -81,7 +83,7 @@ pub fn type_number(before: Pending, digits: Str) -> Output {
 }
 
 pub fn type_translation(before: Pending, translation: Str) -> Output {
-  claim result.stays_within(before.word.size) and result.size_before() == before.tail.size
+  claim result.stays_within(before.letters.size) and result.size_before() == before.tail.size
 
   var output = Output { erased: 0, text: "", attachments: [], pending: before }
   for part in markup.parse(translation) { output.add(part) }
@@ -90,7 +92,7 @@ pub fn type_translation(before: Pending, translation: Str) -> Output {
 
 // Types two translations as one output. The stem's own letters don't count as erased.
 pub fn type_fold(before: Pending, stem: Str, suffix: Str) -> Output {
-  claim result.stays_within(before.word.size) and result.size_before() == before.tail.size
+  claim result.stays_within(before.letters.size) and result.size_before() == before.tail.size
 
   // It does just what the two would do as translations of their own.
   spec first = type_translation(before, stem)
@@ -133,8 +135,8 @@ fn Output.add(edit self, part: Part) {
     :words(text) => @write(text, attaches: false)
     :affix(affix) => @add_affix(affix)
     :glue(text) => {
-      word = if @pending.is_glue { copy @pending.word } else { "" }
-      @write(text, attaches: @pending.is_glue, word_so_far: word)
+      letters = if @pending.is_glue { copy @pending.letters } else { "" }
+      @write(text, attaches: @pending.is_glue, letters_so_far: letters)
       @pending.is_glue = true
     }
     :full_stop(mark) => {
@@ -144,7 +146,7 @@ fn Output.add(edit self, part: Part) {
     :pause(mark) => @write(mark, attaches: true)
     :case(case) => @pending.case = case
     :recase(case) => @changes.extend(@pending.tail.recase(case))
-    :reset => @pending = Pending { word: @pending.word, tail: @pending.tail }
+    :reset => @pending = Pending { letters: @pending.letters, tail: @pending.tail }
   }
 }
 
@@ -177,25 +179,26 @@ fn Output.add_suffix(edit self, written: Str) {
     if (old self).stays_within(size) { @stays_within(size) }
   }
 
-  // After {^}, it takes no letter from the word.
+  // After {^}, it takes off no letter.
   claim if old @pending.keeps_spelling {
     @erased == old @erased and (old @text).bytes.is_prefix_of(@text.bytes)
   }
 
-  word = Text(@pending.whole_word())
+  token = Text(@pending.token_end())
   is_after_space = @text.chars.any(char => char.is_space())
   suffix = in_case(written, @pending.case.take())
-  var join = spelling.join(if @pending.keeps_spelling { "" } else { @pending.cased_word() }, suffix)
+  var join =
+    spelling.join(if @pending.keeps_spelling { "" } else { @pending.cased_letters() }, suffix)
 
   // In capitals, a ligature such as ﬁ reads as two letters, and one can't be dropped alone.
-  if unicode.upper(last_chars(@pending.word, join.dropped)).char_count() > join.dropped {
+  if unicode.upper(last_chars(@pending.letters, join.dropped)).char_count() > join.dropped {
     join = spelling.join("", suffix)
   }
 
-  @erase(last_chars(@pending.word, join.dropped).size)
-  result = @pending.whole_word() + join.ending
-  @write(join.ending, attaches: true, word_so_far: copy @pending.word)
-  @attachments.push(Attachment { word, suffix, result, rule: join.rule, is_after_space })
+  @erase(last_chars(@pending.letters, join.dropped).size)
+  result = @pending.token_end() + join.ending
+  @write(join.ending, attaches: true, letters_so_far: copy @pending.letters)
+  @attachments.push(Attachment { token, suffix, result, rule: join.rule, is_after_space })
 }
 
 // Erases from this translation's own text first, and then from the text before it.
@@ -203,25 +206,25 @@ fn Output.erase(edit self, count: Size) {
   own = min(count, @text.size)
   @text.truncate(@text.size - own)
   @erased += count - own
-  kept = @pending.word.size - count
-  @pending.tail.erase(@pending.word[kept..])
-  @pending.word.truncate(kept)
+  kept = @pending.letters.size - count
+  @pending.tail.erase(@pending.letters[kept..])
+  @pending.letters.truncate(kept)
 
   // What's typed in the place of those letters doesn't take on their case.
   for edit change in @changes { change.end = min(change.end, @pending.tail.size) }
 }
 
 // Writes text in the pending case, which uses up all that was pending.
-fn Output.write(edit self, text: Str, attaches: Bool, word_so_far: Str = "") {
+fn Output.write(edit self, text: Str, attaches: Bool, letters_so_far: Str = "") {
   claim @size_before() == old @size_before()
   claim @erased == old @erased and (old @text).bytes.is_prefix_of(@text.bytes)
-  claim @pending.word.size <= word_so_far.size + @text.size - old @text.size
+  claim @pending.letters.size <= letters_so_far.size + @text.size - old @text.size
 
   cased = in_case(text, @pending.case)
   spaced = if attaches or @pending.attaches { copy cased } else { " " + cased }
   @text.add(spaced)
-  joined = word_so_far + cased
+  joined = letters_so_far + cased
   (_, letters) = unicode.split_suffix_where(joined, char => unicode.is_letter(char))
   @pending.tail.add(spaced)
-  @pending = Pending { word: letters.last_bytes(word_ending_bytes), tail: @pending.tail }
+  @pending = Pending { letters: letters.last_bytes(letters_bytes), tail: @pending.tail }
 }

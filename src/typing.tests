@@ -18,9 +18,9 @@ fn typed(translations: Str) -> Text {
   var page = Page {}
   for translation in translations.split(';') {
     output = type_translation(page.pending, translation)
-    expect output.erased <= page.pending.word.size
+    expect output.erased <= page.pending.letters.size
     page.add(output)
-    expect page.typed.size == page.pending.tail.size and page.typed.ends_with(page.pending.word)
+    expect page.typed.size == page.pending.tail.size and page.typed.ends_with(page.pending.letters)
     expect page.text().ends_with(page.pending.tail.text)
   }
 
@@ -81,7 +81,7 @@ test "an attachment says what was respelled, and why" {
   expect output.erased == 1 and output.text == "ied"
   expect output.attachments == [
     Attachment {
-      word: "carry",
+      token: "carry",
       suffix: "ed",
       result: "carried",
       rule: :y_to_i,
@@ -133,7 +133,7 @@ const fragments: List<Text> = [
   `\`,
 ]
 
-test "whatever is typed, a suffix erases only letters of the last word" (picks: List<u8>) {
+test "whatever is typed, a suffix erases only the pending letters" (picks: List<u8>) {
   _ = typed(picks.map(pick => fragments[pick % fragments.size]).join(""))
 }
 
@@ -169,19 +169,19 @@ fn check_against_model(meanings: [Meaning?], is_packed: Bool) {
   pieces = meanings.map(meaning => meaning?.piece() else Piece { text: "TPHRE", role: :raw })
   expect (page.text(), as_modeled(page.pending)) == typist.type_pieces(pieces)
 
-  // Each suffix is shown with the page's last word, as it was before and after.
+  // Each suffix is shown with the page's last token, as it was before and after.
   suffixes = List.filled_by(pieces.size, at => at).filter(at => pieces[at].role is :suffix)
   expect attachments.size == suffixes.size
   for index, at in suffixes {
-    expect is_last_word(attachments[index].word, pieces[..at])
-    expect is_last_word(attachments[index].result, pieces[..=at])
+    expect is_last_token(attachments[index].token, pieces[..at])
+    expect is_last_token(attachments[index].result, pieces[..=at])
   }
 }
 
-// Of a very long word, just the end will do.
-fn is_last_word(shown: Str, pieces: [Piece]) -> Bool {
-  word = typist.last_word(typist.type_pieces(pieces).0)
-  word.ends_with(shown) and shown.ends_with(word.last_bytes(48))
+// Of a very long token, just the end will do.
+fn is_last_token(shown: Str, pieces: [Piece]) -> Bool {
+  token = typist.last_token(typist.type_pieces(pieces).0)
+  token.ends_with(shown) and shown.ends_with(token.last_bytes(48))
 }
 
 test "any three commands after a word are typed as a plain model types them" {

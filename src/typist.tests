@@ -152,16 +152,16 @@ fn with_suffix(word: Str, suffix: Str) -> Text {
 }
 
 // What follows the page's last space.
-pub fn last_word(page: Str) -> Text { page.split(' ').list().last() else "" }
+pub fn last_token(page: Str) -> Text { page.split(' ').list().last() else "" }
 
 // Returns the page, and what's pending at its end.
 pub fn type_pieces(pieces: [Piece]) -> (Text, Pending) {
-  var page = "", word = "", raw_positions = Set<Size>()
+  var page = "", letters = "", raw_positions = Set<Size>()
   for at, piece in pieces {
     if case_for_last_word(piece.role) is some(case) {
       changed = with_last_word_in(page, case)
       if raw_positions.all(position => changed[position] == page[position]) { page = changed }
-      word = page.last_bytes(word.size)
+      letters = page.last_bytes(letters.size)
     }
 
     if piece.text.is_empty() { continue }
@@ -169,19 +169,19 @@ pub fn type_pieces(pieces: [Piece]) -> (Text, Pending) {
     is_glued = piece.role is :glue and is_glued_after(earlier)
     if not (is_glued or piece.role.joins_left or is_joined_after(earlier)) { page.add(" ") }
 
-    // Only a suffix or more fingerspelling goes on with the last word.
-    if not (is_glued or piece.role is :suffix) { word = "" }
-    page.truncate(page.size - word.size)
+    // Only a suffix or more fingerspelling goes on with the last letters.
+    if not (is_glued or piece.role is :suffix) { letters = "" }
+    page.truncate(page.size - letters.size)
     text = if piece.role is :raw { copy piece.text } else { cased(piece.text, case_after(earlier)) }
     respells = piece.role is :suffix and not is_spelling_kept_after(earlier)
-    written = if respells { with_suffix(word, text) } else { word + text }
+    written = if respells { with_suffix(letters, text) } else { letters + text }
     if piece.role is :raw {
       raw_positions.extend(List.filled_by(text.size, i => page.size + i))
     }
 
     page.add(written)
-    (_, letters) = unicode.split_suffix_where(written, char => unicode.is_letter(char))
-    word = if piece.role is :raw { "" } else { letters }
+    (_, ending) = unicode.split_suffix_where(written, char => unicode.is_letter(char))
+    letters = if piece.role is :raw { "" } else { ending }
   }
 
   pending = Pending {
@@ -190,8 +190,8 @@ pub fn type_pieces(pieces: [Piece]) -> (Text, Pending) {
     is_glue: is_glued_after(pieces),
     keeps_spelling: is_spelling_kept_after(pieces),
     // The program keeps no more of the page than this.
-    word: word.last_bytes(48),
-    tail: Tail { size: page.size, text: last_word(page).last_bytes(96) },
+    letters: letters.last_bytes(48),
+    tail: Tail { size: page.size, text: last_token(page).last_bytes(96) },
   }
 
   (page, pending)

@@ -9,15 +9,15 @@ proof fn later_phrases_are_ignored(phrases: [Phrase], count: Int, last: Size?) {
   claim text_on(phrases[..count], last) == text_on(phrases, last)
 }
 
-// The word that a suffix may respell is all on the page, and the tail has the page's size.
-proof fn word_is_on_the_page(replay: Replay, last: Size?) {
+// The letters that a suffix may respell are all on the page, and the tail has the page's size.
+proof fn letters_are_on_the_page(replay: Replay, last: Size?) {
   require if last is some(id) { id < replay.phrases.size }
   decreases if last is some(id) { id + 1 } else { 0 }
 
-  claim word_size(replay.phrases, last) <= text_on(replay.phrases, last).size
+  claim letters_size(replay.phrases, last) <= text_on(replay.phrases, last).size
   claim pending_at(replay.phrases, last).tail.size == text_on(replay.phrases, last).size
 
-  if last is some(id) { word_is_on_the_page(replay, replay.phrases[id].follows) }
+  if last is some(id) { letters_are_on_the_page(replay, replay.phrases[id].follows) }
 }
 
 proof fn runs_grow(phrases: [Phrase], last: Size?, few: Int, many: Int, stroke: Stroke) {

@@ -30,7 +30,7 @@ pub fn Replay.page_before(self, at: Size) -> List<Span> {
   spec end = page_end(@steps, at)
   claim @is_page(end, @typed_spans(end, @phrase_count(end)), result)
 
-  proof word_is_on_the_page(self, page_end(@steps, at))
+  proof letters_are_on_the_page(self, page_end(@steps, at))
   last = @last_before(at)
   @spans(last, @phrase_count(last))
 }
@@ -114,7 +114,7 @@ pub fn Replay.typed_spans(self, last: Size?, count: Size) -> List<Span> {
 
   var spans = List<Span>(), next = last, to_erase = 0
   while next is some(id) and spans.size < count {
-    invariant 0 <= to_erase <= word_size(@phrases, next)
+    invariant 0 <= to_erase <= letters_size(@phrases, next)
     invariant spans.size <= count
       and spans.size + page_size(@phrases, next) == page_size(@phrases, last)
     invariant every span in spans {
@@ -140,7 +140,7 @@ pub fn Replay.typed_spans(self, last: Size?, count: Size) -> List<Span> {
       == text_on(@phrases, last)
 
     output = @phrases[id].output
-    proof word_is_on_the_page(self, @phrases[id].follows)
+    proof letters_are_on_the_page(self, @phrases[id].follows)
     proof later_phrases_are_ignored(@phrases, id, @phrases[id].follows)
     cut = min(to_erase, output.text.size)
     spans.push(Span { phrase: id, text: output.text[..output.text.size - cut] })

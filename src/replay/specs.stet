@@ -17,8 +17,8 @@ spec fn page_size(phrases: [Phrase], last: Size?) -> Int {
 }
 
 // How much of the end of a page a suffix may respell.
-spec fn word_size(phrases: [Phrase], last: Size?) -> Int {
-  if last is some(id) and id < phrases.size { phrases[id].output.pending.word.size } else { 0 }
+spec fn letters_size(phrases: [Phrase], last: Size?) -> Int {
+  if last is some(id) and id < phrases.size { phrases[id].output.pending.letters.size } else { 0 }
 }
 
 // The strokes that no correction has canceled. A correction cancels the last one that stands.
@@ -48,9 +48,9 @@ spec fn text_on(phrases: [Phrase], last: Size?) -> [u8] {
 }
 
 spec fn is_sound_text(phrases: [Phrase], phrase: Phrase) -> Bool {
-  phrase.output.stays_within(word_size(phrases, phrase.follows))
+  phrase.output.stays_within(letters_size(phrases, phrase.follows))
     and phrase.output.size_before() == pending_at(phrases, phrase.follows).tail.size
-    and if phrase.reading is :unmatched { phrase.output.pending.word.is_empty() }
+    and if phrase.reading is :unmatched { phrase.output.pending.letters.is_empty() }
 }
 
 // A correction cancels the stroke that wrote the end of the page, and the page then ends as it did
