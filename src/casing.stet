@@ -35,7 +35,9 @@ pub data LastWord {
 pub data Tail {
   // The size of the whole page.
   size: Size = 0,
-  // The token that follows its last space, as it now reads, cut to its last `tail_bytes`.
+  // Where its last token starts, which is just after its last space.
+  token_start: Size = 0,
+  // That token as it now reads, cut to its last `tail_bytes`.
   text: Text = "",
   last_word: LastWord? = none,
 }
@@ -71,7 +73,13 @@ pub fn Tail.add(edit self, typed: Str, is_steno: Bool = false) {
       }
     }
 
-    if char.is_space() { @text.clear() } else { @text.push_char(char) }
+    if char.is_space() {
+      @token_start = end
+      @text.clear()
+    } else {
+      @text.push_char(char)
+    }
+
     @size = end
   }
 

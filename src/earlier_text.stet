@@ -48,43 +48,43 @@ fn word_start(replay: Replay, last: Size?) -> Size? {
 
 // The word that was typed at position `start`, as it reads on the page that ends with `last`.
 fn word_at(replay: Replay, last: Size?, start: Size) -> Text {
-  var count = 1, next = last
-  while next is some(id) and replay.phrases[id].output.start() > start {
-    count += 1
-    next = replay.phrases[id].follows
-  }
-
-  var spans = replay.typed_spans(last, count)
-  spans[0].text = Text(spans[0].text[start - replay.phrases[spans[0].phrase].output.start()..])
-  text = text_of(replay.recased(spans))
-  unicode.split_prefix_where(text, char => casing.continues_word(char)).0
+  unicode.split_prefix_where(text_from(replay, last, start), char => casing.continues_word(char)).0
 }
 
 // The token that one of a phrase's suffixes was attached to, as it reads once that phrase is
 // canceled. Returns none if the token goes with the phrase.
 pub fn token_left_by(replay: Replay, id: Size, attachment: Attachment) -> Text? {
-  follows = replay.phrases[id].follows
-  tokens = tokens_from(replay, follows, replay.last_before(replay.phrases[id].at))
-  is_in_token = not replay.pending_after(follows).tail.text.is_empty()
-  if is_in_token and not attachment.is_after_space { return tokens[0] }
+  tail = replay.pending_after(replay.phrases[id].follows).tail
+  restored = text_from(replay, replay.last_before(replay.phrases[id].at), tail.token_start)
+  tokens = unicode.words(restored).map(token => Text(token))
+  is_in_token = not tail.text.is_empty()
+  if is_in_token and attachment.token_start == tail.token_start { return tokens[0] }
 
   // The phrase wrote the token, but it may have withdrawn the same one, which then comes back.
   withdrawn = if is_in_token { tokens[1..] } else { tokens[..] }
   Text(try withdrawn.last_where(token => unicode.equals_no_case(token, attachment.token)))
 }
 
-// The tokens on the page that ends with `last`, from where its phrase `first` ends.
-// If that's in a token, they start with all of that token.
-fn tokens_from(replay: Replay, first: Size?, last: Size?) -> List<Text> {
-  var kept = 0, next = first
+// How many of the final phrases on the page that ends with `last` it takes to reach back to
+// position `start`. Typing records where a word or a token starts, and this is the one way back to
+// it.
+pub fn phrases_from(replay: Replay, last: Size?, start: Size) -> Size {
+  var count = 0, next = last
   while next is some(id) {
-    kept += 1
-    if replay.phrases[id].output.text.chars.any(char => char.is_space()) { break }
+    count += 1
+    if replay.phrases[id].output.start() <= start { break }
     next = replay.phrases[id].follows
   }
 
-  spans = replay.spans(last, kept + replay.phrase_count(last) - replay.phrase_count(first))
-  earlier = text_of(spans[..kept])
-  text = unicode.split_suffix_where(earlier, char => not char.is_space()).1 + text_of(spans[kept..])
-  unicode.words(text).map(token => Text(token))
+  count
+}
+
+// The page that ends with `last`, as it now reads, from what was typed at position `start`.
+fn text_from(replay: Replay, last: Size?, start: Size) -> Text {
+  var spans = replay.typed_spans(last, phrases_from(replay, last, start))
+  edit first = spans.first() else return ""
+
+  // It's cut before its case is changed, since that can change its size.
+  first.text = Text(first.text[start - replay.phrases[first.phrase].output.start()..])
+  text_of(replay.recased(spans))
 }

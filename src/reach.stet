@@ -1,4 +1,5 @@
 // Finds the text that an entry's commands act on, where other strokes wrote it.
+import ./earlier_text
 import ./markup
 import ./replay { Phrase, Replay, Span }
 
@@ -25,11 +26,8 @@ fn changes_last_word(phrase: Phrase) -> Bool {
 
 fn earlier_spans_of_word(replay: Replay, page: [Span], index: Size) -> List<Size> {
   start = replay.phrases[page[index].phrase].output.changes.first()?.start else return []
-  var found = List<Size>(), at = index
-  while replay.phrases[page[at].phrase].output.start() > start {
-    at -= 1
-    if not page[at].text.is_empty() { found.push(at) }
-  }
-
-  found.reversed()
+  first = index + 1 - earlier_text.phrases_from(replay, page[index].phrase, start)
+  List
+    .filled_by(index - first, offset => Size(first + offset))
+    .filter(at => not page[at].text.is_empty())
 }

@@ -31,9 +31,9 @@ fn Pending.token_end(self) -> Str { @tail.text.last_bytes(@letters.size + joined
 // A transcript begins with a capital, and with no space.
 pub const at_start = Pending { case: :capital, attaches: true }
 
-// A suffix that was attached, such as carry, ed and carried. `is_after_space` says that its own
-// translation had written a space or a line break, so no earlier one wrote any of the token.
-pub data Attachment { token: Text, suffix: Text, result: Text, rule: Rule, is_after_space: Bool }
+// A suffix that was attached, such as carry, ed and carried. Of a long token, `token` and `result`
+// have just the end. `token_start` is where all of it starts on the page.
+pub data Attachment { token: Text, suffix: Text, result: Text, rule: Rule, token_start: Size }
 
 // What a translation does: it takes `erased` bytes off the end of the text, adds `text`, and then
 // makes `changes` to the case of the page.
@@ -185,7 +185,7 @@ fn Output.add_suffix(edit self, written: Str) {
   }
 
   token = Text(@pending.token_end())
-  is_after_space = @text.chars.any(char => char.is_space())
+  token_start = @pending.tail.token_start
   suffix = in_case(written, @pending.case.take())
   var join =
     spelling.join(if @pending.keeps_spelling { "" } else { @pending.cased_letters() }, suffix)
@@ -198,7 +198,7 @@ fn Output.add_suffix(edit self, written: Str) {
   @erase(last_chars(@pending.letters, join.dropped).size)
   result = @pending.token_end() + join.ending
   @write(join.ending, attaches: true, letters_so_far: copy @pending.letters)
-  @attachments.push(Attachment { token, suffix, result, rule: join.rule, is_after_space })
+  @attachments.push(Attachment { token, suffix, result, rule: join.rule, token_start })
 }
 
 // Erases from this translation's own text first, and then from the text before it.

@@ -80,20 +80,15 @@ test "an attachment says what was respelled, and why" {
   output = type_translation(type_translation(Pending {}, "carry").pending, `{^ed}`)
   expect output.erased == 1 and output.text == "ied"
   expect output.attachments == [
-    Attachment {
-      token: "carry",
-      suffix: "ed",
-      result: "carried",
-      rule: :y_to_i,
-      is_after_space: false,
-    },
+    Attachment { token: "carry", suffix: "ed", result: "carried", rule: :y_to_i, token_start: 1 },
   ]
 }
 
 test "a raw stroke takes no case, and leaves nothing to respell" {
   output = type_raw(type_translation(at_start, `the{>}`).pending, "TPHRE")
   expect output is Output { erased: 0, text: " TPHRE", attachments: [], .. }
-  expect as_modeled(output.pending) == Pending { tail: Tail { size: 9, text: "TPHRE" } }
+  expect as_modeled(output.pending)
+    == Pending { tail: Tail { size: 9, token_start: 4, text: "TPHRE" } }
 }
 
 test "a number is typed exactly as an entry's digits are" (meanings: List<Meaning>, number: u32) {

@@ -184,6 +184,7 @@ pub fn type_pieces(pieces: [Piece]) -> (Text, Pending) {
     letters = if piece.role is :raw { "" } else { ending }
   }
 
+  token = last_token(page)
   pending = Pending {
     case: case_after(pieces),
     attaches: is_joined_after(pieces),
@@ -191,7 +192,7 @@ pub fn type_pieces(pieces: [Piece]) -> (Text, Pending) {
     keeps_spelling: is_spelling_kept_after(pieces),
     // The program keeps no more of the page than this.
     letters: letters.last_bytes(48),
-    tail: Tail { size: page.size, text: last_token(page).last_bytes(96) },
+    tail: Tail { size: page.size, token_start: page.size - token.size, text: token.last_bytes(96) },
   }
 
   (page, pending)
