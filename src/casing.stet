@@ -108,9 +108,8 @@ pub fn Tail.recase(edit self, case: Case) -> List<Change> {
 
   edit word = @last_word else return []
 
-  // An untranslated stroke has to show as it was written, and that's in capitals. An empty
-  // change still says which word the command was for.
-  if word.is_key and case is :lower { return [Change { start: word.start, end: word.start, case }] }
+  // An untranslated stroke has to show as it was written, and that's in capitals.
+  if word.is_key and case is :lower { return [] }
 
   var changes: List<Change> = [Change { start: word.start, end: word.start + 1, case }]
   word.initial = in_case("{word.initial}", case).chars.first() else panic("no case is empty")

@@ -41,6 +41,9 @@ pub data Output {
   erased: Size,
   text: Text,
   changes: List<Change> = [],
+  // If it has a command for the last word's case, where the word that the first one acts on starts,
+  // even if it changes nothing. If there was no last word, it's where the page then ended.
+  target: Size? = none,
   attachments: List<Attachment>,
   pending: Pending,
 }
@@ -111,12 +114,14 @@ pub fn type_fold(before: Pending, stem: Str, suffix: Str) -> Output {
 
   claim result.pending == second.pending
     and result.attachments == first.attachments + second.attachments
+    and result.target == (first.target else second.target)
 
   var output = type_translation(before, stem)
   ending = type_translation(output.pending, suffix)
   output.erase(ending.erased)
   output.text.add(ending.text)
   output.changes.extend(ending.changes)
+  output.target = output.target else ending.target
   output.attachments.extend(ending.attachments)
   output.pending = ending.pending
   output
@@ -145,7 +150,13 @@ fn Output.add(edit self, part: Part) {
     }
     :pause(mark) => @write(mark, attaches: true)
     :case(case) => @pending.case = case
-    :recase(case) => @changes.extend(@pending.tail.recase(case))
+    :recase(case) => {
+      if @target is none {
+        @target = @pending.tail.last_word?.start else @pending.tail.size
+      }
+
+      @changes.extend(@pending.tail.recase(case))
+    }
     :reset => @pending = Pending { letters: @pending.letters, tail: @pending.tail }
   }
 }

@@ -84,6 +84,15 @@ test "an attachment says what was respelled, and why" {
   ]
 }
 
+test "the target is the word that the first command for the last word acts on, to any effect" {
+  before = type_translation(at_start, "a Cat").pending
+  expect type_translation(before, each(`{*-|}`, `{*<}log{*>}`, `{^s}{*<}`)).target == 2
+  expect type_fold(before, `{^s}`, `{*<}`).target == 2
+  expect type_translation(type_raw(before, "TPHRE").pending, `{*>}`).target == 6
+  expect type_translation(before, `{.}{*<}`).target == 6
+  expect type_translation(before, `{<}log`).target is none
+}
+
 test "a raw stroke takes no case, and leaves nothing to respell" {
   output = type_raw(type_translation(at_start, `the{>}`).pending, "TPHRE")
   expect output is Output { erased: 0, text: " TPHRE", attachments: [], .. }
