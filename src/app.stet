@@ -3,8 +3,8 @@
 import ./dictionary { Library }
 import ./landmarks { Direction }
 import ./passages
-import ./replay { Replay, Span }
 import ./stroke { Stroke, outline_notation }
+import ./transcript { Transcript }
 import ./trial { Proposal, SaveResult, Trial }
 
 pub type Dialog = help | details | find | go_to | entry
@@ -15,9 +15,7 @@ pub data Form { outline: Text = "", translation: Text = "", dictionary: Size = 0
 // The state is copied for each key, so whatever is large is Frozen.
 pub type App {
   pub readonly name: Text,
-  pub readonly library: Library,
-  pub readonly replay: Frozen<Replay>,
-  pub readonly finished: Frozen<List<Span>>,
+  pub readonly transcript: Frozen<Transcript>,
   // The stroke that was pressed last, counted from 0. The screen counts from 1.
   pub readonly at: Size = 0,
   pub selected_rival: Size = 0,
@@ -32,27 +30,19 @@ pub type App {
   // A message that stays until the next key.
   pub notice: Text = "",
 }
-  // The replay and the transcript are never out of date with the dictionaries.
-  claim @replay.value == Replay.new(@library, @replay.strokes(), @replay.folds)
-  claim @finished.value == @replay.finished_page()
-  // Nor is a preview.
-  claim if @trial is some(trial) {
-    trial.starts_from(@library)
-      and trial.replay.strokes() == @replay.strokes()
-      and trial.replay.folds == @replay.folds
-      and trial.passages == passages.changed(@finished.value, trial.finished.value)
-  }
+  // A preview is never out of date with the transcript.
+  claim if @trial is some(trial) { trial.is_preview_of(@transcript.value) }
   // Nothing turns folding on or off once the program has started.
-  claim every method { @replay.folds == old @replay.folds }
+  claim every method { @transcript.replay.folds == old @transcript.replay.folds }
 
 pub fn App.new(name: Str, take library: Library, strokes: [Stroke], folds: Bool = true) -> App {
   require not strokes.is_empty()
-  claim result.replay.strokes() == strokes and identical(result.library, library)
-  claim result.replay.folds == folds
+  claim result.transcript.replay.strokes() == strokes
+    and identical(result.transcript.library, old library)
+  claim result.transcript.replay.folds == folds
 
-  replay = Frozen.of(Replay.new(library, strokes, folds))
-  finished = Frozen.of(replay.finished_page())
-  App { name, notice: unreadable_keys_notice(library), library, replay, finished }
+  notice = unreadable_keys_notice(library)
+  App { name, notice, transcript: Frozen.of(Transcript.new(library, strokes, folds)) }
 }
 
 fn unreadable_keys_notice(library: Library) -> Text {
@@ -65,13 +55,7 @@ fn unreadable_keys_notice(library: Library) -> Text {
   ""
 }
 
-pub fn App.stroke_count(self) -> Size { @replay.steps.size }
-
-// The position in `finished` of the phrase that the current stroke ended up in. For a correction or
-// a canceled stroke, it's the next phrase, or the size of `finished` if there's none.
-pub fn App.finished_index(self) -> Size {
-  @finished.value.partition_point(span => @replay.phrases[span.phrase].at < @at)
-}
+pub fn App.stroke_count(self) -> Size { @transcript.replay.steps.size }
 
 // Stops at the first or the last stroke.
 pub fn App.go_to(edit self, at: Int) {
@@ -104,20 +88,20 @@ pub fn App.go_to_occurrence(edit self, direction: Direction) {
     return
   }
 
-  found = landmarks.occurrences(@replay.value, @finished.value, @query)
+  found = landmarks.occurrences(@transcript.value, @query)
   @jump(found, direction, "\"{@query}\"")
 }
 
 pub fn App.go_to_untranslated(edit self, direction: Direction) {
-  @jump(landmarks.untranslated(@replay.value, @finished.value), direction, "Untranslated")
+  @jump(landmarks.untranslated(@transcript.value), direction, "Untranslated")
 }
 
 pub fn App.go_to_fold(edit self, direction: Direction) {
-  @jump(landmarks.folds(@replay.value, @finished.value), direction, "Folds")
+  @jump(landmarks.folds(@transcript.value), direction, "Folds")
 }
 
 pub fn App.go_to_rewrite(edit self, direction: Direction) {
-  @jump(landmarks.rewrites(@replay.value), direction, "Rewrites")
+  @jump(landmarks.rewrites(@transcript.replay), direction, "Rewrites")
 }
 
 fn App.jump(edit self, strokes: [Size], direction: Direction, what: Str) {
@@ -131,8 +115,8 @@ fn App.jump(edit self, strokes: [Size], direction: Direction, what: Str) {
 
 // Starts with the strokes that wrote the current phrase.
 pub fn App.open_form(edit self) {
-  outline = match @replay.steps[@at].effect {
-    :wrote(id) => outline_notation(@replay.phrases[id].outline)
+  outline = match @transcript.replay.steps[@at].effect {
+    :wrote(id) => outline_notation(@transcript.replay.phrases[id].outline)
     :canceled(_) | :nothing_to_cancel => ""
   }
 
@@ -146,27 +130,26 @@ pub fn App.try_entry(edit self) {
     return
   }
 
-  @trial = Frozen.of(Trial.run(proposal, @library, @replay.value))
+  @trial = Frozen.of(Trial.run(proposal, @transcript.value))
 }
 
 pub fn App.close_trial(edit self) { @trial = none }
 
 // `save` is given the dictionaries that the trial started from.
 pub fn App.save_trial(edit self, save: fn(Library, Trial) -> SaveResult) {
-  claim @replay.strokes() == old @replay.strokes()
+  claim @transcript.replay.strokes() == old @transcript.replay.strokes()
 
   trial = copy @trial else return
-  match save(@library, trial.value) {
+  match save(@transcript.library, trial.value) {
     :saved => {
-      (@library, @replay, @finished) = (trial.library, trial.replay, trial.finished)
+      @transcript = trial.transcript
       (@trial, @dialog) = (none, none)
-      place = @library.title(trial.proposal.dictionary)
+      place = @transcript.library.title(trial.proposal.dictionary)
       @notice = "Saved {outline_notation(trial.proposal.outline)} in {place}."
     }
     :out_of_date(library) => {
-      @replay = Frozen.of(Replay.new(library, @replay.strokes(), @replay.folds))
-      @finished = Frozen.of(@replay.finished_page())
-      (@library, @trial) = (library, none)
+      @transcript = Frozen.of(@transcript.with_library(library))
+      @trial = none
       @notice = "Not saved: a dictionary has changed on disk. It's been read again, so press Enter for a new preview."
     }
     :in_doubt(reason) =>

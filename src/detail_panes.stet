@@ -6,6 +6,7 @@ import ./app { App }
 import ./earlier_text
 import ./replay { Phrase, Replay, Span }
 import ./styles { one_line, run }
+import ./transcript { Transcript }
 
 // A pane cuts each of these off at its edge, and the stroke's details wrap them.
 pub type Line = List<Run>
@@ -52,7 +53,7 @@ fn listed(replay: Replay, spans: [Span]) -> Text {
 }
 
 pub fn withdrawals(state: App) -> List<Line> {
-  replay = state.replay.value
+  replay = state.transcript.replay
   var lines = List<Line>()
   match replay.steps[state.at].effect {
     :wrote(id) => {
@@ -69,7 +70,9 @@ pub fn withdrawals(state: App) -> List<Line> {
         lines.push(line("nothing", styles.muted))
       }
 
-      if fate(state) is some(later) { lines.push(line(later, styles.warning)) }
+      if fate(state.transcript.value, state.at) is some(later) {
+        lines.push(line(later, styles.warning))
+      }
     }
     :canceled(id) => {
       phrase = replay.phrases[id]
@@ -91,25 +94,25 @@ pub fn withdrawals(state: App) -> List<Line> {
   lines
 }
 
-// Says so if the finished transcript doesn't have what the current stroke wrote.
-fn fate(state: App) -> Text? {
-  if state.replay.canceled_by.get(state.at) is some(at) { return "canceled at stroke {at + 1}" }
-  phrase = state.replay.phrases[state.finished.value[state.finished_index()].phrase]
-  if phrase.at == state.at { none } else { "rewritten at stroke {phrase.at + 1}" }
+// Says so if the finished transcript doesn't have what stroke `at` wrote.
+fn fate(transcript: Transcript, at: Size) -> Text? {
+  replay = transcript.replay
+  if replay.canceled_by.get(at) is some(later) { return "canceled at stroke {later + 1}" }
+  phrase = replay.phrases[transcript.finished[transcript.finished_index(at)].phrase]
+  if phrase.at == at { none } else { "rewritten at stroke {phrase.at + 1}" }
 }
 
 pub fn suffixes(state: App) -> List<Line> {
-  effect = state.replay.steps[state.at].effect
+  replay = state.transcript.replay
+  effect = replay.steps[state.at].effect
   (:wrote(id) | :canceled(id)) = effect else return []
   var lines = List<Line>()
-  for attachment in state.replay.phrases[id].output.attachments {
+  for attachment in replay.phrases[id].output.attachments {
     if effect is :canceled(_) {
       lines.push(line("{attachment.suffix} is taken off"))
-      lines.push(match state.replay.phrases[id].reading {
+      lines.push(match replay.phrases[id].reading {
         :fold(_) => line("with the whole fold", styles.muted)  // Its stem doesn't come back.
-        :entry(_) | :unmatched => match earlier_text.token_left_by(
-          state.replay.value, id, attachment,
-        ) {
+        :entry(_) | :unmatched => match earlier_text.token_left_by(replay, id, attachment) {
           some(token) => line(token, styles.added)
           none => line("with the whole entry", styles.muted)
         }
@@ -125,7 +128,8 @@ pub fn suffixes(state: App) -> List<Line> {
 }
 
 fn pending(state: App) -> List<Line> {
-  next = state.replay.pending_after(state.replay.last_before(state.at + 1))
+  replay = state.transcript.replay
+  next = replay.pending_after(replay.last_before(state.at + 1))
   var lines = List<Line>()
   if next.case is some(case) { lines.push(line(case.description, styles.added)) }
   if next.attaches { lines.push(line("no space", styles.added)) }

@@ -114,12 +114,12 @@ fn field(label: Str, control: fn()) {
 }
 
 fn dictionary_choice(edit state: App) {
-  count = state.library.dictionaries.size
+  count = state.transcript.library.dictionaries.size
   state.form.dictionary = ui.list(
     "dictionary",
     count,
     state.form.dictionary,
     height: :fixed(min(count, 5)),
-    rank => { ui.label(state.library.title(rank)) },
+    rank => { ui.label(state.transcript.library.title(rank)) },
   )
 }

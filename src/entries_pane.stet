@@ -19,11 +19,12 @@ const number_note = "No entry matches this stroke, so it's written as a number."
 
 pub fn show(edit state: App) {
   ui.panel("Competing entries", height: :percent(25), padding: (1, 0), () => {
-    :wrote(id) = state.replay.steps[state.at].effect
+    :wrote(id) = state.transcript.replay.steps[state.at].effect
       else return ui.label("A correction isn't looked up.", style: styles.muted)
 
-    rivals = rivals_of(state.replay.phrases[id], state.replay.value, state.library)
-    if state.replay.phrases[id].is_number() {
+    phrase = state.transcript.replay.phrases[id]
+    rivals = rivals_of(phrase, state.transcript.value)
+    if phrase.is_number() {
       // A longer entry that lost is still listed below.
       ui.label(number_note)
       if rivals.is_empty() { return }
@@ -46,12 +47,13 @@ pub fn show(edit state: App) {
 
 // The same entries, with all of their text.
 pub fn in_full(state: App) -> List<Line> {
-  :wrote(id) = state.replay.steps[state.at].effect else return []
+  :wrote(id) = state.transcript.replay.steps[state.at].effect else return []
+  phrase = state.transcript.replay.phrases[id]
   var lines = List<Line>()
-  if state.replay.phrases[id].is_number() { lines.push([run(number_note)]) }
-  for rival in rivals_of(state.replay.phrases[id], state.replay.value, state.library) {
+  if phrase.is_number() { lines.push([run(number_note)]) }
+  for rival in rivals_of(phrase, state.transcript.value) {
     sources = each_part(rival, (outline, entry) => {
-      "{outline_notation(outline)} in {state.library.title(entry.dictionary)}"
+      "{outline_notation(outline)} in {state.transcript.library.title(entry.dictionary)}"
     })
 
     lines.push([run("{sources}: {outcome(state, rival)}", styles.muted)])
@@ -81,8 +83,8 @@ fn cell(state: App, rival: Rival, column: Size) -> Text {
     0 => each_part(rival, (outline, _) => outline_notation(outline))
     1 => translations(rival)
     2 if rival.suffix is some(suffix) and suffix.entry.dictionary != rival.entry.dictionary =>
-      each_part(rival, (_, entry) => state.library.title(entry.dictionary))
-    2 => state.library.title(rival.entry.dictionary)
+      each_part(rival, (_, entry) => state.transcript.library.title(entry.dictionary))
+    2 => state.transcript.library.title(rival.entry.dictionary)
     else => outcome(state, rival)
   }
 }
@@ -93,7 +95,7 @@ fn outcome(state: App, rival: Rival) -> Text {
     :wins_as_stem => "wins as the stem"
     :wins_as_key => "wins as the key"
     :outranked => "lower priority"
-    :splits(id) => "would split {outline_notation(state.replay.phrases[id].outline)}"
+    :splits(id) => "would split {outline_notation(state.transcript.replay.phrases[id].outline)}"
     :shorter => if rival.suffix is none { "shorter" } else { "shorter stem" }
     :not_as_written => "entry matched as written"
     :later_key => "later key"

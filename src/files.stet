@@ -156,7 +156,7 @@ fn edited(path: Path, contents: [u8]?, known: Library, trial: Trial) -> List<u8>
     contents is some(source)
       and Dictionary.parse(file_name(path), source).entries == known.dictionaries[rank].entries
       and Dictionary.parse(file_name(path), result).entries
-        == trial.library.dictionaries[rank].entries
+        == trial.transcript.library.dictionaries[rank].entries
   }
 
   proposal = trial.proposal
@@ -168,7 +168,7 @@ fn edited(path: Path, contents: [u8]?, known: Library, trial: Trial) -> List<u8>
   // A dictionary is years of work, so it's read back before it replaces the old one.
   new_source = entry_edit.with_entry(source, proposal.outline, proposal.translation)
   if parse_dictionary(path, new_source).entries
-      != trial.library.dictionaries[proposal.dictionary].entries {
+      != trial.transcript.library.dictionaries[proposal.dictionary].entries {
     panic("the edited dictionary isn't the one that was previewed")
   }
 

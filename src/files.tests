@@ -2,12 +2,12 @@
 import file_details
 import system { FakeDisk }
 import ./helpers { library_of, strokes }
-import ./replay { Replay }
+import ./transcript { Transcript }
 import ./trial { Proposal }
 
 fn edit_with_log(contents: [u8]?) -> Text {
   known = library_of([`"KAT": "cat"`])
-  trial = Trial.run(Proposal.parse(0, "HROG", "log"), known, Replay.new(known, strokes("KAT")))
+  trial = Trial.run(Proposal.parse(0, "HROG", "log"), Transcript.new(known, strokes("KAT")))
   edited("user.json", contents, known, trial).utf8_lossy()
 }
 
@@ -27,7 +27,7 @@ const original = `{"KAT": "cat"}`
 // Saves an entry in one of these dictionaries, which all held `original` when they were first read.
 fn save_log(paths: [Path], chosen: Size) -> SaveResult {
   known = library_of(List.filled(paths.size, `"KAT": "cat"`))
-  trial = Trial.run(Proposal.parse(chosen, "HROG", "log"), known, Replay.new(known, strokes("KAT")))
+  trial = Trial.run(Proposal.parse(chosen, "HROG", "log"), Transcript.new(known, strokes("KAT")))
   save(paths, known, trial)
 }
 

@@ -1,20 +1,21 @@
 // Finds the strokes that are worth jumping to. Each list is in order.
 import unicode
 import ./earlier_text
-import ./replay { Replay, Span }
+import ./replay { Replay }
+import ./transcript { Transcript }
 
 // The strokes that are still untranslated in the finished page.
-pub fn untranslated(replay: Replay, finished: [Span]) -> List<Size> {
-  finished.filter_map(span => {
-    phrase = replay.phrases[span.phrase]
+pub fn untranslated(transcript: Transcript) -> List<Size> {
+  transcript.finished.filter_map(span => {
+    phrase = transcript.replay.phrases[span.phrase]
     if phrase.is_untranslated() { phrase.at } else { none }
   })
 }
 
 // The strokes that are still folds in the finished page.
-pub fn folds(replay: Replay, finished: [Span]) -> List<Size> {
-  finished.filter_map(span => {
-    phrase = replay.phrases[span.phrase]
+pub fn folds(transcript: Transcript) -> List<Size> {
+  transcript.finished.filter_map(span => {
+    phrase = transcript.replay.phrases[span.phrase]
     if phrase.reading is :fold(_) { phrase.at } else { none }
   })
 }
@@ -39,9 +40,9 @@ pub fn rewrites(replay: Replay) -> List<Size> {
 }
 
 // The strokes that wrote the start of each occurrence of `query`, in any case and spacing.
-pub fn occurrences(replay: Replay, finished: [Span], query: Str) -> List<Size> {
+pub fn occurrences(transcript: Transcript, query: Str) -> List<Size> {
   var page = "", ends = List<Size>(), found = List<Size>()
-  for span in finished {
+  for span in transcript.finished {
     add_searchable(edit page, span.text)
     ends.push(page.size)
   }
@@ -50,7 +51,7 @@ pub fn occurrences(replay: Replay, finished: [Span], query: Str) -> List<Size> {
   add_searchable(edit wanted, unicode.trim(query))
   while not wanted.is_empty() and page.bytes[from..].find_bytes(wanted) is some(offset) {
     index = ends.partition_point(end => end <= from + offset)
-    found.push(replay.phrases[finished[index].phrase].at)
+    found.push(transcript.replay.phrases[transcript.finished[index].phrase].at)
     from = ends[index]
   }
 

@@ -2,29 +2,30 @@ import json
 import ./helpers { common, library_of, strokes }
 import ./replay { text_of }
 
-fn replayed(pressed: Str) -> Replay { Replay.new(library_of([common]), strokes(pressed)) }
+fn replayed(pressed: Str) -> Transcript { Transcript.new(library_of([common]), strokes(pressed)) }
 
 test "a canceled stroke isn't counted as untranslated" {
-  replay = replayed("TPHRE KAT TKOG * TKOG")
-  expect untranslated(replay, replay.finished_page()) == [0, 4]
+  transcript = replayed("TPHRE KAT TKOG * TKOG")
+  expect untranslated(transcript) == [0, 4]
 }
 
-expect rewrites(replayed("* KAT A HROG -S KAER -D *")) == [3, 6, 7]
+expect rewrites(replayed("* KAT A HROG -S KAER -D *").replay) == [3, 6, 7]
 
 test "a fold is a rewrite only if it withdraws or respells what an earlier stroke wrote" {
-  replay = Replay.new(library_of([common]), strokes("KAERD KAT A HROGS KAER -DZ KAT -DZ HOEPG"))
-  expect rewrites(replay) == [3, 5]
+  transcript =
+    Transcript.new(library_of([common]), strokes("KAERD KAT A HROGS KAER -DZ KAT -DZ HOEPG"))
+  expect rewrites(transcript.replay) == [3, 5]
 }
 
-fn with_commands(pressed: Str) -> Replay {
+fn with_commands(pressed: Str) -> Transcript {
   more = `"-Z": "{*<}", "S": "{*-|}{*>}", "T": "{^s}{*<}", "K": "{*<}{*>}"`
-  Replay.new(library_of([more, common]), strokes(pressed))
+  Transcript.new(library_of([more, common]), strokes(pressed))
 }
 
 test "a command is a rewrite if it changes the case of what an earlier stroke wrote" {
-  expect rewrites(with_commands("A KAT KA*P A PHARBG HRO*ER HROG *UP")) == [2, 5, 7]
-  expect rewrites(with_commands("A PHARBG *UP *UP -S *UP")) == [2, 5]
-  expect rewrites(with_commands(each("A KAT T", "A KAT K", "A KAT KA*PS"))) == [2]
+  expect rewrites(with_commands("A KAT KA*P A PHARBG HRO*ER HROG *UP").replay) == [2, 5, 7]
+  expect rewrites(with_commands("A PHARBG *UP *UP -S *UP").replay) == [2, 5]
+  expect rewrites(with_commands(each("A KAT T", "A KAT K", "A KAT KA*PS")).replay) == [2]
 }
 
 test "a command that changes nothing, or only its own stroke's text, isn't a rewrite" {
@@ -38,33 +39,32 @@ test "a command that changes nothing, or only its own stroke's text, isn't a rew
     "1 KA*P",
     "TPHRE HRO*ER *UP",
   )
-  expect rewrites(with_commands(pressed)).is_empty()
+  expect rewrites(with_commands(pressed).replay).is_empty()
 }
 
 test "a search goes to the stroke that wrote a word, and not to one that changed its case" {
-  replay = with_commands("A KAT HROG *UP")
-  expect occurrences(replay, replay.finished_page(), "log") == [2]
+  transcript = with_commands("A KAT HROG *UP")
+  expect occurrences(transcript, "log") == [2]
 }
 
 test "a fold that was withdrawn or canceled isn't counted" {
   library = library_of([`"KATS/KEUL": "Catskill"`, common])
-  replay = Replay.new(library, strokes("KATS KEUL KATS KEUL * HOEPG * KATS KEULZ PWAPBD"))
-  expect folds(replay, replay.finished_page()) == [2, 8]
+  transcript = Transcript.new(library, strokes("KATS KEUL KATS KEUL * HOEPG * KATS KEULZ PWAPBD"))
+  expect folds(transcript) == [2, 8]
 }
 
 test "text is found across strokes, in any case" {
-  replay = replayed("KAT KAER -D KAT A HROG")
-  page = replay.finished_page()
-  expect occurrences(replay, page, "CAT") == [0, 5] and occurrences(replay, page, "a") == [0, 1, 5]
-  expect occurrences(replay, page, " carried cat") == [1]
-  expect occurrences(replay, page, each("", " ", "carry")).is_empty()
+  transcript = replayed("KAT KAER -D KAT A HROG")
+  expect occurrences(transcript, "CAT") == [0, 5] and occurrences(transcript, "a") == [0, 1, 5]
+  expect occurrences(transcript, " carried cat") == [1]
+  expect occurrences(transcript, each("", " ", "carry")).is_empty()
 }
 
 // Replays a stroke for each of these translations.
-fn typed_out(translations: [Text]) -> Replay {
+fn typed_out(translations: [Text]) -> Transcript {
   keys = List.filled_by(translations.size, at => Text("STKPWHRAOEUF"[at..at + 1]))
   members = List.filled_by(keys.size, at => "\"{keys[at]}\": {json.quote(translations[at])}")
-  Replay.new(library_of([members.join(",")]), strokes(keys.join(" ")), folds: false)
+  Transcript.new(library_of([members.join(",")]), strokes(keys.join(" ")), folds: false)
 }
 
 const case_commands: List<Text> = [`{}`, `{*-|}`, `{*>}`, `{*<}`, `{*>}{*<}`, `{*<}{*>}`]
@@ -80,10 +80,8 @@ test "no change of case hides any letter" {
     letter = "{Char.of(u32(code)) else continue}"
     queries = in_each_case(letter)
     if queries.all(query => query == letter) { continue }
-    replay = typed_out(["1", "{letter}2", command])
-    for query in queries {
-      expect occurrences(replay, replay.finished_page(), query + "2") == [1]
-    }
+    transcript = typed_out(["1", "{letter}2", command])
+    for query in queries { expect occurrences(transcript, query + "2") == [1] }
   }
 }
 
@@ -111,23 +109,23 @@ test "any words that stand together are found, in any case and with any spacing"
   picks: [u8; 12],
   gap: u8,
 ) {
-  replay = typed_out(picks.map(pick => phrasings[pick % phrasings.size]))
-  page = replay.finished_page()
+  transcript = typed_out(picks.map(pick => phrasings[pick % phrasings.size]))
+  page = transcript.finished
   words = text_of(page).words().list()
   for first in 0..words.size {
     // The stroke with which the page first has this word.
     writer = page.find_where(span => text_of(page[..=span.phrase]).words().count() > first)
     for count in 1..=3 {
       for query in in_each_case(words[first..].first_items(count).join(gaps[gap % gaps.size])) {
-        expect occurrences(replay, page, query).any(at => at == writer)
+        expect occurrences(transcript, query).any(at => at == writer)
       }
     }
   }
 }
 
 test "a space in a search has to be in the transcript, and the other way round" {
-  replay = typed_out(["cat" + each(gaps) + "log", "hope", `{^ful}`])
-  expect occurrences(replay, replay.finished_page(), each("catlog", "hope ful", "c at")).is_empty()
+  transcript = typed_out(["cat" + each(gaps) + "log", "hope", `{^ful}`])
+  expect occurrences(transcript, each("catlog", "hope ful", "c at")).is_empty()
 }
 
 test "the next landmark goes round at the ends" {

@@ -31,17 +31,17 @@ fn anchor(frame: Frame, focus: Size) -> Size {
 }
 
 fn draw_so_far(edit frame: Frame, state: App) {
-  last = state.replay.last_before(state.at + 1)
-  count = state.replay.phrase_count(last)
+  last = state.transcript.replay.last_before(state.at + 1)
+  count = state.transcript.replay.phrase_count(last)
   if count == 0 { return }
-  spans = state.replay.spans(last, count - anchor(frame, count))
+  spans = state.transcript.replay.spans(last, count - anchor(frame, count))
   draw(edit frame, state, spans, spans.size - 1)
 }
 
 fn draw_finished(edit frame: Frame, state: App) {
-  page = state.finished.value
+  page = state.transcript.finished
   if page.is_empty() { return }
-  focus = min(state.finished_index(), page.size - 1)
+  focus = min(state.transcript.finished_index(state.at), page.size - 1)
   start = anchor(frame, focus)
   end = min(focus + frame.columns * frame.rows + 1, page.size)
   draw(edit frame, state, page[start..end], focus - start)
@@ -51,7 +51,7 @@ fn draw_finished(edit frame: Frame, state: App) {
 fn draw(edit frame: Frame, state: App, spans: [Span], focus: Size) {
   var runs = List<Run>()
   for index, span in spans {
-    add_runs(edit runs, state.replay.value, span, index == focus)
+    add_runs(edit runs, state.transcript.replay, span, index == focus)
   }
 
   rows = tui.wrap(runs, frame.columns)

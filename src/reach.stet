@@ -1,11 +1,13 @@
 // Finds the text that an entry's commands act on, where other strokes wrote it.
 import ./earlier_text
-import ./replay { Replay, Span }
+import ./transcript { Transcript }
 
-// The positions in `page` of the spans that the one at `index` acts on, in order. For a command
-// that changes the last word's case, they hold that word. For any other entry that writes no text,
-// it's the span with the next text.
-pub fn acted_on(replay: Replay, page: [Span], index: Size) -> List<Size> {
+// The positions in the finished page of the spans that the one at `index` acts on, in order. For a
+// command that changes the last word's case, they hold that word. For any other entry that writes
+// no text, it's the span with the next text.
+pub fn acted_on(transcript: Transcript, index: Size) -> List<Size> {
+  replay = transcript.replay
+  page = transcript.finished
   id = page[index].phrase
   output = replay.phrases[id].output
   if output.target is some(start) {

@@ -3,6 +3,7 @@ import ./dictionary { Entry, Library }
 import ./folding { Suffix, stem_of }
 import ./replay { Phrase, Replay }
 import ./stroke { Outline, SuffixKey }
+import ./transcript { Transcript }
 
 pub type Verdict =
   | wins
@@ -24,7 +25,9 @@ data Candidate { outline: Outline, inside: Size? }
 
 // Returns every entry and fold that matches the strokes up to the one that wrote `phrase`. What won
 // comes first, then the other entries from the longest down, and then the other folds.
-pub fn rivals_of(phrase: Phrase, replay: Replay, library: Library) -> List<Rival> {
+pub fn rivals_of(phrase: Phrase, transcript: Transcript) -> List<Rival> {
+  replay = transcript.replay
+  library = transcript.library
   runs = candidates(replay, phrase.at, library.max_strokes())
   var rivals = List<Rival>()
   if phrase.reading is :fold(fold) {

@@ -6,9 +6,9 @@ import ./worlds { World, Worlds }
 
 // The rivals for the last stroke.
 fn verdicts(sources: [Str], pressed: Str) -> List<(Text, Verdict)> {
-  library = library_of(sources)
-  replay = Replay.new(library, strokes(pressed))
-  rivals_of(replay.phrases[replay.phrases.size - 1], replay, library)
+  transcript = Transcript.new(library_of(sources), strokes(pressed))
+  phrases = transcript.replay.phrases
+  rivals_of(phrases[phrases.size - 1], transcript)
     .map(rival => (rival.entry.translation, rival.verdict))
 }
 
@@ -46,10 +46,10 @@ test "the one winner is the entry that wrote the text, and no loser should have 
   worlds: Worlds,
 ) {
   world = worlds.without_suffix_keys()
-  library = world.library()
-  replay = world.replay()
+  transcript = world.transcript()
+  replay = transcript.replay
   for phrase in replay.phrases {
-    rivals = rivals_of(phrase, replay, library)
+    rivals = rivals_of(phrase, transcript)
     expect rivals.count(rival => rival.verdict is :wins)
       == if phrase.reading is :unmatched { 0 } else { 1 }
     for rival in rivals {
@@ -73,9 +73,10 @@ test "the two entries that are blamed for a fold wrote it, and have just the key
   worlds: Worlds,
 ) {
   world = worlds.each_one()
-  replay = world.replay()
+  transcript = world.transcript()
+  replay = transcript.replay
   for phrase in replay.phrases.filter(phrase => phrase.reading is :fold(_)) {
-    winners = rivals_of(phrase, replay, world.library()).filter(rival => rival.verdict.is_win())
+    winners = rivals_of(phrase, transcript).filter(rival => rival.verdict.is_win())
     [stem, key] = winners else panic("there are {winners.size} winners")
     before = replay.pending_after(phrase.follows)
     expect phrase.output == typing.type_fold(before, stem.entry.translation, key.entry.translation)
@@ -149,10 +150,10 @@ test "every entry and fold that matches is listed once, in order, with the model
   worlds: Worlds,
 ) {
   world = worlds.each_one()
-  library = world.library()
-  replay = world.replay()
+  transcript = world.transcript()
+  replay = transcript.replay
   for phrase in replay.phrases.first_items(40) {
-    expect rivals_of(phrase, replay, library) == model_rivals(world, replay, phrase.at)
+    expect rivals_of(phrase, transcript) == model_rivals(world, replay, phrase.at)
   }
 }
 

@@ -1,8 +1,8 @@
 // Tries an entry on all of the strokes, without saving it.
 import ./dictionary { Library }
 import ./passages { Passage }
-import ./replay { Replay, Span }
 import ./stroke { Outline, correction, parse_outline }
+import ./transcript { Transcript }
 
 // `dictionary` is the position in the Library of the one that would get the entry.
 pub data Proposal { dictionary: Size, outline: Outline, translation: Text }
@@ -25,19 +25,15 @@ pub fn Proposal.parse(dictionary: Size, outline_text: Str, translation: Str) -> 
 // How things would be with the entry. Only `Trial.run` makes one, and saving needs one.
 pub type Trial {
   pub readonly proposal: Proposal,
-  pub readonly library: Library,
-  pub readonly replay: Frozen<Replay>,
-  pub readonly finished: Frozen<List<Span>>,
+  pub readonly transcript: Frozen<Transcript>,
   pub readonly passages: List<Passage>,
 }
-  claim @replay.value == Replay.new(@library, @replay.strokes(), @replay.folds)
-  claim @finished.value == @replay.finished_page()
 
 // The trial's dictionaries are `known` with the proposed entry, and differ in no other entry.
-pub spec fn Trial.starts_from(self, known: Library) -> Bool {
+spec fn Trial.starts_from(self, known: Library) -> Bool {
   @proposal.dictionary < known.dictionaries.size
-    and @library.dictionaries.size == known.dictionaries.size
-    and every rank, dictionary in @library.dictionaries {
+    and @transcript.library.dictionaries.size == known.dictionaries.size
+    and every rank, dictionary in @transcript.library.dictionaries {
       every outline: Outline {
         dictionary.entries.get(outline)
           == if rank == @proposal.dictionary and outline == @proposal.outline {
@@ -49,21 +45,24 @@ pub spec fn Trial.starts_from(self, known: Library) -> Bool {
     }
 }
 
-pub fn Trial.run(take proposal: Proposal, take library: Library, current: Replay) -> Trial {
-  proved require current == Replay.new(library, current.strokes(), current.folds)
+// It compares today's transcript with the one that the same strokes give with the entry.
+pub spec fn Trial.is_preview_of(self, current: Transcript) -> Bool {
+  @starts_from(current.library)
+    and @transcript.replay.strokes() == current.replay.strokes()
+    and @transcript.replay.folds == current.replay.folds
+    and @passages == passages.changed(current.finished, @transcript.finished)
+}
 
-  // It compares today's transcript with the one that the same strokes give with the entry.
-  claim result.proposal == proposal and result.starts_from(old library)
-  claim result.replay.strokes() == current.strokes() and result.replay.folds == current.folds
-  claim result.passages == passages.changed(current.finished_page(), result.finished.value)
+pub fn Trial.run(take proposal: Proposal, current: Transcript) -> Trial {
+  claim result.proposal == proposal and result.is_preview_of(current)
 
+  var library = current.library
   library.dictionaries[proposal.dictionary].edit_value(
     dictionary => dictionary.define(proposal.outline, proposal.translation)
   )
-  replay = Frozen.of(Replay.new(library, current.strokes(), current.folds))
-  finished = Frozen.of(replay.finished_page())
-  changed = passages.changed(current.finished_page(), finished.value)
-  Trial { proposal, library, replay, finished, passages: changed }
+  transcript = Frozen.of(current.with_library(library))
+  changed = passages.changed(current.finished, transcript.finished)
+  Trial { proposal, transcript, passages: changed }
 }
 
 // `out_of_date` has the dictionaries as they are now, if they changed since the trial was run.

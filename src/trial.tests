@@ -4,14 +4,13 @@ import ./worlds { World, Worlds }
 
 // Each passage that an entry for the last dictionary would change, as it is and as it would be.
 fn changes(sources: [Str], pressed: Str, notation: Str, translation: Str) -> List<(Text, Text)> {
-  library = library_of(sources)
-  current = Replay.new(library, strokes(pressed))
-  trial = Trial.run(Proposal.parse(sources.size - 1, notation, translation), library, current)
-  before = current.finished_page()
+  current = Transcript.new(library_of(sources), strokes(pressed))
+  trial = Trial.run(Proposal.parse(sources.size - 1, notation, translation), current)
+  before = current.finished
   trial.passages.map(
     passage => (
       text_of(before[passage.start.before..passage.end.before]),
-      text_of(trial.finished.value[passage.start.after..passage.end.after]),
+      text_of(trial.transcript.finished[passage.start.after..passage.end.after]),
     )
   )
 }
@@ -70,19 +69,19 @@ test "what's typed is tidied or refused" {
 
 test "making just the listed changes gives the text that the new entry gives" (worlds: Worlds) {
   (world, added) = worlds.each_with_entry()
-  current = world.replay()
+  current = world.transcript()
   proposal = Proposal {
     dictionary: added.dictionary(),
     outline: outline(added.notation),
     translation: added.meaning.translation,
   }
 
-  trial = Trial.run(proposal, world.library(), current)
+  trial = Trial.run(proposal, current)
 
-  before = current.finished_page()
+  before = current.finished
   var patched = "", done = 0
   for passage in trial.passages {
-    new_text = text_of(trial.finished.value[passage.start.after..passage.end.after])
+    new_text = text_of(trial.transcript.finished[passage.start.after..passage.end.after])
     expect new_text != text_of(before[passage.start.before..passage.end.before])
     patched.add(text_of(before[done..passage.start.before]) + new_text)
     done = passage.end.before

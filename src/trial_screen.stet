@@ -2,6 +2,7 @@
 import extra/term_ui as ui
 import extra/tui { Style }
 import ./app { App }
+import ./dictionary { Library }
 import ./earlier_text
 import ./passages { Passage }
 import ./reach
@@ -17,7 +18,11 @@ const context_phrases = 6
 const max_summary_rows = 6
 
 pub fn show(state: App, trial: Trial) {
-  ui.scroll("summary", height: :at_most(max_summary_rows), () => summary(state, trial))
+  ui.scroll(
+    "summary",
+    height: :at_most(max_summary_rows),
+    () => summary(state.transcript.library, trial),
+  )
   is_current = current_passages(state, trial)
   ui.panel(count_title(is_current), height: :fill, padding: (1, 0), () => {
     ui.scroll_list("passages", trial.passages.size, index => {
@@ -28,16 +33,16 @@ pub fn show(state: App, trial: Trial) {
   ui.autofocus("passages")
 }
 
-fn summary(state: App, trial: Trial) {
+fn summary(library: Library, trial: Trial) {
   proposal = trial.proposal
   ui.styled_text([
     run("Trying {outline_notation(proposal.outline)} → ", styles.strong),
     run(one_line(proposal.translation), styles.added),
-    run(" in {state.library.title(proposal.dictionary)}. It isn't saved yet."),
+    run(" in {library.title(proposal.dictionary)}. It isn't saved yet."),
   ])
 
-  for entry in state.library.entries_for(proposal.outline) {
-    other = "\"{one_line(entry.translation)}\" in {state.library.title(entry.dictionary)}"
+  for entry in library.entries_for(proposal.outline) {
+    other = "\"{one_line(entry.translation)}\" in {library.title(entry.dictionary)}"
     if entry.dictionary < proposal.dictionary {
       ui.text("It would never be used, since {other} comes first.", style: styles.warning)
     } else if entry.dictionary == proposal.dictionary {
@@ -60,10 +65,10 @@ fn count_title(is_current: [Bool]) -> Text {
 
 // Whether each passage is "this passage": it holds the current stroke, or text that it acts on.
 fn current_passages(state: App, trial: Trial) -> List<Bool> {
-  replay = state.replay.value
+  replay = state.transcript.replay
   stands = replay.steps[state.at].effect is :wrote(_) and not replay.canceled_by.has(state.at)
   reached = if stands {
-    reach.acted_on(replay, state.finished.value, state.finished_index())
+    reach.acted_on(state.transcript.value, state.transcript.finished_index(state.at))
   } else {
     []
   }
@@ -76,25 +81,25 @@ fn current_passages(state: App, trial: Trial) -> List<Bool> {
 
 // A correction or a canceled stroke is in a passage only if the passage began before it.
 fn holds_current_stroke(state: App, changed: Passage) -> Bool {
-  changed.start.before <= state.finished_index() < changed.end.before
+  changed.start.before <= state.transcript.finished_index(state.at) < changed.end.before
     and first_stroke(state, changed) <= state.at
 }
 
 fn first_stroke(state: App, changed: Passage) -> Size {
   earlier_text.first_stroke_of(
-    state.replay.value,
-    state.finished.value[changed.start.before].phrase,
+    state.transcript.replay,
+    state.transcript.finished[changed.start.before].phrase,
   )
 }
 
 fn passage(state: App, trial: Trial, changed: Passage, is_current: Bool) {
-  page = state.finished.value
+  page = state.transcript.finished
   first = first_stroke(state, changed) + 1
-  last = state.replay.phrases[page[changed.end.before - 1].phrase].at + 1
+  last = state.transcript.replay.phrases[page[changed.end.before - 1].phrase].at + 1
   place = if first == last { "Stroke {first}" } else { "Strokes {first} to {last}" }
   ui.label(place + if is_current { " (this passage)" } else { "" }, style: styles.strong)
   excerpt("now", page, changed.start.before, changed.end.before, styles.warning)
-  excerpt("new", trial.finished.value, changed.start.after, changed.end.after, styles.added)
+  excerpt("new", trial.transcript.finished, changed.start.after, changed.end.after, styles.added)
   ui.label("")
 }
 

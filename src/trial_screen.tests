@@ -222,7 +222,7 @@ test "this passage has the current stroke, or text that its entry acts on" (worl
   screen.preview(added.notation, added.meaning.translation, added.dictionary())
   trial = copy screen.state.trial else return
   phrases = model.page(short, short.presses.size)
-  texts = screen.state.finished.value.map(span => span.text)
+  texts = screen.state.transcript.finished.map(span => span.text)
   standing = model.standing(short, short.presses.size).map(press => press.at)
   for at in 0..short.presses.size {
     reached = match phrases.find_where(phrase => phrase.last >= at) {
@@ -261,11 +261,11 @@ test "every changed passage is drawn, as it is and as it would be" (worlds: Worl
     return
   }
 
-  before = copy screen.state.finished.value
+  before = copy screen.state.transcript.finished
   expect screen.highlights("now", styles.warning)
     == trial.passages.map(shown => text_of(before[shown.start.before..shown.end.before]))
   expect screen.highlights("new", styles.added) == trial.passages.map(
-    shown => text_of(trial.finished.value[shown.start.after..shown.end.after])
+    shown => text_of(trial.transcript.finished[shown.start.after..shown.end.after])
   )
 }
 
@@ -275,7 +275,7 @@ test "s saves nothing unless a preview is on the screen" {
   _ = screen.press(escape)
   _ = screen.press(each("", escape))
   expect not screen.press("s").contains("Saved")
-  expect screen.state.library.has_same_entries(sample_library())
+  expect screen.state.transcript.library.has_same_entries(sample_library())
 }
 
 test "a saved entry is used at once, and the replay stays at its stroke" {

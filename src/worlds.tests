@@ -5,6 +5,7 @@ import ./dictionary { Library }
 import ./helpers { library_of, strokes }
 import ./replay { Replay }
 import ./stroke { Stroke }
+import ./transcript { Transcript }
 import ./typist { Meaning }
 
 pub data Definition { is_personal: Bool, notation: Text, meaning: Meaning }
@@ -32,6 +33,8 @@ pub fn World.strokes(self) -> List<Stroke> {
 }
 
 pub fn World.replay(self) -> Replay { Replay.new(@library(), @strokes(), @folds) }
+
+pub fn World.transcript(self) -> Transcript { Transcript.new(@library(), @strokes(), @folds) }
 
 pub fn World.app(self) -> App { App.new("a", @library(), @strokes(), @folds) }
 
