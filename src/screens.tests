@@ -121,3 +121,6 @@ pub fn pane_rows(screen: Str, title: Str) -> List<Text> {
   while found.last() == "" { _ = found.pop() }
   found
 }
+
+// The rows of a preview that are inside its panel of passages.
+pub fn passage_rows(screen: Str) -> List<Str> { screen.lines().filter(row => row.starts_with("│")) }

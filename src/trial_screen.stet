@@ -3,12 +3,11 @@ import extra/term_ui as ui
 import extra/tui { Style }
 import ./app { App }
 import ./dictionary { Library }
-import ./earlier_text
 import ./passages { Passage }
-import ./reach
 import ./replay { Span, text_of }
 import ./stroke { outline_notation }
 import ./styles { one_line, run }
+import ./this_passage
 import ./trial { Trial }
 
 // How many phrases are shown on each side of a change.
@@ -23,7 +22,7 @@ pub fn show(state: App, trial: Trial) {
     height: :at_most(max_summary_rows),
     () => summary(state.transcript.library, trial),
   )
-  is_current = current_passages(state, trial)
+  is_current = this_passage.marks(state.transcript.value, state.at, trial.passages)
   ui.panel(count_title(is_current), height: :fill, padding: (1, 0), () => {
     ui.scroll_list("passages", trial.passages.size, index => {
       passage(state, trial, trial.passages[index], is_current[index])
@@ -63,40 +62,10 @@ fn count_title(is_current: [Bool]) -> Text {
   }
 }
 
-// Whether each passage is "this passage": it holds the current stroke, or text that it acts on.
-fn current_passages(state: App, trial: Trial) -> List<Bool> {
-  replay = state.transcript.replay
-  stands = replay.steps[state.at].effect is :wrote(_) and not replay.canceled_by.has(state.at)
-  reached = if stands {
-    reach.acted_on(state.transcript.value, state.transcript.finished_index(state.at))
-  } else {
-    []
-  }
-
-  trial.passages.map(changed => {
-    next = reached.get(reached.partition_point(index => index < changed.start.before))
-    holds_current_stroke(state, changed) or (next is some(index) and index < changed.end.before)
-  })
-}
-
-// A correction or a canceled stroke is in a passage only if the passage began before it.
-fn holds_current_stroke(state: App, changed: Passage) -> Bool {
-  changed.start.before <= state.transcript.finished_index(state.at) < changed.end.before
-    and first_stroke(state, changed) <= state.at
-}
-
-fn first_stroke(state: App, changed: Passage) -> Size {
-  earlier_text.first_stroke_of(
-    state.transcript.replay,
-    state.transcript.finished[changed.start.before].phrase,
-  )
-}
-
 fn passage(state: App, trial: Trial, changed: Passage, is_current: Bool) {
   page = state.transcript.finished
-  first = first_stroke(state, changed) + 1
-  last = state.transcript.replay.phrases[page[changed.end.before - 1].phrase].at + 1
-  place = if first == last { "Stroke {first}" } else { "Strokes {first} to {last}" }
+  (first, last) = this_passage.stroke_range(state.transcript.value, changed)
+  place = if first == last { "Stroke {first + 1}" } else { "Strokes {first + 1} to {last + 1}" }
   ui.label(place + if is_current { " (this passage)" } else { "" }, style: styles.strong)
   excerpt("now", page, changed.start.before, changed.end.before, styles.warning)
   excerpt("new", trial.transcript.finished, changed.start.after, changed.end.after, styles.added)
