@@ -15,7 +15,7 @@ pub data Form { outline: Text = "", translation: Text = "", dictionary: Size = 0
 // The state is copied for each key, so whatever is large is Frozen.
 pub type App {
   pub readonly name: Text,
-  pub readonly transcript: Frozen<Transcript>,
+  pub readonly transcript: Transcript,
   // The stroke that was pressed last, counted from 0. The screen counts from 1.
   pub readonly at: Size = 0,
   pub selected_rival: Size = 0,
@@ -31,7 +31,7 @@ pub type App {
   pub notice: Text = "",
 }
   // A preview is never out of date with the transcript.
-  claim if @trial is some(trial) { trial.is_preview_of(@transcript.value) }
+  claim if @trial is some(trial) { trial.is_preview_of(@transcript) }
   // Nothing turns folding on or off once the program has started.
   claim every method { @transcript.replay.folds == old @transcript.replay.folds }
 
@@ -42,7 +42,7 @@ pub fn App.new(name: Str, take library: Library, strokes: [Stroke], folds: Bool 
   claim result.transcript.replay.folds == folds
 
   notice = unreadable_keys_notice(library)
-  App { name, notice, transcript: Frozen.of(Transcript.new(library, strokes, folds)) }
+  App { name, notice, transcript: Transcript.new(library, strokes, folds) }
 }
 
 fn unreadable_keys_notice(library: Library) -> Text {
@@ -88,20 +88,20 @@ pub fn App.go_to_occurrence(edit self, direction: Direction) {
     return
   }
 
-  found = landmarks.occurrences(@transcript.value, @query)
+  found = landmarks.occurrences(@transcript, @query)
   @jump(found, direction, "\"{@query}\"")
 }
 
 pub fn App.go_to_untranslated(edit self, direction: Direction) {
-  @jump(landmarks.untranslated(@transcript.value), direction, "Untranslated")
+  @jump(landmarks.untranslated(@transcript), direction, "Untranslated")
 }
 
 pub fn App.go_to_fold(edit self, direction: Direction) {
-  @jump(landmarks.folds(@transcript.value), direction, "Folds")
+  @jump(landmarks.folds(@transcript), direction, "Folds")
 }
 
 pub fn App.go_to_rewrite(edit self, direction: Direction) {
-  @jump(landmarks.rewrites(@transcript.replay), direction, "Rewrites")
+  @jump(landmarks.rewrites(@transcript.replay.value), direction, "Rewrites")
 }
 
 fn App.jump(edit self, strokes: [Size], direction: Direction, what: Str) {
@@ -130,7 +130,7 @@ pub fn App.try_entry(edit self) {
     return
   }
 
-  @trial = Frozen.of(Trial.run(proposal, @transcript.value))
+  @trial = Frozen.of(Trial.run(proposal, @transcript))
 }
 
 pub fn App.close_trial(edit self) { @trial = none }
@@ -148,7 +148,7 @@ pub fn App.save_trial(edit self, save: fn(Library, Trial) -> SaveResult) {
       @notice = "Saved {outline_notation(trial.proposal.outline)} in {place}."
     }
     :out_of_date(library) => {
-      @transcript = Frozen.of(@transcript.with_library(library))
+      @transcript = @transcript.with_library(library)
       @trial = none
       @notice = "Not saved: a dictionary has changed on disk. It's been read again, so press Enter for a new preview."
     }

@@ -53,7 +53,7 @@ fn listed(replay: Replay, spans: [Span]) -> Text {
 }
 
 pub fn withdrawals(state: App) -> List<Line> {
-  replay = state.transcript.replay
+  replay = state.transcript.replay.value
   var lines = List<Line>()
   match replay.steps[state.at].effect {
     :wrote(id) => {
@@ -70,9 +70,7 @@ pub fn withdrawals(state: App) -> List<Line> {
         lines.push(line("nothing", styles.muted))
       }
 
-      if fate(state.transcript.value, state.at) is some(later) {
-        lines.push(line(later, styles.warning))
-      }
+      if fate(state.transcript, state.at) is some(later) { lines.push(line(later, styles.warning)) }
     }
     :canceled(id) => {
       phrase = replay.phrases[id]
@@ -96,14 +94,14 @@ pub fn withdrawals(state: App) -> List<Line> {
 
 // Says so if the finished transcript doesn't have what stroke `at` wrote.
 fn fate(transcript: Transcript, at: Size) -> Text? {
-  replay = transcript.replay
+  replay = transcript.replay.value
   if replay.canceled_by.get(at) is some(later) { return "canceled at stroke {later + 1}" }
-  phrase = replay.phrases[transcript.finished[transcript.finished_index(at)].phrase]
+  phrase = replay.phrases[transcript.finished.value[transcript.finished_index(at)].phrase]
   if phrase.at == at { none } else { "rewritten at stroke {phrase.at + 1}" }
 }
 
 pub fn suffixes(state: App) -> List<Line> {
-  replay = state.transcript.replay
+  replay = state.transcript.replay.value
   effect = replay.steps[state.at].effect
   (:wrote(id) | :canceled(id)) = effect else return []
   var lines = List<Line>()
@@ -128,7 +126,7 @@ pub fn suffixes(state: App) -> List<Line> {
 }
 
 fn pending(state: App) -> List<Line> {
-  replay = state.transcript.replay
+  replay = state.transcript.replay.value
   next = replay.pending_after(replay.last_before(state.at + 1))
   var lines = List<Line>()
   if next.case is some(case) { lines.push(line(case.description, styles.added)) }

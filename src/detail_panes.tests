@@ -257,12 +257,12 @@ test "the Suffix pane names a word as the transcript has it, and the one that lo
   picks: [u8; 12],
 ) {
   for state in corrections(entries, picks) {
-    words = text_of(state.transcript.finished).words().map(word => Text(word))
+    words = text_of(state.transcript.finished.value).words().map(word => Text(word))
     lines = suffixes(state)
     for word in lines.flat_map(shown => coming_back(shown)) { expect words.has(word) }
 
     // A final suffix was on the last word. If earlier strokes began that word, it's still there.
-    replay = state.transcript.replay
+    replay = state.transcript.replay.value
     :canceled(id) = replay.steps[state.at].effect else continue
     :entry(entry) = replay.phrases[id].reading else continue
     if not entry.translation.ends_with(`{^ing}`) { continue }
@@ -279,7 +279,7 @@ test "what the Withdrawn pane shows as coming back is what the transcript has" (
   picks: [u8; 12],
 ) {
   for state in corrections(entries, picks) {
-    page = text_of(state.transcript.finished)
+    page = text_of(state.transcript.finished.value)
     for shown in withdrawals(state) {
       [text] = coming_back(shown) else continue
       if shown[0].text == "case " {

@@ -23,7 +23,7 @@ pub fn show(edit state: App) {
       else return ui.label("A correction isn't looked up.", style: styles.muted)
 
     phrase = state.transcript.replay.phrases[id]
-    rivals = rivals_of(phrase, state.transcript.value)
+    rivals = rivals_of(phrase, state.transcript)
     if phrase.is_number() {
       // A longer entry that lost is still listed below.
       ui.label(number_note)
@@ -51,7 +51,7 @@ pub fn in_full(state: App) -> List<Line> {
   phrase = state.transcript.replay.phrases[id]
   var lines = List<Line>()
   if phrase.is_number() { lines.push([run(number_note)]) }
-  for rival in rivals_of(phrase, state.transcript.value) {
+  for rival in rivals_of(phrase, state.transcript) {
     sources = each_part(rival, (outline, entry) => {
       "{outline_notation(outline)} in {state.transcript.library.title(entry.dictionary)}"
     })

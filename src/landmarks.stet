@@ -6,7 +6,7 @@ import ./transcript { Transcript }
 
 // The strokes that are still untranslated in the finished page.
 pub fn untranslated(transcript: Transcript) -> List<Size> {
-  transcript.finished.filter_map(span => {
+  transcript.finished.value.filter_map(span => {
     phrase = transcript.replay.phrases[span.phrase]
     if phrase.is_untranslated() { phrase.at } else { none }
   })
@@ -14,7 +14,7 @@ pub fn untranslated(transcript: Transcript) -> List<Size> {
 
 // The strokes that are still folds in the finished page.
 pub fn folds(transcript: Transcript) -> List<Size> {
-  transcript.finished.filter_map(span => {
+  transcript.finished.value.filter_map(span => {
     phrase = transcript.replay.phrases[span.phrase]
     if phrase.reading is :fold(_) { phrase.at } else { none }
   })
@@ -42,7 +42,7 @@ pub fn rewrites(replay: Replay) -> List<Size> {
 // The strokes that wrote the start of each occurrence of `query`, in any case and spacing.
 pub fn occurrences(transcript: Transcript, query: Str) -> List<Size> {
   var page = "", ends = List<Size>(), found = List<Size>()
-  for span in transcript.finished {
+  for span in transcript.finished.value {
     add_searchable(edit page, span.text)
     ends.push(page.size)
   }
@@ -51,7 +51,7 @@ pub fn occurrences(transcript: Transcript, query: Str) -> List<Size> {
   add_searchable(edit wanted, unicode.trim(query))
   while not wanted.is_empty() and page.bytes[from..].find_bytes(wanted) is some(offset) {
     index = ends.partition_point(end => end <= from + offset)
-    found.push(transcript.replay.phrases[transcript.finished[index].phrase].at)
+    found.push(transcript.replay.phrases[transcript.finished.value[index].phrase].at)
     from = ends[index]
   }
 

@@ -9,12 +9,12 @@ test "a canceled stroke isn't counted as untranslated" {
   expect untranslated(transcript) == [0, 4]
 }
 
-expect rewrites(replayed("* KAT A HROG -S KAER -D *").replay) == [3, 6, 7]
+expect rewrites(replayed("* KAT A HROG -S KAER -D *").replay.value) == [3, 6, 7]
 
 test "a fold is a rewrite only if it withdraws or respells what an earlier stroke wrote" {
   transcript =
     Transcript.new(library_of([common]), strokes("KAERD KAT A HROGS KAER -DZ KAT -DZ HOEPG"))
-  expect rewrites(transcript.replay) == [3, 5]
+  expect rewrites(transcript.replay.value) == [3, 5]
 }
 
 fn with_commands(pressed: Str) -> Transcript {
@@ -23,9 +23,9 @@ fn with_commands(pressed: Str) -> Transcript {
 }
 
 test "a command is a rewrite if it changes the case of what an earlier stroke wrote" {
-  expect rewrites(with_commands("A KAT KA*P A PHARBG HRO*ER HROG *UP").replay) == [2, 5, 7]
-  expect rewrites(with_commands("A PHARBG *UP *UP -S *UP").replay) == [2, 5]
-  expect rewrites(with_commands(each("A KAT T", "A KAT K", "A KAT KA*PS")).replay) == [2]
+  expect rewrites(with_commands("A KAT KA*P A PHARBG HRO*ER HROG *UP").replay.value) == [2, 5, 7]
+  expect rewrites(with_commands("A PHARBG *UP *UP -S *UP").replay.value) == [2, 5]
+  expect rewrites(with_commands(each("A KAT T", "A KAT K", "A KAT KA*PS")).replay.value) == [2]
 }
 
 test "a command that changes nothing, or only its own stroke's text, isn't a rewrite" {
@@ -39,7 +39,7 @@ test "a command that changes nothing, or only its own stroke's text, isn't a rew
     "1 KA*P",
     "TPHRE HRO*ER *UP",
   )
-  expect rewrites(with_commands(pressed).replay).is_empty()
+  expect rewrites(with_commands(pressed).replay.value).is_empty()
 }
 
 test "a search goes to the stroke that wrote a word, and not to one that changed its case" {
@@ -110,7 +110,7 @@ test "any words that stand together are found, in any case and with any spacing"
   gap: u8,
 ) {
   transcript = typed_out(picks.map(pick => phrasings[pick % phrasings.size]))
-  page = transcript.finished
+  page = transcript.finished.value
   words = text_of(page).words().list()
   for first in 0..words.size {
     // The stroke with which the page first has this word.

@@ -39,7 +39,7 @@ fn draw_so_far(edit frame: Frame, state: App) {
 }
 
 fn draw_finished(edit frame: Frame, state: App) {
-  page = state.transcript.finished
+  page = state.transcript.finished.value
   if page.is_empty() { return }
   focus = min(state.transcript.finished_index(state.at), page.size - 1)
   start = anchor(frame, focus)
@@ -51,7 +51,7 @@ fn draw_finished(edit frame: Frame, state: App) {
 fn draw(edit frame: Frame, state: App, spans: [Span], focus: Size) {
   var runs = List<Run>()
   for index, span in spans {
-    add_runs(edit runs, state.transcript.replay, span, index == focus)
+    add_runs(edit runs, state.transcript.replay.value, span, index == focus)
   }
 
   rows = tui.wrap(runs, frame.columns)

@@ -218,7 +218,7 @@ pub fn Replay.last_before(self, at: Size) -> Size? {
   if at == 0 { none } else { @steps[at - 1].last }
 }
 
-pub fn Replay.pending_after(self, last: Size?) -> Pending {
+pub fn Replay.pending_after(self, last: Size?) -> read Pending {
   if last is some(id) { @phrases[id].output.pending } else { typing.at_start }
 }
 

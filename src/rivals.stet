@@ -26,7 +26,7 @@ data Candidate { outline: Outline, inside: Size? }
 // Returns every entry and fold that matches the strokes up to the one that wrote `phrase`. What won
 // comes first, then the other entries from the longest down, and then the other folds.
 pub fn rivals_of(phrase: Phrase, transcript: Transcript) -> List<Rival> {
-  replay = transcript.replay
+  replay = transcript.replay.value
   library = transcript.library
   runs = candidates(replay, phrase.at, library.max_strokes())
   var rivals = List<Rival>()

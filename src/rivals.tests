@@ -47,7 +47,7 @@ test "the one winner is the entry that wrote the text, and no loser should have 
 ) {
   world = worlds.without_suffix_keys()
   transcript = world.transcript()
-  replay = transcript.replay
+  replay = transcript.replay.value
   for phrase in replay.phrases {
     rivals = rivals_of(phrase, transcript)
     expect rivals.count(rival => rival.verdict is :wins)
@@ -74,7 +74,7 @@ test "the two entries that are blamed for a fold wrote it, and have just the key
 ) {
   world = worlds.each_one()
   transcript = world.transcript()
-  replay = transcript.replay
+  replay = transcript.replay.value
   for phrase in replay.phrases.filter(phrase => phrase.reading is :fold(_)) {
     winners = rivals_of(phrase, transcript).filter(rival => rival.verdict.is_win())
     [stem, key] = winners else panic("there are {winners.size} winners")
@@ -151,7 +151,7 @@ test "every entry and fold that matches is listed once, in order, with the model
 ) {
   world = worlds.each_one()
   transcript = world.transcript()
-  replay = transcript.replay
+  replay = transcript.replay.value
   for phrase in replay.phrases.first_items(40) {
     expect rivals_of(phrase, transcript) == model_rivals(world, replay, phrase.at)
   }

@@ -16,7 +16,7 @@ const min_stem_columns = 4
 pub fn show(edit state: App) {
   ui.panel("Strokes", width: :percent(40), () => ui.with_size((columns, _) => {
     selected = ui.list("strokes", state.stroke_count(), state.at, at => {
-      ui.styled_text(row(state.transcript.replay, at, columns), wraps: false)
+      ui.styled_text(row(state.transcript.replay.value, at, columns), wraps: false)
     })
 
     state.go_to(selected)

@@ -15,9 +15,9 @@ pub fn marks(transcript: Transcript, at: Size, changed: [Passage]) -> List<Bool>
 
 // The positions of a passage's first and last strokes.
 pub fn stroke_range(transcript: Transcript, passage: Passage) -> (Size, Size) {
-  first = transcript.finished[passage.start.before].phrase
-  last = transcript.finished[passage.end.before - 1].phrase
-  (earlier_text.first_stroke_of(transcript.replay, first), transcript.replay.phrases[last].at)
+  first = transcript.finished.value[passage.start.before].phrase
+  last = transcript.finished.value[passage.end.before - 1].phrase
+  (earlier_text.first_stroke_of(transcript.replay.value, first), transcript.replay.phrases[last].at)
 }
 
 // A correction or a canceled stroke is in a passage only if the passage began before it.
@@ -30,10 +30,10 @@ fn holds_stroke(transcript: Transcript, passage: Passage, at: Size) -> Bool {
 // For a command that changes the last word's case, they hold that word. For any other entry that
 // writes no text, it's the span with the next text.
 fn acted_on(transcript: Transcript, at: Size) -> List<Size> {
-  replay = transcript.replay
+  replay = transcript.replay.value
   if replay.steps[at].effect is not :wrote(_) or replay.canceled_by.has(at) { return [] }
 
-  page = transcript.finished
+  page = transcript.finished.value
   index = transcript.finished_index(at)
   output = replay.phrases[page[index].phrase].output
   if output.target is some(start) {

@@ -95,7 +95,7 @@ test "this passage has the current stroke, or text that its entry acts on" (worl
   screen.preview(added.notation, added.meaning.translation, added.dictionary())
   trial = copy screen.state.trial else return
   phrases = model.page(short, short.presses.size)
-  texts = screen.state.transcript.finished.map(span => span.text)
+  texts = screen.state.transcript.finished.value.map(span => span.text)
   standing = model.standing(short, short.presses.size).map(press => press.at)
   for at in 0..short.presses.size {
     reached = match phrases.find_where(phrase => phrase.last >= at) {

@@ -3,22 +3,24 @@ import ./dictionary { Library }
 import ./replay { Replay, Span }
 import ./stroke { Stroke }
 
+// The large parts are each Frozen, since it's copied for each key. Freezing them one at a time
+// takes less memory than freezing the whole.
 pub type Transcript {
   pub readonly library: Library,
-  pub readonly replay: Replay,
+  pub readonly replay: Frozen<Replay>,
   // The page after the last stroke.
-  pub readonly finished: List<Span>,
+  pub readonly finished: Frozen<List<Span>>,
 }
   // The replay and the finished page are never out of date with the dictionaries.
-  claim @replay == Replay.new(@library, @replay.strokes(), @replay.folds)
-  claim @finished == @replay.finished_page()
+  claim @replay.value == Replay.new(@library, @replay.strokes(), @replay.folds)
+  claim @finished.value == @replay.finished_page()
 
 pub fn Transcript.new(take library: Library, strokes: [Stroke], folds: Bool = true) -> Transcript {
   claim result.replay.strokes() == strokes and result.replay.folds == folds
   claim identical(result.library, old library)
 
-  replay = Replay.new(library, strokes, folds)
-  finished = replay.finished_page()
+  replay = Frozen.of(Replay.new(library, strokes, folds))
+  finished = Frozen.of(replay.finished_page())
   Transcript { library, replay, finished }
 }
 
@@ -30,5 +32,5 @@ pub fn Transcript.with_library(self, take library: Library) -> Transcript {
 // The position in `finished` of the phrase that stroke `at` ended up in. For a correction or a
 // canceled stroke, it's the next phrase, or the size of `finished` if there's none.
 pub fn Transcript.finished_index(self, at: Size) -> Size {
-  @finished.partition_point(span => @replay.phrases[span.phrase].at < at)
+  @finished.value.partition_point(span => @replay.phrases[span.phrase].at < at)
 }

@@ -25,7 +25,7 @@ pub fn Proposal.parse(dictionary: Size, outline_text: Str, translation: Str) -> 
 // How things would be with the entry. Only `Trial.run` makes one, and saving needs one.
 pub type Trial {
   pub readonly proposal: Proposal,
-  pub readonly transcript: Frozen<Transcript>,
+  pub readonly transcript: Transcript,
   pub readonly passages: List<Passage>,
 }
 
@@ -50,7 +50,7 @@ pub spec fn Trial.is_preview_of(self, current: Transcript) -> Bool {
   @starts_from(current.library)
     and @transcript.replay.strokes() == current.replay.strokes()
     and @transcript.replay.folds == current.replay.folds
-    and @passages == passages.changed(current.finished, @transcript.finished)
+    and @passages == passages.changed(current.finished.value, @transcript.finished.value)
 }
 
 pub fn Trial.run(take proposal: Proposal, current: Transcript) -> Trial {
@@ -60,8 +60,8 @@ pub fn Trial.run(take proposal: Proposal, current: Transcript) -> Trial {
   library.dictionaries[proposal.dictionary].edit_value(
     dictionary => dictionary.define(proposal.outline, proposal.translation)
   )
-  transcript = Frozen.of(current.with_library(library))
-  changed = passages.changed(current.finished, transcript.finished)
+  transcript = current.with_library(library)
+  changed = passages.changed(current.finished.value, transcript.finished.value)
   Trial { proposal, transcript, passages: changed }
 }
 

@@ -6,11 +6,11 @@ import ./worlds { World, Worlds }
 fn changes(sources: [Str], pressed: Str, notation: Str, translation: Str) -> List<(Text, Text)> {
   current = Transcript.new(library_of(sources), strokes(pressed))
   trial = Trial.run(Proposal.parse(sources.size - 1, notation, translation), current)
-  before = current.finished
+  before = current.finished.value
   trial.passages.map(
     passage => (
       text_of(before[passage.start.before..passage.end.before]),
-      text_of(trial.transcript.finished[passage.start.after..passage.end.after]),
+      text_of(trial.transcript.finished.value[passage.start.after..passage.end.after]),
     )
   )
 }
@@ -78,10 +78,10 @@ test "making just the listed changes gives the text that the new entry gives" (w
 
   trial = Trial.run(proposal, current)
 
-  before = current.finished
+  before = current.finished.value
   var patched = "", done = 0
   for passage in trial.passages {
-    new_text = text_of(trial.transcript.finished[passage.start.after..passage.end.after])
+    new_text = text_of(trial.transcript.finished.value[passage.start.after..passage.end.after])
     expect new_text != text_of(before[passage.start.before..passage.end.before])
     patched.add(text_of(before[done..passage.start.before]) + new_text)
     done = passage.end.before

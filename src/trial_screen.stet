@@ -22,7 +22,7 @@ pub fn show(state: App, trial: Trial) {
     height: :at_most(max_summary_rows),
     () => summary(state.transcript.library, trial),
   )
-  is_current = this_passage.marks(state.transcript.value, state.at, trial.passages)
+  is_current = this_passage.marks(state.transcript, state.at, trial.passages)
   ui.panel(count_title(is_current), height: :fill, padding: (1, 0), () => {
     ui.scroll_list("passages", trial.passages.size, index => {
       passage(state, trial, trial.passages[index], is_current[index])
@@ -63,12 +63,18 @@ fn count_title(is_current: [Bool]) -> Text {
 }
 
 fn passage(state: App, trial: Trial, changed: Passage, is_current: Bool) {
-  page = state.transcript.finished
-  (first, last) = this_passage.stroke_range(state.transcript.value, changed)
+  page = state.transcript.finished.value
+  (first, last) = this_passage.stroke_range(state.transcript, changed)
   place = if first == last { "Stroke {first + 1}" } else { "Strokes {first + 1} to {last + 1}" }
   ui.label(place + if is_current { " (this passage)" } else { "" }, style: styles.strong)
   excerpt("now", page, changed.start.before, changed.end.before, styles.warning)
-  excerpt("new", trial.transcript.finished, changed.start.after, changed.end.after, styles.added)
+  excerpt(
+    "new",
+    trial.transcript.finished.value,
+    changed.start.after,
+    changed.end.after,
+    styles.added,
+  )
   ui.label("")
 }
 

@@ -136,11 +136,11 @@ test "every changed passage is drawn, as it is and as it would be" (worlds: Worl
     return
   }
 
-  before = copy screen.state.transcript.finished
+  before = copy screen.state.transcript.finished.value
   expect screen.highlights("now", styles.warning)
     == trial.passages.map(shown => text_of(before[shown.start.before..shown.end.before]))
   expect screen.highlights("new", styles.added) == trial.passages.map(
-    shown => text_of(trial.transcript.finished[shown.start.after..shown.end.after])
+    shown => text_of(trial.transcript.finished.value[shown.start.after..shown.end.after])
   )
 }
 
