@@ -65,9 +65,8 @@ pub fn token_left_by(replay: Replay, id: Size, attachment: Attachment) -> Text? 
   Text(try withdrawn.last_where(token => unicode.equals_no_case(token, attachment.token)))
 }
 
-// How many of the final phrases on the page that ends with `last` it takes to reach back to
-// position `start`. Typing records where a word or a token starts, and this is the one way back to
-// it.
+// Counts the phrases from `last` back to the one that wrote position `start`. Typing records where
+// a word or a token starts, and this is the one walk back to it.
 pub fn phrases_from(replay: Replay, last: Size?, start: Size) -> Size {
   var count = 0, next = last
   while next is some(id) {

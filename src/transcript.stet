@@ -3,8 +3,8 @@ import ./dictionary { Library }
 import ./replay { Replay, Span }
 import ./stroke { Stroke }
 
-// The large parts are each Frozen, since it's copied for each key. Freezing them one at a time
-// takes less memory than freezing the whole.
+// It's copied for each key, so its large parts are Frozen. Freezing them one at a time takes less
+// memory than freezing the whole.
 pub type Transcript {
   pub readonly library: Library,
   pub readonly replay: Frozen<Replay>,

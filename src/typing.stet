@@ -41,8 +41,8 @@ pub data Output {
   erased: Size,
   text: Text,
   changes: List<Change> = [],
-  // If it has a command for the last word's case, where the word that the first one acts on starts,
-  // even if it changes nothing. If there was no last word, it's where the page then ended.
+  // The start of the word that its first {*-|}, {*>} or {*<} acts on, even to no effect. If that
+  // command found no last word, it's where the page then ended. It's none if there's no command.
   target: Size? = none,
   attachments: List<Attachment>,
   pending: Pending,

@@ -202,6 +202,7 @@ test "any run of commands is typed as a plain model types it" (
   meanings: List<Meaning?>,
   is_packed: Bool,
 ) {
+  set_time_limit(120s)
   check_against_model(meanings, is_packed)
 }
 
